@@ -11,10 +11,12 @@ pub fn is_held(chains: Chains, holder: Holder) -> Bool {
   }
 }
 
+pub spec fn spaces_of(chains: Chains) -> SpecSet<Space> { SpecSet.of(chains.keys()) }
+
 // Whether no arrow leads from a root, or from one of these spaces, to any other space.
-pub spec fn is_closed(arrows: [Arrow], chains: Chains) -> Bool {
+pub spec fn is_closed(arrows: [Arrow], spaces: SpecSet<Space>) -> Bool {
   every arrow in arrows {
-    if is_held(chains, arrow.from.holder) { chains.has(arrow.to) }
+    spaces.has(arrow.to) or (arrow.from.holder is :box(from) and not spaces.has(from))
   }
 }
 
@@ -24,7 +26,7 @@ pub spec fn are_chains(arrows: [Arrow], chains: Chains) -> Bool {
 
 pub fn trace_roots(arrows: [Arrow]) -> Chains {
   claim every space: Space { result.has(space) == is_reachable(arrows, space) }
-  claim are_chains(arrows, result) and is_closed(arrows, result)
+  claim are_chains(arrows, result) and is_closed(arrows, spaces_of(result))
 
   var chains = Chains()
   loop {
@@ -37,7 +39,7 @@ pub fn trace_roots(arrows: [Arrow]) -> Chains {
     chains[arrow.to] = chain_to(chains, arrow.from.holder) + [arrow]
   }
 
-  proof closed_has_all(arrows, chains)
+  proof closed_has_all(arrows, spaces_of(chains))
   chains
 }
 
@@ -49,20 +51,35 @@ pub fn chain_to(chains: Chains, holder: Holder) -> List<Arrow> {
   }
 }
 
-// A chain can't leave a closed set of spaces, so such a set has all that the roots reach.
-pub proof fn closed_has_all(arrows: [Arrow], chains: Chains) {
-  require is_closed(arrows, chains)
+// A chain can't leave a closed set of spaces.
+proof fn chain_stays_in(arrows: [Arrow], spaces: SpecSet<Space>, chain: [Arrow], end: Space) {
+  require is_closed(arrows, spaces) and is_chain(arrows, chain, end)
+  claim every i in 0..chain.size { spaces.has(chain[i].to) }
+}
+
+// So a closed set has all that the roots reach.
+pub proof fn closed_has_all(arrows: [Arrow], spaces: SpecSet<Space>) {
+  require is_closed(arrows, spaces)
   claim every space: Space {
-    if is_reachable(arrows, space) { chains.has(space) }
+    if is_reachable(arrows, space) { spaces.has(space) }
   }
 
   prove every space: Space {
     every chain: List<Arrow> {
-      if is_chain(arrows, chain, space) { chains.has(space) }
+      if is_chain(arrows, chain, space) { spaces.has(space) }
     }
   } by {
-    if is_chain(arrows, chain, space) {
-      prove every i in 0..chain.size { chains.has(chain[i].to) }
-    }
+    chain_stays_in(arrows, spaces, chain, space)
+  }
+}
+
+// And no chain passes through a box that wasn't reached.
+pub proof fn chains_avoid(arrows: [Arrow], chains: Chains, garbage: Space) {
+  require are_chains(arrows, chains) and is_closed(arrows, spaces_of(chains))
+  require not chains.has(garbage)
+  claim every end, chain in chains {
+    every arrow in chain { arrow.to != garbage and arrow.from.holder != :box(garbage) }
+  } by {
+    chain_stays_in(arrows, spaces_of(chains), chain, end)
   }
 }

@@ -1,0 +1,160 @@
+// The boxes on the floor and the arrows between them. The fields of a Memory can only be written
+// here, so neither the program nor the sweeper can break its rules.
+import ./arrows { Arrow, Holder, Pointer, Space, capacity, is_chain, is_reachable }
+import ./tracing { Chains, are_chains, is_closed, is_held, spaces_of }
+
+pub type Memory {
+  // The name of the box in each space that's in use.
+  pub readonly boxes: Map<Space, Text>,
+  pub readonly free: Set<Space>,
+  pub readonly arrows: List<Arrow>,
+  // What tracing the arrows found, which is kept because it's asked for in every frame.
+  pub readonly chains: Chains,
+}
+  // Each space is either used or free, and the two counts add up to the same total.
+  claim every space: Space { @boxes.has(space) != @free.has(space) }
+  claim @boxes.size + @free.size == capacity
+  // No arrow starts or ends at an empty space.
+  claim every arrow in @arrows {
+    @boxes.has(arrow.to) and is_present(@boxes, arrow.from.holder)
+  }
+  claim are_chains(@arrows, @chains) and is_closed(@arrows, spaces_of(@chains))
+
+spec fn is_present(boxes: Map<Space, Text>, holder: Holder) -> Bool {
+  match holder {
+    :root(_) => true
+    :box(space) => boxes.has(space)
+  }
+}
+
+pub fn Memory.new() -> Memory {
+  claim result.boxes.is_empty()
+
+  var free = Set<Space>()
+  for space in 0..capacity { free.add(space) }
+  Memory { boxes: Map(), free, arrows: [], chains: Chains() }
+}
+
+pub fn Memory.is_live(self, space: Space) -> Bool {
+  claim result == is_reachable(@arrows, space)
+
+  proof tracing.closed_has_all(@arrows, spaces_of(@chains))
+  @chains.has(space)
+}
+
+pub fn Memory.is_garbage(self, space: Space) -> Bool {
+  claim result == (@boxes.has(space) and not is_reachable(@arrows, space))
+
+  @boxes.has(space) and not @is_live(space)
+}
+
+pub fn Memory.target(self, pointer: Pointer) -> Space? {
+  @arrows.first_where(arrow => arrow.from == pointer)?.to
+}
+
+// All that the program can do to memory.
+pub type Statement =
+  | allocate(pointer: Pointer, space: Space, name: Text)
+  | link(pointer: Pointer, space: Space)
+  | unlink(pointer: Pointer)
+
+pub fn Statement.pointer(self) -> Pointer {
+  match self {
+    :allocate(pointer, _, _) | :link(pointer, _) | :unlink(pointer) => pointer
+  }
+}
+
+pub fn Statement.target(self) -> Space? {
+  match self {
+    :allocate(_, space, _) | :link(_, space) => space
+    :unlink(_) => none
+  }
+}
+
+// A program can only name what it can reach, so garbage is as good as gone to it.
+pub fn Memory.allows(self, statement: Statement) -> Bool {
+  match statement {
+    :allocate(pointer, space, _) => is_held(@chains, pointer.holder) and @free.has(space)
+    :link(pointer, space) => is_held(@chains, pointer.holder) and @chains.has(space)
+    :unlink(pointer) => is_held(@chains, pointer.holder)
+  }
+}
+
+// Carries out a statement, or returns false if it isn't allowed.
+pub fn Memory.run(edit self, statement: Statement) -> Bool {
+  claim result == (old self).allows(statement)
+  claim if result { has_done(old self, self, statement) } else { identical(self, old self) }
+
+  // No new arrow leads to garbage, and a box that was once safe to sweep stays safe.
+  claim every arrow in @arrows {
+    (old @arrows).has(arrow) or not (old self).is_garbage(arrow.to)
+  }
+
+  claim every space: Space {
+    if (old self).is_garbage(space) { @is_garbage(space) }
+  }
+
+  if not @allows(statement) { return false }
+
+  // The only spaces that can be live afterward are those that are now, and a new box's.
+  spec var candidates = spaces_of(@chains)
+  @arrows.retain(arrow => arrow.from != statement.pointer())
+  match statement {
+    :allocate(pointer, space, name) => {
+      _ = @free.swap_remove(space)
+      @boxes[space] = name
+      @arrows.push(Arrow { from: pointer, to: space })
+      spec candidates = candidates.with_key(space)
+    }
+    :link(pointer, space) => @arrows.push(Arrow { from: pointer, to: space })
+    :unlink(_) => {}
+  }
+
+  proof tracing.closed_has_all(@arrows, candidates)
+  @chains = tracing.trace_roots(@arrows)
+  true
+}
+
+// A statement sets its own pointer and no other, and adds no box but the one that it allocates.
+spec fn has_done(before: Memory, after: Memory, statement: Statement) -> Bool {
+  are_arrows_right = every arrow: Arrow {
+    after.arrows.has(arrow)
+      == if arrow.from == statement.pointer() {
+        statement.target() == arrow.to
+      } else {
+        before.arrows.has(arrow)
+      }
+  }
+
+  are_boxes_right = every space: Space {
+    after.boxes.get(space) == match statement {
+      :allocate(_, new_space, name) if new_space == space => some(name)
+      else => before.boxes.get(space)
+    }
+  }
+
+  are_arrows_right and are_boxes_right
+}
+
+pub type Sweep = nothing_there | collected | needed(chain: List<Arrow>)
+
+// Frees a garbage box. A live one stays, and the result has a chain that needs it.
+pub fn Memory.sweep(edit self, space: Space) -> Sweep {
+  claim (result is :collected) == (old self).is_garbage(space)
+  claim (result is :needed(_)) == (old self).is_live(space)
+  claim if result is :needed(chain) { is_chain(@arrows, chain, space) }
+  claim if result is :collected { @free.has(space) } else { identical(self, old self) }
+
+  // Sweeping costs the program nothing that it could still use.
+  claim every other: Space { @is_live(other) == (old self).is_live(other) }
+  claim every other: Space {
+    other == space or @boxes.get(other) == (old @boxes).get(other)
+  }
+
+  if @chains.get(space) is some(chain) { return :needed(chain) }
+  if @boxes.swap_remove(space) is none { return :nothing_there }
+  proof tracing.chains_avoid(@arrows, @chains, space)
+  @free.add(space)
+  @arrows.retain(arrow => arrow.to != space and arrow.from.holder != :box(space))
+  :collected
+}
