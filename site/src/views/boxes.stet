@@ -1,0 +1,72 @@
+// The boxes, and the arrows between them.
+import ../rules/arrows { Arrow, Holder, Space }
+import ../rules/floor
+import ../rules/vector { Vector }
+import ./drawing { place, translate }
+import ./scenery { root_radius }
+
+const half = floor.box_size / 2.0
+
+pub view Crate(space: Space, name: Str) {
+  <g class="box" transform={translate(floor.center(space))}>
+    <g class="upright">
+      <g class="body">
+        <rect
+          class="shadow"
+          x={3.0 - half}
+          y={6.0 - half}
+          width={floor.box_size}
+          height={floor.box_size}
+          rx="8"
+        />
+        <rect
+          class="side"
+          x={-half}
+          y={-half}
+          width={floor.box_size}
+          height={floor.box_size}
+          rx="6"
+        />
+        <rect
+          class="lid"
+          x={-half}
+          y={-half}
+          width={floor.box_size}
+          height={floor.box_size - 8.0}
+          rx="6"
+        />
+        <path class="tape" d="M -6 {-half} h 12 v 11 h -12 z M -6 11 h 12 v 16 h -12 z"/>
+        <text y="-3">{name}</text>
+      </g>
+    </g>
+  </g>
+}
+
+// Arrows keep to the right, like traffic, so that two which run opposite ways don't overlap.
+pub view ArrowLine(arrow: Arrow) {
+  live start = floor.position(arrow.from.holder)
+  live span = floor.center(arrow.to) - @start
+  live tail = edge_of(arrow.from.holder, @span).round()
+  live tip = (@span.length() - edge_of(:box(arrow.to), @span) - 5.0).round()
+
+  <g
+    class="arrow"
+    class.from-root={arrow.from.holder is :root(_)}
+    transform={place(@start, @span.angle())}
+  >
+    <g transform="translate(0 7)">
+      <path class="casing" d="M {@tail + 6.0} 0 H {@tip - 12.0}"/>
+      <path class="shaft" pathLength="1" d="M {@tail} 0 H {@tip - 12.0}"/>
+      <circle cx={@tail} r="5"/>
+      <path class="head" d="M {@tip} 0 l -19 -10 l 4 10 l -4 10 z"/>
+    </g>
+  </g>
+}
+
+// How far it is from the middle of a root or a box to its edge, in this direction.
+fn edge_of(holder: Holder, direction: Vector) -> F64 {
+  match holder {
+    :root(_) => root_radius
+    :box(_) => half * direction.length() / max(direction.x.abs(), direction.y.abs())
+  }
+}
