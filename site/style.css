@@ -5,6 +5,7 @@
 :root {
   --night: #0c0f19;
   --live: #4fe3c1;
+  --amber: #ffc53d;
   --mono: ui-monospace, "SF Mono", "Cascadia Mono", Menlo, Consolas, "DejaVu Sans Mono", monospace;
 }
 

@@ -2,6 +2,10 @@
 import ./arrows { Field, Pointer, Root, Space }
 import ./floor { space_at }
 import ./memory { Memory, Statement }
+import ./vector { Vector }
+
+// The sweeper starts in line with the garbage, so driving straight ahead is a good first move.
+pub const start = Vector { x: 110.0, y: 520.0 }
 
 const user = space_at(0, 1)
 const cart = space_at(1, 0)

@@ -36,7 +36,7 @@ pub view Crate(space: Space, name: Str) {
           rx="6"
         />
         <path class="tape" d="M -6 {-half} h 12 v 11 h -12 z M -6 11 h 12 v 16 h -12 z"/>
-        <text y="-3">{name}</text>
+        <text class="name" y="-3">{name}</text>
       </g>
     </g>
   </g>

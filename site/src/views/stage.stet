@@ -1,21 +1,48 @@
 // The picture of the floor, with everything that's on it.
+import ../input
 import ../rules/floor
-import ../rules/memory { Memory }
+import ../rules/vector { Vector }
+import ../session
 import ./boxes { ArrowLine, Crate }
+import ./drawing { translate }
 import ./scenery { Ground, Roots }
+import ./truck { Truck }
 
 // The roots stick out of the walls by this much.
 const margin = 46.0
+const width = floor.width + 2.0 * margin
+const height = floor.height + 2.0 * margin
 
-pub view Stage(memory: Memory) {
+// The event gives pixels on the screen, and the picture may be drawn at any size.
+fn place_of(event: PointerEvent) -> Vector {
+  Vector { x: event.x, y: event.y } * (width / event.width) - Vector { x: margin, y: margin }
+}
+
+pub view Stage() {
+  live is_playing = session.phase == :playing
+
   <svg
-    viewBox="{-margin} {-margin} {floor.width + 2.0 * margin} {floor.height + 2.0 * margin}"
+    viewBox="{-margin} {-margin} {width} {height}"
     role="img"
     aria-label="The memory floor"
+    on.pointerdown={if @is_playing and event.button == 0 { input.aim_at(place_of(event)) }}
+    on.pointermove={if input.target is not none { input.aim_at(place_of(event)) }}
+    on.pointerup={input.aim_at(none)}
+    on.pointercancel={input.aim_at(none)}
   >
     <Ground/>
-    for space, name in memory.boxes { <Crate space={space} name={name}/> }
-    for arrow in memory.arrows { <ArrowLine arrow={arrow}/> }
+    <Contents/>
+    if @is_playing and input.target is some(target) {
+      <circle class="target" r="14" transform={translate(target)}/>
+    }
+    <Truck sweeper={session.game.sweeper} is_running={@is_playing}/>
     <Roots/>
   </svg>
+}
+
+view Contents() {
+  live memory = session.game.memory
+
+  for space, name in @memory.boxes { <Crate space={space} name={name}/> }
+  for arrow in @memory.arrows { <ArrowLine arrow={arrow}/> }
 }

@@ -1,0 +1,35 @@
+import test_tabs { css, open_tab, role, wait }
+import ./helpers { box_names, hold, position_of, started }
+
+with test_tabs
+
+test "the arrows and WASD both drive" {
+  keys = each(("right", "down"), ("d", "s"))
+  tab = started()
+  hold(tab, keys.0, 500ms)
+  hold(tab, "space", 1s)
+  stop = position_of(tab, ".sweeper")
+  expect stop.x > 160.0 and stop.y == 520.0
+  hold(tab, keys.1, 600ms)
+  expect position_of(tab, ".sweeper").y > 550.0
+}
+
+test "driving through garbage sweeps it up" {
+  tab = started()
+  expect box_names(tab).has("temp")
+  hold(tab, "right", 1400ms)
+  expect not box_names(tab).has("temp") and box_names(tab).has("tea")
+}
+
+test "the sweeper follows the pointer only while it's pressed" {
+  tab = started()
+  tab.point_at(role(:img, "The memory floor"), 260.0, 580.0)
+  wait(300ms)
+  expect position_of(tab, ".sweeper") == Vector { x: 110.0, y: 520.0 }
+  tab.pointer_down()
+  wait(2500ms)
+  expect position_of(tab, ".sweeper").distance_to(Vector { x: 260.0, y: 580.0 }) < 15.0
+  expect tab.count(css(".target")) == 1
+  tab.pointer_up()
+  expect tab.count(css(".target")) == 0
+}

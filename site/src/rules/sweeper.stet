@@ -1,0 +1,69 @@
+// How the sweeper moves. It's heavy: it turns toward the way it's steered, but its tires take a
+// while to bring the rest of it around. Speeds are in floor units a second.
+import math { pi, tau }
+import ./arrows { Space }
+import ./floor
+import ./vector { Vector }
+
+// Whatever comes this close to the sweeper's middle is swept. It's drawn a little wider than this,
+// so that a near miss is always a miss.
+pub const reach = 29.0
+
+const wall_clearance = 34.0
+const wall_bounce = 0.35
+const thrust = 620.0
+const turning_speed = 4.6
+const drifting_slip = 95.0
+
+// These are the rates at which it loses speed: straight ahead, sideways, and under the brake.
+const drag = 2.0
+const grip = 2.7
+const braking = 5.5
+
+// The length of `steering` is the throttle, up to 1.
+pub data Controls { steering: Vector = Vector {}, is_braking: Bool = false }
+
+pub data Sweeper { position: Vector, velocity: Vector = Vector {}, heading: F64 = 0.0 }
+
+pub fn Sweeper.drive(edit self, controls: Controls, seconds: F64) {
+  throttle = min(controls.steering.length(), 1.0)
+  if throttle > 0.0 { @turn_toward(controls.steering.angle(), seconds) }
+
+  // The engine pulls only as far as the sweeper faces the right way, so it can turn on the spot.
+  ahead = Vector.along(@heading)
+  pull = max(ahead.dot(controls.steering.with_length(throttle)), 0.0) * thrust
+  brake = if controls.is_braking { braking } else { 0.0 }
+  speed = (@velocity.dot(ahead) + pull * seconds) * (-(drag + brake) * seconds).exp()
+  slip = @slip() * (-(grip + brake) * seconds).exp()
+
+  @velocity = ahead * speed + ahead.turned_right() * slip
+  @position += @velocity * seconds
+  (@position.x, @velocity.x) = between_walls(@position.x, @velocity.x, floor.width)
+  (@position.y, @velocity.y) = between_walls(@position.y, @velocity.y, floor.height)
+}
+
+fn Sweeper.turn_toward(edit self, angle: F64, seconds: F64) {
+  shortest_turn = (angle - @heading + pi).floor_mod(tau) - pi
+  @heading += shortest_turn.clamp(-turning_speed * seconds, turning_speed * seconds)
+}
+
+fn between_walls(position: F64, speed: F64, far_wall: F64) -> (F64, F64) {
+  inside = position.clamp(wall_clearance, far_wall - wall_clearance)
+  (inside, if inside == position { speed } else { -speed * wall_bounce })
+}
+
+// How fast it's sliding to its right.
+fn Sweeper.slip(self) -> F64 { @velocity.dot(Vector.along(@heading).turned_right()) }
+
+pub fn Sweeper.is_drifting(self) -> Bool { @slip().abs() > drifting_slip }
+
+pub fn Sweeper.touches(self, space: Space) -> Bool { floor.gap_to_box(@position, space) < reach }
+
+// About where it would stop if it were left to roll.
+pub fn Sweeper.resting_place(self) -> Vector { @position + @velocity / drag }
+
+// The steering that brings it to rest at `target`, easing off in time not to overshoot.
+pub fn Sweeper.steering_to(self, target: Vector) -> Vector {
+  way = target - @resting_place()
+  if way.length() < 10.0 { Vector {} } else { way / 70.0 }
+}

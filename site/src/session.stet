@@ -1,0 +1,39 @@
+// The run that's on the screen, and the loop that moves it on.
+import ./input
+import ./rules/game { Game }
+
+// A gap between frames counts as this many milliseconds at most, so that a stall can't carry the
+// sweeper into a box.
+const longest_frame = 50.0
+
+pub type Phase = title | playing | over
+
+pub var phase = Phase.title
+pub var game = Game()
+
+pub fn start() {
+  @game = Game()
+  @phase = :playing
+  input.release_all()
+}
+
+task play {
+  run while @phase == :playing
+
+  var last_frame = await Window.next_frame()
+  while @game.ending is none {
+    now = await Window.next_frame()
+    @game.advance(input.controls_for(@game.sweeper), min(now - last_frame, longest_frame) / 1000.0)
+    last_frame = now
+  }
+
+  @phase = :over
+}
+
+// A key that's let go in another window is never reported.
+task notice_leaving {
+  loop {
+    await Window.wait_for(["blur"])
+    input.release_all()
+  }
+}
