@@ -4,11 +4,34 @@
 
 :root {
   --night: #0c0f19;
+  --panel: #131827;
+  --dim: #939dbb;
   --live: #4fe3c1;
   --amber: #ffc53d;
+  --alarm: #ff4d67;
   --mono: ui-monospace, "SF Mono", "Cascadia Mono", Menlo, Consolas, "DejaVu Sans Mono", monospace;
 }
 
-body { background: var(--night); }
+body, main { background: var(--night); }
+h1, h2, p { margin: 0; }
 
 svg text { font-family: var(--mono); text-anchor: middle; dominant-baseline: central; }
+
+main {
+  display: grid;
+  grid-template: "title gauges" auto "panel stage" minmax(0, 1fr) / clamp(17rem, 23vw, 22rem) minmax(0, 1fr);
+  height: 100dvh;
+  outline: none;
+}
+
+main > h1 { grid-area: title; padding: 1.2rem 1.3rem 0.6rem; background: var(--panel); }
+main > header { grid-area: gauges; display: flex; align-items: center; gap: 1.5rem; padding: 1.2rem 2.4rem 0; }
+main > .stage { grid-area: stage; margin: 0.4rem; }
+main > aside { grid-area: panel; overflow-y: auto; padding: 0.6rem 1.3rem 1.3rem; background: var(--panel); }
+
+h1 { font-size: 1.7rem; font-style: italic; font-weight: 900; line-height: 1; letter-spacing: -0.03em; }
+h1 small { display: block; margin-bottom: 0.2rem; color: var(--dim); font-size: 0.8rem; letter-spacing: 0; }
+h1 em { color: var(--amber); }
+
+button.primary { min-height: 2.9rem; border: 0; background: var(--amber); color: #221700; font-size: 1.05rem; font-weight: 700; }
+button.primary:hover { background: #ffd666; }

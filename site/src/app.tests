@@ -1,11 +1,41 @@
-import test_tabs { css, open_tab }
+import test_tabs { css, open_tab, wait }
+import ./helpers { box_names, crash_into_tea, hold, position_of, started }
 
 with test_tabs
 
-test "the floor shows the opening's roots, boxes and arrows" {
-  tab = open_tab("/")
+test "a run opens with three roots and eleven boxes, and gives nothing away" {
+  tab = started()
   expect tab.texts(css(".root .name")) == ["stack", "globals", "threads"]
-  expect tab.texts(css(".box text")).join(" ")
-    == "user cart tea page font job log temp echo ping pong"
-  expect tab.count(css(".arrow")) == 11
+  expect box_names(tab).join(" ") == "cart page user tea font log echo job temp ping pong"
+  expect (tab.count(css(".box.unlit")), tab.count(css(".arrow.unlit"))) == (11, 11)
+  expect tab.is_visible("11 used + 21 free = 32") and tab.count(css(".cells .used")) == 11
+}
+
+test "sweeping a box frees its space" {
+  tab = started()
+  hold(tab, "right", 1400ms)
+  expect tab.texts(css(".swept")) == ["1"]
+  expect tab.is_visible("10 used + 22 free = 32") and tab.count(css(".cells .used")) == 10
+}
+
+test "sweeping a live box ends the run, and lights up the chain that needed it" {
+  tab = started()
+  crash_into_tea(tab)
+  expect tab.is_visible("Segmentation fault")
+  expect tab.texts(css(".chain li")) == ["stack.next → user", "user.next → cart", "cart.next → tea"]
+  expect tab.texts(css(".box.needed .name")) == ["cart", "user"]
+  expect tab.texts(css(".box.struck .name")) == ["tea"]
+  expect tab.count(css(".arrow.needed")) == 3
+  expect tab.texts(css(".box.garbage .name")) == ["echo", "ping", "pong"]
+
+  stop = position_of(tab, ".sweeper")
+  hold(tab, "down", 1s)
+  expect position_of(tab, ".sweeper") == stop
+}
+
+test "the next run starts afresh" {
+  tab = started()
+  crash_into_tea(tab)
+  tab.click("Sweep again")
+  expect tab.count(css(".box.unlit")) == 11 and tab.texts(css(".swept")) == ["0"]
 }

@@ -26,3 +26,17 @@ pub fn position_of(tab: BrowserTab, selector: Str) -> Vector {
   numbers = numbers_in(tab, selector, "transform")
   Vector { x: numbers[0], y: numbers[1] }
 }
+
+// Holds the pointer on a place until the sweeper has had time to stop there.
+pub fn drive_to(tab: BrowserTab, x: F64, y: F64, time: Duration = 2s) {
+  tab.point_at(css(".stage svg"), x, y)
+  tab.pointer_down()
+  wait(time)
+  tab.pointer_up()
+}
+
+// Sweeps up temp, and follows its arrow to tea, which is live.
+pub fn crash_into_tea(tab: BrowserTab) {
+  drive_to(tab, 390.0, 520.0)
+  drive_to(tab, 390.0, 260.0)
+}

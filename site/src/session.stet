@@ -11,6 +11,9 @@ pub type Phase = title | playing | over
 pub var phase = Phase.title
 pub var game = Game()
 
+// Whether the floor gives away which boxes are garbage.
+pub live is_revealed = @phase != :playing
+
 pub fn start() {
   @game = Game()
   @phase = :playing

@@ -52,6 +52,13 @@ pub fn Memory.target(self, pointer: Pointer) -> Space? {
   @arrows.first_where(arrow => arrow.from == pointer)?.to
 }
 
+pub fn Memory.name_of(self, holder: Holder) -> Text {
+  match holder {
+    :root(root) => root.name
+    :box(space) => @boxes.get(space) else panic("there's no box in that space")
+  }
+}
+
 // All that the program can do to memory.
 pub type Statement =
   | allocate(pointer: Pointer, space: Space, name: Text)

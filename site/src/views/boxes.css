@@ -11,3 +11,27 @@
 
 /* A dark edge shows which arrow is which where two cross. */
 .arrow .casing { stroke: #1a2032; stroke-width: 10; }
+
+/* Light travels out from a root, and takes this long to cross each arrow. */
+.box, .arrow { --pace: 0.11s; }
+.needed, .struck { --pace: 0.28s; }
+.box .lid, .box .side, .box .aura, .box text { transition: all 0.25s calc(var(--step) * var(--pace)); }
+.arrow { transition: color 0.25s calc((var(--step) - 0.5) * var(--pace)); }
+
+.box .aura { fill: transparent; }
+.box.live { --lid: var(--live); --side: #1f9c82; }
+.box.garbage { --lid: #6b7289; --side: #474d61; }
+.box.garbage text { fill: #f0f2f8; }
+.box.needed { --lid: #ffd9de; --side: #e0687a; }
+.box.struck { --lid: var(--alarm); --side: #a51d36; --pace: 0s; }
+.box.struck text { fill: #fff; }
+.box.struck .body { rotate: 14deg; }
+.box.needed .aura, .box.struck .aura { fill: rgb(255 77 103 / 0.3); }
+
+.arrow.live { color: var(--live); }
+.arrow.garbage { color: #79819b; }
+.arrow.needed { color: var(--alarm); }
+.arrow.needed .shaft { stroke-width: 6; }
+
+/* After a crash, the chain that needed the box has the floor to itself. */
+:global(.crashed) .live, :global(.crashed) .garbage { opacity: 0.4; }

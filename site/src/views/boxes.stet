@@ -1,15 +1,22 @@
 // The boxes, and the arrows between them.
 import ../rules/arrows { Arrow, Holder, Space }
 import ../rules/floor
+import ../rules/lighting { Light }
 import ../rules/vector { Vector }
 import ./drawing { place, translate }
 import ./scenery { root_radius }
 
 const half = floor.box_size / 2.0
 
-pub view Crate(space: Space, name: Str) {
-  <g class="box" transform={translate(floor.center(space))}>
+pub view Crate(space: Space, name: Str, light: Light) {
+  <g
+    class="box {light.class()}"
+    style.--step={light.step()}
+    data-name={name}
+    transform={translate(floor.center(space))}
+  >
     <g class="upright">
+      <rect class="aura" x="-35" y="-35" width="70" height="70" rx="13"/>
       <g class="body">
         <rect
           class="shadow"
@@ -43,14 +50,15 @@ pub view Crate(space: Space, name: Str) {
 }
 
 // Arrows keep to the right, like traffic, so that two which run opposite ways don't overlap.
-pub view ArrowLine(arrow: Arrow) {
+pub view ArrowLine(arrow: Arrow, light: Light) {
   live start = floor.position(arrow.from.holder)
   live span = floor.center(arrow.to) - @start
   live tail = edge_of(arrow.from.holder, @span).round()
   live tip = (@span.length() - edge_of(:box(arrow.to), @span) - 5.0).round()
 
   <g
-    class="arrow"
+    class="arrow {light.class()}"
+    style.--step={light.step()}
     class.from-root={arrow.from.holder is :root(_)}
     transform={place(@start, @span.angle())}
   >

@@ -1,3 +1,22 @@
-svg { display: block; touch-action: none; user-select: none; cursor: crosshair; }
+.stage { container-type: size; display: grid; place-items: center; min-height: 0; }
+
+/* The picture has to fill its element exactly, for the pointer's position to be worked out. */
+svg {
+  width: min(100cqw, 100cqh * 1262 / 742);
+  touch-action: none;
+  user-select: none;
+  cursor: crosshair;
+}
 
 .target { fill: none; stroke: var(--amber); stroke-width: 3; stroke-dasharray: 6 5; }
+
+@media (prefers-reduced-motion: no-preference) {
+  .crashed svg { animation: shake 0.4s; }
+}
+
+@keyframes shake {
+  15% { translate: -9px 4px; }
+  35% { translate: 7px -5px; }
+  55% { translate: -5px -2px; }
+  75% { translate: 3px 2px; }
+}

@@ -1,6 +1,8 @@
 // The picture of the floor, with everything that's on it.
 import ../input
+import ../rules/arrows { capacity }
 import ../rules/floor
+import ../rules/lighting
 import ../rules/vector { Vector }
 import ../session
 import ./boxes { ArrowLine, Crate }
@@ -21,28 +23,41 @@ fn place_of(event: PointerEvent) -> Vector {
 pub view Stage() {
   live is_playing = session.phase == :playing
 
-  <svg
-    viewBox="{-margin} {-margin} {width} {height}"
-    role="img"
-    aria-label="The memory floor"
-    on.pointerdown={if @is_playing and event.button == 0 { input.aim_at(place_of(event)) }}
-    on.pointermove={if input.target is not none { input.aim_at(place_of(event)) }}
-    on.pointerup={input.aim_at(none)}
-    on.pointercancel={input.aim_at(none)}
-  >
-    <Ground/>
-    <Contents/>
-    if @is_playing and input.target is some(target) {
-      <circle class="target" r="14" transform={translate(target)}/>
-    }
-    <Truck sweeper={session.game.sweeper} is_running={@is_playing}/>
-    <Roots/>
-  </svg>
+  <div class="stage" class.crashed={session.game.ending is some(:crashed(_, _))}>
+    <svg
+      viewBox="{-margin} {-margin} {width} {height}"
+      role="img"
+      aria-label="The memory floor"
+      on.pointerdown={if @is_playing and event.button == 0 { input.aim_at(place_of(event)) }}
+      on.pointermove={if input.target is not none { input.aim_at(place_of(event)) }}
+      on.pointerup={input.aim_at(none)}
+      on.pointercancel={input.aim_at(none)}
+    >
+      <Ground/>
+      <Contents/>
+      if @is_playing and input.target is some(target) {
+        <circle class="target" r="14" transform={translate(target)}/>
+      }
+      <Truck sweeper={session.game.sweeper} is_running={@is_playing}/>
+      <Roots/>
+    </svg>
+  </div>
 }
 
 view Contents() {
   live memory = session.game.memory
 
-  for space, name in @memory.boxes { <Crate space={space} name={name}/> }
-  for arrow in @memory.arrows { <ArrowLine arrow={arrow}/> }
+  // Keeping the boxes in the floor's order means that none is moved in the page when another goes.
+  for space in 0..capacity {
+    name = @memory.boxes.get(space) else continue
+    <Crate
+      space={space}
+      name={name}
+      light={lighting.of_box(session.game, space, session.is_revealed)}
+    />
+  }
+
+  for arrow in @memory.arrows {
+    <ArrowLine arrow={arrow} light={lighting.of_arrow(session.game, arrow, session.is_revealed)}/>
+  }
 }

@@ -1,0 +1,49 @@
+// Which boxes and arrows are lit. While a run goes on, live boxes look just like garbage.
+import ./arrows { Arrow, Space, is_reachable }
+import ./game { Game }
+import ./tracing
+
+// A step counts the arrows from the root, so that light can be seen to travel along a chain.
+pub type Light = unlit | live(step: Int) | garbage | needed(step: Int) | struck(step: Int)
+
+pub fn of_box(game: Game, space: Space, is_revealed: Bool) -> Light {
+  claim if result is :garbage { not is_reachable(game.memory.arrows, space) }
+  claim if result is :live(_) { is_reachable(game.memory.arrows, space) }
+  claim (result is :struck(_)) == (game.ending is some(:crashed(hit, _)) and hit == space)
+
+  if game.ending is some(:crashed(hit, chain)) {
+    if space == hit { return :struck(chain.size) }
+    if chain.find_where(arrow => arrow.to == space) is some(at) { return :needed(at + 1) }
+  }
+
+  if not is_revealed { return :unlit }
+  if not game.memory.is_live(space) { return :garbage }
+  :live(tracing.chain_to(game.memory.chains, :box(space)).size)
+}
+
+pub fn of_arrow(game: Game, arrow: Arrow, is_revealed: Bool) -> Light {
+  claim (result is :needed(_)) == (game.ending is some(:crashed(_, chain)) and chain.has(arrow))
+
+  if game.ending is some(:crashed(_, chain)) and chain.find(arrow) is some(at) {
+    return :needed(at + 1)
+  }
+
+  if not is_revealed { return :unlit }
+  if not tracing.is_held(game.memory.chains, arrow.from.holder) { return :garbage }
+  :live(tracing.chain_to(game.memory.chains, arrow.from.holder).size + 1)
+}
+
+pub fn Light.step(self) -> Int {
+  match self {
+    :live(step) | :needed(step) | :struck(step) => step
+    :unlit | :garbage => 0
+  }
+}
+
+pub table Light.class(self) -> Literal {
+  :unlit     => "unlit"
+  :live(_)   => "live"
+  :garbage   => "garbage"
+  :needed(_) => "needed"
+  :struck(_) => "struck"
+}

@@ -1,0 +1,12 @@
+.gauges { display: flex; flex: 1; align-items: start; gap: clamp(0.9rem, 2.6vw, 2.4rem); margin: 0; }
+
+dt { color: var(--dim); font-size: 0.7rem; font-weight: 600; letter-spacing: 0.12em; text-transform: uppercase; }
+dd { margin: 0; font: 700 1.6rem/1.25 var(--mono); white-space: nowrap; }
+
+.memory { --fill: #dcae72; display: grid; flex: 1; grid-template-columns: auto 1fr; align-items: baseline; }
+.memory.low { --fill: var(--alarm); }
+.sum { font-size: 0.8rem; font-weight: 400; text-align: right; }
+
+.cells { display: flex; grid-column: 1 / -1; gap: 2px; height: 1.15rem; margin-top: 0.45rem; }
+.cells span { flex: 1; border-radius: 2px; background: #222a40; transition: background 0.2s; }
+.cells .used { background: var(--fill); }

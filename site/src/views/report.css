@@ -1,0 +1,23 @@
+.report, .cause { display: flex; flex-direction: column; gap: 0.75rem; }
+.report { gap: 1.1rem; }
+
+h2 { color: var(--alarm); font: 700 1.35rem var(--mono); letter-spacing: -0.04em; }
+code { padding: 0.1em 0.35em; border-radius: 4px; background: #c22743; color: #fff; font-weight: 700; }
+
+.chain {
+  display: flex;
+  flex-direction: column;
+  gap: 0.2rem 1.2rem;
+  margin: 0;
+  padding: 0.6rem 0.8rem;
+  border-radius: 8px;
+  background: rgb(255 77 103 / 0.12);
+  color: #ffb3be;
+  font-family: var(--mono);
+  list-style: none;
+}
+
+.chain li { margin: 0; animation: appear 0.25s calc(var(--step) * 0.28s) backwards; }
+.chain b { color: #fff; }
+
+@keyframes appear { from { opacity: 0.15; } }
