@@ -5,6 +5,8 @@ pub const capacity = 32
 // A space on the floor, which can hold one box.
 pub type Space = Int where 0 <= it < capacity
 
+pub const all_spaces: List<Space> = List.filled_by(capacity, space => Space(space))
+
 pub type Root = stack | globals | threads
 
 // Arrows start from roots and from boxes, each of which has two fields to keep one in.

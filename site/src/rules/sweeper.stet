@@ -9,6 +9,7 @@ import ./vector { Vector }
 // so that a near miss is always a miss.
 pub const reach = 29.0
 
+const landing_clearance = 85.0
 const wall_clearance = 34.0
 const wall_bounce = 0.35
 const thrust = 620.0
@@ -66,4 +67,12 @@ pub fn Sweeper.resting_place(self) -> Vector { @position + @velocity / drag }
 pub fn Sweeper.steering_to(self, target: Vector) -> Vector {
   way = target - @resting_place()
   if way.length() < 10.0 { Vector {} } else { way / 70.0 }
+}
+
+// Whether a box could land in this space without taking the driver by surprise. That rules out the
+// spaces beside the sweeper, and beside the way that it would go in the next second.
+pub fn Sweeper.is_clear_of(self, space: Space) -> Bool {
+  [0.0, 0.25, 0.5, 0.75, 1.0].all(seconds => {
+    floor.gap_to_box(@position + @velocity * seconds, space) > landing_clearance
+  })
 }

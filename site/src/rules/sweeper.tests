@@ -1,3 +1,5 @@
+import ./arrows { all_spaces }
+
 const middle = Vector { x: 400.0, y: 300.0 }
 const right = Controls { steering: Vector { x: 1.0 } }
 const down = Controls { steering: Vector { y: 1.0 } }
@@ -56,4 +58,9 @@ test "no driving takes it through a wall" (pushes: List<(i8, i8, Bool)>) {
     expect reach < sweeper.position.x < floor.width - reach
     expect reach < sweeper.position.y < floor.height - reach
   }
+}
+
+test "a box may land behind a moving sweeper, but not beside it or in its way" {
+  sweeper = Sweeper { position: floor.center(floor.space_at(2, 1)), velocity: Vector { x: 300.0 } }
+  expect all_spaces.filter(space => not sweeper.is_clear_of(space)) == [10, 11, 12, 13]
 }

@@ -1,6 +1,6 @@
 // The picture of the floor, with everything that's on it.
 import ../input
-import ../rules/arrows { capacity }
+import ../rules/arrows { all_spaces }
 import ../rules/floor
 import ../rules/lighting
 import ../rules/vector { Vector }
@@ -48,7 +48,7 @@ view Contents() {
   live memory = session.game.memory
 
   // Keeping the boxes in the floor's order means that none is moved in the page when another goes.
-  for space in 0..capacity {
+  for space in all_spaces {
     name = @memory.boxes.get(space) else continue
     <Crate
       space={space}

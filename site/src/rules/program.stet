@@ -1,0 +1,188 @@
+// The made-up program. It only proposes statements, and Memory.run decides whether they're allowed.
+import random { Rng }
+import ./arrows { Field, Holder, Pointer, Root, Space }
+import ./clutter
+import ./memory { Memory, Statement }
+import ./rings
+import ./sweeper { Sweeper }
+import ./tracing
+
+// What sort of program it is. It grows until it has about `live_boxes`, and then drops some. The
+// F64s say how often it makes each of the other moves, where a 1 is about as often as it grows.
+pub data Habits {
+  live_boxes: Int,
+  does_branch: Bool = true,
+  rings: F64 = 0.0,
+  sharing: F64 = 0.0,
+  moving: F64 = 0.0,
+}
+
+type Move =
+  | grow        // Adds a box.
+  | drop        // Cuts an arrow that some boxes depend on.
+  | close_ring  // Points back at a box that's earlier in the same chain.
+  | share       // Gives a box a second way to be reached.
+  | bluff       // Cuts an arrow that nothing depends on.
+  | swing       // Moves an arrow to another box.
+
+// The lower its cost, the likelier a statement is to be chosen.
+type Option { statement: Statement, cost: F64 }
+
+const names: List<Text> = """
+  user cart tea page font job log temp ping pong echo mug jam song map key tag row blob node
+  file task icon mail cat dog duck taco todo foo bar baz quux list tree leaf path sock cron lock
+  """.words()
+  .list()
+  .map(word => copy word)
+
+pub fn propose(edit rng: Rng, memory: Memory, habits: Habits, sweeper: Sweeper) -> Statement? {
+  var weights = Move.all.map(move => weight_of(move, habits, memory.chains.size))
+
+  // A move that can't be made just now gives its turn to another.
+  while rng.weighted(weights) is some(at) {
+    options = match Move.all[at] {
+      :grow => ways_to_grow(memory, habits, sweeper, unused_name(edit rng, memory))
+      :drop => ways_to_drop(memory)
+      :close_ring => ways_to_close_ring(memory)
+      :share => ways_to_share(memory)
+      :bluff => ways_to_bluff(memory)
+      :swing => ways_to_swing(memory)
+    }
+
+    if cheapest(edit rng, options) is some(statement) { return statement }
+    weights[at] = 0.0
+  }
+
+  none
+}
+
+fn weight_of(move: Move, habits: Habits, live_boxes: Int) -> F64 {
+  surplus = live_boxes - habits.live_boxes
+  match move {
+    :grow => if surplus < 0 { 2.0 } else if surplus < 2 { 1.0 } else { 0.0 }
+    :drop => if surplus < -1 { 0.0 } else { 0.6 * F64(surplus + 2) }
+    :close_ring => habits.rings
+    :share => habits.sharing
+    :bluff => habits.sharing * 0.6
+    :swing => habits.moving
+  }
+}
+
+// A little luck is added to each cost, so that the program can't be predicted.
+fn cheapest(edit rng: Rng, options: [Option]) -> Statement? {
+  var costs = List<(F64, Int)>()
+  for at, option in options { costs.push((option.cost + 1.2 * rng.float(), at)) }
+  (_, at) = try costs.min()
+  options[at].statement
+}
+
+fn unused_name(edit rng: Rng, memory: Memory) -> Text {
+  unused = names.filter(name => not memory.boxes.values().has(name))
+  rng.choice(unused) else panic("there are more spaces than names")
+}
+
+fn ways_to_grow(memory: Memory, habits: Habits, sweeper: Sweeper, name: Str) -> List<Option> {
+  pointers = spare_pointers(memory).filter(pointer => habits.does_branch or pointer.field == :next)
+  spaces = memory.free.keys().filter(space => sweeper.is_clear_of(space))
+  pointers.flat_map(pointer => spaces.map(space => Option {
+    statement: :allocate(pointer, space, name),
+    cost: clutter.of_arrow(memory, pointer.holder, space) - appeal_of(memory, pointer),
+  }))
+}
+
+// Long chains make better puzzles than bushes do, but no root should stand idle.
+fn appeal_of(memory: Memory, pointer: Pointer) -> F64 {
+  match (pointer.holder, pointer.field) {
+    (:root(_), :next) => 2.0
+    (:root(_), :ref) => -0.5
+    else => 0.12 * F64(tracing.chain_to(memory.chains, pointer.holder).size)
+  }
+}
+
+// The best cut strands about three boxes, and better still, a ring.
+fn ways_to_drop(memory: Memory) -> List<Option> {
+  used_pointers(memory).filter_map(pointer => {
+    lost = stranded_by(memory, :unlink(pointer))
+    if lost.is_empty() { return none }
+    ring_appeal = if lost.any(space => rings.is_in_ring(memory.arrows, space)) { 1.0 } else { 0.0 }
+    Option { statement: :unlink(pointer), cost: 0.45 * F64((lost.size - 3).abs()) - ring_appeal }
+  })
+}
+
+fn ways_to_close_ring(memory: Memory) -> List<Option> {
+  links_from(memory, spare_pointers(memory), (holder, space) => {
+    chain = tracing.chain_to(memory.chains, holder)
+    chain.find_where(arrow => arrow.to == space) is some(at)
+      and chain.size - at >= 3
+      and not rings.is_in_ring(memory.arrows, space)
+  })
+}
+
+fn ways_to_share(memory: Memory) -> List<Option> {
+  links_from(
+    memory,
+    spare_pointers(memory),
+    (holder, space) => not is_before(memory, space, holder),
+  )
+}
+
+fn ways_to_bluff(memory: Memory) -> List<Option> {
+  used_pointers(memory)
+    .filter(pointer => stranded_by(memory, :unlink(pointer)).is_empty())
+    .map(pointer => Option { statement: :unlink(pointer), cost: 0.0 })
+}
+
+fn ways_to_swing(memory: Memory) -> List<Option> {
+  links_from(memory, used_pointers(memory), (holder, space) => not is_before(memory, space, holder))
+    .filter(option => stranded_by(memory, option.statement).size <= 4)
+}
+
+// Each way to point one of these pointers at a live box nearby, which its holder has no arrow to.
+fn links_from(
+  memory: Memory,
+  pointers: [Pointer],
+  suits: fn(Holder, Space) -> Bool,
+) -> List<Option> {
+  var options = List<Option>()
+  for pointer in pointers {
+    holder = pointer.holder
+    for space, _ in memory.chains {
+      if not clutter.is_near(holder, space) or not suits(holder, space) { continue }
+      if memory.arrows.any(arrow => arrow.from.holder == holder and arrow.to == space) { continue }
+      options.push(Option {
+        statement: :link(pointer, space),
+        cost: clutter.of_arrow(memory, holder, space),
+      })
+    }
+  }
+
+  options
+}
+
+// Whether the chain to this holder goes through that space.
+fn is_before(memory: Memory, space: Space, holder: Holder) -> Bool {
+  tracing.chain_to(memory.chains, holder).any(arrow => arrow.to == space)
+}
+
+fn stranded_by(memory: Memory, statement: Statement) -> List<Space> {
+  var trial = memory
+  _ = trial.run(statement)
+  memory.chains.keys().filter(space => not trial.is_live(space))
+}
+
+// The first empty field of each root and live box.
+fn spare_pointers(memory: Memory) -> List<Pointer> {
+  holders =
+    Root.all.map(root => Holder.root(root)) + memory.chains.keys().map(space => Holder.box(space))
+  holders.filter_map(holder => {
+    Field.all
+      .map(field => Pointer { holder, field })
+      .first_where(pointer => memory.target(pointer) is none)
+  })
+}
+
+fn used_pointers(memory: Memory) -> List<Pointer> {
+  memory.arrows
+    .map(arrow => arrow.from)
+    .filter(pointer => tracing.is_held(memory.chains, pointer.holder))
+}
