@@ -3,6 +3,7 @@ import ./input
 import ./session
 import ./views/gauges { Gauges }
 import ./views/report { Report }
+import ./views/running { Running }
 import ./views/stage { Stage }
 import ./views/welcome { Welcome }
 
@@ -18,7 +19,7 @@ view Page() {
     <aside>
       match session.phase {
         :title => <Welcome on.start={session.start()}/>
-        :playing => {}
+        :playing => <Running/>
         :over => <Report game={session.game} on.restart={session.start()}/>
       }
     </aside>

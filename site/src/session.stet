@@ -1,5 +1,6 @@
 // The run that's on the screen, and the loop that moves it on.
 import ./input
+import ./listing
 import ./rules/game { Game }
 
 // A gap between frames counts as this many milliseconds at most, so that a stall can't carry the
@@ -9,13 +10,16 @@ const longest_frame = 50.0
 pub type Phase = title | playing | over
 
 pub var phase = Phase.title
-pub var game = Game()
+pub var game = new_game()
 
 // Whether the floor gives away which boxes are garbage.
 pub live is_revealed = @phase != :playing
 
+fn new_game() -> Game { Game(Random.below(1 << 32)) }
+
 pub fn start() {
-  @game = Game()
+  @game = new_game()
+  listing.clear()
   @phase = :playing
   input.release_all()
 }
@@ -26,7 +30,8 @@ task play {
   var last_frame = await Window.next_frame()
   while @game.ending is none {
     now = await Window.next_frame()
-    @game.advance(input.controls_for(@game.sweeper), min(now - last_frame, longest_frame) / 1000.0)
+    seconds = min(now - last_frame, longest_frame) / 1000.0
+    for event in @game.advance(input.controls_for(@game.sweeper), seconds) { listing.record(event) }
     last_frame = now
   }
 

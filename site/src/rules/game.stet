@@ -1,46 +1,106 @@
 // One run, from the opening to its end.
+import random { Rng }
 import ./arrows { Arrow, Space, is_chain }
-import ./memory { Memory }
+import ./levels { Level }
+import ./memory { Memory, Statement }
 import ./opening
+import ./program
 import ./sweeper { Controls, Sweeper }
+
+// The player gets this many seconds to read the floor before the program starts.
+const head_start = 4.0
 
 pub type Ending = crashed(space: Space, chain: List<Arrow>)
 
+// What happened in a frame, for the page to show and to sound.
+pub type Event =
+  | ran(statement: Statement, code: Text, cut_arrow: Arrow?)
+  | swept(space: Space, name: Text)
+  | promoted(level: Level)
+
 pub type Game {
   pub readonly memory: Memory,
-  pub readonly sweeper: Sweeper,
+  pub readonly sweeper: Sweeper = Sweeper { position: opening.start },
+  pub readonly level: Level = levels.numbered(1),
   pub readonly swept: Int = 0,
+  pub readonly swept_in_level: Int = 0,
   pub readonly ending: Ending? = none,
+  rng: Rng,
+  until_statement: F64 = head_start,
 }
   // A crash always comes with a chain that really leads from a root to the box.
   claim if @ending is some(:crashed(space, chain)) { is_chain(@memory.arrows, chain, space) }
 
-pub fn Game.new() -> Game {
-  Game { memory: opening.first_memory(), sweeper: Sweeper { position: opening.start } }
+pub fn Game.new(seed: Int) -> Game {
+  Game { memory: opening.first_memory(), rng: random.new(seed) }
 }
 
-pub fn Game.advance(edit self, controls: Controls, seconds: F64) {
+pub fn Game.advance(edit self, controls: Controls, seconds: F64) -> List<Event> {
   claim if old @ending is not none { identical(self, old self) }
 
-  if @ending is not none { return }
+  var events = List<Event>()
+  if @ending is not none { return events }
   @sweeper.drive(controls, seconds)
 
-  // The spaces are further apart than the sweeper is wide, so it touches one box at most.
+  // The spaces are further apart than the sweeper is wide, so it touches one box at most. It sweeps
+  // before the program moves, so that a box is judged by the arrows that the player could see.
   if @memory.boxes.keys().first_where(space => @sweeper.touches(space)) is some(space) {
-    @sweep(space)
+    @sweep(space, edit events)
   }
+
+  if @ending is none { @run_program(seconds, edit events) }
+  events
 }
 
-fn Game.sweep(edit self, space: Space) {
+fn Game.sweep(edit self, space: Space, edit events: List<Event>) {
   proved require @ending is none
 
   // The run ends if the box is live, and only then.
   claim (@ending is not none) == (old @memory).is_live(space)
   claim if (old @memory).is_garbage(space) { @memory.free.has(space) and @swept == old @swept + 1 }
 
+  name = @memory.name_of(:box(space))
   match @memory.sweep(space) {
     :nothing_there => {}
-    :collected => @swept += 1
     :needed(chain) => @ending = :crashed(space, chain)
+    :collected => {
+      events.push(:swept(space, name))
+      @count_toward_quota(edit events)
+    }
   }
+}
+
+fn Game.count_toward_quota(edit self, edit events: List<Event>) {
+  @swept += 1
+  @swept_in_level += 1
+  if @swept_in_level < @level.quota { return }
+  @level = levels.numbered(@level.number + 1)
+  @swept_in_level = 0
+  events.push(:promoted(@level))
+}
+
+fn Game.run_program(edit self, seconds: F64, edit events: List<Event>) {
+  proved require @ending is none
+
+  @until_statement -= seconds
+  if @until_statement > 0.0 { return }
+  @until_statement += @level.beat
+
+  statement = program.propose(edit @rng, @memory, @level.habits, @sweeper) else return
+  pointer = statement.pointer()
+  cut_arrow = @memory.target(pointer).map(to => Arrow { from: pointer, to })
+  if @memory.run(statement) {
+    events.push(:ran(statement, code_for(@memory, statement), cut_arrow))
+  }
+}
+
+fn code_for(memory: Memory, statement: Statement) -> Text {
+  pointer = statement.pointer()
+  value = match statement {
+    :allocate(_, _, name) => "new {name}"
+    :link(_, space) => memory.name_of(:box(space))
+    :unlink(_) => "null"
+  }
+
+  "{memory.name_of(pointer.holder)}.{pointer.field.name} = {value}"
 }

@@ -5,7 +5,8 @@
 .box .tape { fill: #fff; opacity: 0.22; }
 .box text { fill: #22150a; font-size: 19px; font-weight: 700; letter-spacing: -0.5px; }
 
-.arrow { color: #cdd6f0; fill: currentColor; }
+.arrow { color: #cdd6f0; }
+.arrow > g { fill: currentColor; }
 .arrow.from-root { color: var(--live); }
 .arrow .shaft { stroke: currentColor; stroke-width: 3.5; }
 
@@ -34,4 +35,21 @@
 .arrow.needed .shaft { stroke-width: 6; }
 
 /* After a crash, the chain that needed the box has the floor to itself. */
-:global(.crashed) .live, :global(.crashed) .garbage { opacity: 0.4; }
+:global(.crashed) :is(.arrow.live, .arrow.garbage, .live .body, .garbage .body) { opacity: 0.45; }
+
+/* This hides the address that's painted under a box, which would show through a dimmed one. */
+.box .base { fill: #1b2133; }
+
+/* A new box drops in, and a new arrow shoots out from its tail. */
+@media (prefers-reduced-motion: no-preference) {
+  .box .body { animation: land 0.4s cubic-bezier(0.3, 0, 0.5, 1.4); }
+  .arrow .shaft { stroke-dasharray: 1; animation: shoot 0.25s ease-out; }
+  .arrow .head { animation: arrive 0.3s ease-in; }
+}
+
+.arrow > g { animation: cool 1.6s ease-in; }
+
+@keyframes land { from { opacity: 0; scale: 1.9; } }
+@keyframes shoot { from { stroke-dashoffset: 1; } }
+@keyframes arrive { from, 60% { opacity: 0; } }
+@keyframes cool { from { color: var(--amber); } }

@@ -16,6 +16,7 @@ pub view Crate(space: Space, name: Str, light: Light) {
     transform={translate(floor.center(space))}
   >
     <g class="upright">
+      <rect class="base" x="-24" y="-12" width="48" height="24"/>
       <rect class="aura" x="-35" y="-35" width="70" height="70" rx="13"/>
       <g class="body">
         <rect

@@ -57,7 +57,9 @@ view Contents() {
     />
   }
 
-  for arrow in @memory.arrows {
-    <ArrowLine arrow={arrow} light={lighting.of_arrow(session.game, arrow, session.is_revealed)}/>
-  }
+  <g class="arrows">
+    for arrow in @memory.arrows {
+      <ArrowLine arrow={arrow} light={lighting.of_arrow(session.game, arrow, session.is_revealed)}/>
+    }
+  </g>
 }

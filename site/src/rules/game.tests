@@ -1,0 +1,48 @@
+import ./floor { space_at }
+import ./vector { Vector }
+
+const frame = 1.0 / 30.0
+
+fn Game.idle(edit self, seconds: F64) -> List<Event> {
+  var events = List<Event>()
+  for _ in 0..(seconds / frame).round().to_int_clamped() { events += @advance(Controls {}, frame) }
+  events
+}
+
+// Sets the sweeper down on a space, for one frame.
+fn Game.visit(edit self, space: Space) -> List<Event> {
+  @sweeper = Sweeper { position: floor.center(space) }
+  @advance(Controls {}, frame)
+}
+
+test "the sweeper has to touch a live box to crash" {
+  var game = Game(1)
+  game.sweeper = Sweeper { position: Vector { x: 390.0, y: 260.0 + 27.0 + 30.0 } }
+  _ = game.idle(0.5)
+  expect game.ending is none
+  game.sweeper.position.y -= 2.0
+  _ = game.idle(frame)
+  expect game.ending is some(:crashed(space, chain)) and space == space_at(2, 1) and chain.size == 3
+}
+
+test "the first program runs a statement every second and a half" {
+  var game = Game(each(0..3))
+  expect game.idle(3.9).is_empty()
+  expect game.idle(15.0).count(event => event is :ran(_, _, _)) == 10
+}
+
+test "a statement reads as it would in a program" {
+  memory = opening.first_memory()
+  cart = arrows.Pointer { holder: :box(space_at(1, 0)), field: :ref }
+  expect code_for(memory, :allocate(cart, 0, "jam")) == "cart.ref = new jam"
+  expect code_for(memory, :link(cart, space_at(0, 1))) == "cart.ref = user"
+  expect code_for(memory, :unlink(cart)) == "cart.ref = null"
+}
+
+test "the eighth box swept starts the second level" {
+  var game = Game(1)
+  game.swept_in_level = 6
+  expect game.visit(space_at(2, 3)).size == 1 and game.level.number == 1
+  expect game.visit(space_at(4, 3)).last() == :promoted(levels.numbered(2))
+  expect (game.level.number, game.swept_in_level) == (2, 0)
+}

@@ -1,0 +1,33 @@
+// The programs that the player cleans up after. Each brings in one new thing to look out for.
+import ./program { Habits }
+
+pub table App | hint: Str {
+  todo_list   | "When an arrow is cut, every box further down its chain is garbage."
+  file_tree   | "One cut can strand a whole branch, though its boxes still point at each other."
+  playlist    | "Boxes in a ring all have an arrow coming in. That doesn't make them live."
+  web_cache   | "Some boxes are shared. If one chain is cut, look for another before you sweep."
+  production  | "Everything at once, and it only gets faster."
+}
+
+// `beat` is the time between statements, in seconds, and `quota` the boxes to sweep to move on.
+pub data Level { number: Int, app: App, habits: Habits, beat: F64, quota: Int }
+
+pub fn numbered(number: Int) -> Level {
+  require number >= 1
+
+  app = App.all[min(number, App.all.size) - 1]
+  beat = 0.4 + 1.1 * (0.84).powi(number - 1)
+  Level { number, app, habits: habits_of(app), beat, quota: min(6 + 2 * number, 16) }
+}
+
+table habits_of(app: App) -> Habits {
+  :todo_list  => Habits { live_boxes: 9, does_branch: false }
+  :file_tree  => Habits { live_boxes: 11, moving: 0.15 }
+  :playlist   => Habits { live_boxes: 11, rings: 1.5 }
+  :web_cache  => Habits { live_boxes: 12, rings: 0.2, sharing: 0.6, moving: 0.4 }
+  :production => Habits { live_boxes: 13, rings: 0.5, sharing: 0.3, moving: 0.3 }
+}
+
+expect numbered(1).app == :todo_list and numbered(1).quota == 8 and numbered(1).beat == 1.5
+expect numbered(5).app == :production and numbered(50).app == :production
+expect 0.4 <= numbered(50).beat < numbered(6).beat < numbered(5).beat

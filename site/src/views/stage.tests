@@ -1,0 +1,66 @@
+// These read the picture back by its geometry, and compare it with what the page says in words.
+import test_tabs { BrowserTab, css, wait }
+import ../helpers { box_names, numbers_in, position_of, started }
+
+with test_tabs
+
+fn name_near(tab: BrowserTab, place: Vector) -> Text {
+  var things: List<(Text, Vector)> = [
+    ("stack", Vector { x: 0.0, y: 260.0 }),
+    ("globals", Vector { x: 650.0, y: 0.0 }),
+    ("threads", Vector { x: 1170.0, y: 390.0 }),
+  ]
+
+  for name in box_names(tab) {
+    things.push((name, position_of(tab, ".box[data-name={name}]")))
+  }
+
+  things.first_where(((_, at)) => at.distance_to(place) < 46.0)?.0 else "nothing"
+}
+
+// Each arrow as "from>to", by where its line starts and where its head is.
+fn drawn_arrows(tab: BrowserTab) -> List<Text> {
+  var found = List<Text>()
+  for number in 1..=tab.count(css(".arrow")) {
+    arrow = ".arrow:nth-child({number})"
+    start = position_of(tab, arrow)
+    angle = numbers_in(tab, arrow, "transform")[2].to_radians()
+    tip = start + Vector.along(angle) * numbers_in(tab, "{arrow} .head", "d")[0]
+    found.push("{name_near(tab, start)}>{name_near(tab, tip)}")
+  }
+
+  found.sorted()
+}
+
+const opening_code = """
+  stack.next = user; user.next = cart; cart.next = tea; globals.next = page; page.next = font;
+  threads.next = job; job.next = log; temp.next = tea; echo.next = ping; ping.next = pong;
+  pong.next = echo
+  """
+
+// The arrows that these lines of code leave, as "from>to".
+fn arrows_after(lines: [Text]) -> List<Text> {
+  var targets = Map<Text, Text>()
+  for line in lines {
+    words = line.words().list()
+    targets[words[0]] = words[words.size - 1]
+  }
+
+  targets.retain((_, target) => target != "null")
+  targets.map((pointer, target) => "{pointer.cut('.').0}>{target}").sorted()
+}
+
+test "the arrows on the floor are the ones that the listing says were made" {
+  tab = started()
+  tab.set_frame_rate(20)
+  opening_lines = opening_code.split(';').list().map(line => copy line)
+  expect drawn_arrows(tab) == arrows_after(opening_lines)
+
+  wait(30s)
+  lines = tab.texts(css(".listing code"))
+  expect lines.size == 18 and lines.any(line => line.ends_with("null"))
+  expect drawn_arrows(tab) == arrows_after(opening_lines + lines)
+
+  used = 11 + lines.count(line => line.contains("= new "))
+  expect box_names(tab).size == used and tab.is_visible("{used} used + {32 - used} free = 32")
+}
