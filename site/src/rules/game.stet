@@ -4,13 +4,14 @@ import ./arrows { Arrow, Space, is_chain }
 import ./levels { Level }
 import ./memory { Memory, Statement }
 import ./opening
+import ./pressure { Pressure }
 import ./program
 import ./sweeper { Controls, Sweeper }
 
 // The player gets this many seconds to read the floor before the program starts.
 const head_start = 4.0
 
-pub type Ending = crashed(space: Space, chain: List<Arrow>)
+pub type Ending = crashed(space: Space, chain: List<Arrow>) | out_of_memory
 
 // What happened in a frame, for the page to show and to sound.
 pub type Event =
@@ -24,12 +25,14 @@ pub type Game {
   pub readonly level: Level = levels.numbered(1),
   pub readonly swept: Int = 0,
   pub readonly swept_in_level: Int = 0,
+  pub readonly pressure: Pressure = Pressure(),
   pub readonly ending: Ending? = none,
   rng: Rng,
   until_statement: F64 = head_start,
 }
   // A crash always comes with a chain that really leads from a root to the box.
   claim if @ending is some(:crashed(space, chain)) { is_chain(@memory.arrows, chain, space) }
+  claim if @ending is some(:out_of_memory) { @memory.boxes.size >= pressure.red_line }
 
 pub fn Game.new(seed: Int) -> Game {
   Game { memory: opening.first_memory(), rng: random.new(seed) }
@@ -81,6 +84,11 @@ fn Game.count_toward_quota(edit self, edit events: List<Event>) {
 
 fn Game.run_program(edit self, seconds: F64, edit events: List<Event>) {
   proved require @ending is none
+
+  if @pressure.build(@memory.boxes.size, seconds) {
+    @ending = :out_of_memory
+    return
+  }
 
   @until_statement -= seconds
   if @until_statement > 0.0 { return }

@@ -46,3 +46,10 @@ test "the eighth box swept starts the second level" {
   expect game.visit(space_at(4, 3)).last() == :promoted(levels.numbered(2))
   expect (game.level.number, game.swept_in_level) == (2, 0)
 }
+
+test "a sweeper that's left parked is never hit, and the program runs out of memory" {
+  var game = Game(each(0..3))
+  game.sweeper = Sweeper { position: each(opening.start, Vector { x: 455.0, y: 325.0 }) }
+  _ = game.idle(90.0)
+  expect game.ending == :out_of_memory and game.swept == 0
+}

@@ -55,6 +55,5 @@ pub fn first_memory() -> Memory {
 }
 
 test "the opening has four boxes to sweep" {
-  first = first_memory()
-  expect first.boxes.keys().filter(space => first.is_garbage(space)) == [temp, echo, ping, pong]
+  expect first_memory().garbage() == [temp, echo, ping, pong]
 }

@@ -54,7 +54,7 @@ pub view Crate(space: Space, name: Str, light: Light) {
 pub view ArrowLine(arrow: Arrow, light: Light) {
   live start = floor.position(arrow.from.holder)
   live span = floor.center(arrow.to) - @start
-  live tail = edge_of(arrow.from.holder, @span).round()
+  live tail = (edge_of(arrow.from.holder, @span) + 3.0).round()
   live tip = (@span.length() - edge_of(:box(arrow.to), @span) - 5.0).round()
 
   <g

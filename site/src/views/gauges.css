@@ -9,4 +9,5 @@ dd { margin: 0; font: 700 1.6rem/1.25 var(--mono); white-space: nowrap; }
 
 .cells { display: flex; grid-column: 1 / -1; gap: 2px; height: 1.15rem; margin-top: 0.45rem; }
 .cells span { flex: 1; border-radius: 2px; background: #222a40; transition: background 0.2s; }
+.cells .red { background: #55202f; }
 .cells .used { background: var(--fill); }

@@ -1,5 +1,6 @@
 // The figures above the floor.
 import ../rules/arrows { capacity }
+import ../rules/pressure
 import ../session
 
 pub view Gauges() {
@@ -10,11 +11,13 @@ pub view Gauges() {
 }
 
 view MemoryGauge(used: Int, free: Int) {
-  <div class="memory" class.low={free <= 6}>
+  <div class="memory" class.low={pressure.is_in_the_red(used)}>
     <dt>"Memory"</dt>
     <dd class="sum">"{used} used + {free} free = {used + free}"</dd>
     <dd class="cells" aria-hidden="true">
-      for i in 0..capacity { <span class.used={i < used}></span> }
+      for i in 0..capacity {
+        <span class.used={i < used} class.red={pressure.is_in_the_red(i + 1)}></span>
+      }
     </dd>
   </div>
 }

@@ -6,12 +6,22 @@ import ../rules/memory { Memory }
 pub view Report(game: Game, on.restart) {
   <section class="report" aria-label="How the run ended">
     <div class="cause" role="alert">
-      if game.ending is some(:crashed(space, chain)) {
-        <Crash memory={game.memory} space={space} chain={chain}/>
+      match game.ending {
+        some(:crashed(space, chain)) => <Crash memory={game.memory} space={space} chain={chain}/>
+        some(:out_of_memory) => <OutOfMemory memory={game.memory}/>
+        none => {}
       }
     </div>
     <button class="primary" autofocus on.click={on.restart()}>"Sweep again"</button>
   </section>
+}
+
+view OutOfMemory(memory: Memory) {
+  <h2>"Out of memory"</h2>
+  <p>
+    "The program needed only {memory.chains.size} of its {memory.boxes.size} boxes. "
+    "The {memory.garbage().size} gray ones were garbage, and yours to sweep."
+  </p>
 }
 
 view Crash(memory: Memory, space: Space, chain: List<Arrow>) {

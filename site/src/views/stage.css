@@ -1,4 +1,4 @@
-.stage { container-type: size; display: grid; place-items: center; min-height: 0; }
+.stage { position: relative; container-type: size; display: grid; place-items: center; min-height: 0; }
 
 /* The picture has to fill its element exactly, for the pointer's position to be worked out. */
 svg {
@@ -9,6 +9,22 @@ svg {
 }
 
 .target { fill: none; stroke: var(--amber); stroke-width: 3; stroke-dasharray: 6 5; }
+
+.alarm {
+  position: absolute;
+  bottom: 0.4rem;
+  padding: 0.4rem 1.1rem;
+  border-radius: 2rem;
+  background: #c22743;
+  color: #fff;
+  font: 1rem var(--mono);
+  white-space: nowrap;
+  pointer-events: none;
+}
+
+.stage:has(.alarm) :global(.curb) { animation: alarm 0.5s infinite alternate; }
+
+@keyframes alarm { to { stroke: var(--alarm); } }
 
 @media (prefers-reduced-motion: no-preference) {
   .crashed svg { animation: shake 0.4s; }

@@ -3,6 +3,7 @@ import ../input
 import ../rules/arrows { all_spaces }
 import ../rules/floor
 import ../rules/lighting
+import ../rules/pressure
 import ../rules/vector { Vector }
 import ../session
 import ./boxes { ArrowLine, Crate }
@@ -41,6 +42,12 @@ pub view Stage() {
       <Truck sweeper={session.game.sweeper} is_running={@is_playing}/>
       <Roots/>
     </svg>
+    if @is_playing and pressure.is_in_the_red(session.game.memory.boxes.size) {
+      <p class="alarm">
+        <span role="alert">"Running out of memory! "</span>
+        <b>"{session.game.pressure.seconds_left.to_fixed(1)} s"</b>
+      </p>
+    }
   </div>
 }
 

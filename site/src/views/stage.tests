@@ -1,5 +1,5 @@
 // These read the picture back by its geometry, and compare it with what the page says in words.
-import test_tabs { BrowserTab, css, wait }
+import test_tabs { BrowserTab, becomes_true, css, wait }
 import ../helpers { box_names, numbers_in, position_of, started }
 
 with test_tabs
@@ -63,4 +63,37 @@ test "the arrows on the floor are the ones that the listing says were made" {
 
   used = 11 + lines.count(line => line.contains("= new "))
   expect box_names(tab).size == used and tab.is_visible("{used} used + {32 - used} free = 32")
+}
+
+// The names that can be reached from the roots by following these arrows.
+fn reached_by(arrows: [Text]) -> List<Text> {
+  var found: List<Text> = ["stack", "globals", "threads"]
+  for _ in arrows {
+    for arrow in arrows {
+      (from, some(to)) = arrow.cut('>') else continue
+      if found.has(from) and not found.has(to) { found.push(to) }
+    }
+  }
+
+  found[3..].sorted()
+}
+
+test "a full floor is warned of, ends the run, and then shows which boxes were garbage" {
+  tab = started()
+  tab.set_frame_rate(20)
+  expect becomes_true(60s, () => tab.count(css(".alarm")) == 1)
+  expect tab.is_visible("28 used + 4 free = 32")
+  wait(7s)
+  expect not tab.is_visible("Out of memory")
+  wait(1100ms)
+  expect tab.is_visible("Out of memory") and tab.count(css(".alarm")) == 0
+
+  names = box_names(tab)
+  needed = reached_by(drawn_arrows(tab))
+  expect tab.texts(css(".box.live .name")).sorted() == needed
+  expect tab.texts(css(".box.garbage .name")) == names.filter(name => not needed.has(name))
+  expect tab.texts(css(".cause p")) == [
+    "The program needed only {needed.size} of its {names.size} boxes. "
+      + "The {names.size - needed.size} gray ones were garbage, and yours to sweep.",
+  ]
 }

@@ -1,0 +1,37 @@
+// A program that stays too long with its memory nearly full is killed.
+
+// With this many spaces in use, memory is in the red. The line is short of the whole floor, since a
+// parked sweeper can keep boxes out of the four spaces around it.
+pub const red_line = 28
+
+const patience = 8.0
+
+// Patience comes back more slowly than it goes, so hovering at the line only puts off the end.
+const recovery_rate = 0.4
+
+pub type Pressure { pub readonly seconds_left: F64 = patience }
+
+pub fn Pressure.new() -> Pressure { Pressure {} }
+
+pub fn is_in_the_red(used: Int) -> Bool { used >= red_line }
+
+// Returns true if the program has run out of memory.
+pub fn Pressure.build(edit self, used: Int, seconds: F64) -> Bool {
+  claim if result { used >= red_line }
+
+  if not is_in_the_red(used) {
+    @seconds_left = min(@seconds_left + seconds * recovery_rate, patience)
+    return false
+  }
+
+  @seconds_left = max(@seconds_left - seconds, 0.0)
+  @seconds_left == 0.0
+}
+
+test "eight seconds in the red are fatal, and time out of it wins some back" {
+  var pressure = Pressure()
+  expect not pressure.build(27, 60.0) and pressure.seconds_left == 8.0
+  expect not pressure.build(28, 7.0) and pressure.seconds_left == 1.0
+  expect not pressure.build(27, 5.0) and pressure.seconds_left == 3.0
+  expect pressure.build(32, 3.0)
+}
