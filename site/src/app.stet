@@ -7,10 +7,19 @@ import ./views/running { Running }
 import ./views/stage { Stage }
 import ./views/welcome { Welcome }
 
+fn press_key(event: KeyEvent) {
+  if session.phase == :playing {
+    input.press_key(event)
+  } else if event.repeat and event.code == "Space" {
+    // A brake that's still held from the last run mustn't press the button for the next one.
+    event.prevent_default()
+  }
+}
+
 view Page() {
   <main
     class="dark phase-{session.phase.name}"
-    on.keydown={if session.phase == :playing { input.press_key(event) }}
+    on.keydown={press_key(event)}
     on.keyup={input.release_key(event)}
   >
     <h1><small>"The"</small> " Memory " <em>"Sweeper"</em></h1>
@@ -20,7 +29,11 @@ view Page() {
       match session.phase {
         :title => <Welcome on.start={session.start()}/>
         :playing => <Running/>
-        :over => <Report game={session.game} on.restart={session.start()}/>
+        :over => <Report
+          game={session.game}
+          is_new_best={session.is_new_best}
+          on.restart={session.start()}
+        />
       }
     </aside>
   </main>

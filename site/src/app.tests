@@ -14,7 +14,7 @@ test "a run opens with three roots and eleven boxes, and gives nothing away" {
 test "sweeping a box frees its space" {
   tab = started()
   hold(tab, "right", 1400ms)
-  expect tab.texts(css(".swept")) == ["1"]
+  expect tab.texts(css(".score")) == ["100"]
   expect tab.is_visible("10 used + 22 free = 32") and tab.count(css(".cells .used")) == 10
 }
 
@@ -37,5 +37,46 @@ test "the next run starts afresh" {
   tab = started()
   crash_into_tea(tab)
   tab.click("Sweep again")
-  expect tab.count(css(".box.unlit")) == 11 and tab.texts(css(".swept")) == ["0"]
+  expect tab.count(css(".box.unlit")) == 11 and tab.texts(css(".score")) == ["0"]
+}
+
+test "driving straight through the opening scores a box, a ring and the rest of a streak" {
+  tab = started()
+  hold(tab, "right", 3s)
+
+  // temp is 100, ping is (100 + 200 for the ring) × 2, and pong is 100 × 3.
+  expect tab.texts(css(".listing code")) == ["free(temp)", "free(ping)", "free(pong)"]
+  expect tab.texts(css(".score")) == ["1,000"] and tab.texts(css(".streak dd")) == ["×4"]
+  expect tab.is_visible("5 to go")
+  hold(tab, "space", 2500ms)
+  expect tab.texts(css(".streak dd")) == ["×1"]
+
+  tab.set_frame_rate(20)
+  wait(80s)
+  expect tab.texts(css(".total b")) == ["1,000"]
+  expect tab.texts(css(".results dd")) == ["1", "3", "1", "3"]
+}
+
+test "the best score is kept, and only a higher one replaces it" {
+  tab = started()
+  crash_into_tea(tab)
+  expect tab.is_visible("New best!") and tab.texts(css(".best")) == ["100"]
+  tab.click("Sweep again")
+  crash_into_tea(tab)
+  expect tab.is_visible("Segmentation fault") and not tab.is_visible("New best!")
+  tab.reload()
+  expect tab.texts(css(".best")) == ["100"]
+}
+
+test "a brake that's held through a crash doesn't skip the report" {
+  tab = started()
+  hold(tab, "up", 1500ms)
+  tab.key_down("space")
+  expect tab.is_visible("Segmentation fault") and not tab.is_focused("Sweep again")
+  wait(1s)
+  tab.key_repeat("space")
+  tab.key_up("space")
+  expect tab.is_visible("Segmentation fault")
+  tab.press("space")
+  expect not tab.is_visible("Segmentation fault")
 }

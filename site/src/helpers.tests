@@ -28,10 +28,10 @@ pub fn position_of(tab: BrowserTab, selector: Str) -> Vector {
 }
 
 // Holds the pointer on a place until the sweeper has had time to stop there.
-pub fn drive_to(tab: BrowserTab, x: F64, y: F64, time: Duration = 2s) {
+pub fn drive_to(tab: BrowserTab, x: F64, y: F64) {
   tab.point_at(css(".stage svg"), x, y)
   tab.pointer_down()
-  wait(time)
+  wait(2s)
   tab.pointer_up()
 }
 

@@ -15,7 +15,7 @@ pub fn record(event: Event) {
     :ran(:allocate(_, _, _), code, _) => add(:allocate, code)
     :ran(:link(_, _), code, _) => add(:link, code)
     :ran(:unlink(_), code, _) => add(:unlink, code)
-    :swept(_, name) => add(:free, "free({name})")
+    :swept(_, name, _) => add(:free, "free({name})")
     :promoted(level) => add(:comment, "// ./{level.app.name}")
   }
 }

@@ -2,6 +2,7 @@
 import ./input
 import ./listing
 import ./rules/game { Game }
+import ./saved
 
 // A gap between frames counts as this many milliseconds at most, so that a stall can't carry the
 // sweeper into a box.
@@ -11,6 +12,7 @@ pub type Phase = title | playing | over
 
 pub var phase = Phase.title
 pub var game = new_game()
+pub var is_new_best = false
 
 // Whether the floor gives away which boxes are garbage.
 pub live is_revealed = @phase != :playing
@@ -35,6 +37,7 @@ task play {
     last_frame = now
   }
 
+  @is_new_best = saved.submit_score(@game.score.points)
   @phase = :over
 }
 

@@ -6,6 +6,8 @@ import ./memory { Memory, Statement }
 import ./opening
 import ./pressure { Pressure }
 import ./program
+import ./rings
+import ./score { Award, Score, Style }
 import ./sweeper { Controls, Sweeper }
 
 // The player gets this many seconds to read the floor before the program starts.
@@ -16,14 +18,14 @@ pub type Ending = crashed(space: Space, chain: List<Arrow>) | out_of_memory
 // What happened in a frame, for the page to show and to sound.
 pub type Event =
   | ran(statement: Statement, code: Text, cut_arrow: Arrow?)
-  | swept(space: Space, name: Text)
+  | swept(space: Space, name: Text, award: Award)
   | promoted(level: Level)
 
 pub type Game {
   pub readonly memory: Memory,
   pub readonly sweeper: Sweeper = Sweeper { position: opening.start },
   pub readonly level: Level = levels.numbered(1),
-  pub readonly swept: Int = 0,
+  pub readonly score: Score = Score(),
   pub readonly swept_in_level: Int = 0,
   pub readonly pressure: Pressure = Pressure(),
   pub readonly ending: Ending? = none,
@@ -44,6 +46,7 @@ pub fn Game.advance(edit self, controls: Controls, seconds: F64) -> List<Event> 
   var events = List<Event>()
   if @ending is not none { return events }
   @sweeper.drive(controls, seconds)
+  @score.pass_time(seconds)
 
   // The spaces are further apart than the sweeper is wide, so it touches one box at most. It sweeps
   // before the program moves, so that a box is judged by the arrows that the player could see.
@@ -60,21 +63,27 @@ fn Game.sweep(edit self, space: Space, edit events: List<Event>) {
 
   // The run ends if the box is live, and only then.
   claim (@ending is not none) == (old @memory).is_live(space)
-  claim if (old @memory).is_garbage(space) { @memory.free.has(space) and @swept == old @swept + 1 }
+  claim if (old @memory).is_garbage(space) {
+    @memory.free.has(space) and @score.boxes == old @score.boxes + 1
+  }
 
   name = @memory.name_of(:box(space))
+  style = Style {
+    breaks_ring: rings.is_in_ring(@memory.arrows, space),
+    is_drifting: @sweeper.is_drifting(),
+  }
+
   match @memory.sweep(space) {
     :nothing_there => {}
     :needed(chain) => @ending = :crashed(space, chain)
     :collected => {
-      events.push(:swept(space, name))
+      events.push(:swept(space, name, @score.add_box(style)))
       @count_toward_quota(edit events)
     }
   }
 }
 
 fn Game.count_toward_quota(edit self, edit events: List<Event>) {
-  @swept += 1
   @swept_in_level += 1
   if @swept_in_level < @level.quota { return }
   @level = levels.numbered(@level.number + 1)

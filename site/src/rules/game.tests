@@ -51,5 +51,5 @@ test "a sweeper that's left parked is never hit, and the program runs out of mem
   var game = Game(each(0..3))
   game.sweeper = Sweeper { position: each(opening.start, Vector { x: 455.0, y: 325.0 }) }
   _ = game.idle(90.0)
-  expect game.ending == :out_of_memory and game.swept == 0
+  expect game.ending == :out_of_memory and game.score.boxes == 0
 }

@@ -3,6 +3,11 @@
 dt { color: var(--dim); font-size: 0.7rem; font-weight: 600; letter-spacing: 0.12em; text-transform: uppercase; }
 dd { margin: 0; font: 700 1.6rem/1.25 var(--mono); white-space: nowrap; }
 
+.score { min-width: 5ch; }
+.best, .streak dd { color: var(--dim); }
+.streak.hot dd { color: var(--amber); }
+.streak dd { background: linear-gradient(var(--amber) 0 0) left bottom / calc(var(--left) * 100%) 3px no-repeat; }
+
 .memory { --fill: #dcae72; display: grid; flex: 1; grid-template-columns: auto 1fr; align-items: baseline; }
 .memory.low { --fill: var(--alarm); }
 .sum { font-size: 0.8rem; font-weight: 400; text-align: right; }

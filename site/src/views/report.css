@@ -20,4 +20,13 @@ code { padding: 0.1em 0.35em; border-radius: 4px; background: #c22743; color: #f
 .chain li { margin: 0; animation: appear 0.25s calc(var(--step) * 0.28s) backwards; }
 .chain b { color: #fff; }
 
+.total { display: flex; align-items: baseline; gap: 0.6rem; color: var(--dim); }
+.total b { color: #fff; font: 700 2.2rem/1 var(--mono); }
+.total mark { background: none; color: var(--amber); font-weight: 700; }
+
+.results { display: block; margin: 0; }
+.results div { display: flex; justify-content: space-between; padding: 0.35rem 0; border-top: 1px solid #262e45; }
+.results dt { color: var(--dim); }
+.results dd { margin: 0; font: 700 1rem var(--mono); }
+
 @keyframes appear { from { opacity: 0.15; } }

@@ -3,7 +3,15 @@ import ../rules/arrows { Arrow, Space }
 import ../rules/game { Game }
 import ../rules/memory { Memory }
 
-pub view Report(game: Game, on.restart) {
+pub view Report(game: Game, is_new_best: Bool, on.restart) {
+  // Space is the brake, so the button mustn't take the focus while the player is still stamping on
+  // it.
+  var is_settled = false
+  task settle {
+    await sleep(800ms)
+    @is_settled = true
+  }
+
   <section class="report" aria-label="How the run ended">
     <div class="cause" role="alert">
       match game.ending {
@@ -12,8 +20,22 @@ pub view Report(game: Game, on.restart) {
         none => {}
       }
     </div>
-    <button class="primary" autofocus on.click={on.restart()}>"Sweep again"</button>
+    <Results game={game} is_new_best={is_new_best}/>
+    <button class="primary" autofocus={@is_settled} on.click={on.restart()}>"Sweep again"</button>
   </section>
+}
+
+view Results(game: Game, is_new_best: Bool) {
+  <p class="total">
+    <b>{game.score.points.with_commas()}</b>
+    if is_new_best { <mark>"New best!"</mark> } else { " points" }
+  </p>
+  <dl class="results">
+    <div><dt>"Level reached"</dt><dd>{game.level.number}</dd></div>
+    <div><dt>"Boxes swept"</dt><dd>{game.score.boxes}</dd></div>
+    <div><dt>"Rings broken"</dt><dd>{game.score.rings}</dd></div>
+    <div><dt>"Longest streak"</dt><dd>{game.score.longest_streak}</dd></div>
+  </dl>
 }
 
 view OutOfMemory(memory: Memory) {
