@@ -3,12 +3,16 @@ import ./helpers { box_names, crash_into_tea, hold, position_of, started }
 
 with test_tabs
 
-test "a run opens with three roots and eleven boxes, and gives nothing away" {
+test "a run opens with three roots and eleven boxes, and a mark that soon fades" {
   tab = started()
   expect tab.texts(css(".root .name")) == ["stack", "globals", "threads"]
   expect box_names(tab).join(" ") == "cart page user tea font log echo job temp ping pong"
-  expect (tab.count(css(".box.unlit")), tab.count(css(".arrow.unlit"))) == (11, 11)
+  expect tab.texts(css(".box.garbage .name")) == ["echo", "temp", "ping", "pong"]
+  expect (tab.count(css(".arrow.live")), tab.count(css(".arrow.garbage"))) == (7, 4)
   expect tab.is_visible("11 used + 21 free = 32") and tab.count(css(".cells .used")) == 11
+  wait(4100ms)
+  expect tab.count(css(".box.unlit")) == tab.count(css(".box"))
+  expect tab.count(css(".arrow.unlit")) == tab.count(css(".arrow"))
 }
 
 test "sweeping a box frees its space" {
@@ -37,7 +41,8 @@ test "the next run starts afresh" {
   tab = started()
   crash_into_tea(tab)
   tab.click("Sweep again")
-  expect tab.count(css(".box.unlit")) == 11 and tab.texts(css(".score")) == ["0"]
+  expect box_names(tab).size == 11 and tab.count(css(".needed, .struck")) == 0
+  expect tab.texts(css(".score")) == ["0"]
 }
 
 test "driving straight through the opening scores a box, a ring and the rest of a streak" {

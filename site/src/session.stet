@@ -8,23 +8,35 @@ import ./saved
 // sweeper into a box.
 const longest_frame = 50.0
 
-pub type Phase = title | playing | over
+pub type Phase = title | playing | paused | over
 
 pub var phase = Phase.title
 pub var game = new_game()
 pub var is_new_best = false
 
 // Whether the floor gives away which boxes are garbage.
-pub live is_revealed = @phase != :playing
+pub live is_revealed = @phase is :title | :over or @game.marks.is_showing()
 
 fn new_game() -> Game { Game(Random.below(1 << 32)) }
 
 pub fn start() {
+  if @phase == :paused { _ = saved.submit_score(@game.score.points) }
   @game = new_game()
   listing.clear()
   @phase = :playing
   input.release_all()
 }
+
+pub fn pause() {
+  if @phase == :playing { @phase = :paused }
+  input.release_all()
+}
+
+pub fn resume() {
+  if @phase == :paused { @phase = :playing }
+}
+
+pub fn mark() { _ = @game.mark() }
 
 task play {
   run while @phase == :playing
@@ -41,10 +53,10 @@ task play {
   @phase = :over
 }
 
-// A key that's let go in another window is never reported.
-task notice_leaving {
+// The run waits for a player who has gone to another window or tab.
+task pause_on_leaving {
   loop {
-    await Window.wait_for(["blur"])
-    input.release_all()
+    await Window.wait_for(["blur", "visibilitychange"])
+    pause()
   }
 }

@@ -2,6 +2,7 @@
 import random { Rng }
 import ./arrows { Arrow, Space, is_chain }
 import ./levels { Level }
+import ./marks { Marks }
 import ./memory { Memory, Statement }
 import ./opening
 import ./pressure { Pressure }
@@ -9,9 +10,6 @@ import ./program
 import ./rings
 import ./score { Award, Score, Style }
 import ./sweeper { Controls, Sweeper }
-
-// The player gets this many seconds to read the floor before the program starts.
-const head_start = 4.0
 
 pub type Ending = crashed(space: Space, chain: List<Arrow>) | out_of_memory
 
@@ -28,9 +26,10 @@ pub type Game {
   pub readonly score: Score = Score(),
   pub readonly swept_in_level: Int = 0,
   pub readonly pressure: Pressure = Pressure(),
+  pub readonly marks: Marks = Marks(),
   pub readonly ending: Ending? = none,
   rng: Rng,
-  until_statement: F64 = head_start,
+  until_statement: F64 = 0.0,
 }
   // A crash always comes with a chain that really leads from a root to the box.
   claim if @ending is some(:crashed(space, chain)) { is_chain(@memory.arrows, chain, space) }
@@ -47,6 +46,7 @@ pub fn Game.advance(edit self, controls: Controls, seconds: F64) -> List<Event> 
   if @ending is not none { return events }
   @sweeper.drive(controls, seconds)
   @score.pass_time(seconds)
+  @marks.pass_time(seconds)
 
   // The spaces are further apart than the sweeper is wide, so it touches one box at most. It sweeps
   // before the program moves, so that a box is judged by the arrows that the player could see.
@@ -54,9 +54,12 @@ pub fn Game.advance(edit self, controls: Controls, seconds: F64) -> List<Event> 
     @sweep(space, edit events)
   }
 
-  if @ending is none { @run_program(seconds, edit events) }
+  if @ending is none and not @marks.is_showing() { @run_program(seconds, edit events) }
   events
 }
+
+// Returns false if there's no mark to spend just now.
+pub fn Game.mark(edit self) -> Bool { @ending is none and @marks.spend() }
 
 fn Game.sweep(edit self, space: Space, edit events: List<Event>) {
   proved require @ending is none
@@ -88,6 +91,7 @@ fn Game.count_toward_quota(edit self, edit events: List<Event>) {
   if @swept_in_level < @level.quota { return }
   @level = levels.numbered(@level.number + 1)
   @swept_in_level = 0
+  @marks.earn()
   events.push(:promoted(@level))
 }
 

@@ -39,12 +39,12 @@ test "a statement reads as it would in a program" {
   expect code_for(memory, :unlink(cart)) == "cart.ref = null"
 }
 
-test "the eighth box swept starts the second level" {
+test "the eighth box swept starts the second level, and earns a mark" {
   var game = Game(1)
   game.swept_in_level = 6
   expect game.visit(space_at(2, 3)).size == 1 and game.level.number == 1
   expect game.visit(space_at(4, 3)).last() == :promoted(levels.numbered(2))
-  expect (game.level.number, game.swept_in_level) == (2, 0)
+  expect (game.level.number, game.swept_in_level) == (2, 0) and game.marks.left == 3
 }
 
 test "a sweeper that's left parked is never hit, and the program runs out of memory" {

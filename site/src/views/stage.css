@@ -10,17 +10,20 @@ svg {
 
 .target { fill: none; stroke: var(--amber); stroke-width: 3; stroke-dasharray: 6 5; }
 
-.alarm {
+.notice {
   position: absolute;
   bottom: 0.4rem;
   padding: 0.4rem 1.1rem;
   border-radius: 2rem;
-  background: #c22743;
   color: #fff;
   font: 1rem var(--mono);
   white-space: nowrap;
   pointer-events: none;
 }
+
+.marking { background: #222a40; }
+.marking b { color: var(--live); }
+.alarm { background: #c22743; }
 
 .stage:has(.alarm) :global(.curb) { animation: alarm 0.5s infinite alternate; }
 

@@ -42,8 +42,10 @@ pub view Stage() {
       <Truck sweeper={session.game.sweeper} is_running={@is_playing}/>
       <Roots/>
     </svg>
-    if @is_playing and pressure.is_in_the_red(session.game.memory.boxes.size) {
-      <p class="alarm">
+    if @is_playing and session.game.marks.is_showing() {
+      <p class="notice marking"><b>"Green is live."</b> " Sweep the gray!"</p>
+    } else if @is_playing and pressure.is_in_the_red(session.game.memory.boxes.size) {
+      <p class="notice alarm">
         <span role="alert">"Running out of memory! "</span>
         <b>"{session.game.pressure.seconds_left.to_fixed(1)} s"</b>
       </p>

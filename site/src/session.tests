@@ -1,0 +1,73 @@
+import test_tabs { BrowserTab, css, open_tab, wait }
+import ./helpers { hold, position_of, started }
+
+with test_tabs
+
+fn lines_run(tab: BrowserTab) -> Int { tab.count(css(".listing li")) }
+fn is_marking(tab: BrowserTab) -> Bool { tab.count(css(".box.live")) > 0 }
+
+test "a mark lights the live boxes and stops the program for three seconds" {
+  tab = started()
+  wait(5s)
+  expect not is_marking(tab) and lines_run(tab) == 1
+  tab.press("m")
+  wait(2900ms)
+  expect is_marking(tab) and lines_run(tab) == 1
+  wait(1500ms)
+  expect not is_marking(tab) and lines_run(tab) == 2
+}
+
+test "a mark isn't wasted by a second press, and they run out" {
+  tab = started()
+  tab.press("m")
+  wait(5s)
+  tab.click("Mark, 2 left")
+  tab.press("m")
+  wait(4s)
+  tab.click("Mark, 1 left")
+  wait(4s)
+  tab.press("m")
+  expect tab.is_disabled("Mark, 0 left") and not is_marking(tab)
+}
+
+test "nothing moves during a pause" {
+  (pause_key, resume_key) = each(("p", "p"), ("escape", "escape"), ("p", "enter"))
+  tab = started()
+  hold(tab, "right", 500ms)
+  tab.press(pause_key)
+  place = position_of(tab, ".sweeper")
+  wait(1m)
+  expect tab.is_visible("Paused") and position_of(tab, ".sweeper") == place
+  tab.press(resume_key)
+  wait(200ms)
+  expect not tab.is_visible("Paused") and lines_run(tab) == 0
+  expect 10.0 < position_of(tab, ".sweeper").x - place.x < 50.0
+}
+
+test "leaving the tab pauses the run, and lets go of the keys" {
+  tab = started()
+  tab.key_down("up")
+  tab.hide()
+  tab.show()
+  tab.click("Keep sweeping")
+  wait(2s)
+  expect position_of(tab, ".sweeper").y == 520.0
+}
+
+test "a paused run can be started over, and keeps the score that it had as a best" {
+  tab = started()
+  hold(tab, "right", 1400ms)
+  tab.click("Pause")
+  tab.click("Start over")
+  expect tab.texts(css(".score")) == ["0"] and tab.texts(css(".best")) == ["100"]
+  expect lines_run(tab) == 0
+  hold(tab, "right", 1400ms)
+  expect tab.texts(css(".score")) == ["100"]
+}
+
+test "no string of presses breaks the page" {
+  set_time_limit(120s)
+  tab = open_tab("/")
+  tab.set_frame_rate(10)
+  tab.run_random_steps(60)
+}

@@ -1,0 +1,35 @@
+// The buttons above the floor.
+import icons { Icon }
+import widgets/tooltips { Tooltips }
+import ../rules/marks { most_marks }
+import ../session
+
+pub view Toolbar() {
+  live marks = session.game.marks
+  live is_playing = session.phase == :playing
+
+  // The focus goes back to the page after a press, since a disabled button would swallow its keys.
+  <div class="toolbar" on.click={if session.phase == :playing { Window.focus("game") }}>
+    <button
+      aria-label="Mark, {@marks.left} left"
+      data-tip="Stop the program, and light up the live boxes"
+      data-tip-keys="M"
+      disabled={not @is_playing or not @marks.can_spend()}
+      on.click={session.mark()}
+    >
+      "Mark"
+      for i in 0..most_marks { <span class="pip" class.full={i < @marks.left}></span> }
+    </button>
+    <button
+      class="icon"
+      aria-label="Pause"
+      data-tip="Pause"
+      data-tip-keys="P"
+      disabled={not @is_playing}
+      on.click={session.pause()}
+    >
+      <Icon name={icons.pause}/>
+    </button>
+  </div>
+  <Tooltips/>
+}
