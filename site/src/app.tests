@@ -57,7 +57,7 @@ test "driving straight through the opening scores a box, a ring and the rest of 
   expect tab.texts(css(".streak dd")) == ["×1"]
 
   tab.set_frame_rate(20)
-  wait(80s)
+  wait(100s)
   expect tab.texts(css(".total b")) == ["1,000"]
   expect tab.texts(css(".results dd")) == ["1", "3", "1", "3"]
 }

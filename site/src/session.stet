@@ -1,27 +1,32 @@
 // The run that's on the screen, and the loop that moves it on.
 import ./input
 import ./listing
+import ./rules/autopilot
 import ./rules/game { Game }
+import ./rules/sweeper { Controls }
 import ./saved
 
 // A gap between frames counts as this many milliseconds at most, so that a stall can't carry the
 // sweeper into a box.
 const longest_frame = 50.0
 
+// The demo starts where the program is busy enough to be worth watching.
+const demo_level = 9
+
 pub type Phase = title | playing | paused | over
 
 pub var phase = Phase.title
-pub var game = new_game()
+pub var game = new_game(demo_level)
 pub var is_new_best = false
 
 // Whether the floor gives away which boxes are garbage.
 pub live is_revealed = @phase is :title | :over or @game.marks.is_showing()
 
-fn new_game() -> Game { Game(Random.below(1 << 32)) }
+fn new_game(first_level: Int) -> Game { Game(Random.below(1 << 32), first_level: first_level) }
 
 pub fn start() {
   if @phase == :paused { _ = saved.submit_score(@game.score.points) }
-  @game = new_game()
+  @game = new_game(1)
   listing.clear()
   @phase = :playing
   input.release_all()
@@ -41,16 +46,37 @@ pub fn mark() { _ = @game.mark() }
 task play {
   run while @phase == :playing
 
+  await play_to_the_end()
+  @is_new_best = saved.submit_score(@game.score.points)
+  @phase = :over
+}
+
+task demonstrate {
+  run while @phase == :title
+
+  if Window.matches_media("(prefers-reduced-motion: reduce)") { return }
+  loop {
+    await play_to_the_end()
+    @game = new_game(demo_level)
+  }
+}
+
+fn play_to_the_end() {
   var last_frame = await Window.next_frame()
   while @game.ending is none {
     now = await Window.next_frame()
     seconds = min(now - last_frame, longest_frame) / 1000.0
-    for event in @game.advance(input.controls_for(@game.sweeper), seconds) { listing.record(event) }
+    for event in @game.advance(controls(), seconds) { listing.record(event) }
     last_frame = now
   }
+}
 
-  @is_new_best = saved.submit_score(@game.score.points)
-  @phase = :over
+fn controls() -> Controls {
+  if @phase == :title {
+    autopilot.controls_for(@game.sweeper, @game.memory)
+  } else {
+    input.controls_for(@game.sweeper)
+  }
 }
 
 // The run waits for a player who has gone to another window or tab.

@@ -71,3 +71,13 @@ test "no string of presses breaks the page" {
   tab.set_frame_rate(10)
   tab.run_random_steps(60)
 }
+
+test "the demo sweeps by itself, and leaves nothing behind for a real run" {
+  tab = open_tab("/")
+  wait(5s)
+  expect tab.texts(css(".score")) != ["0"] and is_marking(tab)
+  tab.click("Start sweeping")
+  expect tab.texts(css(".score")) == ["0"] and tab.texts(css(".best")) == ["0"]
+  wait(1s)
+  expect position_of(tab, ".sweeper").x == 110.0 and lines_run(tab) == 0
+}

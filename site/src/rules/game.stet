@@ -11,6 +11,10 @@ import ./rings
 import ./score { Award, Score, Style }
 import ./sweeper { Controls, Sweeper }
 
+// While the floor is clean, the program runs this much faster, so that a quick player isn't kept
+// waiting.
+const hurry = 3.0
+
 pub type Ending = crashed(space: Space, chain: List<Arrow>) | out_of_memory
 
 // What happened in a frame, for the page to show and to sound.
@@ -22,7 +26,7 @@ pub type Event =
 pub type Game {
   pub readonly memory: Memory,
   pub readonly sweeper: Sweeper = Sweeper { position: opening.start },
-  pub readonly level: Level = levels.numbered(1),
+  pub readonly level: Level,
   pub readonly score: Score = Score(),
   pub readonly swept_in_level: Int = 0,
   pub readonly pressure: Pressure = Pressure(),
@@ -35,8 +39,12 @@ pub type Game {
   claim if @ending is some(:crashed(space, chain)) { is_chain(@memory.arrows, chain, space) }
   claim if @ending is some(:out_of_memory) { @memory.boxes.size >= pressure.red_line }
 
-pub fn Game.new(seed: Int) -> Game {
-  Game { memory: opening.first_memory(), rng: random.new(seed) }
+pub fn Game.new(seed: Int, first_level: Int = 1) -> Game {
+  Game {
+    memory: opening.first_memory(),
+    level: levels.numbered(first_level),
+    rng: random.new(seed),
+  }
 }
 
 pub fn Game.advance(edit self, controls: Controls, seconds: F64) -> List<Event> {
@@ -103,7 +111,7 @@ fn Game.run_program(edit self, seconds: F64, edit events: List<Event>) {
     return
   }
 
-  @until_statement -= seconds
+  @until_statement -= if @memory.garbage().is_empty() { seconds * hurry } else { seconds }
   if @until_statement > 0.0 { return }
   @until_statement += @level.beat
 

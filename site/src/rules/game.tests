@@ -25,10 +25,17 @@ test "the sweeper has to touch a live box to crash" {
   expect game.ending is some(:crashed(space, chain)) and space == space_at(2, 1) and chain.size == 3
 }
 
-test "the first program runs a statement every second and a half" {
+test "the first program runs a statement every 1.8 seconds" {
   var game = Game(each(0..3))
   expect game.idle(3.9).is_empty()
-  expect game.idle(15.0).count(event => event is :ran(_, _, _)) == 10
+  expect game.idle(18.0).count(event => event is :ran(_, _, _)) == 10
+}
+
+test "the program hurries once the floor is clean" {
+  var game = Game(1)
+  _ = game.idle(4.1)
+  for space in game.memory.garbage() { _ = game.memory.sweep(space) }
+  expect game.idle(0.7).size == 1
 }
 
 test "a statement reads as it would in a program" {

@@ -16,18 +16,18 @@ pub fn numbered(number: Int) -> Level {
   require number >= 1
 
   app = App.all[min(number, App.all.size) - 1]
-  beat = 0.4 + 1.1 * (0.84).powi(number - 1)
+  beat = 0.3 + 1.5 * (0.84).powi(number - 1)
   Level { number, app, habits: habits_of(app), beat, quota: min(6 + 2 * number, 16) }
 }
 
 table habits_of(app: App) -> Habits {
   :todo_list  => Habits { live_boxes: 9, does_branch: false }
   :file_tree  => Habits { live_boxes: 11, moving: 0.15 }
-  :playlist   => Habits { live_boxes: 11, rings: 1.5 }
-  :web_cache  => Habits { live_boxes: 12, rings: 0.2, sharing: 0.6, moving: 0.4 }
-  :production => Habits { live_boxes: 13, rings: 0.5, sharing: 0.3, moving: 0.3 }
+  :playlist   => Habits { live_boxes: 11, rings: 3.0 }
+  :web_cache  => Habits { live_boxes: 12, rings: 0.4, sharing: 0.6, moving: 0.4 }
+  :production => Habits { live_boxes: 13, rings: 1.0, sharing: 0.25, moving: 0.2 }
 }
 
-expect numbered(1).app == :todo_list and numbered(1).quota == 8 and numbered(1).beat == 1.5
+expect numbered(1).app == :todo_list and numbered(1).quota == 8 and numbered(1).beat == 1.8
 expect numbered(5).app == :production and numbered(50).app == :production
-expect 0.4 <= numbered(50).beat < numbered(6).beat < numbered(5).beat
+expect 0.3 <= numbered(50).beat < numbered(6).beat < numbered(5).beat

@@ -43,7 +43,7 @@ pub fn propose(edit rng: Rng, memory: Memory, habits: Habits, sweeper: Sweeper) 
     options = match Move.all[at] {
       :grow => ways_to_grow(memory, habits, sweeper, unused_name(edit rng, memory))
       :drop => ways_to_drop(memory)
-      :close_ring => ways_to_close_ring(memory)
+      :close_ring => ways_to_close_ring(memory, if rng.chance(0.1) { 2 } else { 3 })
       :share => ways_to_share(memory)
       :bluff => ways_to_bluff(memory)
       :swing => ways_to_swing(memory)
@@ -95,7 +95,7 @@ fn appeal_of(memory: Memory, pointer: Pointer) -> F64 {
   match (pointer.holder, pointer.field) {
     (:root(_), :next) => 2.0
     (:root(_), :ref) => -0.5
-    else => 0.12 * F64(tracing.chain_to(memory.chains, pointer.holder).size)
+    else => 0.25 * F64(tracing.chain_to(memory.chains, pointer.holder).size)
   }
 }
 
@@ -109,11 +109,11 @@ fn ways_to_drop(memory: Memory) -> List<Option> {
   })
 }
 
-fn ways_to_close_ring(memory: Memory) -> List<Option> {
+fn ways_to_close_ring(memory: Memory, fewest_boxes: Int) -> List<Option> {
   links_from(memory, spare_pointers(memory), (holder, space) => {
     chain = tracing.chain_to(memory.chains, holder)
     chain.find_where(arrow => arrow.to == space) is some(at)
-      and chain.size - at >= 3
+      and chain.size - at >= fewest_boxes
       and not rings.is_in_ring(memory.arrows, space)
   })
 }

@@ -39,10 +39,12 @@ pub view Stage() {
       if @is_playing and input.target is some(target) {
         <circle class="target" r="14" transform={translate(target)}/>
       }
-      <Truck sweeper={session.game.sweeper} is_running={@is_playing}/>
+      <Truck sweeper={session.game.sweeper} is_running={session.phase is :title | :playing}/>
       <Roots/>
     </svg>
-    if @is_playing and session.game.marks.is_showing() {
+    if session.phase == :title {
+      <p class="notice">"Demo: the autopilot is driving"</p>
+    } else if @is_playing and session.game.marks.is_showing() {
       <p class="notice marking"><b>"Green is live."</b> " Sweep the gray!"</p>
     } else if @is_playing and pressure.is_in_the_red(session.game.memory.boxes.size) {
       <p class="notice alarm">

@@ -56,7 +56,7 @@ test "the arrows on the floor are the ones that the listing says were made" {
   opening_lines = opening_code.split(';').list().map(line => copy line)
   expect drawn_arrows(tab) == arrows_after(opening_lines)
 
-  wait(30s)
+  wait(35s)
   lines = tab.texts(css(".listing code"))
   expect lines.size == 18 and lines.any(line => line.ends_with("null"))
   expect drawn_arrows(tab) == arrows_after(opening_lines + lines)
@@ -81,7 +81,7 @@ fn reached_by(arrows: [Text]) -> List<Text> {
 test "a full floor is warned of, ends the run, and then shows which boxes were garbage" {
   tab = started()
   tab.set_frame_rate(20)
-  expect becomes_true(60s, () => tab.count(css(".alarm")) == 1)
+  expect becomes_true(90s, () => tab.count(css(".alarm")) == 1)
   expect tab.is_visible("28 used + 4 free = 32")
   wait(7s)
   expect not tab.is_visible("Out of memory")

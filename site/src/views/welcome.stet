@@ -1,10 +1,24 @@
 // The first screen's words.
+import ./help { ControlList }
 
 pub view Welcome(on.start) {
   <section class="welcome" aria-label="How to play">
-    <p>
-      "You are the garbage collector. Sweep up every box that no chain of arrows reaches from a root."
-    </p>
+    <p class="lead">"You are the garbage collector, and your brakes aren't great."</p>
+    <ul>
+      <li class="live">
+        <b>"Live. "</b>
+        "A chain of arrows reaches it from a root. Touch it, and the program crashes."
+      </li>
+      <li class="garbage">
+        <b>"Garbage. "</b>
+        "No chain reaches it, even if its neighbors point at it. Sweep it before memory fills."
+      </li>
+      <li>
+        <b>"The catch. "</b>
+        "Once you're driving, they all look like this. Follow the arrows."
+      </li>
+    </ul>
     <button class="primary" autofocus on.click={on.start()}>"Start sweeping"</button>
+    <ControlList/>
   </section>
 }
