@@ -35,3 +35,9 @@ h1 em { color: var(--amber); }
 
 button.primary { min-height: 2.9rem; border: 0; background: var(--amber); color: #221700; font-size: 1.05rem; font-weight: 700; }
 button.primary:hover { background: #ffd666; }
+
+/* The walls light up with the notice under the floor, for a player whose eyes are on the road. */
+.stage:has(.alarm) .curb { animation: alarm 0.5s infinite alternate; }
+.stage:has(.promotion) .curb { stroke: var(--amber); }
+
+@keyframes alarm { to { stroke: var(--alarm); } }

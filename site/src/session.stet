@@ -1,4 +1,5 @@
 // The run that's on the screen, and the loop that moves it on.
+import ./effects
 import ./input
 import ./listing
 import ./rules/autopilot
@@ -28,6 +29,7 @@ pub fn start() {
   if @phase == :paused { _ = saved.submit_score(@game.score.points) }
   @game = new_game(1)
   listing.clear()
+  effects.clear()
   @phase = :playing
   input.release_all()
 }
@@ -58,6 +60,7 @@ task demonstrate {
   loop {
     await play_to_the_end()
     @game = new_game(demo_level)
+    effects.clear()
   }
 }
 
@@ -66,7 +69,12 @@ fn play_to_the_end() {
   while @game.ending is none {
     now = await Window.next_frame()
     seconds = min(now - last_frame, longest_frame) / 1000.0
-    for event in @game.advance(controls(), seconds) { listing.record(event) }
+    for event in @game.advance(controls(), seconds) {
+      listing.record(event)
+      effects.record(event, @game.sweeper)
+    }
+
+    effects.follow(@game.sweeper, seconds)
     last_frame = now
   }
 }

@@ -10,25 +10,6 @@ svg {
 
 .target { fill: none; stroke: var(--amber); stroke-width: 3; stroke-dasharray: 6 5; }
 
-.notice {
-  position: absolute;
-  bottom: 0.4rem;
-  padding: 0.4rem 1.1rem;
-  border-radius: 2rem;
-  background: #222a40;
-  color: #fff;
-  font: 1rem var(--mono);
-  white-space: nowrap;
-  pointer-events: none;
-}
-
-.marking b { color: var(--live); }
-.alarm { background: #c22743; }
-
-.stage:has(.alarm) :global(.curb) { animation: alarm 0.5s infinite alternate; }
-
-@keyframes alarm { to { stroke: var(--alarm); } }
-
 @media (prefers-reduced-motion: no-preference) {
   .crashed svg { animation: shake 0.4s; }
 }

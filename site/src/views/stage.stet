@@ -3,11 +3,12 @@ import ../input
 import ../rules/arrows { all_spaces }
 import ../rules/floor
 import ../rules/lighting
-import ../rules/pressure
 import ../rules/vector { Vector }
 import ../session
 import ./boxes { ArrowLine, Crate }
 import ./drawing { translate }
+import ./flourishes { InTheAir, OnTheGround }
+import ./notice { Notice }
 import ./scenery { Ground, Roots }
 import ./truck { Truck }
 
@@ -35,23 +36,16 @@ pub view Stage() {
       on.pointercancel={input.aim_at(none)}
     >
       <Ground/>
+      <OnTheGround/>
       <Contents/>
       if @is_playing and input.target is some(target) {
         <circle class="target" r="14" transform={translate(target)}/>
       }
       <Truck sweeper={session.game.sweeper} is_running={session.phase is :title | :playing}/>
       <Roots/>
+      <InTheAir/>
     </svg>
-    if session.phase == :title {
-      <p class="notice">"Demo: the autopilot is driving"</p>
-    } else if @is_playing and session.game.marks.is_showing() {
-      <p class="notice marking"><b>"Green is live."</b> " Sweep the gray!"</p>
-    } else if @is_playing and pressure.is_in_the_red(session.game.memory.boxes.size) {
-      <p class="notice alarm">
-        <span role="alert">"Running out of memory! "</span>
-        <b>"{session.game.pressure.seconds_left.to_fixed(1)} s"</b>
-      </p>
-    }
+    <Notice/>
   </div>
 }
 

@@ -1,20 +1,15 @@
 // The sweeper, seen from above.
+import ../rules/floor
 import ../rules/sweeper { Sweeper }
 import ./drawing { place }
 
 pub view Truck(sweeper: Sweeper, is_running: Bool) {
+  <Headlights sweeper={sweeper}/>
   <g
     class="sweeper"
     class.running={is_running}
     transform={place(sweeper.position, sweeper.heading)}
   >
-    <defs>
-      <linearGradient id="beam">
-        <stop offset="0" stop-color="#fff3c4" stop-opacity="0.22"/>
-        <stop offset="1" stop-color="#fff3c4" stop-opacity="0"/>
-      </linearGradient>
-    </defs>
-    <path fill="url(#beam)" d="M 24 -14 L 190 -70 V 70 L 24 14 Z"/>
     <rect class="shadow" x="-40" y="-29" width="68" height="58" rx="14"/>
     <g transform="translate(18 -19)"><Broom/></g>
     <g transform="translate(18 19) scale(1 -1)"><Broom/></g>
@@ -25,6 +20,23 @@ pub view Truck(sweeper: Sweeper, is_running: Bool) {
     <path class="glass" d="M 14 -15 h 3 q 8 0 8 8 v 14 q 0 8 -8 8 h -3 z"/>
     <circle class="glow" cx="6" r="13"/>
     <circle class="beacon" cx="6" r="4.5"/>
+  </g>
+}
+
+view Headlights(sweeper: Sweeper) {
+  <defs>
+    <linearGradient id="beam">
+      <stop offset="0" stop-color="#fff3c4" stop-opacity="0.22"/>
+      <stop offset="1" stop-color="#fff3c4" stop-opacity="0"/>
+    </linearGradient>
+    <clipPath id="walls"><rect width={floor.width} height={floor.height} rx="24"/></clipPath>
+  </defs>
+  <g clip-path="url(#walls)">
+    <path
+      fill="url(#beam)"
+      transform={place(sweeper.position, sweeper.heading)}
+      d="M 24 -14 L 190 -70 V 70 L 24 14 Z"
+    />
   </g>
 }
 

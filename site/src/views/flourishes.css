@@ -1,0 +1,22 @@
+.wet { fill: none; stroke: #6cb6ff; stroke-opacity: 0.035; stroke-width: 58; stroke-linecap: round; stroke-linejoin: round; }
+.skid { fill: none; stroke: #05070d; stroke-width: 8; animation: fade 2.8s forwards; }
+
+.cut { fill: none; stroke: var(--alarm); stroke-width: 5; stroke-linecap: round; animation: fade 2.8s ease-in forwards; }
+.cut .gap { stroke-width: 3; stroke-dasharray: 2 9; }
+
+.crushed { fill: #dcae72; animation: crush 0.25s ease-in forwards; }
+.scrap { fill: #e6c08c; animation: scatter 0.6s ease-out forwards; }
+
+.award { animation: rise 1.2s ease-out forwards; }
+.award text { stroke: var(--night); stroke-width: 6; stroke-linejoin: round; paint-order: stroke; font-weight: 700; }
+.points { fill: #fff; font-size: 28px; }
+.bonus { fill: var(--amber); font-size: 21px; font-style: italic; }
+
+@keyframes fade { to { opacity: 0; } }
+@keyframes crush { to { translate: var(--x) var(--y); rotate: 120deg; scale: 0; } }
+@keyframes scatter { to { translate: var(--x) var(--y); rotate: 400deg; opacity: 0; } }
+@keyframes rise { 65% { opacity: 1; } to { translate: 0 -34px; opacity: 0; } }
+
+@media (prefers-reduced-motion: reduce) {
+  .crushed, .scrap { display: none; }
+}
