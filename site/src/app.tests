@@ -85,3 +85,11 @@ test "a brake that's held through a crash doesn't skip the report" {
   tab.press("space")
   expect not tab.is_visible("Segmentation fault")
 }
+
+test "sound can be turned off, and stays off" {
+  tab = open_tab("/")
+  expect tab.attribute("Sound", "aria-pressed") == "true"
+  tab.click("Sound")
+  tab.reload()
+  expect tab.attribute("Sound", "aria-pressed") == "false"
+}

@@ -2,8 +2,12 @@
 import storage
 
 live best = storage.slot("memory-sweeper.best", 0)
+live sound = storage.slot("memory-sweeper.sound", true)
 
 pub live best_score = @best.value
+pub live has_sound = @sound.value
+
+pub fn toggle_sound() { @sound.set(not @sound.value) }
 
 // Returns true if this is a new best.
 pub fn submit_score(points: Int) -> Bool {

@@ -4,8 +4,10 @@ import ./input
 import ./listing
 import ./rules/autopilot
 import ./rules/game { Game }
+import ./rules/pressure
 import ./rules/sweeper { Controls }
 import ./saved
+import ./sound
 
 // A gap between frames counts as this many milliseconds at most, so that a stall can't carry the
 // sweeper into a box.
@@ -22,6 +24,11 @@ pub var is_new_best = false
 
 // Whether the floor gives away which boxes are garbage.
 pub live is_revealed = @phase is :title | :over or @game.marks.is_showing()
+
+// Whether the player is on the clock to free some memory. A mark stops that clock.
+pub live is_running_out = @phase == :playing
+  and pressure.is_in_the_red(@game.memory.boxes.size)
+  and not @game.marks.is_showing()
 
 fn new_game(first_level: Int) -> Game { Game(Random.below(1 << 32), first_level: first_level) }
 
@@ -43,14 +50,26 @@ pub fn resume() {
   if @phase == :paused { @phase = :playing }
 }
 
-pub fn mark() { _ = @game.mark() }
+pub fn mark() {
+  if @game.mark() { sound.play_mark() }
+}
 
 task play {
   run while @phase == :playing
 
   await play_to_the_end()
+  if @game.ending is some(ending) { sound.play_ending(ending) }
   @is_new_best = saved.submit_score(@game.score.points)
   @phase = :over
+}
+
+task sound_the_alarm {
+  run while @is_running_out
+
+  loop {
+    sound.play_alarm()
+    await sleep(500ms)
+  }
 }
 
 task demonstrate {
@@ -72,6 +91,7 @@ fn play_to_the_end() {
     for event in @game.advance(controls(), seconds) {
       listing.record(event)
       effects.record(event, @game.sweeper)
+      if @phase == :playing { sound.play_event(event) }
     }
 
     effects.follow(@game.sweeper, seconds)

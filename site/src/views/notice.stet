@@ -1,6 +1,5 @@
 // The one line under the floor, which says whatever is most pressing.
 import ../effects
-import ../rules/pressure
 import ../session
 
 pub view Notice() {
@@ -10,7 +9,7 @@ pub view Notice() {
     <p class="notice">"Demo: the autopilot is driving"</p>
   } else if @is_playing and session.game.marks.is_showing() {
     <p class="notice marking"><b>"Green is live."</b> " Sweep the gray!"</p>
-  } else if @is_playing and pressure.is_in_the_red(session.game.memory.boxes.size) {
+  } else if session.is_running_out {
     <p class="notice alarm">
       <span role="alert">"Running out of memory! "</span>
       <b>"{session.game.pressure.seconds_left.to_fixed(1)} s"</b>

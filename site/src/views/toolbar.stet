@@ -2,6 +2,7 @@
 import icons { Icon }
 import widgets/tooltips { Tooltips }
 import ../rules/marks { most_marks }
+import ../saved
 import ../session
 
 pub view Toolbar() {
@@ -29,6 +30,15 @@ pub view Toolbar() {
       on.click={session.pause()}
     >
       <Icon name={icons.pause}/>
+    </button>
+    <button
+      class="icon"
+      aria-label="Sound"
+      aria-pressed={saved.has_sound}
+      data-tip="Sound"
+      on.click={saved.toggle_sound()}
+    >
+      <Icon name={if saved.has_sound { icons.volume_2 } else { icons.volume_x }}/>
     </button>
   </div>
   <Tooltips/>
