@@ -19,7 +19,7 @@ svg text { font-family: var(--mono); text-anchor: middle; dominant-baseline: cen
 
 main {
   display: grid;
-  grid-template: "title gauges" auto "panel stage" minmax(0, 1fr) / clamp(17rem, 23vw, 22rem) minmax(0, 1fr);
+  grid-template: "title gauges" auto "panel stage" minmax(0, 1fr) / clamp(18rem, 23vw, 22rem) minmax(0, 1fr);
   height: 100dvh;
   outline: none;
 }
@@ -41,3 +41,23 @@ button.primary:hover { background: #ffd666; }
 .stage:has(.promotion) .curb { stroke: var(--amber); }
 
 @keyframes alarm { to { stroke: var(--alarm); } }
+
+/* On a tall screen the panel goes under the floor, and gives up its room during a run. */
+@media (orientation: portrait) {
+  main { grid-template: "title" auto "gauges" auto "stage" minmax(0, 1fr) "panel" auto / minmax(0, 1fr); }
+  main > h1 { padding: 0.9rem 1rem 0.2rem; background: none; }
+  main > header { gap: 0.6rem; padding: 0.6rem 0.8rem 0; }
+  main > aside { max-height: 62dvh; padding: 0.8rem 1rem; }
+  main.phase-title > header, main:not(.phase-title) > h1 { display: none; }
+
+  /* The demo stays at full size, and plays on behind the first screen's words. */
+  main.phase-title > .stage { grid-row: stage / panel; grid-column: 1; }
+  main.phase-title > aside { z-index: 1; border-radius: 1rem 1rem 0 0; }
+}
+
+@media (orientation: landscape) and (max-height: 30rem) {
+  main { grid-template-columns: 14rem minmax(0, 1fr); }
+  main > h1 { padding: 0.6rem 0.8rem 0; font-size: 1.2rem; }
+  main > header { gap: 0.8rem; padding: 0.4rem 0.8rem 0; }
+  main > aside { padding: 0.4rem 0.8rem 0.8rem; }
+}

@@ -93,3 +93,11 @@ test "sound can be turned off, and stays off" {
   tab.reload()
   expect tab.attribute("Sound", "aria-pressed") == "false"
 }
+
+test "a run plays through to a crash with the sound on" {
+  set_time_limit(120s)
+  tab = open_tab("/")
+  tab.click("Start sweeping")
+  crash_into_tea(tab)
+  expect tab.is_visible("Segmentation fault") and tab.browser_messages() == []
+}

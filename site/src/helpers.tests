@@ -2,8 +2,10 @@
 import test_tabs { BrowserTab, css, open_tab, wait }
 import ./rules/vector { Vector }
 
+// The sound is off, since a test that makes any has to run in Chromium, which is far slower.
 pub fn started() -> BrowserTab {
   tab = open_tab("/")
+  tab.click("Sound")
   tab.click("Start sweeping")
   tab
 }

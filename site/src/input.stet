@@ -1,6 +1,7 @@
 // What the player is holding down, and the controls that it adds up to.
 import ./rules/sweeper { Controls, Sweeper }
 import ./rules/vector { Vector }
+import ./screen
 
 type Pedal = left | right | up | down | brake
 
@@ -16,8 +17,9 @@ table pedal_for(code: Str) -> Pedal? {
 
 var held_keys = Set<Text>()
 
-// Where on the floor the pointer is, while it's pressed.
-pub var target: Vector? = none
+// The mouse or the finger that's steering, and where on the floor it is.
+pub data HeldPointer { id: Int, place: Vector }
+pub var pointer: HeldPointer? = none
 
 pub fn press_key(event: KeyEvent) {
   if pedal_for(event.code) is none or event.ctrl or event.meta or event.alt { return }
@@ -27,18 +29,30 @@ pub fn press_key(event: KeyEvent) {
 
 pub fn release_key(event: KeyEvent) { _ = @held_keys.swap_remove(event.code) }
 
-pub fn aim_at(place: Vector?) { @target = place }
+// The newest finger steers, and any other is ignored.
+pub fn press_pointer(id: Int, place: Vector) { @pointer = HeldPointer { id, place } }
+
+pub fn move_pointer(id: Int, place: Vector) {
+  if @pointer?.id == id { @pointer = HeldPointer { id, place } }
+}
+
+pub fn release_pointer(id: Int) {
+  if @pointer?.id == id { @pointer = none }
+}
 
 pub fn release_all() {
   @held_keys = Set<Text>()
-  @target = none
+  @pointer = none
 }
 
 pub fn controls_for(sweeper: Sweeper) -> Controls {
-  steering = if @target is some(target) {
-    sweeper.steering_to(target)
+  steering = if @pointer is some(pointer) {
+    sweeper.steering_to(pointer.place)
   } else {
-    Vector { x: pressure(:right) - pressure(:left), y: pressure(:down) - pressure(:up) }
+    screen.oriented(Vector {
+      x: pressure(:right) - pressure(:left),
+      y: pressure(:down) - pressure(:up),
+    })
   }
 
   Controls { steering, is_braking: is_held(:brake) }

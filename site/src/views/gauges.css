@@ -16,3 +16,20 @@ dd { margin: 0; font: 700 1.6rem/1.25 var(--mono); white-space: nowrap; }
 .cells span { flex: 1; border-radius: 2px; background: #222a40; transition: background 0.2s; }
 .cells .red { background: #55202f; }
 .cells .used { background: var(--fill); }
+
+@media (max-width: 68rem) {
+  .record { display: none; }
+  .cells { gap: 1px; }
+  dd { font-size: 1.2rem; }
+}
+
+/* In a narrow header, the memory gauge gets a row of its own. */
+@media (max-width: 40rem), (orientation: landscape) and (max-width: 56rem) {
+  .gauges { flex-wrap: wrap; gap: 0.1rem 1.2rem; }
+  .memory { flex-basis: 100%; }
+  .memory dt { position: absolute; clip-path: inset(50%); }
+  .sum { text-align: left; }
+  .cells { height: 0.5rem; margin-top: 0; }
+  .gauges > div:not(.memory, .record) { display: flex; align-items: baseline; gap: 0.4rem; }
+  .streak dt { position: absolute; clip-path: inset(50%); }
+}

@@ -9,7 +9,7 @@ pub view Gauges() {
   <dl class="gauges">
     <div><dt>"Score"</dt><dd class="score">{session.game.score.points.with_commas()}</dd></div>
     <Streak score={session.game.score}/>
-    <div class="wide-only">
+    <div class="record">
       <dt>"Best"</dt><dd class="best">{saved.best_score.with_commas()}</dd>
     </div>
     <MemoryGauge used={session.game.memory.boxes.size} free={session.game.memory.free.size}/>

@@ -30,3 +30,13 @@ code { padding: 0.1em 0.35em; border-radius: 4px; background: #c22743; color: #f
 .results dd { margin: 0; font: 700 1rem var(--mono); }
 
 @keyframes appear { from { opacity: 0.15; } }
+
+/* The report is kept short here, to leave room above it for the floor. */
+@media (orientation: portrait) {
+  .report, .cause { gap: 0.4rem; }
+  .chain { flex-flow: row wrap; padding: 0.4rem 0.6rem; font-size: 0.8rem; }
+  .total b { font-size: 1.5rem; }
+  .results { display: flex; justify-content: space-between; gap: 0.5rem; }
+  .results div { flex-direction: column; padding: 0; border: 0; }
+  .results dt { font-size: 0.75rem; }
+}

@@ -34,3 +34,16 @@ h2 small { display: block; color: var(--amber); font: 600 0.7rem/2 var(--font-sa
 .comment { color: var(--dim); }
 
 @keyframes announce { from { background: rgb(255 197 61 / 0.25); } }
+
+@media (orientation: portrait) {
+  .running { gap: 0.2rem; }
+  .listing { display: none; }
+  .level p { min-height: 3em; margin-top: 0; }
+  h2 { font-size: 1rem; }
+  h2 small { display: inline; }
+}
+
+@media (max-height: 30rem) {
+  .listing span { display: none; }
+  .listing code { font-size: 0.75rem; }
+}

@@ -2,11 +2,14 @@
 
 /* The picture has to fill its element exactly, for the pointer's position to be worked out. */
 svg {
-  width: min(100cqw, 100cqh * 1262 / 742);
+  width: min(100cqw, 100cqh * var(--aspect));
   touch-action: none;
   user-select: none;
   cursor: crosshair;
 }
+
+/* Swapping x and y a second time puts words and boxes the right way up. */
+.tall .floor, .tall :global(.upright) { transform: matrix(0, 1, 1, 0, 0, 0); }
 
 .target { fill: none; stroke: var(--amber); stroke-width: 3; stroke-dasharray: 6 5; }
 

@@ -4,46 +4,56 @@ import ../rules/arrows { all_spaces }
 import ../rules/floor
 import ../rules/lighting
 import ../rules/vector { Vector }
+import ../screen
 import ../session
 import ./boxes { ArrowLine, Crate }
-import ./drawing { translate }
+import ./drawing { point, translate }
 import ./flourishes { InTheAir, OnTheGround }
 import ./notice { Notice }
 import ./scenery { Ground, Roots }
 import ./truck { Truck }
 
 // The roots stick out of the walls by this much.
-const margin = 46.0
-const width = floor.width + 2.0 * margin
-const height = floor.height + 2.0 * margin
+const margin = Vector { x: 46.0, y: 46.0 }
+
+live size = screen.oriented(Vector { x: floor.width, y: floor.height } + margin * 2.0)
 
 // The event gives pixels on the screen, and the picture may be drawn at any size.
 fn place_of(event: PointerEvent) -> Vector {
-  Vector { x: event.x, y: event.y } * (width / event.width) - Vector { x: margin, y: margin }
+  screen.oriented(Vector { x: event.x, y: event.y } * (@size.x / event.width) - margin)
 }
 
 pub view Stage() {
   live is_playing = session.phase == :playing
 
-  <div class="stage" class.crashed={session.game.ending is some(:crashed(_, _))}>
+  <div
+    class="stage"
+    class.tall={screen.is_tall}
+    class.crashed={session.game.ending is some(:crashed(_, _))}
+  >
     <svg
-      viewBox="{-margin} {-margin} {width} {height}"
+      viewBox="{point(margin * -1.0)} {point(@size)}"
+      style.--aspect={@size.x / @size.y}
       role="img"
       aria-label="The memory floor"
-      on.pointerdown={if @is_playing and event.button == 0 { input.aim_at(place_of(event)) }}
-      on.pointermove={if input.target is not none { input.aim_at(place_of(event)) }}
-      on.pointerup={input.aim_at(none)}
-      on.pointercancel={input.aim_at(none)}
-    >
-      <Ground/>
-      <OnTheGround/>
-      <Contents/>
-      if @is_playing and input.target is some(target) {
-        <circle class="target" r="14" transform={translate(target)}/>
+      on.pointerdown={
+        if @is_playing and event.button == 0 { input.press_pointer(event.id, place_of(event)) }
       }
-      <Truck sweeper={session.game.sweeper} is_running={session.phase is :title | :playing}/>
-      <Roots/>
-      <InTheAir/>
+      on.pointermove={input.move_pointer(event.id, place_of(event))}
+      on.pointerup={input.release_pointer(event.id)}
+      on.pointercancel={input.release_pointer(event.id)}
+    >
+      <g class="floor">
+        <Ground/>
+        <OnTheGround/>
+        <Contents/>
+        if @is_playing and input.pointer is some(pointer) {
+          <circle class="target" r="14" transform={translate(pointer.place)}/>
+        }
+        <Truck sweeper={session.game.sweeper} is_running={session.phase is :title | :playing}/>
+        <Roots/>
+        <InTheAir/>
+      </g>
     </svg>
     <Notice/>
   </div>

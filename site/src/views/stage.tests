@@ -4,7 +4,8 @@ import ../helpers { box_names, numbers_in, position_of, started }
 
 with test_tabs
 
-fn name_near(tab: BrowserTab, place: Vector) -> Text {
+// The name and the place of each root and box.
+fn holders(tab: BrowserTab) -> List<(Text, Vector)> {
   var things: List<(Text, Vector)> = [
     ("stack", Vector { x: 0.0, y: 260.0 }),
     ("globals", Vector { x: 650.0, y: 0.0 }),
@@ -15,18 +16,23 @@ fn name_near(tab: BrowserTab, place: Vector) -> Text {
     things.push((name, position_of(tab, ".box[data-name={name}]")))
   }
 
+  things
+}
+
+fn name_near(things: [(Text, Vector)], place: Vector) -> Text {
   things.first_where(((_, at)) => at.distance_to(place) < 46.0)?.0 else "nothing"
 }
 
 // Each arrow as "from>to", by where its line starts and where its head is.
 fn drawn_arrows(tab: BrowserTab) -> List<Text> {
+  things = holders(tab)
   var found = List<Text>()
   for number in 1..=tab.count(css(".arrow")) {
     arrow = ".arrow:nth-child({number})"
     start = position_of(tab, arrow)
     angle = numbers_in(tab, arrow, "transform")[2].to_radians()
     tip = start + Vector.along(angle) * numbers_in(tab, "{arrow} .head", "d")[0]
-    found.push("{name_near(tab, start)}>{name_near(tab, tip)}")
+    found.push("{name_near(things, start)}>{name_near(things, tip)}")
   }
 
   found.sorted()

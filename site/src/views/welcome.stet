@@ -15,7 +15,7 @@ pub view Welcome(on.start) {
       </li>
       <li>
         <b>"The catch. "</b>
-        "Once you're driving, they all look like this. Follow the arrows."
+        "Once you're driving, they all look like this. Follow the arrows, or spend a Mark to peek."
       </li>
     </ul>
     <button class="primary" autofocus on.click={on.start()}>"Start sweeping"</button>
