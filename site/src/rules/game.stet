@@ -50,30 +50,57 @@ pub fn Game.new(seed: Int, first_level: Int = 1) -> Game {
 pub fn Game.advance(edit self, controls: Controls, seconds: F64) -> List<Event> {
   claim if old @ending is not none { identical(self, old self) }
 
+  // The run ends in a crash exactly when the sweeper touches a box that a root reaches.
+  claim if old @ending is none {
+    (@ending is some(:crashed(_, _)))
+      == any space: Space { (old @memory).is_live(space) and @sweeper.touches(space) }
+  }
+
+  // No live box ever leaves the floor.
+  claim has_kept_live_boxes(old @memory, @memory)
+
   var events = List<Event>()
   if @ending is not none { return events }
   @sweeper.drive(controls, seconds)
   @score.pass_time(seconds)
   @marks.pass_time(seconds)
 
-  // The spaces are further apart than the sweeper is wide, so it touches one box at most. It sweeps
-  // before the program moves, so that a box is judged by the arrows that the player could see.
-  if @memory.boxes.keys().first_where(space => @sweeper.touches(space)) is some(space) {
-    @sweep(space, edit events)
-  }
-
+  // It sweeps before the program moves, so that a box is judged by the arrows that the player saw.
+  if @box_under_brooms() is some(space) { @sweep(space, edit events) }
   if @ending is none and not @marks.is_showing() { @run_program(seconds, edit events) }
   events
+}
+
+spec fn has_kept_live_boxes(before: Memory, after: Memory) -> Bool {
+  every space: Space {
+    if before.is_live(space) { after.boxes.get(space) == before.boxes.get(space) }
+  }
 }
 
 // Returns false if there's no mark to spend just now.
 pub fn Game.mark(edit self) -> Bool { @ending is none and @marks.spend() }
 
+// The spaces are further apart than the sweeper is wide, so there's one at most.
+fn Game.box_under_brooms(self) -> Space? {
+  claim (result is some(found) and @memory.is_live(found))
+    == any space: Space { @memory.is_live(space) and @sweeper.touches(space) }
+
+  @memory.chains.keys().first_where(space => @sweeper.touches(space))
+    else @memory.garbage().first_where(space => @sweeper.brushes(space))
+}
+
 fn Game.sweep(edit self, space: Space, edit events: List<Event>) {
   proved require @ending is none
 
   // The run ends if the box is live, and only then.
-  claim (@ending is not none) == (old @memory).is_live(space)
+  claim if (old @memory).is_live(space) {
+    @ending is some(:crashed(hit, _)) and hit == space
+  } else {
+    @ending is none
+  }
+
+  claim identical(@sweeper, old @sweeper) and has_kept_live_boxes(old @memory, @memory)
+  claim every other: Space { @memory.is_live(other) == (old @memory).is_live(other) }
   claim if (old @memory).is_garbage(space) {
     @memory.free.has(space) and @score.boxes == old @score.boxes + 1
   }
@@ -105,6 +132,8 @@ fn Game.count_toward_quota(edit self, edit events: List<Event>) {
 
 fn Game.run_program(edit self, seconds: F64, edit events: List<Event>) {
   proved require @ending is none
+  claim @ending is not some(:crashed(_, _))
+  claim identical(@sweeper, old @sweeper) and has_kept_live_boxes(old @memory, @memory)
 
   if @pressure.build(@memory.boxes.size, seconds) {
     @ending = :out_of_memory

@@ -25,6 +25,14 @@ test "the sweeper has to touch a live box to crash" {
   expect game.ending is some(:crashed(space, chain)) and space == space_at(2, 1) and chain.size == 3
 }
 
+test "garbage is picked up from a little further off" {
+  var game = Game(1)
+  game.sweeper = Sweeper { position: Vector { x: 390.0, y: 520.0 + 27.0 + 38.0 } }
+  expect game.idle(0.5).is_empty()
+  game.sweeper.position.y -= 2.0
+  expect game.idle(frame) is [:swept(_, "temp", _)]
+}
+
 test "the first program runs a statement every 1.8 seconds" {
   var game = Game(each(0..3))
   expect game.idle(3.9).is_empty()

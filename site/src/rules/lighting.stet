@@ -7,11 +7,22 @@ import ./tracing
 pub type Light = unlit | live(step: Int) | garbage | needed(step: Int) | struck(step: Int)
 
 pub fn of_box(game: Game, space: Space, is_revealed: Bool) -> Light {
-  claim if result is :garbage { not is_reachable(game.memory.arrows, space) }
-  claim if result is :live(_) { is_reachable(game.memory.arrows, space) }
+  claim (result is :garbage) == (is_revealed and not is_reachable(game.memory.arrows, space))
+  claim if result is :live(_) { is_revealed and is_reachable(game.memory.arrows, space) }
+  claim (result is :needed(_))
+    == (game.ending is some(:crashed(hit, chain))
+      and hit != space
+      and chain.any(arrow => arrow.to == space))
   claim (result is :struck(_)) == (game.ending is some(:crashed(hit, _)) and hit == space)
 
   if game.ending is some(:crashed(hit, chain)) {
+    proof tracing.chain_stays_in(
+      game.memory.arrows,
+      tracing.spaces_of(game.memory.chains),
+      chain,
+      hit,
+    )
+    prove game.memory.is_live(space) == game.memory.chains.has(space)
     if space == hit { return :struck(chain.size) }
     if chain.find_where(arrow => arrow.to == space) is some(at) { return :needed(at + 1) }
   }

@@ -48,7 +48,11 @@ pub fn Memory.is_garbage(self, space: Space) -> Bool {
   @boxes.has(space) and not @is_live(space)
 }
 
-pub fn Memory.garbage(self) -> List<Space> { @boxes.keys().filter(space => @is_garbage(space)) }
+pub fn Memory.garbage(self) -> List<Space> {
+  claim every space: Space { result.has(space) == @is_garbage(space) }
+
+  @boxes.keys().filter(space => @is_garbage(space))
+}
 
 pub fn Memory.target(self, pointer: Pointer) -> Space? {
   @arrows.first_where(arrow => arrow.from == pointer)?.to

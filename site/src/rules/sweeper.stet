@@ -5,9 +5,11 @@ import ./arrows { Space }
 import ./floor
 import ./vector { Vector }
 
-// Whatever comes this close to the sweeper's middle is swept. It's drawn a little wider than this,
-// so that a near miss is always a miss.
+// The player gets the benefit of the doubt both ways. The tips of the bristles pick up garbage, but
+// a live box has to come well inside them to be swept. These are measured from the sweeper's
+// middle.
 pub const reach = 29.0
+const bristle_reach = 37.0
 
 const landing_clearance = 85.0
 const wall_clearance = 34.0
@@ -59,6 +61,10 @@ fn Sweeper.slip(self) -> F64 { @velocity.dot(Vector.along(@heading).turned_right
 pub fn Sweeper.is_drifting(self) -> Bool { @slip().abs() > drifting_slip }
 
 pub fn Sweeper.touches(self, space: Space) -> Bool { floor.gap_to_box(@position, space) < reach }
+
+pub fn Sweeper.brushes(self, space: Space) -> Bool {
+  floor.gap_to_box(@position, space) < bristle_reach
+}
 
 // About where it would stop if it were left to roll.
 pub fn Sweeper.resting_place(self) -> Vector { @position + @velocity / drag }

@@ -28,9 +28,12 @@ pub fn trace_roots(arrows: [Arrow]) -> Chains {
   claim every space: Space { result.has(space) == is_reachable(arrows, space) }
   claim are_chains(arrows, result) and is_closed(arrows, spaces_of(result))
 
+  claim terminates
+
   var chains = Chains()
   loop {
     invariant are_chains(arrows, chains)
+    decreases arrows.count(arrow => not chains.has(arrow.to))
 
     // Following the arrow that's nearest to a root first gives each box its shortest chain.
     frontier =
@@ -52,7 +55,7 @@ pub fn chain_to(chains: Chains, holder: Holder) -> List<Arrow> {
 }
 
 // A chain can't leave a closed set of spaces.
-proof fn chain_stays_in(arrows: [Arrow], spaces: SpecSet<Space>, chain: [Arrow], end: Space) {
+pub proof fn chain_stays_in(arrows: [Arrow], spaces: SpecSet<Space>, chain: [Arrow], end: Space) {
   require is_closed(arrows, spaces) and is_chain(arrows, chain, end)
   claim every i in 0..chain.size { spaces.has(chain[i].to) }
 }
