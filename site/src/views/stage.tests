@@ -103,3 +103,46 @@ test "a full floor is warned of, ends the run, and then shows which boxes were g
       + "The {names.size - needed.size} gray ones were garbage, and yours to sweep.",
   ]
 }
+
+fn steer_to(tab: BrowserTab, x: F64, y: F64) {
+  tab.point_at(css(".stage svg"), x, y)
+  expect becomes_true(6s, () => position_of(tab, ".sweeper").distance_to(Vector { x, y }) < 25.0)
+}
+
+// Dips in to a box in the top or the bottom row, from the lane that runs around the floor.
+fn fetch(tab: BrowserTab, box: Vector) {
+  here = position_of(tab, ".sweeper")
+  (lane, edge) = if box.y < 325.0 { (45.0, 105.0) } else { (605.0, 545.0) }
+  if (here.y - lane).abs() > 200.0 {
+    side = if here.x + box.x < 1170.0 { 45.0 } else { 1125.0 }
+    steer_to(tab, side, here.y)
+    steer_to(tab, side, lane)
+  }
+
+  for y in [lane, edge, lane] { steer_to(tab, box.x, y) }
+}
+
+test "a player who only reads the drawn arrows can reach the second level" {
+  set_time_limit(180s)
+  tab = started()
+  tab.set_frame_rate(20)
+  tab.point_at(css(".stage svg"), 110.0, 605.0)
+  tab.pointer_down()
+  wait(1s)
+  for _ in 0..30 {
+    needed = reached_by(drawn_arrows(tab))
+    here = position_of(tab, ".sweeper")
+    garbage =
+      holders(tab).filter(((name, at)) => not needed.has(name) and (at.y == 130.0 or at.y == 520.0))
+    if garbage.min_by(((_, at)) => at.distance_to(here)) is some((_, at)) {
+      fetch(tab, at)
+    } else {
+      wait(3s)
+    }
+
+    if tab.is_visible("10 to go") { break }
+  }
+
+  expect tab.texts(css(".level h2, .promotion")) == ["Level 2 ./file_tree", "Level 2 ./file_tree"]
+  expect tab.is_visible("Mark, 3 left")
+}
