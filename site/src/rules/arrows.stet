@@ -13,7 +13,7 @@ pub type Root = stack | globals | threads
 pub type Holder = root(Root) | box(Space)
 pub type Field = next | ref
 pub data Pointer { holder: Holder, field: Field }
-pub data Arrow { key from: Pointer, to: Space }
+pub data Arrow { from: Pointer, to: Space }
 
 // Whether these arrows start at a root and lead, each from the end of the last, to `space`.
 pub spec fn is_chain(arrows: [Arrow], chain: [Arrow], space: Space) -> Bool {

@@ -13,10 +13,11 @@ pub fn is_near(from: Holder, to: Space) -> Bool {
 
 pub fn of_arrow(memory: Memory, from: Holder, to: Space) -> F64 {
   line = Line.of(from, to)
-  crossings = memory.arrows.count(arrow => line.crosses(Line.of(arrow.from.holder, arrow.to)))
+  others = memory.arrows.map(arrow => Line.of(arrow.from.holder, arrow.to))
+  tangles = others.count(other => line.crosses(other) or line.crowds(other))
   covered = all_spaces.count(space => line.passes_over(space))
-  buried = memory.arrows.count(arrow => Line.of(arrow.from.holder, arrow.to).passes_over(to))
-  line.length() / floor.pitch + 1.5 * F64(crossings) + 4.0 * F64(covered + buried)
+  buried = others.count(other => other.passes_over(to))
+  line.length() / floor.pitch + 1.5 * F64(tangles) + 4.0 * F64(covered + buried)
 }
 
 type Line { start: Vector, end: Vector }
@@ -26,6 +27,9 @@ fn Line.of(from: Holder, to: Space) -> Line {
 }
 
 fn Line.length(self) -> F64 { @start.distance_to(@end) }
+
+fn Line.direction(self) -> Vector { (@end - @start) / @length() }
+fn Line.reversed(self) -> Line { Line { start: @end, end: @start } }
 
 // How far a point is to the right of the line, or if it's negative, to the left.
 fn Line.offset_of(self, point: Vector) -> F64 {
@@ -38,6 +42,13 @@ fn Line.crosses(self, other: Line) -> Bool {
     and other.offset_of(@start) * other.offset_of(@end) < 0.0
 }
 
+// Whether the two meet a box at so narrow an angle that one's head could be taken for the other's.
+fn Line.crowds(self, other: Line) -> Bool {
+  [self, @reversed()].any(a => [other, other.reversed()].any(b => {
+    a.start == b.start and a.end != b.end and a.direction().dot(b.direction()) > 0.87
+  }))
+}
+
 fn Line.passes_over(self, space: Space) -> Bool {
   point = floor.center(space)
   (point - @start).dot(point - @end) < 0.0 and @offset_of(point).abs() < floor.box_size * 0.8
@@ -47,5 +58,8 @@ expect is_near(:box(0), 1) and is_near(:box(0), 9) and is_near(:box(0), 10)
 expect not is_near(:box(0), 0) and not is_near(:box(0), 2) and not is_near(:box(7), 8)
 expect Line.of(:box(0), 9).crosses(Line.of(:box(1), 8))
 expect not Line.of(:box(0), 9).crosses(Line.of(:box(9), 2))
+expect Line.of(:box(0), 9).crowds(Line.of(:box(10), 0))
+expect not Line.of(:box(0), 9).crowds(Line.of(:box(9), 0))
+expect not Line.of(:box(0), 9).crowds(Line.of(:box(0), 1))
 expect Line.of(:box(0), 2).passes_over(1) and not Line.of(:box(0), 2).passes_over(2)
 expect not Line.of(:box(0), 10).passes_over(1)

@@ -50,7 +50,7 @@ view Crash(memory: Memory, space: Space, chain: List<Arrow>) {
   <h2>"Segmentation fault"</h2>
   <p>"You swept " <code>{memory.name_of(:box(space))}</code> ", and this chain still needed it:"</p>
   <ol class="chain">
-    for i, arrow in chain {
+    for i, arrow in chain key i {
       <li style.--step={i}>
         "{memory.name_of(arrow.from.holder)}.{arrow.from.field.name} → "
         <b>{memory.name_of(:box(arrow.to))}</b>

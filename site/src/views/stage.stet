@@ -73,7 +73,7 @@ view Contents() {
   }
 
   <g class="arrows">
-    for arrow in @memory.arrows {
+    for arrow in @memory.arrows key (arrow.from, arrow.to) {
       <ArrowLine arrow={arrow} light={lighting.of_arrow(session.game, arrow, session.is_revealed)}/>
     }
   </g>
