@@ -1,5 +1,10 @@
 .welcome, ul { display: flex; flex-direction: column; gap: 1rem; }
 .lead { font-size: 1.1rem; line-height: 1.35; }
+.scoring { color: var(--dim); }
+
+@media (orientation: portrait) {
+  .scoring { display: none; }
+}
 
 ul { gap: 0.8rem; margin: 0; padding: 0; list-style: none; }
 

@@ -20,5 +20,8 @@ pub view Welcome(on.start) {
     </ul>
     <button class="primary" autofocus on.click={on.start()}>"Start sweeping"</button>
     <ControlList/>
+    <p class="scoring">
+      "Sweep box after box to multiply your score. Rings and drifts earn extra."
+    </p>
   </section>
 }
