@@ -32,6 +32,8 @@ test "sweeping a live box ends the run, and lights up the chain that needed it" 
   expect tab.count(css(".arrow.needed")) == 3
   expect tab.texts(css(".box.garbage .name")) == ["echo", "ping", "pong"]
 
+  expect tab.texts(css(".results dd")) == ["1", "1", "0", "1"]
+
   stop = position_of(tab, ".sweeper")
   hold(tab, "down", 1s)
   expect position_of(tab, ".sweeper") == stop
@@ -60,6 +62,17 @@ test "driving straight through the opening scores a box, a ring and the rest of 
   wait(100s)
   expect tab.texts(css(".total b")) == ["1,000"]
   expect tab.texts(css(".results dd")) == ["1", "3", "1", "3"]
+}
+
+test "a streak that's let go starts again from one" {
+  tab = started()
+  hold(tab, "right", 1200ms)
+  hold(tab, "space", 2400ms)
+  hold(tab, "right", 1800ms)
+  tab.set_frame_rate(20)
+  wait(100s)
+  expect tab.texts(css(".total b")) == ["600"]
+  expect tab.texts(css(".results dd")) == ["1", "3", "1", "2"]
 }
 
 test "the best score is kept, and only a higher one replaces it" {

@@ -14,6 +14,15 @@ test "the arrows and WASD both drive" {
   expect position_of(tab, ".sweeper").y > 550.0
 }
 
+test "the brake stops the sweeper short of a box that it would have rolled into" {
+  is_braking = each(false, true)
+  tab = started()
+  hold(tab, "right", 800ms)
+  if is_braking { tab.key_down("space") }
+  wait(2s)
+  expect box_names(tab).has("temp") == is_braking
+}
+
 test "driving through garbage sweeps it up" {
   tab = started()
   expect box_names(tab).has("temp")

@@ -24,6 +24,7 @@ test "a mark isn't wasted by a second press, and they run out" {
   tab.click("Mark, 2 left")
   tab.press("m")
   wait(4s)
+  expect (tab.count(css(".pip.full")), tab.count(css(".pip"))) == (1, 3)
   tab.click("Mark, 1 left")
   wait(4s)
   tab.press("m")

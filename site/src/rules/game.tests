@@ -33,6 +33,12 @@ test "garbage is picked up from a little further off" {
   expect game.idle(frame) is [:swept(_, "temp", _)]
 }
 
+test "a box that's taken sideways earns the bonus for a drift" {
+  var game = Game(1)
+  game.sweeper = Sweeper { position: Vector { x: 390.0, y: 460.0 }, velocity: Vector { y: 200.0 } }
+  expect game.idle(frame) is [:swept(_, "temp", award)] and award.points == 150
+}
+
 test "the first program runs a statement every 1.8 seconds" {
   var game = Game(each(0..3))
   expect game.idle(3.9).is_empty()

@@ -89,6 +89,7 @@ test "a full floor is warned of, ends the run, and then shows which boxes were g
   tab.set_frame_rate(20)
   expect becomes_true(90s, () => tab.count(css(".alarm")) == 1)
   expect tab.is_visible("28 used + 4 free = 32")
+  expect tab.count(css(".cells .used.red")) == 1 and tab.count(css(".memory.low")) == 1
   wait(7s)
   expect not tab.is_visible("Out of memory")
   wait(1100ms)
