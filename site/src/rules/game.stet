@@ -56,6 +56,8 @@ pub fn Game.advance(edit self, controls: Controls, seconds: F64) -> List<Event> 
       == any space: Space { (old @memory).is_live(space) and @sweeper.touches(space) }
   }
 
+  claim if old @ending is none and @ending is some(:crashed(hit, _)) { @sweeper.touches(hit) }
+
   // No live box ever leaves the floor.
   claim has_kept_live_boxes(old @memory, @memory)
 
@@ -82,6 +84,7 @@ pub fn Game.mark(edit self) -> Bool { @ending is none and @marks.spend() }
 
 // The spaces are further apart than the sweeper is wide, so there's one at most.
 fn Game.box_under_brooms(self) -> Space? {
+  claim if result is some(found) and @memory.is_live(found) { @sweeper.touches(found) }
   claim (result is some(found) and @memory.is_live(found))
     == any space: Space { @memory.is_live(space) and @sweeper.touches(space) }
 
