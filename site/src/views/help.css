@@ -3,7 +3,7 @@
 .controls dd { margin: 0; color: #c4cbe0; }
 .pointer { color: var(--dim); }
 
-@media (hover: none) {
+@media (hover: none) and (pointer: coarse) {
   .controls { display: none; }
 }
 
