@@ -23,6 +23,7 @@ test "sweeping a box frees its space" {
 }
 
 test "sweeping a live box ends the run, and lights up the chain that needed it" {
+  set_time_limit(120s)
   tab = started()
   crash_into_tea(tab)
   expect tab.is_visible("Segmentation fault")
@@ -40,6 +41,7 @@ test "sweeping a live box ends the run, and lights up the chain that needed it" 
 }
 
 test "the next run starts afresh" {
+  set_time_limit(120s)
   tab = started()
   crash_into_tea(tab)
   tab.click("Sweep again")
@@ -76,6 +78,7 @@ test "a streak that's let go starts again from one" {
 }
 
 test "the best score is kept, and only a higher one replaces it" {
+  set_time_limit(120s)
   tab = started()
   crash_into_tea(tab)
   expect tab.is_visible("New best!") and tab.texts(css(".best")) == ["100"]

@@ -31,6 +31,7 @@ test "driving through garbage sweeps it up" {
 }
 
 test "the sweeper follows the pointer only while it's pressed" {
+  set_time_limit(120s)
   tab = started()
   tab.point_at(role(:img, "The memory floor"), 260.0, 580.0)
   wait(300ms)

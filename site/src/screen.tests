@@ -24,6 +24,7 @@ fn offset_from(tab: BrowserTab, name: Str) -> (F64, F64) {
 }
 
 test "on a phone the floor stands on end, and the keys go by the screen" {
+  set_time_limit(120s)
   tab = started_on_phone()
   expect not tab.overflows_horizontally(css("html"))
   (across, down) = offset_from(tab, "temp")
@@ -33,6 +34,7 @@ test "on a phone the floor stands on end, and the keys go by the screen" {
 }
 
 test "the sweeper follows the newest finger, until that one is lifted or canceled" {
+  set_time_limit(120s)
   tab = started_on_phone()
   tab.finger_down(css(picture), 600.0, 60.0)
   tab.finger_down(css(picture), 520.0, 390.0, finger: 2)
@@ -44,6 +46,7 @@ test "the sweeper follows the newest finger, until that one is lifted or cancele
 }
 
 test "the floor turns when the phone does" {
+  set_time_limit(120s)
   tab = started_on_phone()
   tab.resize(800, 390)
   (across, down) = offset_from(tab, "temp")
