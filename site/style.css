@@ -61,3 +61,8 @@ button.primary:hover { background: #ffd666; }
   main > header { gap: 0.8rem; padding: 0.4rem 0.8rem 0; }
   main > aside { padding: 0.4rem 0.8rem 0.8rem; }
 }
+
+/* The narrowest header has two rows. gauges.css and toolbar.css ask the same question. */
+@media (max-width: 27rem), (orientation: landscape) and (max-width: 41rem) {
+  main > header { display: grid; grid-template-columns: minmax(0, 1fr) auto auto; gap: 0.1rem 0.6rem; }
+}

@@ -5,11 +5,18 @@ with test_tabs
 
 const picture = ".stage svg"
 
-fn started_on_phone() -> BrowserTab {
+// A touch screen makes the buttons and the text larger, so a narrow window alone isn't a phone.
+fn opened_on_phone(width: Int, height: Int) -> BrowserTab {
   tab = open_blank_tab()
-  tab.resize(390, 800)
+  tab.add_touch_screen()
+  tab.resize(width, height)
   tab.visit("/")
-  tab.click("Start sweeping")
+  tab
+}
+
+fn started_on_phone() -> BrowserTab {
+  tab = opened_on_phone(390, 800)
+  tab.tap("Start sweeping")
   tab
 }
 
@@ -51,4 +58,51 @@ test "the floor turns when the phone does" {
   tab.resize(800, 390)
   (across, down) = offset_from(tab, "temp")
   expect across < -100.0 and down.abs() < 5.0
+}
+
+// Each of these parts is wholly on the screen, and clear of the others.
+fn expect_to_fit(tab: BrowserTab, parts: Str, width: Int, height: Int) {
+  expect not tab.overflows_horizontally(css("html, aside"))
+  boxes = tab.bounding_boxes(css(parts))
+  for i, box in boxes {
+    expect box.x >= 0.0 and box.x + box.width <= F64(width)
+    expect box.y >= 0.0 and box.y + box.height <= F64(height)
+    expect not boxes[..i].any(other => other.overlaps(box))
+  }
+}
+
+test "every screen fits a phone either way up, with buttons large enough for a finger" {
+  set_time_limit(180s)
+  (short, long) = each((320, 568), (360, 640), (390, 844), (440, 956))
+  (width, height) = each((short, long), (long, short))
+  parts = ".gauges dd, .toolbar button, {picture}, aside"
+
+  tab = opened_on_phone(width, height)
+  tab.set_frame_rate(20)
+  expect_to_fit(tab, "h1, aside", width, height)
+
+  tab.tap("Start sweeping")
+  expect_to_fit(tab, parts, width, height)
+  buttons = tab.bounding_boxes(css(".toolbar button"))
+  expect buttons.size == 3 and buttons.all(box => min(box.width, box.height) >= 44.0)
+
+  tab.tap("Pause")
+  expect_to_fit(tab, "dialog", width, height)
+  tab.tap("Keep sweeping")
+
+  // It takes the three boxes ahead, to widen the score, and then turns in to a live one.
+  for (x, y) in [(1040.0, 520.0), (1040.0, 390.0)] {
+    if width < height {
+      tab.finger_down(css(picture), y, x)
+    } else {
+      tab.finger_down(css(picture), x, y)
+    }
+
+    wait(4s)
+    tab.finger_up()
+  }
+
+  expect tab.is_visible("Segmentation fault") and tab.texts(css(".score")) == ["1,000"]
+  expect_to_fit(tab, parts, width, height)
+  expect not tab.overflows_horizontally(css(".gauges dd, .toolbar button"))
 }

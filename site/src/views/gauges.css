@@ -33,3 +33,11 @@ dd { margin: 0; font: 700 1.6rem/1.25 var(--mono); white-space: nowrap; }
   .gauges > div:not(.memory, .record) { display: flex; align-items: baseline; gap: 0.4rem; }
   .streak dt { position: absolute; clip-path: inset(50%); }
 }
+
+/* In the narrowest, that row runs on under the buttons, which a touch screen makes larger. */
+@media (max-width: 27rem), (orientation: landscape) and (max-width: 41rem) {
+  .gauges { display: contents; }
+  .gauges > div:not(.memory, .record) { display: block; }
+  .memory { grid-area: 2 / 1 / auto / -1; align-items: center; column-gap: 0.6rem; }
+  .cells { grid-column: 2; }
+}

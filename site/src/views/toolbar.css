@@ -5,3 +5,8 @@ button:enabled:hover { background: #222a40; }
 
 .pip { width: 0.55rem; height: 0.55rem; border: 1.5px solid var(--live); border-radius: 50%; }
 .pip.full { background: var(--live); }
+
+/* In the narrowest header, the pips go under the word. */
+@media (max-width: 27rem), (orientation: landscape) and (max-width: 41rem) {
+  button:has(.pip) { flex-wrap: wrap; align-content: center; gap: 0.2rem; width: 3.4rem; padding: 0 0.25rem; line-height: 1; }
+}
