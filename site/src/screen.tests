@@ -83,6 +83,8 @@ test "every screen fits a phone either way up, with buttons large enough for a f
 
   tab.tap("Start sweeping")
   expect_to_fit(tab, parts, width, height)
+  expect tab.count(css(".notice")) == 1
+  expect_to_fit(tab, ".notice, .root, .box", width, height)
   buttons = tab.bounding_boxes(css(".toolbar button"))
   expect buttons.size == 3 and buttons.all(box => min(box.width, box.height) >= 44.0)
 

@@ -11,6 +11,13 @@ svg {
 /* Swapping x and y a second time puts words and boxes the right way up. */
 .tall .floor, .tall :global(.upright) { transform: matrix(0, 1, 1, 0, 0, 0); }
 
+/* A floor that's on end has a root in its bottom wall, so the notice needs room of its own. */
+.tall { padding-bottom: 2.8rem; }
+
+@media (max-width: 40rem) {
+  .tall { padding-bottom: 1.3rem; }
+}
+
 .target { fill: none; stroke: var(--amber); stroke-width: 3; stroke-dasharray: 6 5; }
 
 @media (prefers-reduced-motion: no-preference) {
