@@ -28,3 +28,8 @@ pub spec fn is_chain(arrows: [Arrow], chain: [Arrow], space: Space) -> Bool {
 pub spec fn is_reachable(arrows: [Arrow], space: Space) -> Bool {
   any chain: List<Arrow> { is_chain(arrows, chain, space) }
 }
+
+// Whether this is a root, or a box that a root reaches.
+pub spec fn is_rooted(arrows: [Arrow], holder: Holder) -> Bool {
+  if holder is :box(space) { is_reachable(arrows, space) } else { true }
+}

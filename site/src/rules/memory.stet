@@ -1,6 +1,6 @@
 // The boxes on the floor and the arrows between them. The fields of a Memory can only be written
 // here, so neither the program nor the sweeper can break its rules.
-import ./arrows { Arrow, Holder, Pointer, Space, capacity, is_chain, is_reachable }
+import ./arrows { Arrow, Holder, Pointer, Space, capacity, is_chain, is_reachable, is_rooted }
 import ./tracing { Chains, are_chains, is_closed, is_held, spaces_of }
 
 pub type Memory {
@@ -17,6 +17,10 @@ pub type Memory {
   // No arrow starts or ends at an empty space.
   claim every arrow in @arrows {
     @boxes.has(arrow.to) and is_present(@boxes, arrow.from.holder)
+  }
+  // A field holds one arrow at most.
+  claim every later in 0..@arrows.size {
+    every earlier in 0..later { @arrows[earlier].from != @arrows[later].from }
   }
   claim are_chains(@arrows, @chains) and is_closed(@arrows, spaces_of(@chains))
 
@@ -55,6 +59,8 @@ pub fn Memory.garbage(self) -> List<Space> {
 }
 
 pub fn Memory.target(self, pointer: Pointer) -> Space? {
+  claim every to: Space { (result == to) == @arrows.has(Arrow { from: pointer, to }) }
+
   @arrows.first_where(arrow => arrow.from == pointer)?.to
 }
 
@@ -86,6 +92,13 @@ pub fn Statement.target(self) -> Space? {
 
 // A program can only name what it can reach, so garbage is as good as gone to it.
 pub fn Memory.allows(self, statement: Statement) -> Bool {
+  claim result == match statement {
+    :allocate(pointer, space, _) => is_rooted(@arrows, pointer.holder) and not @boxes.has(space)
+    :link(pointer, space) => is_rooted(@arrows, pointer.holder) and is_reachable(@arrows, space)
+    :unlink(pointer) => is_rooted(@arrows, pointer.holder)
+  }
+
+  proof tracing.closed_has_all(@arrows, spaces_of(@chains))
   match statement {
     :allocate(pointer, space, _) => is_held(@chains, pointer.holder) and @free.has(space)
     :link(pointer, space) => is_held(@chains, pointer.holder) and @chains.has(space)
@@ -131,12 +144,11 @@ pub fn Memory.run(edit self, statement: Statement) -> Bool {
 // A statement sets its own pointer and no other, and adds no box but the one that it allocates.
 spec fn has_done(before: Memory, after: Memory, statement: Statement) -> Bool {
   are_arrows_right = every arrow: Arrow {
-    after.arrows.has(arrow)
-      == if arrow.from == statement.pointer() {
-        statement.target() == arrow.to
-      } else {
-        before.arrows.has(arrow)
-      }
+    after.arrows.has(arrow) == match statement {
+      :allocate(pointer, to, _) | :link(pointer, to) if pointer == arrow.from => to == arrow.to
+      :unlink(pointer) if pointer == arrow.from => false
+      else => before.arrows.has(arrow)
+    }
   }
 
   are_boxes_right = every space: Space {
@@ -162,6 +174,14 @@ pub fn Memory.sweep(edit self, space: Space) -> Sweep {
   claim every other: Space { @is_live(other) == (old self).is_live(other) }
   claim every other: Space {
     other == space or @boxes.get(other) == (old @boxes).get(other)
+  }
+
+  // A box takes its own arrows with it, and no others.
+  claim if result is :collected {
+    every arrow: Arrow {
+      @arrows.has(arrow)
+        == ((old @arrows).has(arrow) and arrow.to != space and arrow.from.holder != :box(space))
+    }
   }
 
   if @chains.get(space) is some(chain) { return :needed(chain) }
