@@ -31,7 +31,9 @@ pub fn position(holder: Holder) -> Vector {
 // How far a point is from the nearest edge of the box in this space, or 0 if it's inside.
 pub fn gap_to_box(point: Vector, space: Space) -> F64 {
   offset = point - center(space)
-  max(offset.x.abs() - box_size / 2.0, 0.0).hypot(max(offset.y.abs() - box_size / 2.0, 0.0))
+  across = max(offset.x.abs() - box_size / 2.0, 0.0)
+  down = max(offset.y.abs() - box_size / 2.0, 0.0)
+  (across * across + down * down).sqrt()
 }
 
 expect center(space_at(7, 3)) == Vector { x: 1040.0, y: 520.0 }

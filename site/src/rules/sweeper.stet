@@ -60,10 +60,37 @@ fn Sweeper.slip(self) -> F64 { @velocity.dot(Vector.along(@heading).turned_right
 
 pub fn Sweeper.is_drifting(self) -> Bool { @slip().abs() > drifting_slip }
 
-pub fn Sweeper.touches(self, space: Space) -> Bool { floor.gap_to_box(@position, space) < reach }
+pub fn Sweeper.touches(self, space: Space) -> Bool {
+  claim if is_within(self, 47.0, space) { result }
+  claim if result { is_within(self, 56.1, space) and @brushes(space) }
+
+  floor.gap_to_box(@position, space) < reach
+}
 
 pub fn Sweeper.brushes(self, space: Space) -> Bool {
+  claim if is_within(self, 53.0, space) { result }
+  claim if result { is_within(self, 64.1, space) }
+
   floor.gap_to_box(@position, space) < bristle_reach
+}
+
+// Whether the sweeper's middle is this near to the middle of a space, both across and down. Its
+// reach is a square with round corners, so the claims above give a square inside it and one around.
+spec fn is_within(sweeper: Sweeper, distance: F64, space: Space) -> Bool {
+  (sweeper.position.x - floor.center(space).x).abs() < distance
+    and (sweeper.position.y - floor.center(space).y).abs() < distance
+}
+
+// The spaces are further apart than the sweeper is wide.
+pub proof fn brushes_one_at_most(sweeper: Sweeper, space: Space, other: Space) {
+  claim if sweeper.brushes(space) and sweeper.brushes(other) { space == other }
+
+  if sweeper.brushes(space) and sweeper.brushes(other) {
+    prove (floor.center(space).x - floor.center(other).x).abs() < 129.0
+    prove (floor.center(space).y - floor.center(other).y).abs() < 129.0
+    prove space % floor.columns == other % floor.columns
+    prove space / floor.columns == other / floor.columns
+  }
 }
 
 // About where it would stop if it were left to roll.
@@ -78,7 +105,9 @@ pub fn Sweeper.steering_to(self, target: Vector) -> Vector {
 // Whether a box could land in this space without taking the driver by surprise. That rules out the
 // spaces beside the sweeper, and beside the way that it would go in the next second.
 pub fn Sweeper.is_clear_of(self, space: Space) -> Bool {
-  [0.0, 0.25, 0.5, 0.75, 1.0].all(seconds => {
+  claim if result { not @brushes(space) }
+
+  floor.gap_to_box(@position, space) > landing_clearance and [0.25, 0.5, 0.75, 1.0].all(seconds => {
     floor.gap_to_box(@position + @velocity * seconds, space) > landing_clearance
   })
 }
