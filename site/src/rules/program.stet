@@ -36,6 +36,9 @@ const names: List<Text> = """
   .map(word => copy word)
 
 pub fn propose(edit rng: Rng, memory: Memory, habits: Habits, sweeper: Sweeper) -> Statement? {
+  claim if result is some(statement) { memory.allows(statement) }
+  claim if result is some(:allocate(_, space, _)) { sweeper.is_clear_of(space) }
+
   var weights = Move.all.map(move => weight_of(move, habits, memory.chains.size))
 
   // A move that can't be made just now gives its turn to another.
@@ -70,6 +73,11 @@ fn weight_of(move: Move, habits: Habits, live_boxes: Int) -> F64 {
 
 // A little luck is added to each cost, so that the program can't be predicted.
 fn cheapest(edit rng: Rng, options: [Option]) -> Statement? {
+  claim (result is none) == options.is_empty()
+  claim if result is some(statement) {
+    any option in options { option.statement == statement }
+  }
+
   var costs = List<(F64, Int)>()
   for at, option in options { costs.push((option.cost + 1.2 * rng.float(), at)) }
   (_, at) = try costs.min()
@@ -82,8 +90,16 @@ fn unused_name(edit rng: Rng, memory: Memory) -> Text {
 }
 
 fn ways_to_grow(memory: Memory, habits: Habits, sweeper: Sweeper, name: Str) -> List<Option> {
+  claim every option in result {
+    memory.allows(option.statement)
+      and option.statement is :allocate(_, space, _)
+      and sweeper.is_clear_of(space)
+  }
+
   pointers = spare_pointers(memory).filter(pointer => habits.does_branch or pointer.field == :next)
   spaces = memory.free.keys().filter(space => sweeper.is_clear_of(space))
+  prove every pointer in pointers { tracing.is_held(memory.chains, pointer.holder) }
+  prove every space in spaces { memory.free.has(space) and sweeper.is_clear_of(space) }
   pointers.flat_map(pointer => spaces.map(space => Option {
     statement: :allocate(pointer, space, name),
     cost: clutter.of_arrow(memory, pointer.holder, space) - appeal_of(memory, pointer),
@@ -143,6 +159,11 @@ fn links_from(
   pointers: [Pointer],
   suits: fn(Holder, Space) -> Bool,
 ) -> List<Option> {
+  proved require every pointer in pointers { tracing.is_held(memory.chains, pointer.holder) }
+  claim every option in result {
+    option.statement is :link(_, _) and memory.allows(option.statement)
+  }
+
   var options = List<Option>()
   for pointer in pointers {
     holder = pointer.holder
@@ -172,6 +193,8 @@ fn stranded_by(memory: Memory, statement: Statement) -> List<Space> {
 
 // The first empty field of each root and live box.
 fn spare_pointers(memory: Memory) -> List<Pointer> {
+  claim every pointer in result { tracing.is_held(memory.chains, pointer.holder) }
+
   holders =
     Root.all.map(root => Holder.root(root)) + memory.chains.keys().map(space => Holder.box(space))
   holders.filter_map(holder => {
