@@ -61,6 +61,29 @@ pub fn Game.advance(edit self, controls: Controls, seconds: F64) -> List<Event> 
   // No live box ever leaves the floor.
   claim has_kept_live_boxes(old @memory, @memory)
 
+  // Garbage stays where it is, and stays garbage, until the brooms reach it.
+  claim every space: Space {
+    @sweeper.brushes(space) or has_kept_garbage(old @memory, @memory, space)
+  }
+
+  // Then it's swept in that same frame, and nothing else counts as a box swept.
+  claim if old @ending is none {
+    every space: Space {
+      if is_garbage_in_reach(old @memory, @sweeper, space) { @memory.free.has(space) }
+    }
+  }
+
+  claim if old @ending is none
+      and (any space: Space { is_garbage_in_reach(old @memory, @sweeper, space) }) {
+    @score.boxes == old @score.boxes + 1
+  } else {
+    @score.boxes == old @score.boxes and @score.points == old @score.points
+  }
+
+  // The program links to no garbage, and drops no box on the sweeper or in its way.
+  claim has_linked_no_garbage(old @memory, @memory)
+  claim has_built_clear_of(@sweeper, old @memory, @memory)
+
   var events = List<Event>()
   if @ending is not none { return events }
   @sweeper.drive(controls, seconds)
@@ -79,15 +102,37 @@ spec fn has_kept_live_boxes(before: Memory, after: Memory) -> Bool {
   }
 }
 
+spec fn has_kept_garbage(before: Memory, after: Memory, space: Space) -> Bool {
+  not before.is_garbage(space)
+    or (after.is_garbage(space) and after.boxes.get(space) == before.boxes.get(space))
+}
+
+spec fn has_linked_no_garbage(before: Memory, after: Memory) -> Bool {
+  every arrow in after.arrows { before.arrows.has(arrow) or not before.is_garbage(arrow.to) }
+}
+
+spec fn has_built_clear_of(truck: Sweeper, before: Memory, after: Memory) -> Bool {
+  every space: Space {
+    before.boxes.has(space) or not after.boxes.has(space) or truck.is_clear_of(space)
+  }
+}
+
+spec fn is_garbage_in_reach(memory: Memory, truck: Sweeper, space: Space) -> Bool {
+  memory.is_garbage(space) and truck.brushes(space)
+}
+
 // Returns false if there's no mark to spend just now.
 pub fn Game.mark(edit self) -> Bool { @ending is none and @marks.spend() }
 
 // The spaces are further apart than the sweeper is wide, so there's one at most.
 fn Game.box_under_brooms(self) -> Space? {
-  claim if result is some(found) and @memory.is_live(found) { @sweeper.touches(found) }
-  claim (result is some(found) and @memory.is_live(found))
-    == any space: Space { @memory.is_live(space) and @sweeper.touches(space) }
+  claim every space: Space {
+    (result == space)
+      == ((@memory.is_live(space) and @sweeper.touches(space))
+        or is_garbage_in_reach(@memory, @sweeper, space))
+  }
 
+  proof sweeper.brushes_one_at_most(@sweeper)
   @memory.chains.keys().first_where(space => @sweeper.touches(space))
     else @memory.garbage().first_where(space => @sweeper.brushes(space))
 }
@@ -106,7 +151,15 @@ fn Game.sweep(edit self, space: Space, edit events: List<Event>) {
   claim every other: Space { @memory.is_live(other) == (old @memory).is_live(other) }
   claim if (old @memory).is_garbage(space) {
     @memory.free.has(space) and @score.boxes == old @score.boxes + 1
+  } else {
+    identical(@memory, old @memory) and identical(@score, old @score)
   }
+
+  claim every other: Space {
+    other == space or has_kept_garbage(old @memory, @memory, other)
+  }
+
+  claim every arrow in @memory.arrows { (old @memory.arrows).has(arrow) }
 
   name = @memory.name_of(:box(space))
   style = Style {
@@ -137,6 +190,9 @@ fn Game.run_program(edit self, seconds: F64, edit events: List<Event>) {
   proved require @ending is none
   claim @ending is not some(:crashed(_, _))
   claim identical(@sweeper, old @sweeper) and has_kept_live_boxes(old @memory, @memory)
+  claim every space: Space { has_kept_garbage(old @memory, @memory, space) }
+  claim has_linked_no_garbage(old @memory, @memory)
+  claim has_built_clear_of(@sweeper, old @memory, @memory)
 
   if @pressure.build(@memory.boxes.size, seconds) {
     @ending = :out_of_memory

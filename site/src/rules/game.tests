@@ -74,3 +74,19 @@ test "a sweeper that's left parked is never hit, and the program runs out of mem
   _ = game.idle(90.0)
   expect game.ending == :out_of_memory and game.score.boxes == 0
 }
+
+test "a box in any space is swept if it's garbage, and crashes the run if it's live" {
+  space = Space(each(0..arrows.capacity))
+  pointer = arrows.Pointer { holder: :root(:globals), field: :ref }
+  var game = Game(1)
+  game.memory = Memory()
+  expect game.memory.run(:allocate(pointer, space, "jam"))
+
+  var careless = copy game
+  expect careless.visit(space).is_empty()
+  expect careless.ending == :crashed(space, [Arrow { from: pointer, to: space }])
+
+  expect game.memory.run(:unlink(pointer))
+  expect game.visit(space) is [:swept(swept, "jam", _)] and swept == space
+  expect game.memory.boxes.is_empty() and game.score.points == 100
+}

@@ -82,10 +82,12 @@ spec fn is_within(sweeper: Sweeper, distance: F64, space: Space) -> Bool {
 }
 
 // The spaces are further apart than the sweeper is wide.
-pub proof fn brushes_one_at_most(sweeper: Sweeper, space: Space, other: Space) {
-  claim if sweeper.brushes(space) and sweeper.brushes(other) { space == other }
-
-  if sweeper.brushes(space) and sweeper.brushes(other) {
+pub proof fn brushes_one_at_most(sweeper: Sweeper) {
+  claim every space: Space {
+    every other: Space {
+      if sweeper.brushes(space) and sweeper.brushes(other) { space == other }
+    }
+  } by {
     prove (floor.center(space).x - floor.center(other).x).abs() < 129.0
     prove (floor.center(space).y - floor.center(other).y).abs() < 129.0
     prove space % floor.columns == other % floor.columns
