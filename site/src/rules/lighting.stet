@@ -1,5 +1,5 @@
 // Which boxes and arrows are lit. While a run goes on, live boxes look just like garbage.
-import ./arrows { Arrow, Space, is_reachable }
+import ./arrows { Arrow, Space, is_reachable, is_rooted }
 import ./game { Game }
 import ./tracing
 
@@ -9,6 +9,7 @@ pub type Light = unlit | live(step: Int) | garbage | needed(step: Int) | struck(
 pub fn of_box(game: Game, space: Space, is_revealed: Bool) -> Light {
   claim (result is :garbage) == (is_revealed and not is_reachable(game.memory.arrows, space))
   claim if result is :live(_) { is_revealed and is_reachable(game.memory.arrows, space) }
+  claim if result is :unlit { not is_revealed }
   claim (result is :needed(_))
     == (game.ending is some(:crashed(hit, chain))
       and hit != space
@@ -33,9 +34,35 @@ pub fn of_box(game: Game, space: Space, is_revealed: Bool) -> Light {
 }
 
 pub fn of_arrow(game: Game, arrow: Arrow, is_revealed: Bool) -> Light {
-  claim (result is :needed(_)) == (game.ending is some(:crashed(_, chain)) and chain.has(arrow))
+  // An arrow goes by where it starts, since garbage can point at a live box.
+  claim (result is :garbage)
+    == (is_revealed and not is_rooted(game.memory.arrows, arrow.from.holder))
+  claim if result is :live(_) {
+    is_revealed and is_rooted(game.memory.arrows, arrow.from.holder)
+  }
 
-  if game.ending is some(:crashed(_, chain)) and chain.find(arrow) is some(at) {
+  claim if result is :unlit { not is_revealed }
+  claim (result is :needed(_)) == (game.ending is some(:crashed(_, chain)) and chain.has(arrow))
+  claim result is not :struck(_)
+
+  // The chain lights up in order, from its root.
+  claim if result is :needed(step) {
+    game.ending is some(:crashed(_, chain)) and chain.get(step - 1) == arrow
+  }
+
+  // Whoever follows a live arrow never comes to garbage.
+  claim if result is :live(_) and game.memory.arrows.has(arrow) {
+    not game.memory.is_garbage(arrow.to)
+  }
+
+  proof tracing.closed_has_all(game.memory.arrows, tracing.spaces_of(game.memory.chains))
+  if game.ending is some(:crashed(hit, chain)) and chain.find(arrow) is some(at) {
+    proof tracing.chain_stays_in(
+      game.memory.arrows,
+      tracing.spaces_of(game.memory.chains),
+      chain,
+      hit,
+    )
     return :needed(at + 1)
   }
 
