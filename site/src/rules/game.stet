@@ -40,6 +40,8 @@ pub type Game {
   claim if @ending is some(:out_of_memory) { @memory.boxes.size >= pressure.red_line }
 
 pub fn Game.new(seed: Int, first_level: Int = 1) -> Game {
+  claim result.ending is none and result.pressure.seconds_left == 8.0
+
   Game {
     memory: opening.first_memory(),
     level: levels.numbered(first_level),
@@ -84,6 +86,21 @@ pub fn Game.advance(edit self, controls: Controls, seconds: F64) -> List<Event> 
   claim has_linked_no_garbage(old @memory, @memory)
   claim has_built_clear_of(@sweeper, old @memory, @memory)
 
+  // A mark stops the program and the clock. Otherwise the clock goes by what's left after the
+  // sweep.
+  claim if old @ending is not none or @ending is some(:crashed(_, _)) or @marks.is_showing() {
+    identical(@pressure, old @pressure)
+      and has_only_lost_garbage(old @memory, @memory)
+      and (@ending is some(:out_of_memory)) == (old @ending is some(:out_of_memory))
+  } else {
+    has_run_the_clock(
+      old self,
+      self,
+      old @memory.boxes.size - (@score.boxes - old @score.boxes),
+      seconds,
+    )
+  }
+
   var events = List<Event>()
   if @ending is not none { return events }
   @sweeper.drive(controls, seconds)
@@ -117,12 +134,36 @@ spec fn has_built_clear_of(truck: Sweeper, before: Memory, after: Memory) -> Boo
   }
 }
 
+spec fn has_only_lost_garbage(before: Memory, after: Memory) -> Bool {
+  (every arrow in after.arrows { before.arrows.has(arrow) })
+    and (every space: Space { before.boxes.has(space) or not after.boxes.has(space) })
+    and (every space: Space { after.is_live(space) == before.is_live(space) })
+}
+
+// The run ends for lack of memory exactly when its time in the red runs out.
+spec fn has_run_the_clock(before: Game, after: Game, used: Int, seconds: F64) -> Bool {
+  pressure.has_counted(before.pressure, after.pressure, used, seconds)
+    and (after.ending is some(:out_of_memory))
+      == (used >= 28 and after.pressure.seconds_left == 0.0)
+}
+
 spec fn is_garbage_in_reach(memory: Memory, truck: Sweeper, space: Space) -> Bool {
   memory.is_garbage(space) and truck.brushes(space)
 }
 
 // Returns false if there's no mark to spend just now.
-pub fn Game.mark(edit self) -> Bool { @ending is none and @marks.spend() }
+pub fn Game.mark(edit self) -> Bool {
+  claim result == (old @ending is none and old @marks.left > 0 and not (old @marks).is_showing())
+  claim if result {
+    @marks.left == old @marks.left - 1 and @marks.is_showing()
+  } else {
+    identical(@marks, old @marks)
+  }
+
+  claim identical(self, Game { ..old self, marks: @marks })
+
+  @ending is none and @marks.spend()
+}
 
 // The spaces are further apart than the sweeper is wide, so there's one at most.
 fn Game.box_under_brooms(self) -> Space? {
@@ -148,7 +189,7 @@ fn Game.sweep(edit self, space: Space, edit events: List<Event>) {
   }
 
   claim identical(@sweeper, old @sweeper) and has_kept_live_boxes(old @memory, @memory)
-  claim every other: Space { @memory.is_live(other) == (old @memory).is_live(other) }
+  claim has_only_lost_garbage(old @memory, @memory)
   claim if (old @memory).is_garbage(space) {
     @memory.free.has(space) and @score.boxes == old @score.boxes + 1
   } else {
@@ -159,7 +200,7 @@ fn Game.sweep(edit self, space: Space, edit events: List<Event>) {
     other == space or has_kept_garbage(old @memory, @memory, other)
   }
 
-  claim every arrow in @memory.arrows { (old @memory.arrows).has(arrow) }
+  claim @memory.boxes.size + @score.boxes == old @memory.boxes.size + old @score.boxes
 
   name = @memory.name_of(:box(space))
   style = Style {
@@ -193,6 +234,7 @@ fn Game.run_program(edit self, seconds: F64, edit events: List<Event>) {
   claim every space: Space { has_kept_garbage(old @memory, @memory, space) }
   claim has_linked_no_garbage(old @memory, @memory)
   claim has_built_clear_of(@sweeper, old @memory, @memory)
+  claim has_run_the_clock(old self, self, old @memory.boxes.size, seconds)
 
   if @pressure.build(@memory.boxes.size, seconds) {
     @ending = :out_of_memory

@@ -15,8 +15,12 @@ pub fn Marks.is_showing(self) -> Bool { @seconds_left > 0.0 }
 pub fn Marks.can_spend(self) -> Bool { @left > 0 and not @is_showing() }
 
 pub fn Marks.spend(edit self) -> Bool {
-  claim result == (old self).can_spend()
-  claim if result { @left == old @left - 1 and @is_showing() } else { identical(self, old self) }
+  claim result == (old @left > 0 and not old @seconds_left > 0.0)
+  claim if result {
+    @left == old @left - 1 and @is_showing() and @seconds_left == 3.0
+  } else {
+    identical(self, old self)
+  }
 
   if not @can_spend() { return false }
   @left -= 1
@@ -27,5 +31,7 @@ pub fn Marks.spend(edit self) -> Bool {
 pub fn Marks.earn(edit self) { @left = min(@left + 1, most_marks) }
 
 pub fn Marks.pass_time(edit self, seconds: F64) {
+  claim @is_showing() == (old @seconds_left - seconds > 0.0)
+
   @seconds_left = max(@seconds_left - seconds, 0.0)
 }

@@ -17,7 +17,11 @@ pub fn is_in_the_red(used: Int) -> Bool { used >= red_line }
 
 // Returns true if the program has run out of memory.
 pub fn Pressure.build(edit self, used: Int, seconds: F64) -> Bool {
-  claim if result { used >= red_line }
+  claim result == (used >= 28 and old @seconds_left - seconds <= 0.0)
+  claim has_counted(old self, self, used, seconds)
+
+  // However long the player has stayed out of the red, there are never over eight seconds in hand.
+  claim if seconds >= 0.0 and old @seconds_left <= 8.0 { not @seconds_left > 8.0 }
 
   if not is_in_the_red(used) {
     @seconds_left = min(@seconds_left + seconds * recovery_rate, patience)
@@ -26,6 +30,19 @@ pub fn Pressure.build(edit self, used: Int, seconds: F64) -> Bool {
 
   @seconds_left = max(@seconds_left - seconds, 0.0)
   @seconds_left == 0.0
+}
+
+// Time in the red comes off the clock in full, and time out of it wins some back. The claims spell
+// out README.md's numbers, so that a slip in a constant above can't change them too.
+pub spec fn has_counted(before: Pressure, after: Pressure, used: Int, seconds: F64) -> Bool {
+  identical(
+    after.seconds_left,
+    if used >= 28 {
+      max(before.seconds_left - seconds, 0.0)
+    } else {
+      min(before.seconds_left + seconds * 0.4, 8.0)
+    },
+  )
 }
 
 test "eight seconds in the red are fatal, and time out of it wins some back" {
