@@ -2,6 +2,7 @@
 import widgets/shortcuts { Command }
 import ./input
 import ./session
+import ./setup { FromTheTop, Setup }
 import ./views/gauges { Gauges }
 import ./views/help { PauseDialog }
 import ./views/report { Report }
@@ -9,6 +10,8 @@ import ./views/running { Running }
 import ./views/stage { Stage }
 import ./views/toolbar { Toolbar }
 import ./views/welcome { Welcome }
+
+with Setup = FromTheTop {}
 
 type Shortcut = mark | pause
 

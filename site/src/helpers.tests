@@ -1,6 +1,49 @@
 // Steps and questions that the page's tests share.
 import test_tabs { BrowserTab, css, open_tab, wait }
+import ./rules/arrows { Field, Pointer, Space }
+import ./rules/floor { space_at }
 import ./rules/vector { Vector }
+import ./setup { Setup, Start }
+
+// Begins every run of a test from this start.
+pub data Staged { from: Start }
+
+pub Staged is Setup {
+  fn start(self) -> Start { @from }
+}
+
+const user = space_at(0, 1)
+const cart = space_at(1, 0)
+const tea = space_at(2, 1)
+const page = space_at(4, 0)
+const mug = space_at(0, 2)
+const jam = space_at(1, 2)
+const ahead = space_at(1, 3)
+const cat = space_at(3, 0)
+const dog = space_at(3, 1)
+
+fn field(space: Space, name: Field) -> Pointer { Pointer { holder: :box(space), field: name } }
+
+// The opening floor, with what the first level never has: `ref` arrows, and opposite ones.
+pub const tangle = Staged {
+  from: Start {
+    changes: [
+      // This chain goes through both fields, to a box that's just ahead of the sweeper.
+      :allocate(Pointer { holder: :root(:stack), field: :ref }, mug, "mug"),
+      :allocate(field(mug, :next), jam, "jam"),
+      :allocate(field(jam, :ref), ahead, "key"),
+      // Each of these runs back along another arrow.
+      :link(field(jam, :next), mug),
+      :link(field(cart, :ref), user),
+      // These two are left pointing at each other, and at a live box.
+      :allocate(field(page, :ref), cat, "cat"),
+      :allocate(field(cat, :ref), dog, "dog"),
+      :link(field(dog, :next), cat),
+      :link(field(dog, :ref), tea),
+      :unlink(field(page, :ref)),
+    ],
+  },
+}
 
 // The sound is off, since a test that makes any has to run in Chromium, which is far slower.
 pub fn started() -> BrowserTab {

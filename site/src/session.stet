@@ -7,6 +7,7 @@ import ./rules/game { Game }
 import ./rules/pressure
 import ./rules/sweeper { Controls }
 import ./saved
+import ./setup { Setup, Start }
 import ./sound
 
 // A gap between frames counts as this many milliseconds at most, so that a stall can't carry the
@@ -14,12 +15,12 @@ import ./sound
 const longest_frame = 50.0
 
 // The demo starts where the program is busy enough to be worth watching.
-const demo_level = 9
+const demo = Start { level: 9 }
 
 pub type Phase = title | playing | paused | over
 
 pub var phase = Phase.title
-pub var game = new_game(demo_level)
+pub var game = new_game(demo)
 pub var is_new_best = false
 
 // Whether the floor gives away which boxes are garbage.
@@ -30,11 +31,13 @@ pub live is_running_out = @phase == :playing
   and pressure.is_in_the_red(@game.memory.boxes.size)
   and not @game.marks.is_showing()
 
-fn new_game(first_level: Int) -> Game { Game(Random.below(1 << 32), first_level: first_level) }
+fn new_game(from: Start) -> Game {
+  Game(Random.below(1 << 32), first_level: from.level, changes: from.changes)
+}
 
 pub fn start() {
   if @phase == :paused { _ = saved.submit_score(@game.score.points) }
-  @game = new_game(1)
+  @game = new_game(Setup.start())
   listing.clear()
   effects.clear()
   @phase = :playing
@@ -78,7 +81,7 @@ task demonstrate {
   if Window.matches_media("(prefers-reduced-motion: reduce)") { return }
   loop {
     await play_to_the_end()
-    @game = new_game(demo_level)
+    @game = new_game(demo)
     effects.clear()
   }
 }

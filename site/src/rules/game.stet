@@ -39,11 +39,11 @@ pub type Game {
   claim if @ending is some(:crashed(space, chain)) { is_chain(@memory.arrows, chain, space) }
   claim if @ending is some(:out_of_memory) { @memory.boxes.size >= pressure.red_line }
 
-pub fn Game.new(seed: Int, first_level: Int = 1) -> Game {
+pub fn Game.new(seed: Int, first_level: Int = 1, changes: [Statement] = []) -> Game {
   claim result.ending is none and result.pressure.seconds_left == 8.0
 
   Game {
-    memory: opening.first_memory(),
+    memory: opening.first_memory(changes: changes),
     level: levels.numbered(first_level),
     rng: random.new(seed),
   }

@@ -45,9 +45,9 @@ fn field(space: Space, name: Field = :next) -> Pointer {
   Pointer { holder: :box(space), field: name }
 }
 
-pub fn first_memory() -> Memory {
+pub fn first_memory(changes: [Statement] = []) -> Memory {
   var first = Memory()
-  for statement in statements {
+  for statement in statements + changes {
     if not first.run(statement) { panic("the opening has a statement that isn't allowed") }
   }
 

@@ -1,6 +1,7 @@
 // These read the picture back by its geometry, and compare it with what the page says in words.
 import test_tabs { BrowserTab, becomes_true, css, wait }
-import ../helpers { box_names, numbers_in, position_of, started }
+import ../helpers { Staged, box_names, hold, numbers_in, position_of, started, tangle }
+import ../setup { Setup, Start }
 
 with test_tabs
 
@@ -23,16 +24,29 @@ fn name_near(things: [(Text, Vector)], place: Vector) -> Text {
   things.first_where(((_, at)) => at.distance_to(place) < 46.0)?.0 else "nothing"
 }
 
-// Each arrow as "from>to", by where its line starts and where its head is.
-fn drawn_arrows(tab: BrowserTab) -> List<Text> {
+// Where on the floor an arrow's line starts, and where the tip of its head is.
+fn ends_of(tab: BrowserTab, arrow: Str) -> (Vector, Vector) {
+  [x, y, degrees] = numbers_in(tab, arrow, "transform") else panic("{arrow} has no place")
+  ahead = Vector.along(degrees.to_radians())
+  lane = position_of(tab, "{arrow} > g")
+  origin = Vector { x, y } + ahead * lane.x + ahead.turned_right() * lane.y
+  shaft = numbers_in(tab, "{arrow} .shaft", "d")
+  head = numbers_in(tab, "{arrow} .head", "d")
+
+  // The line runs all the way in to the head.
+  expect head[0] + head[2] < shaft[2] < head[0]
+  (origin + ahead * shaft[0], origin + ahead * head[0])
+}
+
+// Each arrow that has this class, as "from>to".
+fn drawn_arrows(tab: BrowserTab, class: Str = "arrow") -> List<Text> {
   things = holders(tab)
   var found = List<Text>()
   for number in 1..=tab.count(css(".arrow")) {
     arrow = ".arrow:nth-child({number})"
-    start = position_of(tab, arrow)
-    angle = numbers_in(tab, arrow, "transform")[2].to_radians()
-    tip = start + Vector.along(angle) * numbers_in(tab, "{arrow} .head", "d")[0]
-    found.push("{name_near(things, start)}>{name_near(things, tip)}")
+    if tab.count(css("{arrow}.{class}")) == 0 { continue }
+    (tail, tip) = ends_of(tab, arrow)
+    found.push("{name_near(things, tail)}>{name_near(things, tip)}")
   }
 
   found.sorted()
@@ -43,6 +57,8 @@ const opening_code = """
   threads.next = job; job.next = log; temp.next = tea; echo.next = ping; ping.next = pong;
   pong.next = echo
   """
+
+const opening_lines: List<Text> = opening_code.split(';').list().map(line => copy line)
 
 // The arrows that these lines of code leave, as "from>to".
 fn arrows_after(lines: [Text]) -> List<Text> {
@@ -59,7 +75,6 @@ fn arrows_after(lines: [Text]) -> List<Text> {
 test "the arrows on the floor are the ones that the listing says were made" {
   tab = started()
   tab.set_frame_rate(20)
-  opening_lines = opening_code.split(';').list().map(line => copy line)
   expect drawn_arrows(tab) == arrows_after(opening_lines)
 
   wait(35s)
@@ -103,6 +118,91 @@ test "a full floor is warned of, ends the run, and then shows which boxes were g
     "The program needed only {needed.size} of its {names.size} boxes. "
       + "The {names.size - needed.size} gray ones were garbage, and yours to sweep.",
   ]
+}
+
+test "on later levels too, the arrows follow the listing, and a mark lights what they reach"
+    with Setup = Staged { from: Start { level: each(2..=5) } } {
+  set_time_limit(120s)
+  tab = started()
+  tab.set_frame_rate(20)
+  for count in 4..=20 by 4 {
+    expect becomes_true(15s, () => tab.count(css(".listing li")) == count)
+    expect drawn_arrows(tab, class: "unlit")
+      == arrows_after(opening_lines + tab.texts(css(".listing code")))
+  }
+
+  expect tab.texts(css(".listing code")).any(line => line.contains(".ref = "))
+
+  tab.press("m")
+  arrows = drawn_arrows(tab)
+  needed = reached_by(arrows)
+  garbage = box_names(tab).filter(name => not needed.has(name))
+  expect tab.texts(css(".box.live .name")).sorted() == needed
+  expect tab.texts(css(".box.garbage .name")) == garbage
+  expect drawn_arrows(tab, class: "live")
+    == arrows.filter(arrow => not garbage.has(arrow.cut('>').0))
+  expect drawn_arrows(tab, class: "garbage")
+    == arrows.filter(arrow => garbage.has(arrow.cut('>').0))
+}
+
+test "an arrow in either field is drawn, and is lit by where it starts" with Setup = tangle {
+  tab = started()
+  expect drawn_arrows(tab, class: "live").join(" ")
+    == "cart>tea cart>user globals>page jam>key jam>mug job>log mug>jam page>font stack>mug "
+      + "stack>user threads>job user>cart"
+  expect drawn_arrows(tab, class: "garbage").join(" ")
+    == "cat>dog dog>cat dog>tea echo>ping ping>pong pong>echo temp>tea"
+  expect tab.texts(css(".box.garbage .name")).join(" ") == "cat dog echo temp ping pong"
+}
+
+test "two arrows that run opposite ways are drawn side by side" with Setup = tangle {
+  tab = started()
+  middles = List.filled_by(tab.count(css(".arrow")), i => {
+    (tail, tip) = ends_of(tab, ".arrow:nth-child({i + 1})")
+    (tail + tip) / 2.0
+  })
+
+  // A head sticks out by 10 on each side of its line, and has to clear the other line.
+  expect middles.size == 19
+  for i, middle in middles {
+    expect middles[..i].all(other => other.distance_to(middle) > 12.0)
+  }
+}
+
+test "a crash names the field of each arrow in its chain, and lights just those"
+    with Setup = tangle {
+  tab = started()
+  hold(tab, "right", 1s)
+  expect tab.texts(css(".cause code")) == ["key"]
+  expect tab.texts(css(".chain li")) == ["stack.ref → mug", "mug.next → jam", "jam.ref → key"]
+  expect drawn_arrows(tab, class: "needed") == ["jam>key", "mug>jam", "stack>mug"]
+  expect tab.texts(css(".box.needed .name")) == ["mug", "jam"]
+  expect tab.texts(css(".box.struck .name")) == ["key"]
+}
+
+fn middles_of(tab: BrowserTab, selector: Str) -> List<Vector> {
+  tab.bounding_boxes(css(selector))
+    .map(box => Vector { x: box.x + box.width / 2.0, y: box.y + box.height / 2.0 })
+}
+
+// For each of these shapes, the root or the box that's nearest to it on the screen.
+fn names_nearest(tab: BrowserTab, shapes: Str) -> List<Text> {
+  names = tab.texts(css(".box .name, .root .name"))
+  places = middles_of(tab, ".box .side, .root .halo")
+  things = List.filled_by(names.size, i => (copy names[i], places[i]))
+  middles_of(tab, shapes).filter_map(shape => things.min_by(((_, at)) => at.distance_to(shape))?.0)
+}
+
+// The tests above read attributes, so they'd miss a style that hid an arrow or moved it.
+test "Chromium shows each arrow between its boxes, either way up" with Setup = tangle {
+  set_time_limit(120s)
+  (width, height) = each((1280, 800), (800, 1280))
+  tab = started()
+  tab.resize(width, height)
+  tails = names_nearest(tab, ".arrow circle")
+  heads = names_nearest(tab, ".arrow .head")
+  expect List.filled_by(heads.size, i => "{tails[i]}>{heads[i]}").sorted() == drawn_arrows(tab)
+  expect heads.size == 19
 }
 
 fn steer_to(tab: BrowserTab, x: F64, y: F64) {

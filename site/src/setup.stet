@@ -1,0 +1,16 @@
+// Where a run begins. This is a port so that a page test can begin on a later level, or on a floor
+// that would take minutes of lucky play to reach.
+import ./rules/memory { Statement }
+
+// `changes` are made to the opening floor before the run starts.
+pub data Start { level: Int = 1, changes: List<Statement> = [] }
+
+pub port Setup {
+  start() -> Start
+}
+
+pub data FromTheTop {}
+
+pub FromTheTop is Setup {
+  fn start(self) -> Start { Start {} }
+}
