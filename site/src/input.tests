@@ -1,4 +1,4 @@
-import test_tabs { css, open_tab, role, wait }
+import test_tabs { becomes_true, css, open_tab, role, wait }
 import ./helpers { box_names, hold, position_of, started }
 
 with test_tabs
@@ -12,6 +12,25 @@ test "the arrows and WASD both drive" {
   expect stop.x > 160.0 and stop.y == 520.0
   hold(tab, keys.1, 600ms)
   expect position_of(tab, ".sweeper").y > 550.0
+}
+
+test "each key drives its own way, until it's let go" {
+  (keys, way) = each(
+    (["left", "a"], Vector { x: -1.0 }),
+    (["right", "d"], Vector { x: 1.0 }),
+    (["up", "w"], Vector { y: -1.0 }),
+    (["down", "s"], Vector { y: 1.0 }),
+  )
+
+  key = keys[each(0, 1)]
+  tab = started()
+  start = position_of(tab, ".sweeper")
+  tab.key_down(key)
+  tab.key_repeat(key)
+  expect becomes_true(1s, () => (position_of(tab, ".sweeper") - start).dot(way) > 5.0)
+  tab.key_up(key)
+  wait(2s)
+  expect 20.0 < (position_of(tab, ".sweeper") - start).dot(way) < 74.0
 }
 
 test "the brake stops the sweeper short of a box that it would have rolled into" {

@@ -17,6 +17,21 @@ test "a mark lights the live boxes and stops the program for three seconds" {
   expect not is_marking(tab) and lines_run(tab) == 2
 }
 
+test "a mark holds the countdown in the red, which then goes on from where it was" {
+  tab = started()
+  tab.set_frame_rate(20)
+  expect becomes_true(90s, () => tab.count(css(".alarm")) == 1)
+  wait(6s)
+  countdown = tab.texts(css(".alarm b"))
+  tab.press("m")
+  wait(2900ms)
+  expect tab.count(css(".alarm")) == 0
+  wait(1100ms)
+  expect countdown == ["2.0 s"] and tab.texts(css(".alarm b")) == ["1.0 s"]
+  wait(1100ms)
+  expect tab.is_visible("Out of memory")
+}
+
 test "a mark isn't wasted by a second press, and they run out" {
   tab = started()
   tab.press("m")
@@ -93,6 +108,22 @@ test "a paused run can be started over, and keeps the score that it had as a bes
   expect lines_run(tab) == 0
   hold(tab, "right", 1400ms)
   expect tab.texts(css(".score")) == ["100"]
+}
+
+test "two tabs that play at once keep the higher score, whichever ends last" {
+  (strong, weak) = (started(), open_tab("/"))
+  weak.click("Start sweeping")
+  strong.key_down("right")
+  hold(weak, "right", 1s)
+  wait(2s)
+  expect strong.texts(css(".score")) == ["1,000"] and weak.texts(css(".score")) == ["100"]
+
+  for tab in each([strong, weak], [weak, strong]) {
+    tab.click("Pause")
+    tab.click("Start over")
+  }
+
+  expect strong.texts(css(".best")) == ["1,000"] and weak.texts(css(".best")) == ["1,000"]
 }
 
 test "no string of presses breaks the page" {

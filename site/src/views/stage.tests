@@ -86,6 +86,19 @@ test "the arrows on the floor are the ones that the listing says were made" {
   expect box_names(tab).size == used and tab.is_visible("{used} used + {32 - used} free = 32")
 }
 
+test "the red cross is where the arrow that was cut used to be" {
+  tab = started()
+  tab.set_frame_rate(20)
+  expect becomes_true(20s, () => tab.count(css(".listing .unlink")) == 1)
+  lines = opening_lines + tab.texts(css(".listing code"))
+  gone = arrows_after(lines[..lines.size - 1]).filter(arrow => not arrows_after(lines).has(arrow))
+
+  ends = numbers_in(tab, ".cut .gap", "d")
+  (from, to) = (Vector { x: ends[0], y: ends[1] }, Vector { x: ends[2], y: ends[3] })
+  expect gone == ["{name_near(holders(tab), from)}>{name_near(holders(tab), to)}"]
+  expect position_of(tab, ".cut path:not(.gap)") == (from + to) / 2.0
+}
+
 // The names that can be reached from the roots by following these arrows.
 fn reached_by(arrows: [Text]) -> List<Text> {
   var found: List<Text> = ["stack", "globals", "threads"]
