@@ -89,6 +89,14 @@ test "nothing moves during a pause" {
   expect 10.0 < position_of(tab, ".sweeper").x - place.x < 50.0
 }
 
+test "a pause doesn't give away which boxes are live" {
+  tab = started()
+  wait(5s)
+  tab.press("p")
+  tab.press("m")
+  expect tab.is_visible("Paused") and tab.count(css(".unlit")) == tab.count(css(".box, .arrow"))
+}
+
 test "leaving the tab pauses the run, and lets go of the keys" {
   tab = started()
   tab.key_down("up")

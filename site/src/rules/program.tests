@@ -1,4 +1,5 @@
 import random
+import ./levels
 import ./opening
 import ./vector { Vector }
 
@@ -66,4 +67,28 @@ test "nearly every arrow is short" {
   })
 
   expect long_arrows <= 3
+}
+
+test "the levels bring lists, trees, rings, shared boxes and then all of them" {
+  (level, expected) = each(
+    (1, ""),
+    (2, "branch"),
+    (3, "branch ring"),
+    (4, "branch ring share"),
+    (5, "branch ring share"),
+  )
+
+  var seen = Set<Text>()
+  watch(1, levels.numbered(level).habits, 100, (memory, statement) => {
+    match statement {
+      :allocate(pointer, _, _) if pointer.field == :ref => seen.add("branch")
+      :link(pointer, to) if memory.target(pointer) is none => {
+        is_ring = rings.is_in_ring(memory.arrows + [arrows.Arrow { from: pointer, to }], to)
+        seen.add(if is_ring { "ring" } else { "share" })
+      }
+      else => {}
+    }
+  })
+
+  expect seen.keys().sorted().join(" ") == expected
 }

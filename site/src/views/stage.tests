@@ -191,6 +191,12 @@ test "a crash names the field of each arrow in its chain, and lights just those"
   expect drawn_arrows(tab, class: "needed") == ["jam>key", "mug>jam", "stack>mug"]
   expect tab.texts(css(".box.needed .name")) == ["mug", "jam"]
   expect tab.texts(css(".box.struck .name")) == ["key"]
+
+  // The light travels out from the root.
+  for i, name in ["mug", "jam", "key"] {
+    style = tab.attribute(css(".box[data-name={name}]"), "style") else ""
+    expect style.contains("--step: {i + 1}")
+  }
 }
 
 fn middles_of(tab: BrowserTab, selector: Str) -> List<Vector> {
