@@ -15,6 +15,9 @@ pub const box_size = 54.0
 pub fn space_at(column: Int, row: Int) -> Space { row * columns + column }
 
 pub fn center(space: Space) -> Vector {
+  // There's room to drive between any space and the walls.
+  claim 100.0 < result.x < width - 100.0 and 100.0 < result.y < height - 100.0
+
   Vector { x: F64(space % columns + 1), y: F64(space / columns + 1) } * pitch
 }
 

@@ -28,7 +28,11 @@ pub fn Marks.spend(edit self) -> Bool {
   true
 }
 
-pub fn Marks.earn(edit self) { @left = min(@left + 1, most_marks) }
+pub fn Marks.earn(edit self) {
+  claim @left == min(old @left + 1, 3)
+
+  @left = min(@left + 1, most_marks)
+}
 
 pub fn Marks.pass_time(edit self, seconds: F64) {
   claim @is_showing() == (old @seconds_left - seconds > 0.0)

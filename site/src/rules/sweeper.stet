@@ -107,7 +107,12 @@ pub fn Sweeper.steering_to(self, target: Vector) -> Vector {
 // Whether a box could land in this space without taking the driver by surprise. That rules out the
 // spaces beside the sweeper, and beside the way that it would go in the next second.
 pub fn Sweeper.is_clear_of(self, space: Space) -> Bool {
-  claim if result { not @brushes(space) }
+  claim if result { not @brushes(space) and not is_within(self, 87.0, space) }
+
+  // A parked sweeper keeps boxes out of just the spaces around it, so it can't stall the program.
+  claim if @velocity == Vector {} and is_within(self, floor.width, space) {
+    result or is_within(self, 112.1, space)
+  }
 
   floor.gap_to_box(@position, space) > landing_clearance and [0.25, 0.5, 0.75, 1.0].all(seconds => {
     floor.gap_to_box(@position + @velocity * seconds, space) > landing_clearance
