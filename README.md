@@ -22,32 +22,41 @@ The browser keeps your best score, and whether the sound is on.
 
 ## The rules that it keeps
 
-These are proved, for every state of the game. "Reaches" is defined once, by chains of arrows, in [arrows.stet](site/src/rules/arrows.stet).
+These are proved, for every state of the game and every frame that ends without a panic. "Reaches" is defined once, by chains of arrows, in [arrows.stet](site/src/rules/arrows.stet).
 
 - **A box is garbage exactly when no root reaches it,** whatever else points at it, so a ring is no exception.
-- **The program never links to garbage,** and garbage stays garbage until it's swept. The program only proposes statements. Memory checks each one, and it's that check which is proved. That the program proposes nothing that gets refused is only tested.
-- **Used and free spaces always add up to 32.** Each space is one or the other, and no arrow starts or ends at an empty one.
-- **A run ends in a crash exactly when the sweeper touches a live box.** The geometry of what counts as touching is only tested.
+- **The program never links to garbage.** Memory carries out a statement exactly when it names only roots, live boxes and, for a new box, a free space. The program proposes no other kind. That it always has something to propose, and how often it runs, are only tested.
+- **Used and free spaces always add up to 32.** Each space is one or the other, no arrow starts or ends at an empty one, and a field holds one arrow at most.
+- **Garbage stays, and stays garbage, until the brooms reach it. Then it's swept in that frame.** Nothing else counts as a box swept, or changes the points. How many it earns is only tested.
+- **No live box ever leaves the floor.** A swept box takes just its own arrows with it, and that doesn't change which boxes are live.
+- **A run ends in a crash exactly when the sweeper touches a live box.**
+- **The brooms reach one box at most, and only a near one.** Spaces are 130 apart. Going by their middles, the sweeper touches a box that's within 47 both across and down, and none that's 56.1 or more away on either. For picking up garbage, those are 53 and 64.1. Where the edge lies between them is only tested.
+- **A new box never lands on the sweeper or beside it,** meaning within 87 both ways. That none lands further along its way is only tested.
 - **The chain that's reported for a crash is real:** its arrows are on the floor, and lead from a root to that box. Just those arrows and their boxes are chosen to be lit as the chain.
-- **No live box ever leaves the floor,** and sweeping garbage doesn't change which boxes are live.
-- **A box is only chosen to be shown as live or as garbage if it is.**
-- **A run only ends for lack of memory while 28 or more spaces are in use.**
+- **When the floor is revealed, every other box and arrow is given the right light,** live or garbage, and otherwise none is. An arrow goes by where it starts. When the page reveals the floor is only tested.
+- **A run ends for lack of memory exactly when its eight seconds run out,** and they run only while 28 or more spaces are in use.
+- **A mark stops the program and those seconds.** It costs one mark, lasts three seconds, and is refused only if there's none left, one is showing or the run is over.
 
-These are only tested:
+The proofs stop at site/src/rules, and their seconds are the ones that the page hands to each frame. These are only tested:
 
-- What the page draws. The tests read the arrows back from their geometry, and compare them with the program's listing, the boxes' colors and the figures.
-- The driving, the score, finding rings, the levels, the timers, pausing and the layout on a phone.
-- That a new box never lands beside the sweeper or in its way, and that nearly every arrow is short.
+- What the page draws. The tests read the arrows back from their geometry, on all five kinds of level and on a staged floor with `ref` arrows and opposite ones. They compare them with the program's listing, the lights, the crash report and the figures.
+- That a stall between frames counts as a twentieth of a second at most.
+- The driving, the keys, the score, finding rings, the levels, the streak's timer, pausing and the best score.
+- That the page fits a touch screen from 320 to 440 pixels across, held either way up. That's Chromium's imitation of a phone, and not a real one.
+- That nearly every arrow is short. On a nearly full floor, one can pass over another box.
 - That the game can be played. The demo's autopilot gets through five levels in the tests.
 
-Nobody has listened to the sound. A test only shows that it plays without an error. The game needs sight, and its difficulty was tuned against the autopilot and not against people.
+The opening's statements are checked at run time, as are some indexes and sums. The game panics if one is wrong, and no claim rules that out.
+
+The tests read a light by its class, so nothing checks which color the style sheet gives it. Nobody has listened to the sound. A test only shows that it plays without an error. The game needs sight, and its difficulty was tuned against the autopilot and not against people.
 
 ## The code
 
 | In site/src | |
 |-|-|
-| rules/ | The game, with no vars or views. Start with arrows, tracing, memory and game, which have the proofs. |
+| rules/ | The game, with no vars or views. Start with arrows, tracing, memory and game, which have the main proofs. |
 | session, input, screen, effects, listing, sound, saved | The page's state, and the frame loop. |
+| setup | A port that says where a run begins, so that a page test can choose its level and its floor. |
 | app, views/ | The markup and the SVG, each with its style sheet. |
 
 It uses Stet's look, icons, dialog, tooltips and shortcuts. Three parts that might have fitted were left:
