@@ -35,7 +35,7 @@ These are proved, for every state of the game and every frame that ends without 
 - **The chain that's reported for a crash is real:** its arrows are on the floor, and lead from a root to that box. Just those arrows and their boxes are chosen to be lit as the chain.
 - **When the floor is revealed, every other box and arrow is given the right light,** live or garbage, and otherwise none is. An arrow goes by where it starts. When the page reveals the floor is only tested.
 - **A run ends for lack of memory exactly when its eight seconds run out,** and they run only while 28 or more spaces are in use.
-- **A mark stops the program and those seconds.** It costs one mark, lasts three seconds, and is refused only if there's none left, one is showing or the run is over.
+- **A mark stops the program and those seconds.** It costs one mark, and is refused just when there's none left, one is showing or the run is over. That it lasts three seconds of play is only tested.
 
 The proofs stop at site/src/rules, and their seconds are the ones that the page hands to each frame. These are only tested:
 
