@@ -90,3 +90,13 @@ test "a box in any space is swept if it's garbage, and crashes the run if it's l
   expect game.visit(space) is [:swept(swept, "jam", _)] and swept == space
   expect game.memory.boxes.is_empty() and game.score.points == 100
 }
+
+test "a box that lands under the opening's long arrow doesn't get an arrow along it" {
+  // On this seed, the floor fills up around the arrow from temp to tea, which skips a space.
+  var game = Game(10, first_level: 5)
+  _ = game.idle(90.0)
+  (temp, between, tea) = (space_at(2, 3), space_at(2, 2), space_at(2, 1))
+  links = game.memory.arrows.map(arrow => (arrow.from.holder, arrow.to))
+  expect links.has((:box(temp), tea)) and game.memory.boxes.has(between)
+  expect not links.has((:box(between), tea))
+}
