@@ -1,6 +1,6 @@
 // How hard a new arrow would make the floor to read. The game is only fair if the eye can follow
 // every arrow, so the program prefers the statements that add the least clutter.
-import ./arrows { Holder, Space, all_spaces }
+import ./arrows { Arrow, Holder, Space, all_spaces }
 import ./floor
 import ./memory { Memory }
 import ./vector { Vector }
@@ -18,6 +18,23 @@ pub fn of_arrow(memory: Memory, from: Holder, to: Space) -> F64 {
   covered = all_spaces.count(space => line.passes_over(space))
   buried = others.count(other => other.passes_over(to))
   line.length() / floor.pitch + 1.5 * F64(tangles) + 4.0 * F64(covered + buried)
+}
+
+// Whether the eye can tell each of these arrows from the others.
+pub spec fn are_distinct(arrows: [Arrow]) -> Bool {
+  every arrow in arrows {
+    every other in arrows { arrow == other or not lies_along(arrow, other) }
+  }
+}
+
+// Whether an arrow runs the same way as another, and so close that they're drawn as one line.
+pub fn lies_along(arrow: Arrow, other: Arrow) -> Bool {
+  (line, road) = (Line.of(arrow.from.holder, arrow.to), Line.of(other.from.holder, other.to))
+  way = road.end - road.start
+  way.dot(line.end - line.start) > 0.0
+    and way.dot(line.end - road.start) > 0.0
+    and way.dot(road.end - line.start) > 0.0
+    and [line.start, line.end].all(end => road.offset_of(end).abs() < floor.box_size / 2.0)
 }
 
 type Line { start: Vector, end: Vector }

@@ -1,6 +1,7 @@
 // One run, from the opening to its end.
 import random { Rng }
 import ./arrows { Arrow, Space, is_chain }
+import ./clutter { are_distinct }
 import ./levels { Level }
 import ./marks { Marks }
 import ./memory { Memory, Statement }
@@ -85,6 +86,9 @@ pub fn Game.advance(edit self, controls: Controls, seconds: F64) -> List<Event> 
   // The program links to no garbage, and drops no box on the sweeper or in its way.
   claim has_linked_no_garbage(old @memory, @memory)
   claim has_built_clear_of(@sweeper, old @memory, @memory)
+
+  // No arrow is hidden by another, which could make a live box look like garbage.
+  claim if are_distinct(old @memory.arrows) { are_distinct(@memory.arrows) }
 
   // A mark stops the program and the clock. Otherwise the clock goes by what's left after the
   // sweep.
@@ -234,6 +238,7 @@ fn Game.run_program(edit self, seconds: F64, edit events: List<Event>) {
   claim every space: Space { has_kept_garbage(old @memory, @memory, space) }
   claim has_linked_no_garbage(old @memory, @memory)
   claim has_built_clear_of(@sweeper, old @memory, @memory)
+  claim if are_distinct(old @memory.arrows) { are_distinct(@memory.arrows) }
   claim has_run_the_clock(old self, self, old @memory.boxes.size, seconds)
 
   if @pressure.build(@memory.boxes.size, seconds) {
