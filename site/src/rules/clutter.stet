@@ -2,7 +2,7 @@
 // every arrow, so the program prefers the statements that add the least clutter.
 import ./arrows { Arrow, Holder, Space, all_spaces }
 import ./floor
-import ./memory { Memory }
+import ./memory { Memory, Statement }
 import ./vector { Vector }
 
 // This allows the step that a king or a knight makes in chess. Neither passes over another space.
@@ -20,6 +20,13 @@ pub fn of_arrow(memory: Memory, from: Holder, to: Space) -> F64 {
   line.length() / floor.pitch + 1.5 * F64(tangles) + 4.0 * F64(covered + buried)
 }
 
+// Other clutter only adds to a statement's cost, but its arrow mustn't hide another or be hidden.
+pub fn is_legible(memory: Memory, statement: Statement) -> Bool {
+  to = statement.target() else return true
+  arrow = Arrow { from: statement.pointer(), to }
+  memory.arrows.all(other => not lies_along(arrow, other) and not lies_along(other, arrow))
+}
+
 // Whether the eye can tell each of these arrows from the others.
 pub spec fn are_distinct(arrows: [Arrow]) -> Bool {
   every arrow in arrows {
@@ -27,8 +34,18 @@ pub spec fn are_distinct(arrows: [Arrow]) -> Bool {
   }
 }
 
+pub proof fn stays_distinct(before: Memory, statement: Statement, after: [Arrow]) {
+  require is_legible(before, statement)
+  require every arrow in after {
+    before.arrows.has(arrow)
+      or (arrow.from == statement.pointer() and statement.target() == arrow.to)
+  }
+
+  claim if are_distinct(before.arrows) { are_distinct(after) }
+}
+
 // Whether an arrow runs the same way as another, and so close that they're drawn as one line.
-pub fn lies_along(arrow: Arrow, other: Arrow) -> Bool {
+fn lies_along(arrow: Arrow, other: Arrow) -> Bool {
   (line, road) = (Line.of(arrow.from.holder, arrow.to), Line.of(other.from.holder, other.to))
   way = road.end - road.start
   way.dot(line.end - line.start) > 0.0

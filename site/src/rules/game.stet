@@ -253,7 +253,9 @@ fn Game.run_program(edit self, seconds: F64, edit events: List<Event>) {
   statement = program.propose(edit @rng, @memory, @level.habits, @sweeper) else return
   pointer = statement.pointer()
   cut_arrow = @memory.target(pointer).map(to => Arrow { from: pointer, to })
+  spec before = @memory
   if @memory.run(statement) {
+    proof clutter.stays_distinct(before, statement, @memory.arrows)
     events.push(:ran(statement, code_for(@memory, statement), cut_arrow))
   }
 }

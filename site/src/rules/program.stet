@@ -38,6 +38,7 @@ const names: List<Text> = """
 pub fn propose(edit rng: Rng, memory: Memory, habits: Habits, sweeper: Sweeper) -> Statement? {
   claim if result is some(statement) { memory.allows(statement) }
   claim if result is some(:allocate(_, space, _)) { sweeper.is_clear_of(space) }
+  claim if result is some(statement) { clutter.is_legible(memory, statement) }
 
   var weights = Move.all.map(move => weight_of(move, habits, memory.chains.size))
 
@@ -52,7 +53,9 @@ pub fn propose(edit rng: Rng, memory: Memory, habits: Habits, sweeper: Sweeper) 
       :swing => ways_to_swing(memory)
     }
 
-    if cheapest(edit rng, options) is some(statement) { return statement }
+    prove every option in options { memory.allows(option.statement) }
+    legible = options.filter(option => clutter.is_legible(memory, option.statement))
+    if cheapest(edit rng, legible) is some(statement) { return statement }
     weights[at] = 0.0
   }
 
