@@ -118,6 +118,15 @@ test "a paused run can be started over, and keeps the score that it had as a bes
   expect tab.texts(css(".score")) == ["100"]
 }
 
+test "a best score is kept when the page is left in the middle of its run" {
+  is_paused = each(false, true)
+  tab = started()
+  hold(tab, "right", 3s)
+  if is_paused { tab.press("p") }
+  tab.reload()
+  expect tab.texts(css(".best")) == ["1,000"]
+}
+
 test "two tabs that play at once keep the higher score, whichever ends last" {
   (strong, weak) = (started(), open_tab("/"))
   weak.click("Start sweeping")
