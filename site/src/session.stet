@@ -23,6 +23,9 @@ pub var phase = Phase.title
 pub var game = new_game(demo)
 pub var is_new_best = false
 
+// The page can be closed at any moment, so the player's points are never ahead of the saved best.
+tested claim @phase == :title or @game.score.points <= saved.best_score
+
 // Whether the floor gives away which boxes are garbage.
 pub live is_revealed = @phase is :title | :over or @game.marks.is_showing()
 
