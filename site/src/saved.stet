@@ -1,10 +1,12 @@
 // What the browser remembers from one visit to the next.
 import storage
 
-live best = storage.slot("memory-sweeper.best", 0)
+// The best score is saved during a run, when a notice of failure would cover the floor.
+live best = storage.slot("memory-sweeper.best", 0, shows_notice: false)
 live sound = storage.slot("memory-sweeper.sound", true)
 
 pub live best_score = @best.value
+pub live is_best_unsaved = @best.has_failed
 pub live has_sound = @sound.value
 
 pub fn toggle_sound() { @sound.set(not @sound.value) }

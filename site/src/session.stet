@@ -21,7 +21,10 @@ pub type Phase = title | playing | paused | over
 
 pub var phase = Phase.title
 pub var game = new_game(demo)
-pub var is_new_best = false
+var has_set_best = false
+
+// Another tab may have done better since.
+pub live is_new_best = @has_set_best and @game.score.points == saved.best_score
 
 // The page can be closed at any moment, so the player's points are never ahead of the saved best.
 tested claim @phase == :title or @game.score.points <= saved.best_score
@@ -39,8 +42,8 @@ fn new_game(from: Start) -> Game {
 }
 
 pub fn start() {
-  if @phase == :paused { _ = saved.submit_score(@game.score.points) }
   @game = new_game(Setup.start())
+  @has_set_best = false
   listing.clear()
   effects.clear()
   @phase = :playing
@@ -65,7 +68,6 @@ task play {
 
   await play_to_the_end()
   if @game.ending is some(ending) { sound.play_ending(ending) }
-  @is_new_best = saved.submit_score(@game.score.points)
   @phase = :over
 }
 
@@ -97,7 +99,9 @@ fn play_to_the_end() {
     for event in @game.advance(controls(), seconds) {
       listing.record(event)
       effects.record(event, @game.sweeper)
-      if @phase == :playing { sound.play_event(event) }
+      if @phase != :playing { continue }
+      sound.play_event(event)
+      if event is :swept(_, _, _) { @has_set_best = saved.submit_score(@game.score.points) }
     }
 
     effects.follow(@game.sweeper, seconds)

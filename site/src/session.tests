@@ -143,6 +143,30 @@ test "two tabs that play at once keep the higher score, whichever ends last" {
   expect strong.texts(css(".best")) == ["1,000"] and weak.texts(css(".best")) == ["1,000"]
 }
 
+test "a best that another tab has since beaten isn't called new" {
+  (weak, strong) = (started(), open_tab("/"))
+  hold(weak, "right", 1s)
+  expect becomes_true(1s, () => weak.texts(css(".best")) == ["100"])
+  strong.click("Start sweeping")
+  hold(strong, "right", 3s)
+  for tab in [weak, strong] { tab.set_frame_rate(20) }
+  wait(100s)
+  expect strong.is_visible("New best!")
+  expect weak.texts(css(".total b")) == ["100"] and not weak.is_visible("New best!")
+}
+
+test "a best that can't be saved is owned up to after the run, and not over the floor" {
+  is_full = each(false, true)
+  tab = started()
+  tab.set_storage_full(is_full)
+  hold(tab, "right", 1s)
+  wait(1s)
+  expect tab.texts(css(".best")) == ["100"] and not tab.screen().contains("save")
+  tab.set_frame_rate(20)
+  wait(100s)
+  expect tab.is_visible("New best!") and tab.is_visible("This browser wouldn't save it.") == is_full
+}
+
 test "no string of presses breaks the page" {
   set_time_limit(120s)
   tab = open_tab("/")

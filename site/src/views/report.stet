@@ -2,6 +2,7 @@
 import ../rules/arrows { Arrow, Space }
 import ../rules/game { Game }
 import ../rules/memory { Memory }
+import ../saved
 
 pub view Report(game: Game, is_new_best: Bool, on.restart) {
   // Space is the brake, so the button mustn't take the focus while the player is still stamping on
@@ -30,6 +31,7 @@ view Results(game: Game, is_new_best: Bool) {
     <b>{game.score.points.with_commas()}</b>
     if is_new_best { <mark>"New best!"</mark> } else { " points" }
   </p>
+  if is_new_best and saved.is_best_unsaved { <p>"This browser wouldn't save it."</p> }
   <dl class="results">
     <div><dt>"Level reached"</dt><dd>{game.level.number}</dd></div>
     <div><dt>"Boxes swept"</dt><dd>{game.score.boxes}</dd></div>
