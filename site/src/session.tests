@@ -97,6 +97,13 @@ test "a pause doesn't give away which boxes are live" {
   expect tab.is_visible("Paused") and tab.count(css(".unlit")) == tab.count(css(".box, .arrow"))
 }
 
+test "a pause during a mark doesn't keep the answer on show" {
+  tab = started()
+  tab.press("p")
+  wait(1m)
+  expect not is_marking(tab)
+}
+
 test "leaving the tab pauses the run, and lets go of the keys" {
   tab = started()
   tab.key_down("up")
