@@ -104,6 +104,30 @@ test "a pause during a mark doesn't keep the answer on show" {
   expect not is_marking(tab)
 }
 
+test "wherever a pause comes in a mark, the floor is lit for just the mark's three seconds" {
+  before = each(0s, 1500ms, 2800ms)
+  tab = started()
+  wait(4100ms)
+  tab.press("m")
+  wait(before)
+  match each("key", "button", "leaving") {
+    "key" => tab.press("p")
+    "button" => tab.click("Pause")
+    else => {
+      tab.hide()
+      tab.show()
+    }
+  }
+
+  expect tab.count(css(".unlit")) == tab.count(css(".box, .arrow"))
+  wait(1m)
+  tab.click("Keep sweeping")
+  wait(2900ms - before)
+  expect is_marking(tab)
+  wait(200ms)
+  expect not is_marking(tab)
+}
+
 test "leaving the tab pauses the run, and lets go of the keys" {
   tab = started()
   tab.key_down("up")
