@@ -29,8 +29,13 @@ pub live is_new_best = @has_set_best and @game.score.points == saved.best_score
 // The page can be closed at any moment, so the player's points are never ahead of the saved best.
 tested claim @phase == :title or @game.score.points <= saved.best_score
 
-// Whether the floor gives away which boxes are garbage.
-pub live is_revealed = @phase is :title | :over or @game.marks.is_showing()
+// Whether the floor gives away which boxes are garbage. A pause stops a mark's clock, so it has to
+// put out the mark's lights too.
+pub live is_revealed = match @phase {
+  :title | :over => true
+  :playing => @game.marks.is_showing()
+  :paused => false
+}
 
 // Whether the player is on the clock to free some memory. A mark stops that clock.
 pub live is_running_out = @phase == :playing

@@ -97,7 +97,7 @@ test "a pause doesn't give away which boxes are live" {
   expect tab.is_visible("Paused") and tab.count(css(".unlit")) == tab.count(css(".box, .arrow"))
 }
 
-test "a pause during a mark doesn't keep the answer on show" {
+test "a pause during the opening mark doesn't keep the answer on show" {
   tab = started()
   tab.press("p")
   wait(1m)
