@@ -89,6 +89,14 @@ test "nothing moves during a pause" {
   expect 10.0 < position_of(tab, ".sweeper").x - place.x < 50.0
 }
 
+test "holding Escape a moment too long doesn't end the pause that it began" {
+  tab = started()
+  tab.key_down("escape")
+  tab.key_repeat("escape")
+  tab.key_up("escape")
+  expect tab.is_visible("Paused")
+}
+
 test "a pause doesn't give away which boxes are live" {
   tab = started()
   wait(5s)
