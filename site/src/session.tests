@@ -97,6 +97,47 @@ test "holding Escape a moment too long doesn't end the pause that it began" {
   expect tab.is_visible("Paused")
 }
 
+test "no key that was already down ends a pause" {
+  key = each("escape", "p", "space", "enter", "m", "right")
+  tab = started()
+  tab.key_down(key)
+  if not tab.is_visible("Paused") { tab.click("Pause") }
+  for _ in 0..3 {
+    tab.key_repeat(key)
+    expect tab.is_visible("Paused")
+  }
+
+  tab.key_up(key)
+  expect tab.is_visible("Paused")
+}
+
+test "no key that was already down pauses a run again, or skips its report" {
+  key = each("escape", "p", "enter")
+  tab = started()
+
+  // The focus comes back to this button when the dialog closes.
+  tab.press_in("Pause", "enter")
+  tab.key_down(key)
+  tab.key_repeat(key)
+  expect not tab.is_visible("Paused")
+
+  tab.key_down("up")
+  expect becomes_true(9s, () => tab.is_focused("Sweep again"))
+  tab.key_repeat(key)
+  tab.key_up(key)
+  expect tab.is_visible("Segmentation fault")
+}
+
+test "a browser's own shortcut doesn't begin a pause or end one" {
+  chord = each("ctrl+p", "meta+p", "alt+p")
+  tab = started()
+  tab.press(chord)
+  expect not tab.is_visible("Paused")
+  tab.press("p")
+  tab.press(chord)
+  expect tab.is_visible("Paused")
+}
+
 test "a pause doesn't give away which boxes are live" {
   tab = started()
   wait(5s)
