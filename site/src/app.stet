@@ -1,5 +1,4 @@
 // The page: a panel of words on one side, and the floor with its gauges on the other.
-import widgets/shortcuts { Command }
 import ./input
 import ./session
 import ./setup { FromTheTop, Setup }
@@ -13,27 +12,12 @@ import ./views/welcome { Welcome }
 
 with Setup = FromTheTop {}
 
-type Shortcut = mark | pause
-
-const commands: List<Command<Shortcut>> = [
-  Command { id: :mark, label: "Mark the live boxes", keys: "m" },
-  Command { id: :pause, label: "Pause", keys: "p" },
-  Command { id: :pause, label: "Pause", keys: "escape" },
-]
-
-var listener = shortcuts.Listener()
-
 fn press_key(event: KeyEvent) {
-  if session.phase == :playing {
-    if event.repeat { return input.press_key(event) }
-    match @listener.press(event, commands) {
-      some(:mark) => session.mark()
-      some(:pause) => session.pause()
-      none => input.press_key(event)
-    }
-  } else if event.repeat and event.code == "Space" {
-    // A brake that's still held from the last run mustn't press the button for the next one.
-    event.prevent_default()
+  if session.phase != :playing { return input.ignore_if_held(event) }
+  match input.shortcut_for(event) {
+    some(:mark) => session.mark()
+    some(:pause) => session.pause()
+    none => input.press_key(event)
   }
 }
 

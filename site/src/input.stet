@@ -1,7 +1,28 @@
-// What the player is holding down, and the controls that it adds up to.
+// The keys, what the player is holding down, and the controls that it adds up to.
+import widgets/shortcuts { Command }
 import ./rules/sweeper { Controls, Sweeper }
 import ./rules/vector { Vector }
 import ./screen
+
+pub type Shortcut = mark | pause
+
+const commands: List<Command<Shortcut>> = [
+  Command { id: :mark, label: "Mark the live boxes", keys: "m" },
+  Command { id: :pause, label: "Pause", keys: "p" },
+  Command { id: :pause, label: "Pause", keys: "escape" },
+]
+
+var listener = shortcuts.Listener()
+
+// A key that's held counts only once.
+pub fn shortcut_for(event: KeyEvent) -> Shortcut? {
+  if event.repeat { none } else { @listener.press(event, commands) }
+}
+
+// A key that's still held from the run mustn't press a button or close a dialog that has come up.
+pub fn ignore_if_held(event: KeyEvent) {
+  if event.repeat and event.code is "Space" | "Escape" { event.prevent_default() }
+}
 
 type Pedal = left | right | up | down | brake
 

@@ -1,6 +1,7 @@
 // The list of controls, and the dialog that shows it during a pause.
 import widgets/dialog { Dialog }
 import widgets/shortcuts { KeyCaps }
+import ../input
 
 pub view ControlList() {
   <dl class="controls">
@@ -23,7 +24,10 @@ pub view PauseDialog(on.resume, on.restart) {
     class="pause"
     aria-label="Paused"
     on.close={on.resume()}
-    on.keydown={if event.key is "p" | "P" and not event.repeat { on.resume() }}
+    on.keydown={
+      input.ignore_if_held(event)
+      if input.shortcut_for(event) == :pause { on.resume() }
+    }
   >
     <h2>"Paused"</h2>
     <ControlList/>
