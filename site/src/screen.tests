@@ -52,6 +52,16 @@ test "the sweeper follows the newest finger, until that one is lifted or cancele
   expect tab.count(css(".target")) == 0
 }
 
+test "a second finger can spend a mark while the first one steers" {
+  set_time_limit(120s)
+  tab = started_on_phone()
+  wait(4100ms)
+  tab.finger_down(css(picture), 600.0, 60.0)
+  tab.finger_down("Mark, 2 left", 20.0, 20.0, finger: 2)
+  tab.finger_up(finger: 2)
+  expect tab.count(css(".pip.full")) == 1 and tab.count(css(".target")) == 1
+}
+
 test "the floor turns when the phone does" {
   set_time_limit(120s)
   tab = started_on_phone()
