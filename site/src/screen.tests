@@ -62,6 +62,36 @@ test "a second finger can spend a mark while the first one steers" {
   expect tab.count(css(".pip.full")) == 1 and tab.count(css(".target")) == 1
 }
 
+// What each of the toolbar's buttons changes, in their order.
+fn effects_of_buttons(tab: BrowserTab) -> List<Bool> {
+  [
+    tab.count(css(".pip.full")) == 1,
+    tab.is_visible("Paused"),
+    tab.count(css(".toolbar [aria-pressed=false]")) == 1,
+  ]
+}
+
+test "a tap on any button counts once, whatever is steering" {
+  set_time_limit(180s)
+  button = each(0..3)
+  tab = started_on_phone()
+  tab.set_frame_rate(20)
+  expect tab.count(css(".toolbar button")) == effects_of_buttons(tab).size
+  wait(4100ms)
+  match each("nothing", "a finger", "a mouse") {
+    "a finger" => tab.finger_down(css(picture), 600.0, 60.0)
+    "a mouse" => {
+      tab.point_at(css(picture), 600.0, 60.0)
+      tab.pointer_down()
+    }
+    else => {}
+  }
+
+  tab.finger_down(css(".toolbar button:nth-child({button + 1})"), 20.0, 20.0, finger: 2)
+  tab.finger_up(finger: 2)
+  expect effects_of_buttons(tab) == List.filled_by(3, i => i == button)
+}
+
 test "the floor turns when the phone does" {
   set_time_limit(120s)
   tab = started_on_phone()
