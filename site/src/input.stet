@@ -39,8 +39,9 @@ table pedal_for(code: Str) -> Pedal? {
 var held_keys = Set<Text>()
 
 // The mouse or the finger that's steering, and where on the floor it is.
-pub data HeldPointer { id: Int, place: Vector }
+pub data HeldPointer { id: Int, is_finger: Bool, place: Vector }
 pub var pointer: HeldPointer? = none
+pub live is_finger_steering = @pointer?.is_finger == true
 
 pub fn press_key(event: KeyEvent) {
   if pedal_for(event.code) is none or event.ctrl or event.meta or event.alt { return }
@@ -51,10 +52,12 @@ pub fn press_key(event: KeyEvent) {
 pub fn release_key(event: KeyEvent) { _ = @held_keys.swap_remove(event.code) }
 
 // The newest finger steers, and any other is ignored.
-pub fn press_pointer(id: Int, place: Vector) { @pointer = HeldPointer { id, place } }
+pub fn press_pointer(event: PointerEvent, place: Vector) {
+  @pointer = HeldPointer { id: event.id, is_finger: event.touch, place }
+}
 
 pub fn move_pointer(id: Int, place: Vector) {
-  if @pointer?.id == id { @pointer = HeldPointer { id, place } }
+  if @pointer is some(held) and held.id == id { @pointer = HeldPointer { ..held, place } }
 }
 
 pub fn release_pointer(id: Int) {

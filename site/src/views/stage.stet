@@ -37,7 +37,7 @@ pub view Stage() {
       role="img"
       aria-label="The memory floor"
       on.pointerdown={
-        if @is_playing and event.button == 0 { input.press_pointer(event.id, place_of(event)) }
+        if @is_playing and event.button == 0 { input.press_pointer(event, place_of(event)) }
       }
       on.pointermove={input.move_pointer(event.id, place_of(event))}
       on.pointerup={input.release_pointer(event.id)}
