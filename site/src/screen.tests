@@ -148,3 +148,12 @@ test "every screen fits a phone either way up, with buttons large enough for a f
   expect_to_fit(tab, parts, width, height)
   expect not tab.overflows_horizontally(css(".gauges dd, .toolbar button"))
 }
+
+test "on a small phone held sideways, the report stays where it says what went wrong" {
+  set_time_limit(120s)
+  tab = opened_on_phone(568, 320)
+  tab.tap("Start sweeping")
+  hold(tab, "up", 3s)
+  expect tab.is_focused("Sweep again")
+  expect tab.bounding_box(css(".cause h2")).y >= tab.bounding_box(css("aside")).y
+}
