@@ -45,6 +45,17 @@ pub const tangle = Staged {
   },
 }
 
+// The chain to tea goes on for eight more boxes, and ends just ahead of the sweeper.
+pub const long_chain = Staged {
+  from: Start {
+    changes: List.filled_by(winding.size - 1, i => {
+      :allocate(field(winding[i], :next), winding[i + 1], "box{i}")
+    }),
+  },
+}
+
+const winding: List<Space> = [tea, 2, 3, 11, 19, 18, 17, 16, ahead]
+
 // The sound is off, since a test that makes any has to run in Chromium, which is far slower.
 pub fn started() -> BrowserTab {
   tab = open_tab("/")

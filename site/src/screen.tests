@@ -1,5 +1,6 @@
 import test_tabs { BrowserTab, css, open_blank_tab, wait }
-import ./helpers { box_names, hold }
+import ./helpers { box_names, hold, long_chain }
+import ./setup { Setup }
 
 with test_tabs
 
@@ -156,4 +157,31 @@ test "on a small phone held sideways, the report stays where it says what went w
   hold(tab, "up", 3s)
   expect tab.is_focused("Sweep again")
   expect tab.bounding_box(css(".cause h2")).y >= tab.bounding_box(css("aside")).y
+}
+
+// The panel is at its top, and its button can be reached without scrolling.
+fn expect_to_lead_with(tab: BrowserTab, first_words: Str) {
+  panel = tab.bounding_box(css("aside"))
+  words = tab.bounding_box(css(first_words))
+  button = tab.bounding_box(css("aside button"))
+  expect tab.is_focused(css("aside button"))
+  expect panel.y <= words.y and words.y + words.height <= button.y
+  expect button.y + button.height <= panel.y + panel.height
+}
+
+test "on any short screen, the panel shows its first words and its button, and leaves the floor room"
+    with Setup = long_chain {
+  set_time_limit(180s)
+  (width, height) = each((320, 568), (568, 320), (844, 390), (1024, 600))
+  tab = opened_on_phone(width, height)
+  tab.set_frame_rate(20)
+  expect_to_lead_with(tab, ".lead")
+
+  // Reading to the end of one screen mustn't scroll the next.
+  tab.scroll_by(css("aside"), 0.0, 1000.0)
+  tab.tap("Start sweeping")
+  hold(tab, if width < height { "down" } else { "right" }, 2s)
+  expect tab.count(css(".chain li")) == 11
+  expect_to_lead_with(tab, ".cause h2")
+  expect tab.bounding_box(css(picture)).height > F64(height) / 3.0
 }
