@@ -36,6 +36,13 @@ h1 em { color: var(--amber); }
 button.primary { min-height: 2.9rem; border: 0; background: var(--amber); color: #221700; font-size: 1.05rem; font-weight: 700; }
 button.primary:hover { background: #ffd666; }
 
+/* A panel's button stays in view, or giving it the focus would scroll the words above it away. */
+aside button.primary {
+  position: sticky;
+  bottom: -0.4rem;
+  box-shadow: 0 0 0 0.4rem var(--panel), 0 0.5rem 0 0.4rem var(--panel);
+}
+
 /* The walls light up with the notice under the floor, for a player whose eyes are on the road. */
 .stage:has(.alarm) .curb { animation: alarm 0.5s infinite alternate; }
 .stage:has(.promotion) .curb { stroke: var(--amber); }
@@ -49,6 +56,9 @@ button.primary:hover { background: #ffd666; }
   main > header { gap: 0.6rem; padding: 0.6rem 0.8rem 0; }
   main > aside { max-height: 62dvh; padding: 0.8rem 1rem; }
   main.phase-title > header, main:not(.phase-title) > h1 { display: none; }
+
+  /* The report leaves room to see the chain on the floor. */
+  main.phase-over > aside { max-height: 45dvh; }
 
   /* The demo stays at full size, and plays on behind the first screen's words. */
   main.phase-title > .stage { grid-row: stage / panel; grid-column: 1; }
