@@ -1,5 +1,5 @@
 import test_tabs { BrowserTab, css, open_blank_tab, wait }
-import ./helpers { box_names, hold, long_chain }
+import ./helpers { box_names, hold, long_chain, started }
 import ./setup { Setup }
 
 with test_tabs
@@ -184,4 +184,11 @@ test "on any short screen, the panel shows its first words and its button, and l
   expect tab.count(css(".chain li")) == 11
   expect_to_lead_with(tab, ".cause h2")
   expect tab.bounding_box(css(picture)).height > F64(height) / 3.0
+}
+
+test "the header fits a small window on a desktop" {
+  set_time_limit(120s)
+  tab = started()
+  tab.resize(680, 500)
+  expect_to_fit(tab, ".gauges dd, .toolbar button", 680, 500)
 }
