@@ -192,3 +192,22 @@ test "the header fits a small window on a desktop" {
   tab.resize(680, 500)
   expect_to_fit(tab, ".gauges dd, .toolbar button", 680, 500)
 }
+
+test "the header fits a window of any width, with a long best score in it" {
+  set_time_limit(180s)
+  tab = open_blank_tab()
+  if each(false, true) { tab.add_touch_screen() }
+  tab.store(:local, "memory-sweeper.best", "1234500")
+  tab.visit("/")
+  tab.click("Start sweeping")
+  tab.set_frame_rate(1)
+  expect tab.texts(css(".best")) == ["1,234,500"]
+
+  // These widths fall just past each whole rem, which is where a wider layout has least room.
+  height = each(560, 1000)
+  for width in 321..1200 by 16 {
+    tab.resize(width, height)
+    expect_to_fit(tab, ".gauges dd, .toolbar button, {picture}", width, height)
+    expect not tab.overflows_horizontally(css(".gauges dd"))
+  }
+}
