@@ -65,7 +65,7 @@ aside button.primary {
   main.phase-title > aside { z-index: 1; border-radius: 1rem 1rem 0 0; }
 }
 
-@media (orientation: landscape) and (max-height: 30rem) {
+@media (orientation: landscape) and (max-height: 30rem), (orientation: landscape) and (max-width: 48rem) {
   main { grid-template-columns: 14rem minmax(0, 1fr); }
   main > h1 { padding: 0.6rem 0.8rem 0; font-size: 1.2rem; }
   main > header { gap: 0.8rem; padding: 0.4rem 0.8rem 0; }

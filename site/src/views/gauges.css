@@ -1,4 +1,5 @@
-.gauges { display: flex; flex: 1; align-items: start; gap: clamp(0.9rem, 2.6vw, 2.4rem); margin: 0; }
+/* The memory gauge drops to a second row wherever the figures leave it too little room. */
+.gauges { display: flex; flex: 1; flex-wrap: wrap; align-items: start; gap: 0.1rem clamp(0.9rem, 2.6vw, 2.4rem); margin: 0; }
 
 dt { color: var(--dim); font-size: 0.7rem; font-weight: 600; letter-spacing: 0.12em; text-transform: uppercase; }
 dd { margin: 0; font: 700 1.6rem/1.25 var(--mono); white-space: nowrap; }
@@ -25,7 +26,7 @@ dd { margin: 0; font: 700 1.6rem/1.25 var(--mono); white-space: nowrap; }
 
 /* In a narrow header, the memory gauge gets a row of its own. */
 @media (max-width: 40rem), (orientation: landscape) and (max-width: 56rem) {
-  .gauges { flex-wrap: wrap; gap: 0.1rem 1.2rem; }
+  .gauges { column-gap: 1.2rem; }
   .memory { flex-basis: 100%; }
   .memory dt { position: absolute; clip-path: inset(50%); }
   .sum { text-align: left; }
