@@ -1,4 +1,4 @@
-import test_tabs { BrowserTab, becomes_true, css, open_tab, wait }
+import test_tabs { BrowserTab, becomes_true, css, open_blank_tab, open_tab, wait }
 import ./helpers { hold, position_of, started, tangle }
 
 with test_tabs
@@ -262,4 +262,16 @@ test "the demo sweeps by itself, and leaves nothing behind for a real run" {
   expect tab.texts(css(".score")) == ["0"] and tab.texts(css(".best")) == ["0"]
   wait(1s)
   expect position_of(tab, ".sweeper").x == 110.0 and lines_run(tab) == 0
+}
+
+test "the first screen says that the autopilot is driving just when it is" {
+  set_time_limit(120s)
+  is_reduced = each(false, true)
+  tab = open_blank_tab()
+  tab.set_reduced_motion(is_reduced)
+  tab.visit("/")
+  wait(1s)
+  is_moving = position_of(tab, ".sweeper").x != 110.0
+  expect is_moving != is_reduced
+  expect tab.is_visible("Demo: the autopilot is driving") == is_moving
 }
