@@ -17,6 +17,9 @@ const longest_frame = 50.0
 // The demo starts where the program is busy enough to be worth watching.
 const demo = Start { level: 9 }
 
+// For someone who has asked for less motion, the first screen's floor stands still.
+pub var has_demo = not Window.matches_media("(prefers-reduced-motion: reduce)")
+
 pub type Phase = title | playing | paused | over
 
 pub var phase = Phase.title
@@ -86,9 +89,8 @@ task sound_the_alarm {
 }
 
 task demonstrate {
-  run while @phase == :title
+  run while @phase == :title and @has_demo
 
-  if Window.matches_media("(prefers-reduced-motion: reduce)") { return }
   loop {
     await play_to_the_end()
     @game = new_game(demo)

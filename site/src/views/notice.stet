@@ -5,7 +5,7 @@ import ../session
 pub view Notice() {
   live is_playing = session.phase == :playing
 
-  if session.phase == :title {
+  if session.phase == :title and session.has_demo {
     <p class="notice">"Demo: the autopilot is driving"</p>
   } else if @is_playing and session.game.marks.is_showing() {
     <p class="notice marking"><b>"Green is live."</b> " Sweep the gray!"</p>
