@@ -1,5 +1,5 @@
 #!/usr/bin/env python3
-"""Checks in the built site what a page test can't ask about: the colors that Chromium paints."""
+"""Checks in the built site what a page test can't: painted colors, and other keyboard layouts."""
 import colorsys
 import functools
 import http.server
@@ -113,6 +113,16 @@ def check_colors(tab):
     expect_light(tab, "needed", "red", "red")
 
 
+def check_russian_keyboard(tab):
+    tab.start_run()
+    tab.key_down("з", "KeyP")
+    tab.wait_for(".phase-paused")
+    tab.key_down("з", "KeyP")
+    tab.wait_for(".toolbar [aria-label^=Mark]:enabled")
+    tab.key_down("ь", "KeyM")
+    tab.wait_for("[aria-label='Mark, 1 left']")
+
+
 class Files(http.server.SimpleHTTPRequestHandler):
     def log_message(self, *_):
         pass
@@ -133,6 +143,7 @@ def main():
         tab = Tab(chromium, profile, f"http://127.0.0.1:{server.server_port}/")
         try:
             check_colors(tab)
+            check_russian_keyboard(tab)
         finally:
             tab.close()
 
