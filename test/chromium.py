@@ -113,13 +113,23 @@ def check_colors(tab):
     expect_light(tab, "needed", "red", "red")
 
 
-def check_russian_keyboard(tab):
+# What the keys that are labeled P and M send in each layout, and where they are.
+LAYOUTS = {
+    "Russian": (("з", "KeyP"), ("ь", "KeyM")),
+    "Greek": (("π", "KeyP"), ("μ", "KeyM")),
+    "Hebrew": (("פ", "KeyP"), ("צ", "KeyM")),
+    "French": (("p", "KeyP"), ("m", "Semicolon")),
+    "Dvorak with Caps Lock": (("P", "KeyR"), ("M", "KeyM")),
+}
+
+
+def check_layout(tab, pause, mark):
     tab.start_run()
-    tab.key_down("з", "KeyP")
+    tab.key_down(*pause)
     tab.wait_for(".phase-paused")
-    tab.key_down("з", "KeyP")
+    tab.key_down(*pause)
     tab.wait_for(".toolbar [aria-label^=Mark]:enabled")
-    tab.key_down("ь", "KeyM")
+    tab.key_down(*mark)
     tab.wait_for("[aria-label='Mark, 1 left']")
 
 
@@ -143,7 +153,9 @@ def main():
         tab = Tab(chromium, profile, f"http://127.0.0.1:{server.server_port}/")
         try:
             check_colors(tab)
-            check_russian_keyboard(tab)
+            for name, keys in LAYOUTS.items():
+                print(name)
+                check_layout(tab, *keys)
         finally:
             tab.close()
 
