@@ -16,7 +16,15 @@ var listener = shortcuts.Listener()
 
 // A key that's held counts only once.
 pub fn shortcut_for(event: KeyEvent) -> Shortcut? {
-  if event.repeat { none } else { @listener.press(event, commands) }
+  if event.repeat { none } else { @listener.press(in_latin(event), commands) }
+}
+
+// A keyboard for another alphabet has the Latin letters too, where an American one has them.
+fn in_latin(event: KeyEvent) -> KeyEvent {
+  match event.code.strip_prefix("Key") {
+    some(letter) if not event.key.is_ascii() => KeyEvent { ..event, key: letter.lower_ascii() }
+    else => event
+  }
 }
 
 // A key that's still held from the run mustn't press a button or close a dialog that has come up.
