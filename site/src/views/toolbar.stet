@@ -10,8 +10,7 @@ pub view Toolbar() {
   live marks = session.game.marks
   live is_playing = session.phase == :playing
 
-  // The focus goes back to the page after a press, since a disabled button would swallow its keys.
-  <div class="toolbar" on.click={if session.phase == :playing { Window.focus("game") }}>
+  <div class="toolbar">
     <Tool
       aria-label="Mark, {@marks.left} left"
       data-tip="Stop the program, and light up the live boxes"
@@ -45,12 +44,18 @@ pub view Toolbar() {
   <Tooltips/>
 }
 
-// A browser makes no click of a tap while another finger is down, so then the touch itself counts.
 view Tool(on.press, children: view(), ...button) {
+  // The focus goes back to the page after a press, since a disabled button would swallow its keys.
+  fn press() {
+    on.press()
+    if session.phase == :playing { Window.focus("game") }
+  }
+
+  // A browser makes no click of a tap while another finger is down, so then the touch counts.
   <button
     ...
-    on.click={on.press()}
-    on.pointerdown={if event.touch and input.is_finger_steering { on.press() }}
+    on.click={press()}
+    on.pointerdown={if event.touch and input.is_finger_steering { press() }}
   >
     children()
   </button>
