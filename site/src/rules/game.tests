@@ -100,3 +100,22 @@ test "a box that lands under the opening's long arrow doesn't get an arrow along
   expect links.has((:box(temp), tea)) and game.memory.boxes.has(between)
   expect not links.has((:box(between), tea))
 }
+
+// The claims allow a program that proposes nothing, which would leave a run with no way to end.
+test "wherever the sweeper parks, every program keeps its beat until memory is in the red" (
+  seed: u32,
+  level: u8,
+  corner: u8,
+) {
+  set_time_limit(120s)
+  var game = Game(seed, first_level: level % 6 + 1)
+  between_spaces = Vector { x: F64(corner % 9) + 0.5, y: F64(corner / 9 % 5) + 0.5 }
+  game.sweeper = Sweeper { position: between_spaces * floor.pitch }
+  _ = game.advance(Controls {}, 4.0)
+  for _ in 0..200 {
+    if game.memory.boxes.size >= 28 { break }
+    expect game.advance(Controls {}, game.level.beat) is [:ran(_, _, _)]
+  }
+
+  expect game.memory.boxes.size >= 28
+}
