@@ -6,19 +6,27 @@ It's written in Stet, whose pages are experimental. It has only been tried in Ch
 
     stet run --watch    # serves it at http://127.0.0.1:8080, and needs Node 22.15 or later
     stet prove          # proves the claims
-    stet test           # runs the tests, some of them in Chromium
+    stet test           # runs the tests, some of them in Chromium. Add --scripts for test/ too
     stet release        # writes the site to site/dist
+
+## Open questions
+
+The spec doesn't settle these, so they're as they were first built.
+
+- **May an arrow pass over another box?** On a crowded floor one can, and it then hides part of that box's name. Forbidding it would sometimes leave the program with nowhere to build.
+- **Should shared boxes wait for level 4,** whose hint explains them? From level 2 on, an arrow that's moved can give a box a second chain.
+- **Should a phone show the best score?** Its gauge is left out of any window up to 1,088 pixels wide, where the report only says when it has been beaten.
 
 ## How to play
 
 - **Drive** with the arrow keys or WASD, and brake with Space. With a mouse or a finger, press and hold where you want to go. P or Escape pauses, and so does leaving the window.
 - **Follow the arrows,** since live boxes and garbage look the same. A red cross shows for a moment where an arrow was cut.
-- **Mark** (M) stops the program for three seconds and shows which boxes are live. A run opens with a free mark and two to spend. Each level gives one more, and you can hold three.
+- **Mark** (M) stops the program for three seconds and shows which boxes are live, though not during a pause. A run opens with a free mark and two to spend. Each level gives one more, and you can hold three.
 - **Keep memory out of the red,** which is 28 or more of the 32 spaces. Eight seconds there end the run, and time out of the red wins them back slowly.
 - **A box scores 100,** with 200 more if sweeping it breaks a ring and 50 more in a drift. Sweep the next within 2.5 seconds to raise the multiplier, up to ×5.
 - **Levels** bring lists, trees, rings, shared boxes and then all of them, each faster than the last. The program also hurries while the floor has no garbage.
 
-The browser keeps your best score, and whether the sound is on.
+The browser keeps your best score, as you earn it, and whether the sound is on.
 
 ## The rules that it keeps
 
@@ -29,9 +37,10 @@ These are proved, for every state of the game and every frame that ends without 
 - **Used and free spaces always add up to 32.** Each space is one or the other, no arrow starts or ends at an empty one, and a field holds one arrow at most.
 - **Garbage stays, and stays garbage, until the brooms reach it. Then it's swept in that frame.** Nothing else counts as a box swept, or changes the points. How many it earns is only tested.
 - **No live box ever leaves the floor.** A swept box takes just its own arrows with it, and that doesn't change which boxes are live.
-- **A run ends in a crash exactly when the sweeper touches a live box.**
-- **The brooms reach one box at most, and only a near one.** Spaces are 130 apart. Going by their middles, the sweeper touches a box that's within 47 both across and down, and none that's 56.1 or more away on either. For picking up garbage, those are 53 and 64.1. Where the edge lies between them is only tested.
+- **A run ends in a crash exactly when a frame leaves the sweeper touching a live box.** That it can't jump a box in one frame is only tested.
+- **The brooms reach one box at most, and only a near one.** Going by their middles, the sweeper touches a box that's within 47 both across and down, and none that's 56.1 or more away on either. For picking up garbage, those are 53 and 64.1. Where the edge lies between them, and that spaces are 130 apart, are only tested.
 - **A new box never lands on the sweeper or beside it,** meaning within 87 both ways. That none lands further along its way is only tested.
+- **No frame lays one arrow along another,** where it would be hidden. That the opening has no such pair, and that the check finds every two arrows that share a line, are only tested.
 - **The chain that's reported for a crash is real:** its arrows are on the floor, and lead from a root to that box. Just those arrows and their boxes are chosen to be lit as the chain.
 - **When the floor is revealed, every other box and arrow is given the right light,** live or garbage, and otherwise none is. An arrow goes by where it starts. When the page reveals the floor is only tested.
 - **A run ends for lack of memory exactly when its eight seconds run out,** and they run only while 28 or more spaces are in use.
@@ -40,15 +49,16 @@ These are proved, for every state of the game and every frame that ends without 
 The proofs stop at site/src/rules, and their seconds are the ones that the page hands to each frame. These are only tested:
 
 - What the page draws. The tests read the arrows back from their geometry, on all five kinds of level and on a staged floor with `ref` arrows and opposite ones. They compare them with the program's listing, the lights, the crash report and the figures.
+- The color that Chromium paints for each light, and that M and P work in other keyboard layouts. These are in test/chromium.py.
 - That a stall between frames counts as a twentieth of a second at most.
 - The driving, the keys, the score, finding rings, the levels, the streak's timer, pausing and the best score.
-- That the page fits a touch screen from 320 to 440 pixels across, held either way up. That's Chromium's imitation of a phone, and not a real one.
-- That nearly every arrow is short. On a nearly full floor, one can pass over another box.
+- That the page fits a touch screen from 320 to 440 pixels across, held either way up. That's Chromium's imitation of a phone, and not a real one. The header is also tried in windows up to 1,200 wide.
+- That nearly every arrow is short.
 - That the game can be played. The demo's autopilot gets through five levels in the tests.
 
 The opening's statements are checked at run time, as are some indexes and sums. The game panics if one is wrong, and no claim rules that out.
 
-The tests read a light by its class, so nothing checks which color the style sheet gives it. Nobody has listened to the sound. A test only shows that it plays without an error. The game needs sight, and its difficulty was tuned against the autopilot and not against people.
+Nobody has listened to the sound. A test only shows that it plays without an error, and Safari may keep it silent, since it starts in a frame and not in a tap. The game needs sight, and its difficulty was tuned against the autopilot and not against people.
 
 ## The code
 
