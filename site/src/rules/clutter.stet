@@ -34,6 +34,7 @@ pub spec fn are_distinct(arrows: [Arrow]) -> Bool {
   }
 }
 
+// A statement adds its own arrow at most, so that's the only one to check.
 pub proof fn stays_distinct(before: Memory, statement: Statement, after: [Arrow]) {
   require is_legible(before, statement)
   require every arrow in after {
