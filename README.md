@@ -9,14 +9,6 @@ It's written in Stet, whose pages are experimental. It has only been tried in Ch
     stet test           # runs the tests, some of them in Chromium. Add --scripts for test/ too
     stet release        # writes the site to site/dist
 
-## Open questions
-
-The spec doesn't settle these, so they're as they were first built.
-
-- **May an arrow pass over another box?** On a crowded floor one can, and it then hides part of that box's name. Forbidding it would sometimes leave the program with nowhere to build.
-- **Should shared boxes wait for level 4,** whose hint explains them? From level 2 on, an arrow that's moved can give a box a second chain.
-- **Should a phone show the best score?** Its gauge is left out of any window up to 1,088 pixels wide, where the report only says when it has been beaten.
-
 ## How to play
 
 - **Drive** with the arrow keys or WASD, and brake with Space. With a mouse or a finger, press and hold where you want to go. P or Escape pauses, and so does leaving the window.
@@ -25,6 +17,9 @@ The spec doesn't settle these, so they're as they were first built.
 - **Keep memory out of the red,** which is 28 or more of the 32 spaces. Eight seconds there end the run, and time out of the red wins them back slowly.
 - **A box scores 100,** with 200 more if sweeping it breaks a ring and 50 more in a drift. Sweep the next within 2.5 seconds to raise the multiplier, up to ×5.
 - **Levels** bring lists, trees, rings, shared boxes and then all of them, each faster than the last. The program also hurries while the floor has no garbage.
+- **Shared boxes wait for level 4.** On levels 1 to 3, each live box has exactly one chain from a root, where a chain visits no box twice. So level 3 has its rings.
+- **An arrow may pass over another box** on a crowded floor, and it then hides part of that box's name.
+- **Every window shows the best score,** on the first screen and with the results, once there is one. The header has it too in a window over 1,088 pixels wide.
 
 The browser keeps your best score, as you earn it, and whether the sound is on.
 
