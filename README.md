@@ -40,6 +40,7 @@ These are proved, for every state of the game and every frame that ends without 
 - **When the floor is revealed, every other box and arrow is given the right light,** live or garbage, and otherwise none is. An arrow goes by where it starts. When the page reveals the floor is only tested.
 - **A run ends for lack of memory exactly when its eight seconds run out,** and they run only while 28 or more spaces are in use.
 - **A mark stops the program and those seconds.** It costs one mark, and is refused just when there's none left, one is showing or the run is over. That it lasts three seconds of play is only tested.
+- **Only a new level gives a mark.** A frame brings a level exactly when it sweeps the last box of the quota, and then adds one mark, up to three. No other frame changes how many there are.
 
 The proofs stop at site/src/rules, and their seconds are the ones that the page hands to each frame. These are only tested:
 

@@ -66,6 +66,17 @@ test "driving straight through the opening scores a box, a ring and the rest of 
   expect tab.texts(css(".results dd")) == ["1", "3", "1", "3"]
 }
 
+test "a ring that's broken in a drift earns points, and no mark" {
+  tab = started()
+  hold(tab, "right", 1850ms)
+  hold(tab, "up", 400ms)
+  hold(tab, "space", 1s)
+
+  // temp is 100, and ping is (100 + 200 for the ring + 50 for the drift) × 2.
+  expect tab.texts(css(".listing code")) == ["free(temp)", "free(ping)"]
+  expect tab.texts(css(".score")) == ["800"] and tab.is_visible("Mark, 2 left")
+}
+
 test "a streak that's let go starts again from one" {
   tab = started()
   hold(tab, "right", 1200ms)

@@ -83,6 +83,9 @@ pub fn Game.advance(edit self, controls: Controls, seconds: F64) -> List<Event> 
     @score.boxes == old @score.boxes and @score.points == old @score.points
   }
 
+  // A new level gives a mark, and nothing else in a frame changes how many there are.
+  claim has_paid_for_levels(old self, self)
+
   // The program links to no garbage, and drops no box on the sweeper or in its way.
   claim has_linked_no_garbage(old @memory, @memory)
   claim has_built_clear_of(@sweeper, old @memory, @memory)
@@ -142,6 +145,16 @@ spec fn has_only_lost_garbage(before: Memory, after: Memory) -> Bool {
   (every arrow in after.arrows { before.arrows.has(arrow) })
     and (every space: Space { before.boxes.has(space) or not after.boxes.has(space) })
     and (every space: Space { after.is_live(space) == before.is_live(space) })
+}
+
+// Each level comes with the box that fills the last one's quota, and with one mark, up to three.
+spec fn has_paid_for_levels(before: Game, after: Game) -> Bool {
+  if after.score.boxes > before.score.boxes and before.swept_in_level + 1 >= before.level.quota {
+    after.level.number == before.level.number + 1
+      and after.marks.left == min(before.marks.left + 1, 3)
+  } else {
+    identical(after.level, before.level) and after.marks.left == before.marks.left
+  }
 }
 
 // The run ends for lack of memory exactly when its time in the red runs out.
@@ -205,6 +218,7 @@ fn Game.sweep(edit self, space: Space, edit events: List<Event>) {
   }
 
   claim @memory.boxes.size + @score.boxes == old @memory.boxes.size + old @score.boxes
+  claim has_paid_for_levels(old self, self)
 
   name = @memory.name_of(:box(space))
   style = Style {
