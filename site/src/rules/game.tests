@@ -101,6 +101,15 @@ test "a box that lands under the opening's long arrow doesn't get an arrow along
   expect not links.has((:box(between), tea))
 }
 
+test "a program that has no room to build still runs a statement" {
+  var game = Game(0)
+  game.sweeper = Sweeper { position: Vector { x: 585.0, y: 325.0 } }
+  _ = game.advance(Controls {}, 4.0)
+  while game.ending is none {
+    expect game.advance(Controls {}, 1.8) is [:ran(_, _, _)] or game.ending == :out_of_memory
+  }
+}
+
 // The claims allow a program that proposes nothing, which would leave a run with no way to end.
 test "wherever the sweeper parks, every program keeps its beat until memory is in the red" (
   seed: u32,
