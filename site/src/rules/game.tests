@@ -110,8 +110,8 @@ test "a program that has no room to build still runs a statement" {
   }
 }
 
-// The claims allow a program that proposes nothing, which would leave a run with no way to end.
-test "wherever the sweeper parks, every program keeps its beat until memory is in the red" (
+// The claims allow a program with no live box to propose nothing, and don't say how often it runs.
+test "wherever the sweeper parks, every program keeps its beat until it's out of memory" (
   seed: u32,
   level: u8,
   corner: u8,
@@ -122,9 +122,10 @@ test "wherever the sweeper parks, every program keeps its beat until memory is i
   game.sweeper = Sweeper { position: between_spaces * floor.pitch }
   _ = game.advance(Controls {}, 4.0)
   for _ in 0..200 {
-    if game.memory.boxes.size >= 28 { break }
-    expect game.advance(Controls {}, game.level.beat) is [:ran(_, _, _)]
+    events = game.advance(Controls {}, game.level.beat)
+    if game.ending is not none { break }
+    expect events is [:ran(_, _, _)]
   }
 
-  expect game.memory.boxes.size >= 28
+  expect game.ending == :out_of_memory
 }

@@ -40,6 +40,9 @@ pub fn propose(edit rng: Rng, memory: Memory, habits: Habits, sweeper: Sweeper) 
   claim if result is some(:allocate(_, space, _)) { sweeper.is_clear_of(space) }
   claim if result is some(statement) { clutter.is_legible(memory, statement) }
 
+  // However full the floor is, a program that has a live box has something to run.
+  claim if result is none { every space: Space { not memory.is_live(space) } }
+
   var weights = Move.all.map(move => weight_of(move, habits, memory.chains.size))
 
   // A move that can't be made just now gives its turn to another.
