@@ -41,7 +41,9 @@ pub fn propose(edit rng: Rng, memory: Memory, habits: Habits, sweeper: Sweeper) 
   claim if result is some(statement) { clutter.is_legible(memory, statement) }
 
   // However full the floor is, a program that has a live box has something to run.
-  claim if result is none { every space: Space { not memory.is_live(space) } }
+  claim if result is none {
+    every space: Space { not memory.is_live(space) }
+  }
 
   var weights = Move.all.map(move => weight_of(move, habits, memory.chains.size))
 
@@ -62,7 +64,20 @@ pub fn propose(edit rng: Rng, memory: Memory, habits: Habits, sweeper: Sweeper) 
     weights[at] = 0.0
   }
 
-  none
+  smallest_cut(memory)
+}
+
+// A program that has no room to grow, and no other move, lets go of as little as it can.
+fn smallest_cut(memory: Memory) -> Statement? {
+  claim if result is some(statement) {
+    statement is :unlink(_) and memory.allows(statement)
+  } else {
+    every space: Space { not memory.is_live(space) }
+  }
+
+  used_pointers(memory)
+    .min_by(pointer => stranded_by(memory, :unlink(pointer)).size)
+    .map(pointer => Statement.unlink(pointer))
 }
 
 fn weight_of(move: Move, habits: Habits, live_boxes: Int) -> F64 {
