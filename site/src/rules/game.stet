@@ -10,6 +10,7 @@ import ./pressure { Pressure }
 import ./program
 import ./rings
 import ./score { Award, Score, Style }
+import ./sharing { is_unshared }
 import ./sweeper { Controls, Sweeper }
 
 // While the floor is clean, the program runs this much faster, so that a quick player isn't kept
@@ -39,6 +40,7 @@ pub type Game {
   // A crash always comes with a chain that really leads from a root to the box.
   claim if @ending is some(:crashed(space, chain)) { is_chain(@memory.arrows, chain, space) }
   claim if @ending is some(:out_of_memory) { @memory.boxes.size >= pressure.red_line }
+  claim if @level.habits.sharing > 0.0 { @level.number >= 4 }
 
 pub fn Game.new(seed: Int, first_level: Int = 1, changes: [Statement] = []) -> Game {
   claim result.ending is none and result.pressure.seconds_left == 8.0
@@ -92,6 +94,9 @@ pub fn Game.advance(edit self, controls: Controls, seconds: F64) -> List<Event> 
 
   // No arrow is hidden by another, which could make a live box look like garbage.
   claim if are_distinct(old @memory.arrows) { are_distinct(@memory.arrows) }
+
+  // Before level 4, no box gets a second chain.
+  claim if @level.number < 4 and is_unshared(old @memory.arrows) { is_unshared(@memory.arrows) }
 
   // A mark stops the program and the clock. Otherwise the clock goes by what's left after the
   // sweep.
@@ -219,6 +224,7 @@ fn Game.sweep(edit self, space: Space, edit events: List<Event>) {
 
   claim @memory.boxes.size + @score.boxes == old @memory.boxes.size + old @score.boxes
   claim has_paid_for_levels(old self, self)
+  claim if is_unshared(old @memory.arrows) { is_unshared(@memory.arrows) }
 
   name = @memory.name_of(:box(space))
   style = Style {
@@ -253,6 +259,7 @@ fn Game.run_program(edit self, seconds: F64, edit events: List<Event>) {
   claim has_linked_no_garbage(old @memory, @memory)
   claim has_built_clear_of(@sweeper, old @memory, @memory)
   claim if are_distinct(old @memory.arrows) { are_distinct(@memory.arrows) }
+  claim if @level.number < 4 and is_unshared(old @memory.arrows) { is_unshared(@memory.arrows) }
   claim has_run_the_clock(old self, self, old @memory.boxes.size, seconds)
 
   if @pressure.build(@memory.boxes.size, seconds) {
@@ -270,6 +277,10 @@ fn Game.run_program(edit self, seconds: F64, edit events: List<Event>) {
   spec before = @memory
   if @memory.run(statement) {
     proof clutter.stays_distinct(before, statement, @memory.arrows)
+    prove if @level.number < 4 and is_unshared(before.arrows) { is_unshared(@memory.arrows) } by {
+      sharing.stays_unshared(before, statement, @memory.arrows)
+    }
+
     events.push(:ran(statement, code_for(@memory, statement), cut_arrow))
   }
 }

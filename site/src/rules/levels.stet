@@ -14,6 +14,7 @@ pub data Level { number: Int, app: App, habits: Habits, beat: F64, quota: Int }
 
 pub fn numbered(number: Int) -> Level {
   require number >= 1
+  claim result.number == number and (result.habits.sharing > 0.0) == (number >= 4)
 
   app = App.all[min(number, App.all.size) - 1]
   beat = 0.3 + 1.5 * (0.84).powi(number - 1)

@@ -4,11 +4,13 @@ import ./arrows { Field, Holder, Pointer, Root, Space }
 import ./clutter
 import ./memory { Memory, Statement }
 import ./rings
+import ./sharing
 import ./sweeper { Sweeper }
 import ./tracing
 
 // What sort of program it is. It grows until it has about `live_boxes`, and then drops some. The
-// F64s say how often it makes each of the other moves, where a 1 is about as often as it grows.
+// F64s say how often it makes each of the other moves, where a 1 is about as often as it grows. A
+// program with no habit of sharing never gives a box a second chain, whatever the move.
 pub data Habits {
   live_boxes: Int,
   does_branch: Bool = true,
@@ -39,6 +41,9 @@ pub fn propose(edit rng: Rng, memory: Memory, habits: Habits, sweeper: Sweeper) 
   claim if result is some(statement) { memory.allows(statement) }
   claim if result is some(:allocate(_, space, _)) { sweeper.is_clear_of(space) }
   claim if result is some(statement) { clutter.is_legible(memory, statement) }
+  claim if result is some(statement) {
+    habits.sharing > 0.0 or sharing.shares_nothing(memory, statement)
+  }
 
   // However full the floor is, a program that has a live box has something to run.
   claim if result is none {
@@ -59,8 +64,12 @@ pub fn propose(edit rng: Rng, memory: Memory, habits: Habits, sweeper: Sweeper) 
     }
 
     prove every option in options { memory.allows(option.statement) }
-    legible = options.filter(option => clutter.is_legible(memory, option.statement))
-    if cheapest(edit rng, legible) is some(statement) { return statement }
+    fair = options.filter(option => {
+      clutter.is_legible(memory, option.statement)
+        and (habits.sharing > 0.0 or sharing.shares_nothing(memory, option.statement))
+    })
+
+    if cheapest(edit rng, fair) is some(statement) { return statement }
     weights[at] = 0.0
   }
 
