@@ -110,6 +110,19 @@ test "a program that has no room to build still runs a statement" {
   }
 }
 
+test "a program that has no room and no live box still runs a statement" {
+  var game = Game(1)
+  game.sweeper = Sweeper { position: Vector { x: 585.0, y: 325.0 } }
+  stack = arrows.Pointer { holder: :root(:stack), field: :next }
+  game.memory = Memory()
+  for space in arrows.all_spaces {
+    expect game.memory.run(:allocate(stack, space, "box{space}"))
+  }
+
+  expect game.memory.run(:unlink(stack)) and game.memory.garbage().size == 32
+  expect game.advance(Controls {}, 4.0) is [:ran(_, "stack.next = null", none)]
+}
+
 // The claims allow a program with no live box to propose nothing, and don't say how often it runs.
 test "wherever the sweeper parks, every program keeps its beat until it's out of memory" (
   seed: u32,
