@@ -29,7 +29,7 @@ These are proved, for every state of the game and every frame that ends without 
 
 - **A box is garbage exactly when no root reaches it,** whatever else points at it, so a ring is no exception.
 - **The program never links to garbage.** Memory carries out a statement exactly when it names only roots, live boxes and, for a new box, a free space. The program proposes no other kind.
-- **The program has something to run whenever any box is live.** With no room to build and no other move, it makes the smallest cut that it can. That it also finds room when none is live, and how often it runs, are only tested.
+- **The program always has something to run.** With no room to build and no other move, it cuts an arrow, and it clears a field that's already empty only if no box is live. How often it runs is only tested.
 - **No frame before level 4 gives a box a second chain,** on a floor where none had one. That the opening has none, and that rings and shared boxes do form on their levels, are only tested.
 - **Used and free spaces always add up to 32.** Each space is one or the other, no arrow starts or ends at an empty one, and a field holds one arrow at most.
 - **Garbage stays, and stays garbage, until the brooms reach it. Then it's swept in that frame.** Nothing else counts as a box swept, or changes the points. How many it earns is only tested.

@@ -271,7 +271,7 @@ fn Game.run_program(edit self, seconds: F64, edit events: List<Event>) {
   if @until_statement > 0.0 { return }
   @until_statement += @level.beat
 
-  statement = program.propose(edit @rng, @memory, @level.habits, @sweeper) else return
+  statement = program.propose(edit @rng, @memory, @level.habits, @sweeper)
   pointer = statement.pointer()
   cut_arrow = @memory.target(pointer).map(to => Arrow { from: pointer, to })
   spec before = @memory

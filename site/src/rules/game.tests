@@ -123,7 +123,7 @@ test "a program that has no room and no live box still runs a statement" {
   expect game.advance(Controls {}, 4.0) is [:ran(_, "stack.next = null", none)]
 }
 
-// The claims allow a program with no live box to propose nothing, and don't say how often it runs.
+// The claims don't say how often the program runs, or that it ever fills the floor.
 test "wherever the sweeper parks, every program keeps its beat until it's out of memory" (
   seed: u32,
   level: u8,

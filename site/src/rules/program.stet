@@ -37,18 +37,13 @@ const names: List<Text> = """
   .list()
   .map(word => copy word)
 
-pub fn propose(edit rng: Rng, memory: Memory, habits: Habits, sweeper: Sweeper) -> Statement? {
-  claim if result is some(statement) { memory.allows(statement) }
-  claim if result is some(:allocate(_, space, _)) { sweeper.is_clear_of(space) }
-  claim if result is some(statement) { clutter.is_legible(memory, statement) }
-  claim if result is some(statement) {
-    habits.sharing > 0.0 or sharing.shares_nothing(memory, statement)
-  }
-
-  // However full the floor is, a program that has a live box has something to run.
-  claim if result is none {
-    every space: Space { not memory.is_live(space) }
-  }
+// However full the floor is, it has something to run.
+pub fn propose(edit rng: Rng, memory: Memory, habits: Habits, sweeper: Sweeper) -> Statement {
+  claim memory.allows(result)
+  claim if result is :allocate(_, space, _) { sweeper.is_clear_of(space) }
+  claim clutter.is_legible(memory, result)
+  claim habits.sharing > 0.0 or sharing.shares_nothing(memory, result)
+  claim not is_idle(memory, result) or every space: Space { not memory.is_live(space) }
 
   var weights = Move.all.map(move => weight_of(move, habits, memory.chains.size))
 
@@ -64,6 +59,7 @@ pub fn propose(edit rng: Rng, memory: Memory, habits: Habits, sweeper: Sweeper) 
     }
 
     prove every option in options { memory.allows(option.statement) }
+    prove every option in options { not is_idle(memory, option.statement) }
     fair = options.filter(option => {
       clutter.is_legible(memory, option.statement)
         and (habits.sharing > 0.0 or sharing.shares_nothing(memory, option.statement))
@@ -76,17 +72,19 @@ pub fn propose(edit rng: Rng, memory: Memory, habits: Habits, sweeper: Sweeper) 
   smallest_cut(memory)
 }
 
-// A program that has no room to grow, and no other move, lets go of as little as it can.
-fn smallest_cut(memory: Memory) -> Statement? {
-  claim if result is some(statement) {
-    statement is :unlink(_) and memory.allows(statement)
-  } else {
-    every space: Space { not memory.is_live(space) }
-  }
+// Whether this statement clears a field that's already empty.
+spec fn is_idle(memory: Memory, statement: Statement) -> Bool {
+  statement is :unlink(pointer) and every arrow in memory.arrows { arrow.from != pointer }
+}
 
-  used_pointers(memory)
-    .min_by(pointer => stranded_by(memory, :unlink(pointer)).size)
-    .map(pointer => Statement.unlink(pointer))
+// A program that has no room to grow, and no other move, lets go of as little as it can. With no
+// box left to let go of, all that it can do is to clear a root again.
+fn smallest_cut(memory: Memory) -> Statement {
+  claim result is :unlink(_) and memory.allows(result)
+  claim not is_idle(memory, result) or every space: Space { not memory.is_live(space) }
+
+  cut = used_pointers(memory).min_by(pointer => stranded_by(memory, :unlink(pointer)).size)
+  :unlink(cut else Pointer { holder: :root(:stack), field: :next })
 }
 
 fn weight_of(move: Move, habits: Habits, live_boxes: Int) -> F64 {

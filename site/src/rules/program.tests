@@ -23,7 +23,7 @@ fn plain_live_spaces(memory: Memory) -> List<Space> {
 fn watch(seed: Int, habits: Habits, count: Int, look: fn(Memory, Statement)) {
   var rng = random.new(seed), memory = opening.first_memory()
   for turn in 0..count {
-    statement = propose(edit rng, memory, habits, parked) else panic("the program is stuck")
+    statement = propose(edit rng, memory, habits, parked)
     look(memory, statement)
     expect memory.run(statement)
     if turn % 12 == 11 {
