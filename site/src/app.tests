@@ -93,6 +93,7 @@ test "the best score is kept, and only a higher one replaces it" {
   tab = started()
   crash_into_tea(tab)
   expect tab.is_visible("New best!") and tab.texts(css(".best")) == ["100"]
+  expect tab.is_visible("Best score 100")
   tab.click("Sweep again")
   crash_into_tea(tab)
   expect tab.is_visible("Segmentation fault") and not tab.is_visible("New best!")

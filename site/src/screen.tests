@@ -1,4 +1,4 @@
-import test_tabs { BrowserTab, css, open_blank_tab, wait }
+import test_tabs { BoundingBox, BrowserTab, css, open_blank_tab, wait }
 import ./helpers { box_names, hold, long_chain, started }
 import ./setup { Setup }
 
@@ -210,4 +210,30 @@ test "the header fits a window of any width, with a long best score in it" {
     expect_to_fit(tab, ".gauges dd, .toolbar button, {picture}", width, height)
     expect not tab.overflows_horizontally(css(".gauges dd"))
   }
+}
+
+// Whether this is wholly inside the panel, and clear of the parts that stay put as it scrolls.
+fn is_in_view(tab: BrowserTab, part: BoundingBox) -> Bool {
+  panel = tab.bounding_box(css("aside"))
+  panel.y <= part.y
+    and part.y + part.height <= panel.y + panel.height
+    and not tab.bounding_boxes(css("aside h2, aside button")).any(other => other.overlaps(part))
+}
+
+test "every window shows the best score on the first screen and with the results, if there is one" {
+  set_time_limit(180s)
+  (width, height) = each((390, 700), (320, 568), (568, 320), (1280, 800))
+  has_best = each(false, true)
+  expected: List<Text> = if has_best { ["Best score 800"] } else { [] }
+  tab = opened_on_phone(width, height)
+  tab.set_frame_rate(20)
+  if has_best { tab.store(:local, "memory-sweeper.best", "800") }
+  tab.reload()
+  expect tab.texts(css(".best-score")) == expected
+  if has_best { expect is_in_view(tab, tab.bounding_box(css(".best-score"))) }
+
+  tab.tap("Start sweeping")
+  hold(tab, if width < height { "left" } else { "up" }, 2s)
+  expect tab.texts(css(".cause code")) == ["user"] and tab.texts(css(".total")) == ["0 points"]
+  expect tab.texts(css(".best-score")) == expected
 }

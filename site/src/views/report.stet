@@ -3,6 +3,7 @@ import ../rules/arrows { Arrow, Space }
 import ../rules/game { Game }
 import ../rules/memory { Memory }
 import ../saved
+import ./best { BestScore }
 
 pub view Report(game: Game, is_new_best: Bool, on.restart) {
   // Space is the brake, so the button mustn't take the focus while the player is still stamping on
@@ -31,6 +32,7 @@ view Results(game: Game, is_new_best: Bool) {
     <b>{game.score.points.with_commas()}</b>
     if is_new_best { <mark>"New best!"</mark> } else { " points" }
   </p>
+  <BestScore/>
   if is_new_best and saved.is_best_unsaved { <p>"This browser wouldn't save it."</p> }
   <dl class="results">
     <div><dt>"Level reached"</dt><dd>{game.level.number}</dd></div>

@@ -1,8 +1,10 @@
 // The first screen's words.
+import ./best { BestScore }
 import ./help { ControlList }
 
 pub view Welcome(on.start) {
   <section class="welcome" aria-label="How to play">
+    <BestScore/>
     <p class="lead">"You are the garbage collector, and your brakes aren't great."</p>
     <ul>
       <li class="live">

@@ -1,0 +1,2 @@
+.best-score { color: var(--dim); }
+.best-score b { color: var(--amber); font-family: var(--mono); }
