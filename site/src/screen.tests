@@ -186,6 +186,17 @@ test "on any short screen, the panel shows its first words and its button, and l
   expect tab.bounding_box(css(picture)).height > F64(height) / 3.0
 }
 
+test "on a small upright phone, the floor doesn't shrink when the report comes up" {
+  set_time_limit(120s)
+  tab = opened_on_phone(320, 568)
+  tab.set_frame_rate(20)
+  tab.tap("Start sweeping")
+  in_play = tab.bounding_box(css(picture))
+  hold(tab, "left", 2s)
+  expect tab.texts(css(".cause code")) == ["user"]
+  expect tab.bounding_box(css(picture)).height >= in_play.height > 340.0
+}
+
 test "the header fits a small window on a desktop" {
   set_time_limit(120s)
   tab = started()
