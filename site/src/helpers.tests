@@ -2,6 +2,7 @@
 import test_tabs { BrowserTab, css, open_tab, wait }
 import ./rules/arrows { Field, Pointer, Space }
 import ./rules/floor { space_at }
+import ./rules/memory { Statement }
 import ./rules/vector { Vector }
 import ./setup { Setup, Start }
 
@@ -55,6 +56,17 @@ pub const long_chain = Staged {
 }
 
 const winding: List<Space> = [tea, 2, 3, 11, 19, 18, 17, 16, ahead]
+
+// The long chain, and enough garbage to put memory in the red from the start.
+pub const crowded = Staged {
+  from: Start {
+    changes: long_chain.from.changes
+      + littered.map(space => Statement.allocate(field(page, :ref), space, "old{space}"))
+      + [:unlink(field(page, :ref))],
+  },
+}
+
+const littered: List<Space> = [0, 5, 6, 7, 9, 12, 15, 21, 22]
 
 // The sound is off, since a test that makes any has to run in Chromium, which is far slower.
 pub fn started() -> BrowserTab {

@@ -1,5 +1,5 @@
 import test_tabs { BoundingBox, BrowserTab, css, open_blank_tab, wait }
-import ./helpers { box_names, hold, long_chain, started }
+import ./helpers { box_names, crowded, hold, long_chain, started }
 import ./setup { Setup }
 
 with test_tabs
@@ -247,4 +247,45 @@ test "every window shows the best score on the first screen and with the results
   hold(tab, if width < height { "left" } else { "up" }, 2s)
   expect tab.texts(css(".cause code")) == ["user"] and tab.texts(css(".total")) == ["0 points"]
   expect tab.texts(css(".best-score")) == expected
+}
+
+// Scrolls down the report, whose heading and button have to stay in view all the way.
+fn expect_to_reach_all_of_report(tab: BrowserTab, width: Int, height: Int) {
+  lines = css(".cause p, .chain li, .total, .best-score, .results dt, .results dd")
+  var seen = Set<Int>()
+  for _ in 0..40 {
+    expect_to_fit(tab, "{picture}, .cause h2, aside button", width, height)
+    for i, line in tab.bounding_boxes(lines) {
+      if is_in_view(tab, line) { seen.add(i) }
+    }
+
+    if seen.size == tab.count(lines) { break }
+    tab.scroll_by(css("aside"), 0.0, 20.0)
+  }
+
+  expect seen.size == tab.count(lines)
+}
+
+test "at either ending, a phone's floor is as large as in play, and all of the report can be reached"
+    with Setup = crowded {
+  set_time_limit(180s)
+  (width, height) = each((320, 568), (360, 640), (390, 700), (390, 844), (440, 956), (568, 320))
+  is_crash = each(true, false)
+  tab = opened_on_phone(width, height)
+  tab.store(:local, "memory-sweeper.best", "800")
+  tab.set_frame_rate(20)
+  tab.tap("Start sweeping")
+  in_play = tab.bounding_box(css(picture))
+  if is_crash {
+    hold(tab, if width < height { "down" } else { "right" }, 2s)
+  } else {
+    wait(13s)
+  }
+
+  expect tab.is_visible(if is_crash { "Segmentation fault" } else { "Out of memory" })
+
+  at_end = tab.bounding_box(css(picture))
+  expect at_end.width >= in_play.width and at_end.height >= in_play.height
+  expect_to_fit(tab, "header, {picture}, aside", width, height)
+  expect_to_reach_all_of_report(tab, width, height)
 }
