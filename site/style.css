@@ -9,6 +9,7 @@
   --live: #4fe3c1;
   --amber: #ffc53d;
   --alarm: #ff4d67;
+  --notice-height: 1.3rem;
   --mono: ui-monospace, "SF Mono", "Cascadia Mono", Menlo, Consolas, "DejaVu Sans Mono", monospace;
 }
 
@@ -63,6 +64,14 @@ aside button.primary {
   /* The demo stays at full size, and plays on behind the first screen's words. */
   main.phase-title > .stage { grid-row: stage / panel; grid-column: 1; }
   main.phase-title > aside { z-index: 1; border-radius: 1rem 1rem 0 0; }
+}
+
+/* On an upright phone, the report gets just the room that the panel and the notice had in play. */
+@media (orientation: portrait) and (max-width: 40rem) {
+  main { --panel-height: 7.5rem; }
+  main > aside { min-height: var(--panel-height); }
+  main.phase-over > .stage { padding-bottom: 0; }
+  main.phase-over > aside { height: calc(var(--panel-height) + var(--notice-height)); padding-block: 0 0.5rem; }
 }
 
 @media (orientation: landscape) and (max-height: 30rem), (orientation: landscape) and (max-width: 48rem) {

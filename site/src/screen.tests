@@ -165,7 +165,8 @@ fn expect_to_lead_with(tab: BrowserTab, first_words: Str) {
   words = tab.bounding_box(css(first_words))
   button = tab.bounding_box(css("aside button"))
   expect tab.is_focused(css("aside button"))
-  expect panel.y <= words.y and words.y + words.height <= button.y
+  expect panel.y <= words.y <= button.y and not words.overlaps(button)
+  expect words.y + words.height <= panel.y + panel.height
   expect button.y + button.height <= panel.y + panel.height
 }
 

@@ -28,11 +28,13 @@ pub view Report(game: Game, is_new_best: Bool, on.restart) {
 }
 
 view Results(game: Game, is_new_best: Bool) {
-  <p class="total">
-    <b>{game.score.points.with_commas()}</b>
-    if is_new_best { <mark>"New best!"</mark> } else { " points" }
-  </p>
-  <BestScore/>
+  <div class="scores">
+    <p class="total">
+      <b>{game.score.points.with_commas()}</b>
+      if is_new_best { <mark>"New best!"</mark> } else { " points" }
+    </p>
+    <BestScore/>
+  </div>
   if is_new_best and saved.is_best_unsaved { <p>"This browser wouldn't save it."</p> }
   <dl class="results">
     <div><dt>"Level reached"</dt><dd>{game.level.number}</dd></div>

@@ -15,7 +15,7 @@ svg {
 .tall { padding-bottom: 2.8rem; }
 
 @media (max-width: 40rem) {
-  .tall { padding-bottom: 1.3rem; }
+  .tall { padding-bottom: var(--notice-height); }
 }
 
 .target { fill: none; stroke: var(--amber); stroke-width: 3; stroke-dasharray: 6 5; }
