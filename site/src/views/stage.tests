@@ -199,6 +199,21 @@ test "a crash names the field of each arrow in its chain, and lights just those"
   }
 }
 
+test "a sweeper that stops between a root and its box doesn't hide the arrow there" {
+  set_time_limit(120s)
+  tab = started()
+  tab.key_down("up")
+  hold(tab, "left", 1550ms)
+  tab.key_up("up")
+  hold(tab, "right", 3s)
+  expect tab.texts(css(".chain li")) == ["stack.next → user"]
+  stop = position_of(tab, ".sweeper")
+  expect 40.0 < stop.x < 100.0 and (stop.y - 260.0).abs() < 20.0 and tab.is_visible(css(".sweeper"))
+
+  // Pointing at a shape fails if something else is in front of it.
+  for part in [".arrow.needed .head", ".box.struck .name"] { tab.hover(css(part)) }
+}
+
 fn middles_of(tab: BrowserTab, selector: Str) -> List<Vector> {
   tab.bounding_boxes(css(selector))
     .map(box => Vector { x: box.x + box.width / 2.0, y: box.y + box.height / 2.0 })
