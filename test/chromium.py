@@ -1,5 +1,5 @@
 #!/usr/bin/env python3
-"""Checks in the built site what a page test can't: painted colors, and other keyboard layouts."""
+"""Checks in the built site what a page test can't: what's painted, and other keyboard layouts."""
 import colorsys
 import functools
 import http.server
@@ -27,6 +27,7 @@ class Tab:
         self.address, self.unread, self.count, self.session = address, b"", 0, {}
         target = self.call("Target.createTarget", url="about:blank")
         self.session = self.call("Target.attachToTarget", flatten=True, **target)
+        self.call("Emulation.setDeviceMetricsOverride", width=1280, height=800, deviceScaleFactor=1, mobile=False)
 
     def call(self, method, **params):
         self.count += 1
@@ -42,7 +43,9 @@ class Tab:
                 return reply["result"]
 
     def evaluate(self, code):
-        return self.call("Runtime.evaluate", expression=code, returnByValue=True)["result"].get("value")
+        reply = self.call("Runtime.evaluate", expression=code, returnByValue=True, awaitPromise=True)
+        assert "exceptionDetails" not in reply, reply["result"].get("description")
+        return reply["result"].get("value")
 
     def wait_for(self, selector):
         deadline = time.monotonic() + 60
@@ -59,15 +62,44 @@ class Tab:
     def key_down(self, key, code):
         self.call("Input.dispatchKeyEvent", type="keyDown", key=key, code=code)
 
+    def mouse(self, action, selector):
+        """Presses or releases the mouse in the middle of an element."""
+        box = self.evaluate(f"document.querySelector({json.dumps(selector)}).getBoundingClientRect().toJSON()")
+        self.call("Input.dispatchMouseEvent", type=action, button="left", clickCount=1,
+                  x=box["x"] + box["width"] / 2, y=box["y"] + box["height"] / 2)
+
+    def finish_animations(self):
+        self.evaluate("""
+            for (const each of document.getAnimations()) {
+              if (each.effect.getTiming().iterations != Infinity) each.finish()
+            }
+        """)
+
     def colors(self, selector, part="fill"):
         """The colors of these shapes, once the light has finished traveling."""
         self.wait_for(selector)
-        return set(self.evaluate(f"""
-            for (const each of document.getAnimations()) {{
-              if (each.effect.getTiming().iterations != Infinity) each.finish()
-            }}
-            [...document.querySelectorAll({json.dumps(selector)})].map(e => getComputedStyle(e).{part})
-        """))
+        self.finish_animations()
+        return set(self.evaluate(
+            f"[...document.querySelectorAll({json.dumps(selector)})].map(e => getComputedStyle(e).{part})"))
+
+    def pixels_of(self, colors):
+        """For each of these colors, the pixels of the window that are painted in it."""
+        picture = self.call("Page.captureScreenshot", optimizeForSpeed=True)["data"]
+        found = self.evaluate(f"""(async () => {{
+            const bytes = Uint8Array.from(atob("{picture}"), letter => letter.charCodeAt())
+            const image = await createImageBitmap(new Blob([bytes]))
+            const pen = new OffscreenCanvas(image.width, image.height).getContext("2d")
+            pen.drawImage(image, 0, 0)
+            const paint = pen.getImageData(0, 0, image.width, image.height).data
+            return {json.dumps(colors)}.map(color => {{
+              const [red, green, blue] = color.match(/\\d+/g).map(Number), found = []
+              for (let at = 0; at < paint.length; at += 4) {{
+                if (paint[at] == red && paint[at + 1] == green && paint[at + 2] == blue) found.push(at / 4)
+              }}
+              return found
+            }})
+        }})()""")
+        return {color: set(pixels) for color, pixels in zip(colors, found)}
 
     def close(self):
         self.session = {}
@@ -113,6 +145,57 @@ def check_colors(tab):
     expect_light(tab, "needed", "red", "red")
 
 
+def pixels_alone(tab, shapes):
+    """The color of these shapes, and the pixels that have it when nothing else is drawn."""
+    color, = tab.colors(shapes, "color" if ".arrow" in shapes else "fill")
+    tab.evaluate(f"""{{
+        const sheet = new CSSStyleSheet()
+        sheet.replaceSync({json.dumps("body * { visibility: hidden } " + shapes + " { visibility: visible }")})
+        document.adoptedStyleSheets = [sheet]
+    }}""")
+    tab.finish_animations()
+    pixels = tab.pixels_of([color])[color]
+    tab.evaluate("document.adoptedStyleSheets = []")
+    tab.finish_animations()
+    assert len(pixels) > 20, f"{shapes} isn't painted"
+    return color, pixels
+
+
+def check_chain_shows(tab):
+    """After a crash, nothing that's moved onto the chain hides any of its arrows or names."""
+    tab.start_run()
+    tab.mouse("mousePressed", "[data-name=tea]")
+    tab.wait_for(".struck[data-name=tea]")
+    tab.mouse("mouseReleased", "[data-name=tea]")
+
+    def places(selector):
+        return tab.evaluate(f"[...document.querySelectorAll({json.dumps(selector)})].map(e => e.getAttribute('transform'))")
+
+    arrows, boxes = places(".arrow.needed"), places(".box.needed, .box.struck")
+    assert len(arrows) == len(boxes) == 3
+    parts = {place: pixels_alone(tab, f".arrow[transform='{place}'] :not(.casing)") for place in arrows}
+    parts |= {place: pixels_alone(tab, f".box[transform='{place}'] .name") for place in boxes}
+    colors = list({color for color, _ in parts.values()})
+
+    color, cab = pixels_alone(tab, ".sweeper .cab")
+    assert len(cab & tab.pixels_of([color])[color]) > len(cab) / 2, "the sweeper can't be seen"
+
+    # Each of these is laid across every arrow's tail and head, and every box, with its copies.
+    targets = [(place, f"translate({along} 7)") for place in arrows for along in (50, 85, 130)]
+    targets += [(place, "") for place in boxes]
+    sweeper, other_arrow = places(".sweeper")[0], places(".arrow.live")[0]
+    for thing, pose in [(sweeper, "rotate(60)"), (other_arrow, "rotate(60) translate(-70 -7)"),
+                        (arrows[0], "rotate(60) translate(-60 -7)")]:
+        tab.evaluate(f"""window.moved = document.querySelectorAll("[transform='{thing}']"); null""")
+        for place, offset in targets + [(thing, "")]:
+            moved_to = thing if place == thing else f"{place} {offset} {pose}"
+            tab.evaluate(f"moved.forEach(each => each.setAttribute('transform', '{moved_to}'))")
+            painted = tab.pixels_of(colors)
+            for part, (color, pixels) in parts.items():
+                assert part == thing or pixels <= painted[color], \
+                    f"{len(pixels - painted[color])} of {len(pixels)} pixels at {part} are hidden from {moved_to}"
+
+
 # What the keys that are labeled P and M send in each layout, and where they are.
 LAYOUTS = {
     "Russian": (("з", "KeyP"), ("ь", "KeyM")),
@@ -153,6 +236,7 @@ def main():
         tab = Tab(chromium, profile, f"http://127.0.0.1:{server.server_port}/")
         try:
             check_colors(tab)
+            check_chain_shows(tab)
             for name, keys in LAYOUTS.items():
                 print(name)
                 check_layout(tab, *keys)
