@@ -19,6 +19,7 @@ It's written in Stet, whose pages are experimental. It has only been tried in Ch
 - **Levels** bring lists, trees, rings, shared boxes and then all of them, each faster than the last. The program also hurries while the floor has no garbage.
 - **Shared boxes wait for level 4.** On levels 1 to 3, each live box has exactly one chain from a root, where a chain visits no box twice. So level 3 has its rings.
 - **An arrow may pass over another box** on a crowded floor, and it then hides part of that box's name.
+- **After a crash, the whole chain shows.** Its arrows and its boxes' names are drawn over everything else, and the sweeper stays in sight under them.
 - **On a phone, the floor keeps its size when a run ends,** and nothing covers it. The report's heading and Sweep again stay in view, and the rest scrolls.
 - **Every window shows the best score,** on the first screen and with the results, once there is one. The header has it too in a window over 1,088 pixels wide.
 
@@ -48,7 +49,7 @@ These are proved, for every state of the game and every frame that ends without 
 The proofs stop at site/src/rules, and their seconds are the ones that the page hands to each frame. These are only tested:
 
 - What the page draws. The tests read the arrows back from their geometry, on all five kinds of level and on a staged floor with `ref` arrows and opposite ones. They compare them with the program's listing, the lights, the crash report and the figures.
-- The color that Chromium paints for each light, and that M and P work in other keyboard layouts. These are in test/chromium.py.
+- The color that Chromium paints for each light, that nothing hides a pixel of a crash's chain, and that M and P work in other keyboard layouts. These are in test/chromium.py.
 - That a stall between frames counts as a twentieth of a second at most.
 - The driving, the keys, the score, finding rings, the levels, the streak's timer, pausing and the best score.
 - That the page fits a touch screen from 320 to 440 pixels across, held either way up, and that its floor is no smaller at either ending. That's Chromium's imitation of a phone, and not a real one. The header is also tried in windows up to 1,200 wide.

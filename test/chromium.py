@@ -82,7 +82,7 @@ class Tab:
         return set(self.evaluate(
             f"[...document.querySelectorAll({json.dumps(selector)})].map(e => getComputedStyle(e).{part})"))
 
-    def pixels_of(self, colors):
+    def pixels_of(self, colors, within=0):
         """For each of these colors, the pixels of the window that are painted in it."""
         picture = self.call("Page.captureScreenshot", optimizeForSpeed=True)["data"]
         found = self.evaluate(f"""(async () => {{
@@ -92,9 +92,9 @@ class Tab:
             pen.drawImage(image, 0, 0)
             const paint = pen.getImageData(0, 0, image.width, image.height).data
             return {json.dumps(colors)}.map(color => {{
-              const [red, green, blue] = color.match(/\\d+/g).map(Number), found = []
+              const levels = color.match(/\\d+/g).map(Number), found = []
               for (let at = 0; at < paint.length; at += 4) {{
-                if (paint[at] == red && paint[at + 1] == green && paint[at + 2] == blue) found.push(at / 4)
+                if (levels.every((level, i) => Math.abs(paint[at + i] - level) <= {within})) found.push(at / 4)
               }}
               return found
             }})
@@ -177,8 +177,8 @@ def check_chain_shows(tab):
     parts |= {place: pixels_alone(tab, f".box[transform='{place}'] .name") for place in boxes}
     colors = list({color for color, _ in parts.values()})
 
-    color, cab = pixels_alone(tab, ".sweeper .cab")
-    assert len(cab & tab.pixels_of([color])[color]) > len(cab) / 2, "the sweeper can't be seen"
+    color, body = pixels_alone(tab, ".sweeper .hopper")
+    assert len(body & tab.pixels_of([color])[color]) > len(body) / 2, "the sweeper can't be seen"
 
     # Each of these is laid across every arrow's tail and head, and every box, with its copies.
     targets = [(place, f"translate({along} 7)") for place in arrows for along in (50, 85, 130)]
@@ -190,7 +190,9 @@ def check_chain_shows(tab):
         for place, offset in targets + [(thing, "")]:
             moved_to = thing if place == thing else f"{place} {offset} {pose}"
             tab.evaluate(f"moved.forEach(each => each.setAttribute('transform', '{moved_to}'))")
-            painted = tab.pixels_of(colors)
+
+            # At a shape's edge, what's behind it can change how a level is rounded.
+            painted = tab.pixels_of(colors, within=2)
             for part, (color, pixels) in parts.items():
                 assert part == thing or pixels <= painted[color], \
                     f"{len(pixels - painted[color])} of {len(pixels)} pixels at {part} are hidden from {moved_to}"

@@ -3,19 +3,19 @@
 .box .side { fill: var(--side); }
 .box .lid { fill: var(--lid); }
 .box .tape { fill: #fff; opacity: 0.22; }
-.box text { fill: #22150a; font-size: 19px; font-weight: 700; letter-spacing: -0.5px; }
+.box text, .label text { fill: #22150a; font-size: 19px; font-weight: 700; letter-spacing: -0.5px; }
 
 .arrow { color: #cdd6f0; }
-.arrow > g { fill: currentColor; }
+.arrow > g, .link > g { fill: currentColor; }
 .arrow.from-root { color: var(--live); }
-.arrow .shaft { stroke: currentColor; stroke-width: 3.5; }
+.shaft { stroke: currentColor; stroke-width: 3.5; }
 
 /* A dark edge shows which arrow is which where two cross. */
 .arrow .casing { stroke: #1a2032; stroke-width: 10; }
 
 /* Light travels out from a root, and takes this long to cross each arrow. */
 .box, .arrow { --pace: 0.11s; }
-.needed, .struck { --pace: 0.28s; }
+.needed, .struck, .on-top { --pace: 0.28s; }
 .box .lid, .box .side, .box .aura, .box text { transition: all 0.25s calc(var(--step) * var(--pace)); }
 .arrow { transition: color 0.25s calc((var(--step) - 0.5) * var(--pace)); }
 
@@ -23,19 +23,26 @@
 .box.live { --lid: var(--live); --side: #1f9c82; }
 .box.garbage { --lid: #6b7289; --side: #474d61; }
 .box.garbage text { fill: #f0f2f8; }
-.box.needed { --lid: #ffd9de; --side: #e0687a; }
-.box.struck { --lid: var(--alarm); --side: #a51d36; --pace: 0s; }
-.box.struck text { fill: #fff; }
-.box.struck .body { rotate: 14deg; }
+.box.needed, .label { --lid: #ffd9de; --side: #e0687a; }
+.box.struck, .label:last-child { --lid: var(--alarm); --side: #a51d36; --pace: 0s; }
+.box.struck text, .label:last-child text { fill: #fff; }
+.box.struck .body, .label:last-child text { rotate: 14deg; }
 .box.needed .aura, .box.struck .aura { fill: rgb(255 77 103 / 0.3); }
 
 .arrow.live { color: var(--live); }
 .arrow.garbage { color: #79819b; }
-.arrow.needed { color: var(--alarm); }
-.arrow.needed .shaft { stroke-width: 6; }
+.arrow.needed, .link { color: var(--alarm); }
+.arrow.needed .shaft, .link .shaft { stroke-width: 6; }
+.arrow.needed .head { stroke: #1a2032; stroke-width: 6; stroke-linejoin: round; paint-order: stroke; }
 
 /* After a crash, the chain that needed the box has the floor to itself. */
 :global(.crashed) :is(.arrow.live, .arrow.garbage, .live .body, .garbage .body) { opacity: 0.45; }
+
+/* The chain's copy comes with the light. It has no dark edges, which could cut across a head. */
+.on-top { pointer-events: none; }
+.on-top > g { animation: reveal 0.25s calc((var(--step) - 0.5) * var(--pace)) backwards; }
+.on-top .casing { display: none; }
+.label text { stroke: var(--lid); stroke-width: 3; stroke-linejoin: round; paint-order: stroke; }
 
 /* This hides the address that's painted under a box, which would show through a dimmed one. */
 .box .base { fill: #1b2133; }
@@ -52,4 +59,5 @@
 @keyframes land { from { opacity: 0; scale: 1.9; } }
 @keyframes shoot { from { stroke-dashoffset: 1; } }
 @keyframes arrive { from, 60% { opacity: 0; } }
+@keyframes reveal { from { opacity: 0; } }
 @keyframes cool { from { color: var(--amber); } }

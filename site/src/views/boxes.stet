@@ -2,6 +2,7 @@
 import ../rules/arrows { Arrow, Holder, Space }
 import ../rules/floor
 import ../rules/lighting { Light }
+import ../rules/memory { Memory }
 import ../rules/vector { Vector }
 import ./drawing { place, translate }
 import ./scenery { root_radius }
@@ -50,19 +51,38 @@ pub view Crate(space: Space, name: Str, light: Light) {
   </g>
 }
 
-// Arrows keep to the right, like traffic, so that two which run opposite ways don't overlap.
 pub view ArrowLine(arrow: Arrow, light: Light) {
+  <ArrowShape
+    arrow={arrow}
+    class="arrow {light.class()}"
+    style.--step={light.step()}
+    class.from-root={arrow.from.holder is :root(_)}
+  />
+}
+
+// A second copy of a crash's chain, to go over whatever would hide it. Its names come last, since
+// one of its own arrows may pass over one of its boxes.
+pub view ChainOnTop(chain: List<Arrow>, memory: Memory) {
+  <g class="on-top">
+    for i, arrow in chain key i {
+      <ArrowShape arrow={arrow} class="link" style.--step={i + 1}/>
+    }
+    for i, arrow in chain key i {
+      <g class="label" style.--step={i + 1} transform={translate(floor.center(arrow.to))}>
+        <g class="upright"><text y="-3">{memory.name_of(:box(arrow.to))}</text></g>
+      </g>
+    }
+  </g>
+}
+
+// Arrows keep to the right, like traffic, so that two which run opposite ways don't overlap.
+view ArrowShape(arrow: Arrow, ...g) {
   live start = floor.position(arrow.from.holder)
   live span = floor.center(arrow.to) - @start
   live tail = (edge_of(arrow.from.holder, @span) + 3.0).round()
   live tip = (@span.length() - edge_of(:box(arrow.to), @span) - 5.0).round()
 
-  <g
-    class="arrow {light.class()}"
-    style.--step={light.step()}
-    class.from-root={arrow.from.holder is :root(_)}
-    transform={place(@start, @span.angle())}
-  >
+  <g ... transform={place(@start, @span.angle())}>
     <g transform="translate(0 7)">
       <path class="casing" d="M {@tail + 6.0} 0 H {@tip - 12.0}"/>
       <path class="shaft" pathLength="1" d="M {@tail} 0 H {@tip - 12.0}"/>

@@ -6,7 +6,7 @@ import ../rules/lighting
 import ../rules/vector { Vector }
 import ../screen
 import ../session
-import ./boxes { ArrowLine, Crate }
+import ./boxes { ArrowLine, ChainOnTop, Crate }
 import ./drawing { point, translate }
 import ./flourishes { InTheAir, OnTheGround }
 import ./notice { Notice }
@@ -25,12 +25,9 @@ fn place_of(event: PointerEvent) -> Vector {
 
 pub view Stage() {
   live is_playing = session.phase == :playing
+  live has_crashed = session.game.ending is some(:crashed(_, _))
 
-  <div
-    class="stage"
-    class.tall={screen.is_tall}
-    class.crashed={session.game.ending is some(:crashed(_, _))}
-  >
+  <div class="stage" class.tall={screen.is_tall} class.crashed={@has_crashed}>
     <svg
       viewBox="{point(margin * -1.0)} {point(@size)}"
       style.--aspect={@size.x / @size.y}
@@ -46,13 +43,22 @@ pub view Stage() {
       <g class="floor">
         <Ground/>
         <OnTheGround/>
+        // After a crash, the sweeper goes under the boxes and the arrows.
+        if @has_crashed {
+          <Truck sweeper={session.game.sweeper} is_running={false}/>
+        }
         <Contents/>
         if @is_playing and input.pointer is some(pointer) {
           <circle class="target" r="14" transform={translate(pointer.place)}/>
         }
-        <Truck sweeper={session.game.sweeper} is_running={session.phase is :title | :playing}/>
+        if not @has_crashed {
+          <Truck sweeper={session.game.sweeper} is_running={session.phase is :title | :playing}/>
+        }
         <Roots/>
         <InTheAir/>
+        if session.game.ending is some(:crashed(_, chain)) {
+          <ChainOnTop chain={chain} memory={session.game.memory}/>
+        }
       </g>
     </svg>
     <Notice/>

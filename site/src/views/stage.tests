@@ -1,6 +1,6 @@
 // These read the picture back by its geometry, and compare it with what the page says in words.
 import test_tabs { BrowserTab, becomes_true, css, wait }
-import ../helpers { Staged, box_names, hold, numbers_in, position_of, started, tangle }
+import ../helpers { Staged, box_names, hold, long_chain, numbers_in, position_of, started, tangle }
 import ../setup { Setup, Start }
 
 with test_tabs
@@ -197,6 +197,25 @@ test "a crash names the field of each arrow in its chain, and lights just those"
     style = tab.attribute(css(".box[data-name={name}]"), "style") else ""
     expect style.contains("--step: {i + 1}")
   }
+}
+
+test "the chain that's drawn on top is the one that's lit, and goes with its run"
+    with Setup = each(tangle, long_chain) {
+  tab = started()
+  hold(tab, "right", 1s)
+  things = holders(tab)
+  names = tab.texts(css(".chain b"))
+  expect names.size >= 3 and tab.texts(css(".label")) == names
+  expect tab.count(css(".on-top .link")) == names.size
+  for i, name in names {
+    (tail, tip) = ends_of(tab, ".on-top > :nth-child({i + 1})")
+    expect name_near(things, tail) == if i == 0 { "stack" } else { names[i - 1] }
+    expect name_near(things, tip) == name
+    expect name_near(things, position_of(tab, ".label:nth-child({names.size + i + 1})")) == name
+  }
+
+  tab.click("Sweep again")
+  expect tab.count(css(".on-top")) == 0 and tab.count(css(".sweeper")) == 1
 }
 
 test "a sweeper that stops between a root and its box doesn't hide the arrow there" {
