@@ -89,6 +89,23 @@ test "nothing moves during a pause" {
   expect 10.0 < position_of(tab, ".sweeper").x - place.x < 50.0
 }
 
+// The sweeper is rolling toward user, which it will hit in 0.45 seconds.
+fn paused_at_speed() -> BrowserTab {
+  tab = started()
+  hold(tab, "up", 1s)
+  tab.press("p")
+  tab
+}
+
+test "a run that's resumed at speed gives the player a second and a half to react" {
+  tab = paused_at_speed()
+  tab.click("Keep sweeping")
+  wait(1900ms)
+  expect not tab.is_visible("Segmentation fault")
+  wait(100ms)
+  expect tab.texts(css(".cause code")) == ["user"]
+}
+
 test "holding Escape a moment too long doesn't end the pause that it began" {
   tab = started()
   tab.key_down("escape")
