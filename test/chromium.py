@@ -198,6 +198,26 @@ def check_chain_shows(tab):
                     f"{len(pixels - painted[color])} of {len(pixels)} pixels at {part} are hidden from {moved_to}"
 
 
+def check_quick_count(tab):
+    """However short the pause, its count has no lights fading, no blur and nothing on the move."""
+    tab.start_run()
+    tab.colors(".box.live .lid")
+    found = tab.evaluate("""(async () => {
+        for (const button of ["[aria-label=Pause]", ".pause .primary"]) {
+          document.querySelector(button).click()
+          await new Promise(requestAnimationFrame)
+        }
+        return {
+          lids: [...document.querySelectorAll(".box .lid")].map(lid => getComputedStyle(lid).fill),
+          moving: document.querySelector(".floor").getAnimations({ subtree: true })
+            .filter(each => each.playState == "running").length,
+          dialogs: document.querySelectorAll("dialog").length,
+        }
+    })()""")
+    assert {name_of(color) for color in found["lids"]} == {"tan"}, found
+    assert found["moving"] == found["dialogs"] == 0, found
+
+
 # What the keys that are labeled P and M send in each layout, and where they are.
 LAYOUTS = {
     "Russian": (("з", "KeyP"), ("ь", "KeyM")),
@@ -239,6 +259,7 @@ def main():
         try:
             check_colors(tab)
             check_chain_shows(tab)
+            check_quick_count(tab)
             for name, keys in LAYOUTS.items():
                 print(name)
                 check_layout(tab, *keys)

@@ -68,6 +68,9 @@ pub const crowded = Staged {
 
 const littered: List<Space> = [0, 5, 6, 7, 9, 12, 15, 21, 22]
 
+// How long it takes to count 3, 2, 1 after a pause.
+pub const count_time = 1500ms
+
 // The sound is off, since a test that makes any has to run in Chromium, which is far slower.
 pub fn started() -> BrowserTab {
   tab = open_tab("/")

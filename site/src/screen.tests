@@ -1,5 +1,5 @@
 import test_tabs { BoundingBox, BrowserTab, css, open_blank_tab, wait }
-import ./helpers { box_names, crowded, hold, long_chain, started }
+import ./helpers { box_names, count_time, crowded, hold, long_chain, started }
 import ./setup { Setup }
 
 with test_tabs
@@ -61,6 +61,32 @@ test "a second finger can spend a mark while the first one steers" {
   tab.finger_down("Mark, 2 left", 20.0, 20.0, finger: 2)
   tab.finger_up(finger: 2)
   expect tab.count(css(".pip.full")) == 1 and tab.count(css(".target")) == 1
+}
+
+test "in a count, a finger takes the wheel, and a second one can pause but can't spend a mark" {
+  set_time_limit(120s)
+  tab = started_on_phone()
+  tab.set_frame_rate(20)
+  wait(4100ms)
+  tab.tap("Pause")
+  tab.tap("Keep sweeping")
+  tab.finger_down(css(picture), 600.0, 60.0)
+
+  // Mark is disabled, so it's touched by its place at the start of the toolbar.
+  for button in [css(".toolbar"), "Pause"] {
+    expect tab.count(css(".target")) == 1
+    tab.finger_down(button, 20.0, 20.0, finger: 2)
+    tab.finger_up(finger: 2)
+  }
+
+  expect tab.is_visible("Paused") and tab.count(css(".pip.full")) == 2
+
+  // A finger that's lifted during the pause no longer steers after it. The wait keeps the two taps
+  // on Keep sweeping from being a double tap, which counts once.
+  tab.finger_up()
+  wait(1s)
+  tab.tap("Keep sweeping")
+  expect tab.texts(css(".count")) == ["3"] and tab.count(css(".target")) == 0
 }
 
 // What each of the toolbar's buttons changes, in their order.
@@ -132,6 +158,8 @@ test "every screen fits a phone either way up, with buttons large enough for a f
   tab.tap("Pause")
   expect_to_fit(tab, "dialog", width, height)
   tab.tap("Keep sweeping")
+  expect_to_fit(tab, ".notice, .root, .box", width, height)
+  wait(count_time)
 
   // It takes the three boxes ahead, to widen the score, and then turns in to a live one.
   for (x, y) in [(1040.0, 520.0), (1040.0, 390.0)] {

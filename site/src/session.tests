@@ -1,5 +1,6 @@
+import random
 import test_tabs { BrowserTab, becomes_true, css, open_blank_tab, open_tab, wait }
-import ./helpers { hold, position_of, started, tangle }
+import ./helpers { count_time, hold, position_of, started, tangle }
 
 with test_tabs
 
@@ -84,7 +85,7 @@ test "nothing moves during a pause" {
   wait(1m)
   expect tab.is_visible("Paused") and position_of(tab, ".sweeper") == place
   tab.press(resume_key)
-  wait(200ms)
+  wait(count_time + 200ms)
   expect not tab.is_visible("Paused") and lines_run(tab) == 0
   expect 10.0 < position_of(tab, ".sweeper").x - place.x < 50.0
 }
@@ -104,6 +105,175 @@ test "a run that's resumed at speed gives the player a second and a half to reac
   expect not tab.is_visible("Segmentation fault")
   wait(100ms)
   expect tab.texts(css(".cause code")) == ["user"]
+}
+
+test "the count shows eleven unlit boxes and no arrows, and refuses a mark at no cost" {
+  tab = paused_at_speed()
+  tab.click("Keep sweeping")
+  tab.press("m")
+  expect tab.texts(css(".box.unlit .name")).size == 11 and not tab.is_visible(css(".arrow"))
+  expect tab.is_disabled("Mark, 2 left") and tab.is_visible("Get ready: 3")
+  wait(1500ms)
+  expect tab.is_visible("Mark, 2 left")
+}
+
+test "a count that's paused starts again from 3, and a brake that's pressed in it stops the sweeper" {
+  tab = paused_at_speed()
+  tab.click("Keep sweeping")
+  wait(700ms)
+  expect tab.texts(css(".count")) == ["2"]
+  pause_by(tab, each(Pausing.all))
+  wait(5s)
+  tab.click("Keep sweeping")
+  expect tab.texts(css(".count")) == ["3"]
+  tab.key_down("space")
+  wait(1450ms)
+  expect tab.texts(css(".count")) == ["1"]
+
+  // The opening's mark has three of its four seconds left.
+  wait(50ms + 2950ms)
+  expect is_marking(tab)
+  wait(100ms)
+  expect not is_marking(tab) and not tab.is_visible("Segmentation fault")
+}
+
+test "a key drives after the count if it's still held, whenever it was pressed" {
+  (pressed_at, released_at) = (each(0..3), each(0..4))
+  if released_at < pressed_at { return }
+  tab = started()
+
+  // The three moments are before the pause, in it and in its count.
+  for moment in 0..3 {
+    if moment == pressed_at { tab.key_down("right") }
+    if moment == released_at { tab.key_up("right") }
+    if moment < 2 { tab.press("p") }
+  }
+
+  wait(1500ms)
+  expect position_of(tab, ".sweeper").x == 110.0
+  wait(40ms)
+  expect (position_of(tab, ".sweeper").x > 110.0) == (released_at == 3)
+}
+
+test "a pointer drives after the count if it's still held, whenever it was pressed" {
+  set_time_limit(120s)
+  (pressed_at, released_at) = each((2, 3), (2, 2), (0, 3), (0, 2), (0, 1))
+  tab = started()
+  for moment in 0..3 {
+    if moment == pressed_at {
+      tab.point_at(css(".stage svg"), 300.0, 520.0)
+      tab.pointer_down()
+    }
+
+    if moment == released_at { tab.pointer_up() }
+    if moment < 2 { tab.press("p") }
+  }
+
+  wait(1500ms)
+  expect position_of(tab, ".sweeper").x == 110.0
+  wait(40ms)
+  expect (position_of(tab, ".sweeper").x > 110.0) == (released_at == 3)
+}
+
+test "Start over has no count" {
+  tab = paused_at_speed()
+  tab.click("Start over")
+  expect not tab.is_visible(css(".count")) and is_marking(tab)
+  hold(tab, "right", 100ms)
+  expect position_of(tab, ".sweeper").x > 110.0
+}
+
+type Pausing = p | escape | button | leaving
+type Resuming = p | escape | enter | space | button
+
+fn pause_by(tab: BrowserTab, way: Pausing) {
+  match way {
+    :p | :escape => tab.press(way.name)
+    :button => tab.click("Pause")
+    :leaving => {
+      tab.hide()
+      tab.show()
+    }
+  }
+}
+
+fn resume_by(tab: BrowserTab, way: Resuming) {
+  if way == :button { tab.click("Keep sweeping") } else { tab.press(way.name) }
+}
+
+fn state_of(tab: BrowserTab) -> List<Text> {
+  [tab.attribute(css(".sweeper"), "transform") else "", "{tab.count(css(".pip.full"))} marks"]
+    + tab.texts(css(".gauges dd, .listing li, .box .name"))
+}
+
+fn is_keeping_the_secret(tab: BrowserTab) -> Bool {
+  not tab.is_visible(css(".arrow, .cut, .box:not(.unlit), .marking"))
+}
+
+test "however a pause begins and ends, a count follows, which shows only the sweeper and the boxes" {
+  resuming = each(Resuming.all)
+  tab = started()
+  tab.set_frame_rate(20)
+
+  // An arrow has just been cut, the sweeper is rolling, and a mark may be showing.
+  expect becomes_true(20s, () => tab.is_visible(css(".cut")))
+  if each(false, true) { tab.press("m") }
+  hold(tab, "right", 300ms)
+  before = state_of(tab)
+  pause_by(tab, Pausing.all[Int(resuming) % Pausing.all.size])
+  expect is_keeping_the_secret(tab)
+  resume_by(tab, resuming)
+
+  for tenths in 0..15 {
+    expect tab.texts(css(".count")) == ["{3 - tenths / 5}"] and not tab.is_visible("Paused")
+    expect is_keeping_the_secret(tab) and tab.is_visible(css(".sweeper"))
+    tab.press("m")
+    expect state_of(tab) == before
+    wait(100ms)
+  }
+
+  expect not tab.is_visible(css(".count"))
+  expect tab.is_visible(css(".arrow")) and tab.is_visible(css(".cut"))
+  wait(100ms)
+  expect state_of(tab) != before
+}
+
+// Each state that a run goes through as it drives along the opening's garbage, under its free mark.
+// Its pauses come at random, and some of them cut a count short.
+fn drive_through(pauses: Int, seed: Int) -> List<List<Text>> {
+  tab = open_tab("/", browser: "{pauses} pauses")
+  tab.click("Sound")
+  tab.set_frame_rate(20)
+  wait(100ms)
+  tab.click("Start sweeping")
+  tab.key_down("right")
+  var rng = random.new(seed), states = [state_of(tab)].list()
+  for _ in 0..pauses {
+    for _ in 0..rng.below(50) { watch_a_frame(tab, edit states) }
+    tab.key_up("right")
+    pause_by(tab, Pausing.all[rng.below(Pausing.all.size)])
+    wait(5s)
+    resume_by(tab, Resuming.all[rng.below(Resuming.all.size)])
+    tab.key_down("right")
+  }
+
+  while is_marking(tab) or tab.is_visible(css(".count")) { watch_a_frame(tab, edit states) }
+  tab.close()
+
+  // The mark's last frame has the program's first statement, which differs from run to run.
+  states[..states.size - 1].list()
+}
+
+fn watch_a_frame(tab: BrowserTab, edit states: List<List<Text>>) {
+  wait(50ms)
+  if states.last() != state_of(tab) { states.push(state_of(tab)) }
+}
+
+test "pauses and their counts change nothing in a run" {
+  set_time_limit(120s)
+  seed = each(0..4)
+  plain = drive_through(0, seed)
+  expect plain.size > 75 and drive_through(4, seed) == plain
 }
 
 test "holding Escape a moment too long doesn't end the pause that it began" {
@@ -188,7 +358,7 @@ test "wherever a pause comes in a mark, the floor is lit for just the mark's thr
   expect tab.count(css(".unlit")) == tab.count(css(".box, .arrow"))
   wait(1m)
   tab.click("Keep sweeping")
-  wait(2900ms - before)
+  wait(count_time + 2900ms - before)
   expect is_marking(tab)
   wait(200ms)
   expect not is_marking(tab)
@@ -200,7 +370,7 @@ test "leaving the tab pauses the run, and lets go of the keys" {
   tab.hide()
   tab.show()
   tab.click("Keep sweeping")
-  wait(2s)
+  wait(count_time + 2s)
   expect position_of(tab, ".sweeper").y == 520.0
 }
 
