@@ -12,8 +12,9 @@ It's written in Stet, whose pages are experimental. It has only been tried in Ch
 ## How to play
 
 - **Drive** with the arrow keys or WASD, and brake with Space. With a mouse or a finger, press and hold where you want to go. P or Escape pauses, and so does leaving the window.
+- **A pause ends with a count** of 3, 2, 1, at half a second each, though Start over has none. It shows the sweeper and the boxes, but no arrows, crosses or lights. Nothing moves, no clock runs, Mark is refused at no cost, and another pause starts it again from 3. A key or a pointer that's still held drives as soon as it ends, unless you left the window after pressing it.
 - **Follow the arrows,** since live boxes and garbage look the same. A red cross shows for a moment where an arrow was cut.
-- **Mark** (M) stops the program for three seconds and shows which boxes are live, though not during a pause. A run opens with a free mark and two to spend. Each level gives one more, and you can hold three.
+- **Mark** (M) stops the program for three seconds and shows which boxes are live, though not during a pause or its count. A run opens with a free mark and two to spend. Each level gives one more, and you can hold three.
 - **Keep memory out of the red,** which is 28 or more of the 32 spaces. Eight seconds there end the run, and time out of the red wins them back slowly.
 - **A box scores 100,** with 200 more if sweeping it breaks a ring and 50 more in a drift. Sweep the next within 2.5 seconds to raise the multiplier, up to ×5.
 - **Levels** bring lists, trees, rings, shared boxes and then all of them, each faster than the last. The program also hurries while the floor has no garbage.
@@ -50,8 +51,9 @@ The proofs stop at site/src/rules, and their seconds are the ones that the page 
 
 - What the page draws. The tests read the arrows back from their geometry, on all five kinds of level and on a staged floor with `ref` arrows and opposite ones. They compare them with the program's listing, the lights, the crash report and the figures.
 - The color that Chromium paints for each light, that nothing hides a pixel of a crash's chain, and that M and P work in other keyboard layouts. These are in test/chromium.py.
+- That a pause and its count change nothing in the run, and show no arrow, cross or light.
 - That a stall between frames counts as a twentieth of a second at most.
-- The driving, the keys, the score, finding rings, the levels, the streak's timer, pausing and the best score.
+- The driving, the keys, the score, finding rings, the levels, the streak's timer and the best score.
 - That the page fits a touch screen from 320 to 440 pixels across, held either way up, and that its floor is no smaller at either ending. That's Chromium's imitation of a phone, and not a real one. The header is also tried in windows up to 1,200 wide.
 - That nearly every arrow is short.
 - That the game can be played. The demo's autopilot gets through five levels in the tests.

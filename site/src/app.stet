@@ -13,7 +13,7 @@ import ./views/welcome { Welcome }
 with Setup = FromTheTop {}
 
 fn press_key(event: KeyEvent) {
-  if session.phase != :playing { return input.ignore_if_held(event) }
+  if not session.is_at_the_wheel { return input.ignore_if_held(event) }
   match input.shortcut_for(event) {
     some(:mark) => session.mark()
     some(:pause) => session.pause()
@@ -28,6 +28,8 @@ view Page() {
     class="dark phase-{session.phase.name}"
     on.keydown={press_key(event)}
     on.keyup={input.release_key(event)}
+    on.pointerup={input.release_pointer(event.id)}
+    on.pointercancel={input.release_pointer(event.id)}
   >
     <h1><small>"The"</small> " Memory " <em>"Sweeper"</em></h1>
     <header><Gauges/><Toolbar/></header>
@@ -35,7 +37,7 @@ view Page() {
     <aside>
       match session.phase {
         :title => <Welcome on.start={session.start()}/>
-        :playing | :paused => <Running/>
+        :playing | :paused | :counting => <Running/>
         :over => <Report
           game={session.game}
           is_new_best={session.is_new_best}

@@ -52,9 +52,17 @@ pub var pointer: HeldPointer? = none
 pub live is_finger_steering = @pointer?.is_finger == true
 
 pub fn press_key(event: KeyEvent) {
-  if pedal_for(event.code) is none or event.ctrl or event.meta or event.alt { return }
-  event.prevent_default()
-  @held_keys.add(event.code)
+  if is_for_driving(event) { event.prevent_default() }
+  note_key(event)
+}
+
+// A key that goes down in a pause may still be held after the count.
+pub fn note_key(event: KeyEvent) {
+  if is_for_driving(event) { @held_keys.add(event.code) }
+}
+
+fn is_for_driving(event: KeyEvent) -> Bool {
+  pedal_for(event.code) is not none and not (event.ctrl or event.meta or event.alt)
 }
 
 pub fn release_key(event: KeyEvent) { _ = @held_keys.swap_remove(event.code) }

@@ -20,9 +20,14 @@ const demo = Start { level: 9 }
 // For someone who has asked for less motion, the first screen's floor stands still.
 pub var has_demo = not Window.matches_media("(prefers-reduced-motion: reduce)")
 
-pub type Phase = title | playing | paused | over
+// A pause is followed by a count, which gives the player time to take the wheel again.
+pub type Phase = title | playing | paused | counting | over
+
+const count_from = 3
+const count_step = 500ms
 
 pub var phase = Phase.title
+pub var count = count_from
 pub var game = new_game(demo)
 var has_set_best = false
 
@@ -37,8 +42,14 @@ tested claim @phase == :title or @game.score.points <= saved.best_score
 pub live is_revealed = match @phase {
   :title | :over => true
   :playing => @game.marks.is_showing()
-  :paused => false
+  :paused | :counting => false
 }
+
+// Whether the run is standing still. Its arrows are put away, or they could be traced at leisure.
+pub live is_stopped = @phase is :paused | :counting
+
+// Whether the keys and the pointer are for driving. They can be got ready during the count.
+pub live is_at_the_wheel = @phase is :playing | :counting
 
 // Whether the player is on the clock to free some memory. A mark stops that clock.
 pub live is_running_out = @phase == :playing
@@ -59,16 +70,28 @@ pub fn start() {
 }
 
 pub fn pause() {
-  if @phase == :playing { @phase = :paused }
-  input.release_all()
+  if @is_at_the_wheel { @phase = :paused }
 }
 
 pub fn resume() {
-  if @phase == :paused { @phase = :playing }
+  if @phase != :paused { return }
+  @phase = :counting
+  @count = count_from
 }
 
 pub fn mark() {
-  if @game.mark() { sound.play_mark() }
+  if @phase == :playing and @game.mark() { sound.play_mark() }
+}
+
+task count_down {
+  run while @phase == :counting
+
+  while @count > 0 {
+    await sleep(count_step)
+    @count -= 1
+  }
+
+  @phase = :playing
 }
 
 task play {
@@ -124,10 +147,12 @@ fn controls() -> Controls {
   }
 }
 
-// The run waits for a player who has gone to another window or tab.
+// The run waits for a player who has gone to another window or tab. A key that's let go there is
+// never reported.
 task pause_on_leaving {
   loop {
     await Window.wait_for(["blur", "visibilitychange"])
     pause()
+    input.release_all()
   }
 }

@@ -56,6 +56,13 @@
 
 .arrow > g { animation: cool 1.6s ease-in; }
 
+/* Arrows wait out a pause and its count unseen. If they were removed, they'd come back as new. */
+:global(.stopped) .arrow { visibility: hidden; }
+:global(.stopped) .arrow * { animation-play-state: paused; }
+
+/* A mark's lights go out at once, or a quick count would show them fading. */
+:global(.stopped) :is(.box *, .arrow) { transition: none; }
+
 @keyframes land { from { opacity: 0; scale: 1.9; } }
 @keyframes shoot { from { stroke-dashoffset: 1; } }
 @keyframes arrive { from, 60% { opacity: 0; } }

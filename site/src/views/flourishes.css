@@ -12,6 +12,10 @@
 .points { fill: #fff; font-size: 28px; }
 .bonus { fill: var(--amber); font-size: 21px; font-style: italic; }
 
+/* These stand still with the run, so a cross has as long to show after a pause as it had before. */
+:global(.stopped) :is(.skid, .cut, .crushed, .scrap, .award) { animation-play-state: paused; }
+:global(.stopped) .cut { visibility: hidden; }
+
 @keyframes fade { to { opacity: 0; } }
 @keyframes crush { to { translate: var(--x) var(--y); rotate: 120deg; scale: 0; } }
 @keyframes scatter { to { translate: var(--x) var(--y); rotate: 400deg; opacity: 0; } }

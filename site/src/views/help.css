@@ -10,5 +10,5 @@
 .pause { display: flex; flex-direction: column; gap: 0.9rem; width: 21rem; background: var(--panel); }
 .pause > * { margin: 0; }
 
-/* The floor is blurred, so that a pause can't be used to trace its arrows at leisure. */
+/* The floor is blurred, so that a pause can't be used to study it at leisure. */
 .pause::backdrop { background: rgb(12 15 25 / 0.6); backdrop-filter: blur(18px); }

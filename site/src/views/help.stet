@@ -26,6 +26,7 @@ pub view PauseDialog(on.resume, on.restart) {
     on.close={on.resume()}
     on.keydown={
       input.ignore_if_held(event)
+      input.note_key(event)
       if input.shortcut_for(event) == :pause { on.resume() }
     }
   >

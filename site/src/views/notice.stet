@@ -7,6 +7,8 @@ pub view Notice() {
 
   if session.phase == :title and session.has_demo {
     <p class="notice">"Demo: the autopilot is driving"</p>
+  } else if session.phase == :counting {
+    <p class="notice" role="alert">"Get ready: " <b>{session.count}</b></p>
   } else if @is_playing and session.game.marks.is_showing() {
     <p class="notice marking"><b>"Green is live."</b> " Sweep the gray!"</p>
   } else if session.is_running_out {

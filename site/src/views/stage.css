@@ -18,6 +18,8 @@ svg {
   .tall { padding-bottom: var(--notice-height); }
 }
 
+.count { fill: #6cb6ff; font-size: 380px; font-weight: 700; opacity: 0.4; }
+
 .target { fill: none; stroke: var(--amber); stroke-width: 3; stroke-dasharray: 6 5; }
 
 @media (prefers-reduced-motion: no-preference) {

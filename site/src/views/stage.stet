@@ -24,31 +24,36 @@ fn place_of(event: PointerEvent) -> Vector {
 }
 
 pub view Stage() {
-  live is_playing = session.phase == :playing
   live has_crashed = session.game.ending is some(:crashed(_, _))
 
-  <div class="stage" class.tall={screen.is_tall} class.crashed={@has_crashed}>
+  <div
+    class="stage"
+    class.tall={screen.is_tall}
+    class.crashed={@has_crashed}
+    class.stopped={session.is_stopped}
+  >
     <svg
       viewBox="{point(margin * -1.0)} {point(@size)}"
       style.--aspect={@size.x / @size.y}
       role="img"
       aria-label="The memory floor"
       on.pointerdown={
-        if @is_playing and event.button == 0 { input.press_pointer(event, place_of(event)) }
+        if session.is_at_the_wheel and event.button == 0 {
+          input.press_pointer(event, place_of(event))
+        }
       }
       on.pointermove={input.move_pointer(event.id, place_of(event))}
-      on.pointerup={input.release_pointer(event.id)}
-      on.pointercancel={input.release_pointer(event.id)}
     >
       <g class="floor">
         <Ground/>
         <OnTheGround/>
+        if session.phase == :counting { <Count/> }
         // After a crash, the sweeper goes under the boxes and the arrows.
         if @has_crashed {
           <Truck sweeper={session.game.sweeper} is_running={false}/>
         }
         <Contents/>
-        if @is_playing and input.pointer is some(pointer) {
+        if session.is_at_the_wheel and input.pointer is some(pointer) {
           <circle class="target" r="14" transform={translate(pointer.place)}/>
         }
         if not @has_crashed {
@@ -63,6 +68,13 @@ pub view Stage() {
     </svg>
     <Notice/>
   </div>
+}
+
+// The count is painted on the ground, where it hides neither the sweeper nor a box.
+view Count() {
+  <g transform={translate(Vector { x: floor.width, y: floor.height } / 2.0)}>
+    <text class="count upright">{session.count}</text>
+  </g>
 }
 
 view Contents() {

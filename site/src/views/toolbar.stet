@@ -8,14 +8,13 @@ import ../session
 
 pub view Toolbar() {
   live marks = session.game.marks
-  live is_playing = session.phase == :playing
 
   <div class="toolbar">
     <Tool
       aria-label="Mark, {@marks.left} left"
       data-tip="Stop the program, and light up the live boxes"
       data-tip-keys="M"
-      disabled={not @is_playing or not @marks.can_spend()}
+      disabled={session.phase != :playing or not @marks.can_spend()}
       on.press={session.mark()}
     >
       "Mark"
@@ -26,7 +25,7 @@ pub view Toolbar() {
       aria-label="Pause"
       data-tip="Pause"
       data-tip-keys="P"
-      disabled={not @is_playing}
+      disabled={not session.is_at_the_wheel}
       on.press={session.pause()}
     >
       <Icon name={icons.pause}/>
@@ -48,7 +47,7 @@ view Tool(on.press, children: view(), ...button) {
   // The focus goes back to the page after a press, since a disabled button would swallow its keys.
   fn press() {
     on.press()
-    if session.phase == :playing { Window.focus("game") }
+    if session.is_at_the_wheel { Window.focus("game") }
   }
 
   // A browser makes no click of a tap while another finger is down, so then the touch counts.
