@@ -1,5 +1,5 @@
 #!/usr/bin/env python3
-"""Checks in the built site what a page test can't: what's painted, and other keyboard layouts."""
+"""Checks in the built site what a page test can't: what's painted, what's heard, and other keyboard layouts."""
 import colorsys
 import functools
 import http.server
@@ -47,15 +47,21 @@ class Tab:
         assert "exceptionDetails" not in reply, reply["result"].get("description")
         return reply["result"].get("value")
 
-    def wait_for(self, selector):
+    def wait_until(self, condition, failure):
         deadline = time.monotonic() + 60
-        while not self.evaluate(f"document.querySelector({json.dumps(selector)}) != null"):
-            assert time.monotonic() < deadline, f"{selector} never appeared"
+        while not self.evaluate(condition):
+            assert time.monotonic() < deadline, failure
             time.sleep(0.05)
 
-    def start_run(self):
+    def wait_for(self, selector):
+        self.wait_until(f"document.querySelector({json.dumps(selector)}) != null", f"{selector} never appeared")
+
+    def visit(self):
         self.call("Page.navigate", url=self.address)
         self.wait_for(".welcome button")
+
+    def start_run(self):
+        self.visit()
         self.evaluate("document.querySelector('.welcome button').click()")
         self.wait_for(".phase-playing")
 
@@ -67,6 +73,11 @@ class Tab:
         box = self.evaluate(f"document.querySelector({json.dumps(selector)}).getBoundingClientRect().toJSON()")
         self.call("Input.dispatchMouseEvent", type=action, button="left", clickCount=1,
                   x=box["x"] + box["width"] / 2, y=box["y"] + box["height"] / 2)
+
+    def click(self, selector):
+        self.wait_for(selector)
+        self.mouse("mousePressed", selector)
+        self.mouse("mouseReleased", selector)
 
     def finish_animations(self):
         self.evaluate("""
@@ -218,6 +229,68 @@ def check_quick_count(tab):
     assert found["moving"] == found["dialogs"] == 0, found
 
 
+# This keeps the loudest sample that reaches the output. A strict browser lets sound begin only while
+# a click or the end of a touch is being handled, as Safari may.
+EAR = """
+    window.ear = { peak: 0, is_strict: false }
+    const may_begin = () => !ear.is_strict
+      || (window.event?.isTrusted && ["click", "pointerup", "touchend"].includes(window.event.type))
+
+    window.AudioContext = class extends AudioContext {
+      #output = this.createAnalyser()
+      constructor() {
+        super()
+        ear.context = this
+        if (!may_begin()) this.suspend()
+        const samples = new Float32Array(this.#output.fftSize = 32768)
+        this.#output.connect(super.destination)
+        setInterval(() => {
+          this.#output.getFloatTimeDomainData(samples)
+          ear.peak = samples.reduce((peak, sample) => Math.max(peak, Math.abs(sample)), ear.peak)
+        }, 50)
+      }
+
+      get destination() { return this.#output }
+      resume() { return may_begin() ? super.resume() : new Promise(() => {}) }
+    }
+"""
+
+SOUND = "[aria-label=Sound]"
+
+
+def visit_with_ear(tab, is_strict, has_sound):
+    tab.visit()
+    tab.evaluate(f"{EAR}; ear.is_strict = {json.dumps(is_strict)}")
+    if tab.evaluate(f"document.querySelector('{SOUND}').ariaPressed") != json.dumps(has_sound):
+        tab.evaluate(f"document.querySelector('{SOUND}').click()")
+
+
+def expect_sweep(tab, is_heard):
+    """Holds Right until temp is swept, and pauses."""
+    tab.wait_for(".phase-playing")
+    tab.key_down("ArrowRight", "ArrowRight")
+    tab.wait_for(".listing .free")
+    tab.key_down("p", "KeyP")
+    if is_heard:
+        tab.wait_until("ear.peak > 0.05", "no note reached the output")
+    else:
+        time.sleep(1)
+        assert tab.evaluate("ear.peak") == 0, "a note reached the output with the sound off"
+
+
+def check_sound(tab):
+    for has_sound in [True, False]:
+        visit_with_ear(tab, False, has_sound)
+        tab.click(".welcome button")
+        expect_sweep(tab, has_sound)
+
+    # The sound is turned off after it has been made ready.
+    visit_with_ear(tab, False, True)
+    tab.click(".welcome button")
+    tab.click(SOUND)
+    expect_sweep(tab, False)
+
+
 # What the keys that are labeled P and M send in each layout, and where they are.
 LAYOUTS = {
     "Russian": (("з", "KeyP"), ("ь", "KeyM")),
@@ -260,6 +333,7 @@ def main():
             check_colors(tab)
             check_chain_shows(tab)
             check_quick_count(tab)
+            check_sound(tab)
             for name, keys in LAYOUTS.items():
                 print(name)
                 check_layout(tab, *keys)
