@@ -68,11 +68,12 @@ class Tab:
     def key_down(self, key, code):
         self.call("Input.dispatchKeyEvent", type="keyDown", key=key, code=code)
 
-    def mouse(self, action, selector):
-        """Presses or releases the mouse in the middle of an element."""
+    def middle_of(self, selector):
         box = self.evaluate(f"document.querySelector({json.dumps(selector)}).getBoundingClientRect().toJSON()")
-        self.call("Input.dispatchMouseEvent", type=action, button="left", clickCount=1,
-                  x=box["x"] + box["width"] / 2, y=box["y"] + box["height"] / 2)
+        return {"x": box["x"] + box["width"] / 2, "y": box["y"] + box["height"] / 2}
+
+    def mouse(self, action, selector):
+        self.call("Input.dispatchMouseEvent", type=action, button="left", clickCount=1, **self.middle_of(selector))
 
     def click(self, selector):
         self.wait_for(selector)
@@ -291,6 +292,43 @@ def check_sound(tab):
     expect_sweep(tab, False)
 
 
+def check_strict_sound(tab):
+    """Each button that starts a run or turns the sound on is enough, as the only real press."""
+    def start_with_no_press(has_sound):
+        visit_with_ear(tab, True, has_sound)
+        tab.evaluate("document.querySelector('.welcome button').click()")
+        tab.wait_for(".phase-playing")
+
+    visit_with_ear(tab, True, True)
+    tab.click(".welcome button")
+    expect_sweep(tab, True)
+
+    start_with_no_press(False)
+    tab.click(SOUND)
+    expect_sweep(tab, True)
+
+    start_with_no_press(True)
+    tab.key_down("ArrowUp", "ArrowUp")
+    tab.wait_for(".report button:focus")
+    tab.click(".report button")
+    expect_sweep(tab, True)
+
+    for button in [".pause .ghost", ".pause .primary"]:
+        start_with_no_press(True)
+        tab.key_down("p", "KeyP")
+        tab.wait_for(button)
+        tab.finish_animations()
+        tab.click(button)
+        expect_sweep(tab, True)
+
+    # While one finger steers, another's tap makes no click.
+    start_with_no_press(False)
+    fingers = [{"id": 1, **tab.middle_of(".sweeper .beacon")}, {"id": 2, **tab.middle_of(SOUND)}]
+    for action, points in [("touchStart", fingers[:1]), ("touchStart", fingers), ("touchEnd", [])]:
+        tab.call("Input.dispatchTouchEvent", type=action, touchPoints=points)
+    expect_sweep(tab, True)
+
+
 # What the keys that are labeled P and M send in each layout, and where they are.
 LAYOUTS = {
     "Russian": (("з", "KeyP"), ("ь", "KeyM")),
@@ -334,6 +372,7 @@ def main():
             check_chain_shows(tab)
             check_quick_count(tab)
             check_sound(tab)
+            check_strict_sound(tab)
             for name, keys in LAYOUTS.items():
                 print(name)
                 check_layout(tab, *keys)
