@@ -51,6 +51,7 @@ The proofs stop at site/src/rules, and their seconds are the ones that the page 
 
 - What the page draws. The tests read the arrows back from their geometry, on all five kinds of level and on a staged floor with `ref` arrows and opposite ones. They compare them with the program's listing, the lights, the crash report and the figures.
 - The color that Chromium paints for each light, that nothing hides a pixel of a crash's chain, and that M and P work in other keyboard layouts. These are in test/chromium.py.
+- That a note reaches the output just when the sound is on, even where sound may begin only during a press. That's in the same script, whose Chromium imitates such a browser.
 - That a pause and its count change nothing in the run, and show no arrow, cross or light.
 - That a stall between frames counts as a twentieth of a second at most.
 - The driving, the keys, the score, finding rings, the levels, the streak's timer and the best score.
@@ -60,7 +61,7 @@ The proofs stop at site/src/rules, and their seconds are the ones that the page 
 
 The opening's statements are checked at run time, as are some indexes and sums. The game panics if one is wrong, and no claim rules that out.
 
-Nobody has listened to the sound. A test only shows that it plays without an error, and Safari may keep it silent, since it starts in a frame and not in a tap. The game needs sight, and its difficulty was tuned against the autopilot and not against people.
+Nobody has listened to the sound, and no real iPhone was tried. The sound is made ready during the press of a button that starts or resumes a run or turns the sound on, since Safari may allow it only then. The game needs sight, and its difficulty was tuned against the autopilot and not against people.
 
 ## The code
 

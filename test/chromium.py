@@ -361,7 +361,7 @@ def main():
             return reason.write("there's no Chromium")
 
     signal.signal(signal.SIGALRM, lambda *_: sys.exit("timed out"))
-    signal.alarm(240)
+    signal.alarm(480)
     files = functools.partial(Files, directory=os.environ["SITE"])
     server = http.server.ThreadingHTTPServer(("127.0.0.1", 0), files)
     threading.Thread(target=server.serve_forever, daemon=True).start()

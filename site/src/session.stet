@@ -67,6 +67,7 @@ pub fn start() {
   effects.clear()
   @phase = :playing
   input.release_all()
+  sound.make_ready()
 }
 
 pub fn pause() {
@@ -77,6 +78,9 @@ pub fn resume() {
   if @phase != :paused { return }
   @phase = :counting
   @count = count_from
+
+  // A phone may have put the sound to sleep while the player was away.
+  sound.make_ready()
 }
 
 pub fn mark() {

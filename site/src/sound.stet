@@ -3,8 +3,23 @@ import browser
 import ./rules/game { Ending, Event }
 import ./saved
 
-// A browser allows sound only after a click or a key press, so this is made for the first note.
 var audio: AudioContext? = none
+
+// A browser may let sound begin only during a press, so the buttons that lead to any call this.
+pub action make_ready() {
+  overlap if running
+
+  if not saved.has_sound { return }
+  context = audio_context() else return
+
+  // If the browser refuses, the game goes on in silence.
+  await context.resume() catch _ { return }
+}
+
+fn audio_context() -> AudioContext? {
+  if @audio is none and window.supports("AudioContext") { @audio = AudioContext() }
+  @audio
+}
 
 // Pitches are in semitones from middle C, and times are in seconds. A note glides by `slide`.
 data Note {
@@ -57,8 +72,7 @@ fn play_run(pitches: [Int]) {
 
 fn play(note: Note) {
   if not saved.has_sound { return }
-  if @audio is none and window.supports("AudioContext") { @audio = AudioContext() }
-  context = @audio else return
+  context = audio_context() else return
   start = context.current_time + note.delay
   end = start + note.length
 

@@ -5,6 +5,7 @@ import ../input
 import ../rules/marks { most_marks }
 import ../saved
 import ../session
+import ../sound
 
 pub view Toolbar() {
   live marks = session.game.marks
@@ -35,7 +36,12 @@ pub view Toolbar() {
       aria-label="Sound"
       aria-pressed={saved.has_sound}
       data-tip="Sound"
-      on.press={saved.toggle_sound()}
+      on.press={
+        saved.toggle_sound()
+        sound.make_ready()
+      }
+      // A second finger presses as it lands, but a browser waits for it to lift to allow sound.
+      on.pointerup={if event.touch { sound.make_ready() }}
     >
       <Icon name={if saved.has_sound { icons.volume_2 } else { icons.volume_x }}/>
     </Tool>
