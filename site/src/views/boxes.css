@@ -6,7 +6,7 @@
 .box text, .label text { fill: #22150a; font-size: 19px; font-weight: 700; letter-spacing: -0.5px; }
 
 .arrow { color: #cdd6f0; }
-.arrow > g, .link > g { fill: currentColor; }
+.arrow > g, .traced > g { fill: currentColor; }
 .arrow.from-root { color: var(--live); }
 .shaft { stroke: currentColor; stroke-width: 3.5; }
 
@@ -31,8 +31,8 @@
 
 .arrow.live { color: var(--live); }
 .arrow.garbage { color: #79819b; }
-.arrow.needed, .link { color: var(--alarm); }
-.arrow.needed .shaft, .link .shaft { stroke-width: 6; }
+.arrow.needed, .traced { color: var(--alarm); }
+.arrow.needed .shaft, .traced .shaft { stroke-width: 6; }
 .arrow.needed .head { stroke: #1a2032; stroke-width: 6; stroke-linejoin: round; paint-order: stroke; }
 
 /* After a crash, the chain that needed the box has the floor to itself. */
