@@ -12,12 +12,12 @@ It's written in Stet, whose pages are experimental. It has only been tried in Ch
 ## How to play
 
 - **Drive** with the arrow keys or WASD, and brake with Space. With a mouse or a finger, press and hold where you want to go. P or Escape pauses, and so does leaving the window.
-- **A pause ends with a count** of 3, 2, 1, at half a second each, though Start over has none. It shows the sweeper and the boxes, but no arrows, crosses or lights. Nothing moves, no clock runs, Mark is refused at no cost, and another pause starts it again from 3. A key or a pointer that's still held drives as soon as it ends, unless you left the window after pressing it.
+- **A pause ends with a count** of 3, 2, 1, at half a second each, though Start over has none. It shows the sweeper and the boxes, but no arrows, crosses or lights, and the listing stays as it was. Nothing moves, no clock runs, Mark is refused at no cost, and another pause starts it again from 3. A key or a pointer that's still held drives as soon as it ends, unless you left the window after pressing it.
 - **Follow the arrows,** since live boxes and garbage look the same. A red cross shows for a moment where an arrow was cut.
 - **Mark** (M) stops the program for three seconds and shows which boxes are live, though not during a pause or its count. A run opens with a free mark and two to spend. Each level gives one more, and you can hold three.
 - **Keep memory out of the red,** which is 28 or more of the 32 spaces. Eight seconds there end the run, and time out of the red wins them back slowly.
 - **A box scores 100,** with 200 more if sweeping it breaks a ring and 50 more in a drift. Sweep the next within 2.5 seconds to raise the multiplier, up to ×5.
-- **Levels** bring lists, trees, rings, shared boxes and then all of them, each faster than the last. The program also hurries while the floor has no garbage.
+- **Levels** bring lists, trees, rings, shared boxes and then all of them, each faster than the last. The program also hurries while the floor has no garbage. With no room to build and no other move, it makes the smallest cut that it can.
 - **Shared boxes wait for level 4.** On levels 1 to 3, each live box has exactly one chain from a root, where a chain visits no box twice. So level 3 has its rings.
 - **An arrow may pass over another box** on a crowded floor, and it then hides part of that box's name.
 - **After a crash, the whole chain shows.** Its arrows and its boxes' names are drawn over everything else, and the sweeper stays in sight under them.
@@ -32,7 +32,7 @@ These are proved, for every state of the game and every frame that ends without 
 
 - **A box is garbage exactly when no root reaches it,** whatever else points at it, so a ring is no exception.
 - **The program never links to garbage.** Memory carries out a statement exactly when it names only roots, live boxes and, for a new box, a free space. The program proposes no other kind.
-- **The program always has something to run.** With no room to build and no other move, it cuts an arrow, and it clears a field that's already empty only if no box is live. How often it runs is only tested.
+- **The program always has something to run.** It clears a field that's already empty only if no box is live. How often it runs is only tested.
 - **No frame before level 4 gives a box a second chain,** on a floor where none had one. That the opening has none, and that rings and shared boxes do form on their levels, are only tested.
 - **Used and free spaces always add up to 32.** Each space is one or the other, no arrow starts or ends at an empty one, and a field holds one arrow at most.
 - **Garbage stays, and stays garbage, until the brooms reach it. Then it's swept in that frame.** Nothing else counts as a box swept, or changes the points. How many it earns is only tested.
@@ -45,7 +45,7 @@ These are proved, for every state of the game and every frame that ends without 
 - **When the floor is revealed, every other box and arrow is given the right light,** live or garbage, and otherwise none is. An arrow goes by where it starts. When the page reveals the floor is only tested.
 - **A run ends for lack of memory exactly when its eight seconds run out,** and they run only while 28 or more spaces are in use.
 - **A mark stops the program and those seconds.** It costs one mark, and is refused just when there's none left, one is showing or the run is over. That it lasts three seconds of play is only tested.
-- **Only a new level gives a mark.** A frame brings a level exactly when it sweeps the last box of the quota, and then adds one mark, up to three. No other frame changes how many there are.
+- **Only a new level gives a mark.** A frame that brings a level adds one mark, up to three, and no other frame changes how many there are. Counting the boxes toward a level is only tested.
 
 The proofs stop at site/src/rules, and their seconds are the ones that the page hands to each frame. These are only tested:
 
