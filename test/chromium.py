@@ -95,8 +95,9 @@ class Tab:
             f"[...document.querySelectorAll({json.dumps(selector)})].map(e => getComputedStyle(e).{part})"))
 
     def pixels_of(self, colors, within=0):
-        """For each of these colors, the pixels of the window that are painted in it."""
-        picture = self.call("Page.captureScreenshot", optimizeForSpeed=True)["data"]
+        """For each of these colors, the pixels that are painted in it, between stack and tea."""
+        corner = {"x": 300, "y": 220, "width": 420, "height": 280, "scale": 1}
+        picture = self.call("Page.captureScreenshot", clip=corner, optimizeForSpeed=True)["data"]
         found = self.evaluate(f"""(async () => {{
             const bytes = Uint8Array.from(atob("{picture}"), letter => letter.charCodeAt())
             const image = await createImageBitmap(new Blob([bytes]))
@@ -341,6 +342,9 @@ LAYOUTS = {
 
 def check_layout(tab, pause, mark):
     tab.start_run()
+
+    # M has to wait for the opening mark, so the frames' clock runs three times as fast.
+    tab.evaluate("const ask = requestAnimationFrame; requestAnimationFrame = f => ask(time => f(time * 3)); null")
     tab.key_down(*pause)
     tab.wait_for(".phase-paused")
     tab.key_down(*pause)
