@@ -13,15 +13,20 @@ It's written in Stet, whose pages are experimental. It has only been tried in Ch
 
 - **Drive** with the arrow keys or WASD, and brake with Space. With a mouse or a finger, press and hold where you want to go. P or Escape pauses, and so does leaving the window.
 - **A pause ends with a count** of 3, 2, 1, at half a second each, though Start over has none. It shows the sweeper and the boxes, but no arrows, crosses or lights, and the listing stays as it was. Nothing moves, no clock runs, Mark is refused at no cost, and another pause starts it again from 3. A key or a pointer that's still held drives as soon as it ends, unless you left the window after pressing it.
-- **Follow the arrows,** since live boxes and garbage look the same. A red cross shows for a moment where an arrow was cut.
+- **Follow the arrows,** since live boxes and garbage look the same. A red cross shows for a moment where an ordinary arrow was cleared or replaced, even by a weak one. Losing a weak arrow shows none.
+- **A weak arrow keeps nothing alive.** It's dashed, with a hollow head, and is never part of a chain or a ring. Under a mark, at either ending and in the demo, it has garbage's gray wherever it starts.
+- **`user.ref = weak tea` makes one,** from a root or a live box to another live box. Either kind of arrow replaces either, so the program can weaken an arrow where it lies and strand all beyond it. The floor holds six at most, counting those that start at garbage.
+- **A decoy is a garbage box that a root or a live box points at weakly.** Sweeping a box removes every weak arrow to it or from it. For each that made it a decoy, the listing adds a line such as `// user.ref = null`, in alphabetical order. Those lines take no beat, and appear during a mark too.
 - **Mark** (M) stops the program for three seconds and shows which boxes are live, though not during a pause or its count. A run opens with a free mark and two to spend. Each level gives one more, and you can hold three.
 - **Keep memory out of the red,** which is 28 or more of the 32 spaces. Eight seconds there end the run, and time out of the red wins them back slowly.
-- **A box scores 100,** with 200 more if sweeping it breaks a ring and 50 more in a drift. Sweep the next within 2.5 seconds to raise the multiplier, up to ×5.
-- **Levels** bring lists, trees, rings, shared boxes and then all of them, each faster than the last. The program also hurries while the floor has no garbage. With no room to build and no other move, it makes the smallest cut that it can.
+- **A box scores 100,** with 200 more if sweeping it breaks a ring, 150 more if it's a decoy, however many arrows make it one, and 50 more in a drift. Sweep the next within 2.5 seconds to raise the multiplier, up to ×5.
+- **Levels** bring lists, trees, rings, shared boxes, weak arrows and then all of them, each faster than the last. The program also hurries while the floor has no garbage. With no room to build and no other move, it makes the smallest cut that it can.
 - **Shared boxes wait for level 4.** On levels 1 to 3, each live box has exactly one chain from a root, where a chain visits no box twice. So level 3 has its rings.
+- **Weak arrows wait for level 5,** `./thumbnails`. `./production` starts at level 6, and has them too.
+- **Each trap really turns up.** Of 100 autopilot runs through level 6, at least 90 break a ring on level 3, and at least 90 sweep a decoy on level 5. Decoys are a fifth or more of the boxes swept on level 5, and a tenth or more on level 6. Counted after each statement, a third or more of the weak arrows point at live boxes.
 - **An arrow may pass over another box** on a crowded floor, and it then hides part of that box's name.
 - **After a crash, the whole chain shows.** Its arrows and its boxes' names are drawn over everything else, and the sweeper stays in sight under them.
-- **On a phone, the floor keeps its size when a run ends,** and nothing covers it. The report's heading and Sweep again stay in view, and the rest scrolls.
+- **On a phone, the floor keeps its size when a run ends,** and nothing covers it. The report's heading and Sweep again stay in view, and the rest scrolls. A tablet's floor may shrink under the report.
 - **Every window shows the best score,** on the first screen and with the results, once there is one. The header has it too in a window over 1,088 pixels wide.
 
 The browser keeps your best score, as you earn it, and whether the sound is on.
