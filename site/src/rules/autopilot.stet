@@ -12,6 +12,7 @@ const step_seconds = 0.06
 const steering_steps = 8
 const braking_steps = 7
 const safe_gap = sweeper.reach + 5.0
+const standstill = 10.0
 const brake = Controls { is_braking: true }
 
 const choices: List<Controls> = [brake] + List.filled_by(directions, i => Controls {
@@ -23,7 +24,15 @@ pub fn controls_for(truck: Sweeper, memory: Memory) -> Controls {
   if garbage.is_empty() { return brake }
 
   hazards = memory.chains.keys()
-  choices.min_by(controls => cost_of(truck, controls, hazards, garbage)) else brake
+  best = choices.min_by(controls => cost_of(truck, controls, hazards, garbage)) else brake
+
+  // From a standstill it always turns around to its right, or it could waver between the two ways.
+  ahead = Vector.along(truck.heading)
+  if truck.velocity.length() < standstill and ahead.dot(best.steering) <= 0.0 {
+    return Controls { steering: ahead.turned_right() - ahead, is_braking: true }
+  }
+
+  best
 }
 
 // How far from garbage it keeps along the way, plus a heavy charge for each brush with a hazard.

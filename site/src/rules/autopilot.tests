@@ -10,3 +10,16 @@ test "the autopilot gets through the first five programs without a crash" {
 
   expect run.ending is none and run.score.boxes == 8 + 10 + 12 + 14 + 16
 }
+
+// On these seeds it once came to rest with its back to the garbage, and wavered there.
+test "the autopilot never stands for long while there's garbage" {
+  var run = Game(each(2, 35, 49)), frames_stood = 0
+  while run.level.number <= 2 and run.ending is none {
+    _ = run.advance(controls_for(run.sweeper, run.memory), 1.0 / 60.0)
+    is_standing = run.sweeper.velocity.length() < 10.0 and not run.memory.garbage().is_empty()
+    frames_stood = if is_standing { frames_stood + 1 } else { 0 }
+    expect frames_stood < 3 * 60
+  }
+
+  expect run.ending is none
+}

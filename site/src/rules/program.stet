@@ -51,7 +51,7 @@ pub fn propose(edit rng: Rng, memory: Memory, habits: Habits, sweeper: Sweeper) 
   while rng.weighted(weights) is some(at) {
     options = match Move.all[at] {
       :grow => ways_to_grow(memory, habits, sweeper, unused_name(edit rng, memory))
-      :drop => ways_to_drop(memory)
+      :drop => ways_to_drop(memory, habits)
       :close_ring => ways_to_close_ring(memory, if rng.chance(0.1) { 2 } else { 3 })
       :share => ways_to_share(memory)
       :bluff => ways_to_bluff(memory)
@@ -143,12 +143,15 @@ fn appeal_of(memory: Memory, pointer: Pointer) -> F64 {
   }
 }
 
-// The best cut strands about three boxes, and better still, a ring.
-fn ways_to_drop(memory: Memory) -> List<Option> {
+// The best cut strands about three boxes, and better still, a ring, if the program is fond of them.
+fn ways_to_drop(memory: Memory, habits: Habits) -> List<Option> {
   used_pointers(memory).filter_map(pointer => {
     lost = stranded_by(memory, :unlink(pointer))
     if lost.is_empty() { return none }
-    ring_appeal = if lost.any(space => rings.is_in_ring(memory.arrows, space)) { 1.0 } else { 0.0 }
+
+    // A cut that's inside a ring would leave the player none to break.
+    left = memory.arrows.filter(arrow => arrow.from != pointer)
+    ring_appeal = if lost.any(space => rings.is_in_ring(left, space)) { habits.rings } else { 0.0 }
     Option { statement: :unlink(pointer), cost: 0.45 * F64((lost.size - 3).abs()) - ring_appeal }
   })
 }
