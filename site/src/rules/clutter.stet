@@ -21,10 +21,12 @@ pub fn of_arrow(memory: Memory, from: Holder, to: Space) -> F64 {
 }
 
 // Other clutter only adds to a statement's cost, but its arrow mustn't hide another or be hidden.
+// The one that it replaces doesn't count, so an arrow can be weakened where it lies.
 pub fn is_legible(memory: Memory, statement: Statement) -> Bool {
-  to = statement.target() else return true
-  arrow = Arrow { from: statement.pointer(), to }
-  memory.arrows.all(other => not lies_along(arrow, other) and not lies_along(other, arrow))
+  arrow = statement.arrow() else return true
+  memory.arrows.all(other => {
+    other.from == arrow.from or (not lies_along(arrow, other) and not lies_along(other, arrow))
+  })
 }
 
 // Whether the eye can tell each of these arrows from the others.
@@ -38,8 +40,11 @@ pub spec fn are_distinct(arrows: [Arrow]) -> Bool {
 pub proof fn stays_distinct(before: Memory, statement: Statement, after: [Arrow]) {
   require is_legible(before, statement)
   require every arrow in after {
-    before.arrows.has(arrow)
-      or (arrow.from == statement.pointer() and statement.target() == arrow.to)
+    if arrow.from == statement.pointer() {
+      statement.arrow() == arrow
+    } else {
+      before.arrows.has(arrow)
+    }
   }
 
   claim if are_distinct(before.arrows) { are_distinct(after) }

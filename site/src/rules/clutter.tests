@@ -39,3 +39,13 @@ test "no arrow of the opening lies along another" {
   arrows = opening.first_memory().arrows
   expect arrows.all(one => arrows.all(other => one == other or not lies_along(one, other)))
 }
+
+test "an arrow can be weakened where it lies, but neither kind can be laid along the other" {
+  (user, cart) = (floor.space_at(0, 1), floor.space_at(1, 0))
+  (next, ref) = (arrow(user, cart).from, Pointer { holder: :box(user), field: :ref })
+  var memory = opening.first_memory()
+  expect is_legible(memory, :weak_link(next, cart))
+  expect not is_legible(memory, :weak_link(ref, cart))
+  expect memory.run(:weak_link(next, cart))
+  expect not is_legible(memory, :link(ref, cart)) and not is_legible(memory, :weak_link(ref, cart))
+}

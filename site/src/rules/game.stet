@@ -272,8 +272,7 @@ fn Game.run_program(edit self, seconds: F64, edit events: List<Event>) {
   @until_statement += @level.beat
 
   statement = program.propose(edit @rng, @memory, @level.habits, @sweeper)
-  pointer = statement.pointer()
-  cut_arrow = @memory.target(pointer).map(to => Arrow { from: pointer, to })
+  cut_arrow = arrow_cut_by(@memory, statement)
   spec before = @memory
   if @memory.run(statement) {
     proof clutter.stays_distinct(before, statement, @memory.arrows)
@@ -285,11 +284,23 @@ fn Game.run_program(edit self, seconds: F64, edit events: List<Event>) {
   }
 }
 
+// Losing a weak arrow strands nothing, so it doesn't count as a cut.
+fn arrow_cut_by(memory: Memory, statement: Statement) -> Arrow? {
+  claim every arrow: Arrow {
+    (result == arrow)
+      == (memory.arrows.has(arrow) and arrow.from == statement.pointer() and not arrow.is_weak)
+  }
+
+  arrow = try memory.arrow_in(statement.pointer())
+  if arrow.is_weak { none } else { arrow }
+}
+
 fn code_for(memory: Memory, statement: Statement) -> Text {
   pointer = statement.pointer()
   value = match statement {
     :allocate(_, _, name) => "new {name}"
     :link(_, space) => memory.name_of(:box(space))
+    :weak_link(_, space) => "weak {memory.name_of(:box(space))}"
     :unlink(_) => "null"
   }
 

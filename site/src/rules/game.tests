@@ -57,7 +57,18 @@ test "a statement reads as it would in a program" {
   cart = arrows.Pointer { holder: :box(space_at(1, 0)), field: :ref }
   expect code_for(memory, :allocate(cart, 0, "jam")) == "cart.ref = new jam"
   expect code_for(memory, :link(cart, space_at(0, 1))) == "cart.ref = user"
+  expect code_for(memory, :weak_link(cart, space_at(0, 1))) == "cart.ref = weak user"
   expect code_for(memory, :unlink(cart)) == "cart.ref = null"
+}
+
+test "losing an ordinary arrow is a cut, even to a weak one, and losing a weak one isn't" {
+  (user, tea, page, font) = (space_at(0, 1), space_at(2, 1), space_at(4, 0), space_at(5, 1))
+  user_ref = arrows.Pointer { holder: :box(user), field: :ref }
+  page_next = arrows.Pointer { holder: :box(page), field: :next }
+  memory = opening.first_memory(changes: [:weak_link(user_ref, tea)])
+  expect arrow_cut_by(memory, :unlink(user_ref)) is none
+  expect arrow_cut_by(memory, :link(user_ref, page)) is none
+  expect arrow_cut_by(memory, :weak_link(page_next, font)) == Arrow { from: page_next, to: font }
 }
 
 test "the eighth box swept starts the second level, and earns a mark" {

@@ -34,9 +34,10 @@ pub fn of_box(game: Game, space: Space, is_revealed: Bool) -> Light {
 }
 
 pub fn of_arrow(game: Game, arrow: Arrow, is_revealed: Bool) -> Light {
-  // An arrow goes by where it starts, since garbage can point at a live box.
+  // An ordinary arrow goes by where it starts, since garbage can point at a live box. A weak one is
+  // gray wherever it starts.
   claim (result is :garbage)
-    == (is_revealed and not is_rooted(game.memory.arrows, arrow.from.holder))
+    == (is_revealed and (arrow.is_weak or not is_rooted(game.memory.arrows, arrow.from.holder)))
   claim if result is :live(_) {
     is_revealed and is_rooted(game.memory.arrows, arrow.from.holder)
   }
@@ -67,7 +68,7 @@ pub fn of_arrow(game: Game, arrow: Arrow, is_revealed: Bool) -> Light {
   }
 
   if not is_revealed { return :unlit }
-  if not tracing.is_held(game.memory.chains, arrow.from.holder) { return :garbage }
+  if arrow.is_weak or not tracing.is_held(game.memory.chains, arrow.from.holder) { return :garbage }
   :live(tracing.chain_to(game.memory.chains, arrow.from.holder).size + 1)
 }
 

@@ -3,6 +3,8 @@
 import ./arrows { Arrow, Holder, Pointer, Space, capacity, is_chain, is_reachable, is_rooted }
 import ./tracing { Chains, are_chains, is_closed, is_held, spaces_of }
 
+const most_weak_arrows = 6
+
 pub type Memory {
   // The name of the box in each space that's in use.
   pub readonly boxes: Map<Space, Text>,
@@ -22,6 +24,7 @@ pub type Memory {
   claim every later in 0..@arrows.size {
     every earlier in 0..later { @arrows[earlier].from != @arrows[later].from }
   }
+  claim @arrows.count(arrow => arrow.is_weak) <= 6
   claim are_chains(@arrows, @chains) and is_closed(@arrows, spaces_of(@chains))
 
 spec fn is_present(boxes: Map<Space, Text>, holder: Holder) -> Bool {
@@ -58,10 +61,12 @@ pub fn Memory.garbage(self) -> List<Space> {
   @boxes.keys().filter(space => @is_garbage(space))
 }
 
-pub fn Memory.target(self, pointer: Pointer) -> Space? {
-  claim every to: Space { (result == to) == @arrows.has(Arrow { from: pointer, to }) }
+pub fn Memory.arrow_in(self, pointer: Pointer) -> Arrow? {
+  claim every arrow: Arrow {
+    (result == arrow) == (@arrows.has(arrow) and arrow.from == pointer)
+  }
 
-  @arrows.first_where(arrow => arrow.from == pointer)?.to
+  @arrows.first_where(arrow => arrow.from == pointer)
 }
 
 pub fn Memory.name_of(self, holder: Holder) -> Text {
@@ -75,17 +80,21 @@ pub fn Memory.name_of(self, holder: Holder) -> Text {
 pub type Statement =
   | allocate(pointer: Pointer, space: Space, name: Text)
   | link(pointer: Pointer, space: Space)
+  | weak_link(pointer: Pointer, space: Space)
   | unlink(pointer: Pointer)
 
 pub fn Statement.pointer(self) -> Pointer {
   match self {
-    :allocate(pointer, _, _) | :link(pointer, _) | :unlink(pointer) => pointer
+    :allocate(pointer, _, _) | :link(pointer, _) | :weak_link(pointer, _) | :unlink(pointer) =>
+      pointer
   }
 }
 
-pub fn Statement.target(self) -> Space? {
+// The arrow that it leaves in its pointer.
+pub fn Statement.arrow(self) -> Arrow? {
   match self {
-    :allocate(_, space, _) | :link(_, space) => space
+    :allocate(from, to, _) | :link(from, to) => Arrow { from, to }
+    :weak_link(from, to) => Arrow { from, to, is_weak: true }
     :unlink(_) => none
   }
 }
@@ -95,6 +104,10 @@ pub fn Memory.allows(self, statement: Statement) -> Bool {
   claim result == match statement {
     :allocate(pointer, space, _) => is_rooted(@arrows, pointer.holder) and not @boxes.has(space)
     :link(pointer, space) => is_rooted(@arrows, pointer.holder) and is_reachable(@arrows, space)
+    :weak_link(pointer, space) => is_rooted(@arrows, pointer.holder)
+      and is_reachable(@arrows, space)
+      and pointer.holder != :box(space)
+      and @arrows.count(arrow => arrow.is_weak and arrow.from != pointer) < 6
     :unlink(pointer) => is_rooted(@arrows, pointer.holder)
   }
 
@@ -102,6 +115,10 @@ pub fn Memory.allows(self, statement: Statement) -> Bool {
   match statement {
     :allocate(pointer, space, _) => is_held(@chains, pointer.holder) and @free.has(space)
     :link(pointer, space) => is_held(@chains, pointer.holder) and @chains.has(space)
+    :weak_link(pointer, space) => is_held(@chains, pointer.holder)
+      and @chains.has(space)
+      and pointer.holder != :box(space)
+      and @arrows.count(arrow => arrow.is_weak and arrow.from != pointer) < most_weak_arrows
     :unlink(pointer) => is_held(@chains, pointer.holder)
   }
 }
@@ -125,15 +142,11 @@ pub fn Memory.run(edit self, statement: Statement) -> Bool {
   // The only spaces that can be live afterward are those that are now, and a new box's.
   spec var candidates = spaces_of(@chains)
   @arrows.retain(arrow => arrow.from != statement.pointer())
-  match statement {
-    :allocate(pointer, space, name) => {
-      _ = @free.swap_remove(space)
-      @boxes[space] = name
-      @arrows.push(Arrow { from: pointer, to: space })
-      spec candidates = candidates.with_key(space)
-    }
-    :link(pointer, space) => @arrows.push(Arrow { from: pointer, to: space })
-    :unlink(_) => {}
+  if statement.arrow() is some(arrow) { @arrows.push(arrow) }
+  if statement is :allocate(_, space, name) {
+    _ = @free.swap_remove(space)
+    @boxes[space] = name
+    spec candidates = candidates.with_key(space)
   }
 
   proof tracing.closed_has_all(@arrows, candidates)
@@ -145,7 +158,9 @@ pub fn Memory.run(edit self, statement: Statement) -> Bool {
 spec fn has_done(before: Memory, after: Memory, statement: Statement) -> Bool {
   are_arrows_right = every arrow: Arrow {
     after.arrows.has(arrow) == match statement {
-      :allocate(pointer, to, _) | :link(pointer, to) if pointer == arrow.from => to == arrow.to
+      :allocate(pointer, to, _) | :link(pointer, to) if pointer == arrow.from =>
+        to == arrow.to and not arrow.is_weak
+      :weak_link(pointer, to) if pointer == arrow.from => to == arrow.to and arrow.is_weak
       :unlink(pointer) if pointer == arrow.from => false
       else => before.arrows.has(arrow)
     }

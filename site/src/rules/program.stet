@@ -231,7 +231,7 @@ fn spare_pointers(memory: Memory) -> List<Pointer> {
   holders.filter_map(holder => {
     Field.all
       .map(field => Pointer { holder, field })
-      .first_where(pointer => memory.target(pointer) is none)
+      .first_where(pointer => memory.arrow_in(pointer) is none)
   })
 }
 

@@ -11,7 +11,7 @@ fn plain_live_spaces(memory: Memory) -> List<Space> {
   var found = Set<Space>()
   for _ in 0..32 {
     for arrow in memory.arrows {
-      if arrow.from.holder is :box(from) and not found.has(from) { continue }
+      if arrow.is_weak or (arrow.from.holder is :box(from) and not found.has(from)) { continue }
       found.add(arrow.to)
     }
   }
@@ -38,10 +38,10 @@ test "the program touches only live boxes, and builds well away from the sweeper
     expect memory.chains.keys().sorted() == live_spaces and live_spaces.size <= 15
     if statement.pointer().holder is :box(space) { expect live_spaces.has(space) }
     match statement {
-      :link(_, space) => expect live_spaces.has(space)
+      :link(_, space) | :weak_link(_, space) => expect live_spaces.has(space)
       :allocate(_, space, name) =>
         expect not [11, 12, 19, 20].has(space) and not memory.boxes.values().has(name)
-      :unlink(pointer) => expect memory.target(pointer) is not none
+      :unlink(pointer) => expect memory.arrow_in(pointer) is not none
     }
   })
 }
@@ -60,8 +60,7 @@ test "it strands rings if it's in the habit, and not otherwise" {
 test "nearly every arrow is short" {
   var long_arrows = 0
   watch(each(0..3), everything, 100, (_, statement) => {
-    if statement.target() is some(space)
-        and not clutter.is_near(statement.pointer().holder, space) {
+    if statement.arrow() is some(arrow) and not clutter.is_near(arrow.from.holder, arrow.to) {
       long_arrows += 1
     }
   })
@@ -82,7 +81,7 @@ test "the levels bring lists, trees, rings, shared boxes and then all of them" {
   watch(1, levels.numbered(level).habits, 100, (memory, statement) => {
     match statement {
       :allocate(pointer, _, _) if pointer.field == :ref => seen.add("branch")
-      :link(pointer, to) if memory.target(pointer) is none => {
+      :link(pointer, to) if memory.arrow_in(pointer) is none => {
         is_ring = rings.is_in_ring(memory.arrows + [arrows.Arrow { from: pointer, to }], to)
         seen.add(if is_ring { "ring" } else { "share" })
       }

@@ -13,6 +13,12 @@ test "two ways to the same box don't make a ring" {
   expect not is_in_ring(links([(0, 1), (0, 2), (1, 3), (2, 3)]), each(0..4))
 }
 
+test "a loop with a weak arrow in it is no ring" {
+  var arrows = links([(0, 1), (1, 2), (2, 0)])
+  arrows[each(0..3)].is_weak = true
+  expect not is_in_ring(arrows, each(0..3))
+}
+
 // Whether some way of following up to this many arrows leads from one box to the other.
 fn leads_to(arrows: [Arrow], from: Space, to: Space, steps: Int) -> Bool {
   steps > 0 and arrows.any(arrow => {

@@ -21,8 +21,8 @@ pub spec fn is_unshared(arrows: [Arrow]) -> Bool {
   }
 }
 
-// Whether a floor that has no shared box would still have none after this statement. Only a link
-// can give a box a second chain.
+// Whether a floor that has no shared box would still have none after this statement. Only an
+// ordinary link can give a box a second chain.
 pub fn shares_nothing(memory: Memory, statement: Statement) -> Bool {
   :link(from, to) = statement else return true
   has_no_shared_box(relinked(memory.arrows, Arrow { from, to }))
@@ -52,10 +52,11 @@ fn has_no_shared_box(arrows: [Arrow]) -> Bool {
   true
 }
 
-// Whether this arrow is garbage, points back along its own chain, or ends the chain to its box.
+// Whether this arrow is weak or garbage, points back along its own chain, or ends its box's chain.
 fn is_no_shortcut(chains: Chains, arrow: Arrow) -> Bool {
   chain = chain_to(chains, arrow.from.holder)
-  not is_held(chains, arrow.from.holder)
+  arrow.is_weak
+    or not is_held(chains, arrow.from.holder)
     or chain.any(earlier => earlier.to == arrow.to)
     or chains.get(arrow.to) == chain + [arrow]
 }
@@ -77,7 +78,7 @@ pub proof fn stays_unshared(before: Memory, statement: Statement, after: [Arrow]
   require is_unshared(before.arrows)
   require every arrow in after {
     if arrow.from == statement.pointer() {
-      statement.target() == arrow.to
+      statement.arrow() == arrow
     } else {
       before.arrows.has(arrow)
     }
@@ -88,13 +89,13 @@ pub proof fn stays_unshared(before: Memory, statement: Statement, after: [Arrow]
   match statement {
     :allocate(from, to, _) => leaf_is_unshared(before.arrows, Arrow { from, to }, after)
     :link(from, to) => fewer_are_unshared(relinked(before.arrows, Arrow { from, to }), after)
-    :unlink(_) => fewer_are_unshared(before.arrows, after)
+    :weak_link(_, _) | :unlink(_) => fewer_are_unshared(before.arrows, after)
   }
 }
 
-// Taking arrows away makes no new chain.
+// Taking arrows away, or adding weak ones, makes no new chain.
 proof fn fewer_are_unshared(arrows: [Arrow], fewer: [Arrow]) {
-  require is_unshared(arrows) and every arrow in fewer { arrows.has(arrow) }
+  require is_unshared(arrows) and every arrow in fewer { arrow.is_weak or arrows.has(arrow) }
   claim is_unshared(fewer)
 }
 

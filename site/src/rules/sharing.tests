@@ -9,7 +9,9 @@ import ./sweeper { Controls }
 // plain answer, which shares no code with the real one.
 fn ends_from(arrows: [Arrow], holder: Holder, visited: [Space]) -> List<Space> {
   arrows
-    .filter(arrow => arrow.from.holder == holder and not visited.has(arrow.to))
+    .filter(
+      arrow => not arrow.is_weak and arrow.from.holder == holder and not visited.has(arrow.to)
+    )
     .flat_map(arrow => [arrow.to] + ends_from(arrows, :box(arrow.to), visited + [arrow.to]))
 }
 

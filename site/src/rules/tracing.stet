@@ -13,10 +13,12 @@ pub fn is_held(chains: Chains, holder: Holder) -> Bool {
 
 pub spec fn spaces_of(chains: Chains) -> SpecSet<Space> { SpecSet.of(chains.keys()) }
 
-// Whether no arrow leads from a root, or from one of these spaces, to any other space.
+// Whether no ordinary arrow leads from a root, or from one of these spaces, to any other space.
 pub spec fn is_closed(arrows: [Arrow], spaces: SpecSet<Space>) -> Bool {
   every arrow in arrows {
-    spaces.has(arrow.to) or (arrow.from.holder is :box(from) and not spaces.has(from))
+    arrow.is_weak
+      or spaces.has(arrow.to)
+      or (arrow.from.holder is :box(from) and not spaces.has(from))
   }
 }
 
@@ -36,8 +38,10 @@ pub fn trace_roots(arrows: [Arrow]) -> Chains {
     decreases arrows.count(arrow => not chains.has(arrow.to))
 
     // Following the arrow that's nearest to a root first gives each box its shortest chain.
-    frontier =
-      arrows.filter(arrow => is_held(chains, arrow.from.holder) and not chains.has(arrow.to))
+    frontier = arrows.filter(arrow => {
+      not arrow.is_weak and is_held(chains, arrow.from.holder) and not chains.has(arrow.to)
+    })
+
     arrow = frontier.min_by(arrow => chain_to(chains, arrow.from.holder).size) else break
     chains[arrow.to] = chain_to(chains, arrow.from.holder) + [arrow]
   }

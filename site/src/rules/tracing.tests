@@ -27,3 +27,10 @@ test "a box is given its shortest chain" {
   arrows = [from_root(1), link(1, 2), link(2, 3), link(3, 4), link(1, 4, field: :ref)]
   expect trace_roots(arrows).get(4) == [from_root(1), link(1, 4, field: :ref)]
 }
+
+test "no chain uses a weak arrow, even where that would be shorter" {
+  (to_three, to_four) = (link(1, 3, field: :ref), link(3, 4))
+  chain: List<Arrow> = [from_root(1), link(1, 2), link(2, 3)]
+  arrows = [Arrow { ..to_three, is_weak: true }, Arrow { ..to_four, is_weak: true }] + chain
+  expect reached(arrows) == [1, 2, 3] and trace_roots(arrows).get(3) == chain
+}
