@@ -17,6 +17,7 @@ const user = space_at(0, 1)
 const cart = space_at(1, 0)
 const tea = space_at(2, 1)
 const page = space_at(4, 0)
+const font = space_at(5, 1)
 const mug = space_at(0, 2)
 const jam = space_at(1, 2)
 const ahead = space_at(1, 3)
@@ -67,6 +68,27 @@ pub const crowded = Staged {
 }
 
 const littered: List<Space> = [0, 5, 6, 7, 9, 12, 15, 21, 22]
+
+fn on_level_five(changes: List<Statement>) -> Staged {
+  Staged { from: Start { level: 5, changes } }
+}
+
+const stack = Pointer { holder: :root(:stack), field: :next }
+
+// stack.next = weak user, which strands user, cart and tea.
+pub const weak_root = on_level_five([:weak_link(stack, user)])
+
+// user.ref = weak tea, which is a shorter way to tea than its chain.
+pub const weak_shortcut = on_level_five([:weak_link(field(user, :ref), tea)])
+
+// Weak arrows from a root, a live box and garbage, and one that runs back along an ordinary one.
+pub const weak_tangle = on_level_five([
+  :weak_link(Pointer { holder: :root(:threads), field: :ref }, space_at(6, 1)),
+  :weak_link(field(user, :ref), tea),
+  :weak_link(field(cart, :ref), user),
+  :weak_link(field(font, :next), space_at(6, 1)),
+  :weak_link(field(page, :next), font),
+])
 
 // How long it takes to count 3, 2, 1 after a pause.
 pub const count_time = 1500ms

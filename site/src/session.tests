@@ -1,6 +1,6 @@
 import random
 import test_tabs { BrowserTab, becomes_true, css, open_blank_tab, open_tab, wait }
-import ./helpers { count_time, hold, position_of, started, tangle }
+import ./helpers { count_time, hold, position_of, started, tangle, weak_tangle }
 
 with test_tabs
 
@@ -115,6 +115,19 @@ test "the count shows eleven unlit boxes and no arrows, and refuses a mark at no
   expect tab.is_disabled("Mark, 2 left") and tab.is_visible("Get ready: 3")
   wait(1500ms)
   expect tab.is_visible("Mark, 2 left")
+}
+
+test "a pause and its count hide both kinds of arrow" with Setup = weak_tangle {
+  kind = css(each(".arrow.weak", ".arrow:not(.weak)"))
+  tab = started()
+  expect tab.is_visible(kind)
+  tab.press("p")
+  expect not tab.is_visible(kind)
+  tab.click("Keep sweeping")
+  wait(count_time - 50ms)
+  expect not tab.is_visible(kind)
+  wait(100ms)
+  expect tab.is_visible(kind)
 }
 
 test "a count that's paused starts again from 3, and a brake that's pressed in it stops the sweeper" {

@@ -13,6 +13,10 @@
 /* A dark edge shows which arrow is which where two cross. */
 .arrow .casing { stroke: #1a2032; stroke-width: 10; }
 
+/* A weak arrow differs by its shape alone, so that it needs no color to be told apart. */
+.weak .shaft { stroke-width: 5; stroke-dasharray: 1; }
+.weak .head { fill: #1a2032; stroke: currentColor; stroke-width: 3.5; stroke-linejoin: round; }
+
 /* Light travels out from a root, and takes this long to cross each arrow. */
 .box, .arrow { --pace: 0.11s; }
 .needed, .struck, .on-top { --pace: 0.28s; }
@@ -30,7 +34,8 @@
 .box.needed .aura, .box.struck .aura { fill: rgb(255 77 103 / 0.3); }
 
 .arrow.live { color: var(--live); }
-.arrow.garbage { color: #79819b; }
+/* A weak arrow's parts are gray at once, even while a new arrow would still be cooling. */
+.arrow.garbage, .weak.garbage path { color: #79819b; }
 .arrow.needed, .traced { color: var(--alarm); }
 .arrow.needed .shaft, .traced .shaft { stroke-width: 6; }
 .arrow.needed .head { stroke: #1a2032; stroke-width: 6; stroke-linejoin: round; paint-order: stroke; }
@@ -51,6 +56,7 @@
 @media (prefers-reduced-motion: no-preference) {
   .box .body { animation: land 0.4s cubic-bezier(0.3, 0, 0.5, 1.4); }
   .arrow .shaft { stroke-dasharray: 1; animation: shoot 0.25s ease-out; }
+  .arrow.weak .shaft { animation: reveal 0.25s ease-out; }
   .arrow .head { animation: arrive 0.3s ease-in; }
 }
 

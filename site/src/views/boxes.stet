@@ -56,7 +56,8 @@ pub view ArrowLine(arrow: Arrow, light: Light) {
     arrow={arrow}
     class="arrow {light.class()}"
     style.--step={light.step()}
-    class.from-root={arrow.from.holder is :root(_)}
+    class.weak={arrow.is_weak}
+    class.from-root={arrow.from.holder is :root(_) and not arrow.is_weak}
   />
 }
 
@@ -83,12 +84,28 @@ view ArrowShape(arrow: Arrow, ...g) {
   live tip = (@span.length() - edge_of(:box(arrow.to), @span) - 5.0).round()
 
   <g ... transform={place(@start, @span.angle())}>
-    <g transform="translate(0 7)">
-      <path class="casing" d="M {@tail + 6.0} 0 H {@tip - 12.0}"/>
-      <path class="shaft" pathLength="1" d="M {@tail} 0 H {@tip - 12.0}"/>
-      <circle cx={@tail} r="5"/>
-      <path class="head" d="M {@tip} 0 l -19 -10 l 4 10 l -4 10 z"/>
-    </g>
+    if arrow.is_weak {
+      <DashedShape tail={@tail} tip={@tip}/>
+    } else {
+      <g transform="translate(0 7)">
+        <path class="casing" d="M {@tail + 6.0} 0 H {@tip - 12.0}"/>
+        <path class="shaft" pathLength="1" d="M {@tail} 0 H {@tip - 12.0}"/>
+        <circle cx={@tail} r="5"/>
+        <path class="head" d="M {@tip} 0 l -19 -10 l 4 10 l -4 10 z"/>
+      </g>
+    }
+  </g>
+}
+
+// The head is large enough to be seen as hollow on a phone, so it needs a wider lane. The line is
+// measured in whole dashes and gaps, and even the shortest has two of each.
+view DashedShape(tail: F64, tip: F64) {
+  live dashes = max(((tip - tail - 25.0) / 24.0).round(), 2.0)
+
+  <g transform="translate(0 12)">
+    <path class="casing" d="M {tail + 6.0} 0 H {tip - 25.0}"/>
+    <path class="shaft" pathLength={2.0 * @dashes} d="M {tail - 3.0} 0 H {tip - 25.0}"/>
+    <path class="head" d="M {tip} 0 l -26 -14 v 28 z"/>
   </g>
 }
 

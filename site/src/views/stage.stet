@@ -90,9 +90,16 @@ view Contents() {
     />
   }
 
+  // The weak arrows go underneath, where their large heads can't hide a part of a chain.
   <g class="arrows">
-    for arrow in @memory.arrows key (arrow.from, arrow.to) {
-      <ArrowLine arrow={arrow} light={lighting.of_arrow(session.game, arrow, session.is_revealed)}/>
+    for is_weak in [true, false] {
+      arrows = @memory.arrows.filter(arrow => arrow.is_weak == is_weak)
+      for arrow in arrows key (arrow.from, arrow.to) {
+        <ArrowLine
+          arrow={arrow}
+          light={lighting.of_arrow(session.game, arrow, session.is_revealed)}
+        />
+      }
     }
   </g>
 }

@@ -1,6 +1,9 @@
 // These read the picture back by its geometry, and compare it with what the page says in words.
 import test_tabs { BrowserTab, becomes_true, css, wait }
-import ../helpers { Staged, box_names, hold, long_chain, numbers_in, position_of, started, tangle }
+import ../helpers {
+  Staged, box_names, crash_into_tea, hold, long_chain, numbers_in, position_of, started, tangle,
+  weak_root, weak_shortcut, weak_tangle,
+}
 import ../setup { Setup, Start }
 
 with test_tabs
@@ -166,6 +169,41 @@ test "an arrow in either field is drawn, and is lit by where it starts" with Set
   expect drawn_arrows(tab, class: "garbage").join(" ")
     == "cat>dog dog>cat dog>tea echo>ping ping>pong pong>echo temp>tea"
   expect tab.texts(css(".box.garbage .name")).join(" ") == "cat dog echo temp ping pong"
+}
+
+test "a root's weak arrow keeps nothing alive, and is gray under a mark" with Setup = weak_root {
+  tab = started()
+  expect tab.texts(css(".box.live .name")) == ["page", "font", "log", "job"]
+  expect drawn_arrows(tab, class: "weak") == ["stack>user"]
+  expect drawn_arrows(tab, class: "weak.garbage") == ["stack>user"]
+  wait(4100ms)
+  expect drawn_arrows(tab, class: "weak.unlit").has("stack>user")
+}
+
+test "every weak arrow is gray under a mark and at either ending, wherever it starts"
+    with Setup = weak_tangle {
+  tab = started()
+  tab.set_frame_rate(20)
+  expect drawn_arrows(tab, class: "weak.garbage").join(" ")
+    == "cart>user font>log page>font threads>log user>tea"
+  expect drawn_arrows(tab, class: "live").join(" ")
+    == "cart>tea globals>page job>log stack>user threads>job user>cart"
+
+  if each(true, false) { tab.key_down("up") }
+  expect becomes_true(90s, () => tab.count(css(".report")) == 1)
+  expect tab.count(css(".weak.garbage")) == tab.count(css(".weak")) > 0
+}
+
+test "a crash's chain takes no weak arrow, though that would be shorter"
+    with Setup = weak_shortcut {
+  set_time_limit(120s)
+  tab = started()
+  expect tab.texts(css(".box.live .name")).has("tea")
+  expect drawn_arrows(tab, class: "weak.garbage") == ["user>tea"]
+  crash_into_tea(tab)
+  expect tab.texts(css(".chain li")) == ["stack.next → user", "user.next → cart", "cart.next → tea"]
+  expect drawn_arrows(tab, class: "needed") == ["cart>tea", "stack>user", "user>cart"]
+  expect drawn_arrows(tab, class: "weak.garbage") == ["user>tea"]
 }
 
 test "two arrows that run opposite ways are drawn side by side" with Setup = tangle {
