@@ -1,5 +1,6 @@
 import test_tabs { css, open_tab, wait }
-import ./helpers { box_names, crash_into_tea, hold, position_of, started }
+import ./helpers { box_names, crash_into_tea, decoy_in_ring, hold, position_of, started }
+import ./setup { Setup }
 
 with test_tabs
 
@@ -33,7 +34,7 @@ test "sweeping a live box ends the run, and lights up the chain that needed it" 
   expect tab.count(css(".arrow.needed")) == 3
   expect tab.texts(css(".box.garbage .name")) == ["echo", "ping", "pong"]
 
-  expect tab.texts(css(".results dd")) == ["1", "1", "0", "1"]
+  expect tab.texts(css(".results dd")) == ["1", "1", "0", "1", "0"]
 
   stop = position_of(tab, ".sweeper")
   hold(tab, "down", 1s)
@@ -63,7 +64,7 @@ test "driving straight through the opening scores a box, a ring and the rest of 
   tab.set_frame_rate(20)
   wait(100s)
   expect tab.texts(css(".total b")) == ["1,000"]
-  expect tab.texts(css(".results dd")) == ["1", "3", "1", "3"]
+  expect tab.texts(css(".results dd")) == ["1", "3", "1", "3", "0"]
 }
 
 test "a ring that's broken in a drift earns points, and no mark" {
@@ -77,6 +78,24 @@ test "a ring that's broken in a drift earns points, and no mark" {
   expect tab.texts(css(".score")) == ["800"] and tab.is_visible("Mark, 2 left")
 }
 
+test "a decoy in a ring earns each bonus once, and the results count it"
+    with Setup = decoy_in_ring {
+  tab = started()
+  hold(tab, "right", 1300ms)
+  expect tab.texts(css(".award .points")) == ["+450", "+200"]
+    and tab.texts(css(".score")) == ["650"]
+  expect tab.texts(css(".award .bonus")) == ["RING!", "DECOY!"]
+  expect tab.texts(css(".listing code"))
+    == ["free(mug)", "// tea.next = null", "// user.ref = null", "free(temp)"]
+
+  hold(tab, "space", 1s)
+  hold(tab, "up", 2s)
+  expect tab.is_visible("Segmentation fault")
+  expect tab.texts(css(".results dt"))
+    == ["Level reached", "Boxes swept", "Rings broken", "Longest streak", "Decoys swept"]
+  expect tab.texts(css(".results dd")) == ["5", "2", "1", "2", "1"]
+}
+
 test "a streak that's let go starts again from one" {
   tab = started()
   hold(tab, "right", 1200ms)
@@ -85,7 +104,7 @@ test "a streak that's let go starts again from one" {
   tab.set_frame_rate(20)
   wait(100s)
   expect tab.texts(css(".total b")) == ["600"]
-  expect tab.texts(css(".results dd")) == ["1", "3", "1", "2"]
+  expect tab.texts(css(".results dd")) == ["1", "3", "1", "2", "0"]
 }
 
 test "the best score is kept, and only a higher one replaces it" {

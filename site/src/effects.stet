@@ -36,7 +36,7 @@ pub fn clear() {
 pub fn record(event: Event, sweeper: Sweeper) {
   match event {
     :ran(_, _, some(arrow)) => add(:cut(arrow))
-    :ran(_, _, none) => {}
+    :ran(_, _, none) | :cleared(_) => {}
     :swept(space, _, award) => add(:swept(space, sweeper.position, award))
     :promoted(level) => add(:banner(level))
   }

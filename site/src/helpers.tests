@@ -81,6 +81,22 @@ pub const weak_root = on_level_five([:weak_link(stack, user)])
 // user.ref = weak tea, which is a shorter way to tea than its chain.
 pub const weak_shortcut = on_level_five([:weak_link(field(user, :ref), tea)])
 
+// mug is just ahead of the sweeper, in a loop with user that has a weak arrow in it.
+pub const weak_loop = on_level_five([
+  :allocate(field(user, :ref), ahead, "mug"),
+  :weak_link(field(ahead, :next), user),
+  :unlink(stack),
+])
+
+// mug is just ahead of the sweeper, in a ring with jam, and two live boxes point at it weakly.
+pub const decoy_in_ring = on_level_five([
+  :allocate(field(user, :ref), ahead, "mug"),
+  :allocate(field(ahead, :next), jam, "jam"),
+  :link(field(jam, :next), ahead),
+  :weak_link(field(tea, :next), ahead),
+  :weak_link(field(user, :ref), ahead),
+])
+
 // Weak arrows from a root, a live box and garbage, and one that runs back along an ordinary one.
 pub const weak_tangle = on_level_five([
   :weak_link(Pointer { holder: :root(:threads), field: :ref }, space_at(6, 1)),

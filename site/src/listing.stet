@@ -16,6 +16,7 @@ pub fn record(event: Event) {
     :ran(:link(_, _) | :weak_link(_, _), code, _) => add(:link, code)
     :ran(:unlink(_), code, _) => add(:unlink, code)
     :swept(_, name, _) => add(:free, "free({name})")
+    :cleared(code) => add(:comment, "// {code}")
     :promoted(level) => add(:comment, "// ./{level.app.name}")
   }
 }

@@ -1,6 +1,6 @@
 // One run, from the opening to its end.
 import random { Rng }
-import ./arrows { Arrow, Space, is_chain }
+import ./arrows { Arrow, Space, is_chain, is_rooted }
 import ./clutter { are_distinct }
 import ./levels { Level }
 import ./marks { Marks }
@@ -23,6 +23,7 @@ pub type Ending = crashed(space: Space, chain: List<Arrow>) | out_of_memory
 pub type Event =
   | ran(statement: Statement, code: Text, cut_arrow: Arrow?)
   | swept(space: Space, name: Text, award: Award)
+  | cleared(code: Text)  // A weak arrow went with the decoy that was just swept.
   | promoted(level: Level)
 
 pub type Game {
@@ -83,6 +84,14 @@ pub fn Game.advance(edit self, controls: Controls, seconds: F64) -> List<Event> 
     @score.boxes == old @score.boxes + 1
   } else {
     @score.boxes == old @score.boxes and @score.points == old @score.points
+  }
+
+  // A decoy counts once as it's swept, however many arrows make it one, and nothing else does.
+  claim if old @ending is none
+      and (any space: Space { is_decoy(old @memory, space) and @sweeper.brushes(space) }) {
+    @score.decoys == old @score.decoys + 1
+  } else {
+    @score.decoys == old @score.decoys
   }
 
   // A new level gives a mark, and nothing else in a frame changes how many there are.
@@ -173,6 +182,12 @@ spec fn is_garbage_in_reach(memory: Memory, truck: Sweeper, space: Space) -> Boo
   memory.is_garbage(space) and truck.brushes(space)
 }
 
+spec fn is_decoy(memory: Memory, space: Space) -> Bool {
+  memory.is_garbage(space) and any arrow in memory.arrows {
+    arrow.is_weak and arrow.to == space and is_rooted(memory.arrows, arrow.from.holder)
+  }
+}
+
 // Returns false if there's no mark to spend just now.
 pub fn Game.mark(edit self) -> Bool {
   claim result == (old @ending is none and old @marks.left > 0 and not (old @marks).is_showing())
@@ -223,12 +238,15 @@ fn Game.sweep(edit self, space: Space, edit events: List<Event>) {
   }
 
   claim @memory.boxes.size + @score.boxes == old @memory.boxes.size + old @score.boxes
+  claim @score.decoys == old @score.decoys + if is_decoy(old @memory, space) { 1 } else { 0 }
   claim has_paid_for_levels(old self, self)
   claim if is_unshared(old @memory.arrows) { is_unshared(@memory.arrows) }
 
   name = @memory.name_of(:box(space))
+  cleared = @memory.weak_pointers_to(space).map(pointer => code_for(@memory, :unlink(pointer)))
   style = Style {
     breaks_ring: rings.is_in_ring(@memory.arrows, space),
+    is_decoy: not cleared.is_empty(),
     is_drifting: @sweeper.is_drifting(),
   }
 
@@ -237,6 +255,7 @@ fn Game.sweep(edit self, space: Space, edit events: List<Event>) {
     :needed(chain) => @ending = :crashed(space, chain)
     :collected => {
       events.push(:swept(space, name, @score.add_box(style)))
+      for code in cleared.sorted() { events.push(:cleared(code)) }
       @count_toward_quota(edit events)
     }
   }

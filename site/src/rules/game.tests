@@ -71,6 +71,31 @@ test "losing an ordinary arrow is a cut, even to a weak one, and losing a weak o
   expect arrow_cut_by(memory, :weak_link(page_next, font)) == Arrow { from: page_next, to: font }
 }
 
+test "a decoy's lines come right after it, in alphabetical order, and take no beat" {
+  (user, cart, tea) = (space_at(0, 1), space_at(1, 0), space_at(2, 1))
+  holders: List<arrows.Holder> = [:box(user), :root(:threads), :box(tea), :root(:globals)]
+  var game = Game(
+    1,
+    first_level: 5,
+    changes: holders.map(holder => :weak_link(arrows.Pointer { holder, field: :ref }, cart))
+      + [:weak_link(arrows.Pointer { holder: :box(user), field: :next }, cart)],
+  )
+
+  // tea is garbage, so its arrow goes without a line.
+  game.swept_in_level = 15
+  expect game.visit(cart) == [
+    :swept(cart, "cart", Award { points: 250, multiplier: 1, style: Style { is_decoy: true } }),
+    :cleared("globals.ref = null"),
+    :cleared("threads.ref = null"),
+    :cleared("user.next = null"),
+    :cleared("user.ref = null"),
+    :promoted(levels.numbered(6)),
+  ]
+
+  expect game.memory.arrows.all(arrow => not arrow.is_weak) and game.score.decoys == 1
+  expect game.idle(3.9).is_empty() and game.idle(0.2) is [:ran(_, _, _)]
+}
+
 test "the eighth box swept starts the second level, and earns a mark" {
   var game = Game(1)
   game.swept_in_level = 6

@@ -69,6 +69,19 @@ pub fn Memory.arrow_in(self, pointer: Pointer) -> Arrow? {
   @arrows.first_where(arrow => arrow.from == pointer)
 }
 
+// The fields of roots and live boxes that point weakly at this box. Garbage that has any is a decoy.
+pub fn Memory.weak_pointers_to(self, space: Space) -> List<Pointer> {
+  claim every from: Pointer {
+    result.has(from)
+      == (@arrows.has(Arrow { from, to: space, is_weak: true }) and is_rooted(@arrows, from.holder))
+  }
+
+  proof tracing.closed_has_all(@arrows, spaces_of(@chains))
+  @arrows
+    .filter(arrow => arrow.is_weak and arrow.to == space and is_held(@chains, arrow.from.holder))
+    .map(arrow => arrow.from)
+}
+
 pub fn Memory.name_of(self, holder: Holder) -> Text {
   match holder {
     :root(root) => root.name

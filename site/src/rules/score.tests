@@ -17,3 +17,12 @@ test "bonuses are multiplied too" {
   expect score.add_box(Style { breaks_ring: true, is_drifting: true }).points == 1050
   expect score.rings == 2
 }
+
+test "a decoy's bonus adds to the others, before the multiplier" {
+  var score = Score()
+  expect score.add_box(Style { is_decoy: true }).points == 250
+  expect score.add_box(Style { is_decoy: true, breaks_ring: true, is_drifting: true }).points
+    == 1000
+  expect score.add_box(Style { breaks_ring: true }).points == 900
+  expect score.decoys == 2
+}

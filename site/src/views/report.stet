@@ -41,6 +41,7 @@ view Results(game: Game, is_new_best: Bool) {
     <div><dt>"Boxes swept"</dt><dd>{game.score.boxes}</dd></div>
     <div><dt>"Rings broken"</dt><dd>{game.score.rings}</dd></div>
     <div><dt>"Longest streak"</dt><dd>{game.score.longest_streak}</dd></div>
+    <div><dt>"Decoys swept"</dt><dd>{game.score.decoys}</dd></div>
   </dl>
 }
 

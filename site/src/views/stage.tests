@@ -2,7 +2,7 @@
 import test_tabs { BrowserTab, becomes_true, css, wait }
 import ../helpers {
   Staged, box_names, crash_into_tea, hold, long_chain, numbers_in, position_of, started, tangle,
-  weak_root, weak_shortcut, weak_tangle,
+  weak_loop, weak_root, weak_shortcut, weak_tangle,
 }
 import ../setup { Setup, Start }
 
@@ -178,6 +178,27 @@ test "a root's weak arrow keeps nothing alive, and is gray under a mark" with Se
   expect drawn_arrows(tab, class: "weak.garbage") == ["stack>user"]
   wait(4100ms)
   expect drawn_arrows(tab, class: "weak.unlit").has("stack>user")
+}
+
+test "sweeping a decoy clears the root that pointed at it, even under a mark"
+    with Setup = weak_root {
+  tab = started()
+  hold(tab, "up", 1300ms)
+  expect tab.texts(css(".score")) == ["250"] and tab.texts(css(".award .bonus")) == ["DECOY!"]
+  expect tab.texts(css(".listing code")) == ["free(user)", "// stack.next = null"]
+  expect tab.is_visible("10 used + 22 free = 32") and tab.count(css(".cut")) == 0
+  expect tab.texts(css(".box.garbage .name")).has("cart")
+  expect not drawn_arrows(tab).any(arrow => arrow.starts_with("stack>") or arrow.ends_with(">cart"))
+}
+
+test "a box that only garbage points at weakly is no decoy, and their loop is no ring"
+    with Setup = weak_loop {
+  tab = started()
+  expect drawn_arrows(tab).filter(arrow => arrow.contains("mug")) == ["mug>user", "user>mug"]
+  hold(tab, "up", 1300ms)
+  expect tab.texts(css(".score")) == ["100"] and tab.texts(css(".listing code")) == ["free(user)"]
+  expect box_names(tab).has("mug") and not drawn_arrows(tab).any(arrow => arrow.contains("mug"))
+  expect tab.count(css(".weak")) == 0
 }
 
 test "every weak arrow is gray under a mark and at either ending, wherever it starts"
