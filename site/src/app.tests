@@ -1,5 +1,5 @@
 import test_tabs { css, open_tab, wait }
-import ./helpers { box_names, crash_into_tea, decoy_in_ring, hold, position_of, started }
+import ./helpers { box_names, crash_into_tea, decoy_in_ring, hold, position_of, started, weak_root }
 import ./setup { Setup }
 
 with test_tabs
@@ -14,6 +14,13 @@ test "a run opens with three roots and eleven boxes, and a mark that soon fades"
   wait(4100ms)
   expect tab.count(css(".box.unlit")) == tab.count(css(".box"))
   expect tab.count(css(".arrow.unlit")) == tab.count(css(".arrow"))
+}
+
+test "level 5 says what a dashed arrow means" with Setup = weak_root {
+  tab = started()
+  expect tab.texts(css(".level h2, .level p"))
+    == ["Level 5 ./thumbnails", "A dashed arrow is weak. It keeps nothing alive."]
+  expect tab.is_visible("16 to go")
 }
 
 test "sweeping a box frees its space" {

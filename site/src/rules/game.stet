@@ -42,6 +42,7 @@ pub type Game {
   claim if @ending is some(:crashed(space, chain)) { is_chain(@memory.arrows, chain, space) }
   claim if @ending is some(:out_of_memory) { @memory.boxes.size >= pressure.red_line }
   claim if @level.habits.sharing > 0.0 { @level.number >= 4 }
+  claim if @level.habits.weak_arrows > 0.0 { @level.number >= 5 }
 
 pub fn Game.new(seed: Int, first_level: Int = 1, changes: [Statement] = []) -> Game {
   claim result.ending is none and result.pressure.seconds_left == 8.0
@@ -107,6 +108,11 @@ pub fn Game.advance(edit self, controls: Controls, seconds: F64) -> List<Event> 
   // Before level 4, no box gets a second chain.
   claim if @level.number < 4 and is_unshared(old @memory.arrows) { is_unshared(@memory.arrows) }
 
+  // Before level 5, no weak arrow appears. None ever points at a box that has only just been put
+  // down.
+  claim @level.number >= 5 or has_no_new_weak_arrow(old @memory, @memory)
+  claim has_weak_arrows_to_old_boxes(old @memory, @memory)
+
   // A mark stops the program and the clock. Otherwise the clock goes by what's left after the
   // sweep.
   claim if old @ending is not none or @ending is some(:crashed(_, _)) or @marks.is_showing() {
@@ -147,6 +153,16 @@ spec fn has_kept_garbage(before: Memory, after: Memory, space: Space) -> Bool {
 
 spec fn has_linked_no_garbage(before: Memory, after: Memory) -> Bool {
   every arrow in after.arrows { before.arrows.has(arrow) or not before.is_garbage(arrow.to) }
+}
+
+spec fn has_no_new_weak_arrow(before: Memory, after: Memory) -> Bool {
+  every arrow in after.arrows { not arrow.is_weak or before.arrows.has(arrow) }
+}
+
+spec fn has_weak_arrows_to_old_boxes(before: Memory, after: Memory) -> Bool {
+  every arrow in after.arrows {
+    not arrow.is_weak or after.boxes.get(arrow.to) == before.boxes.get(arrow.to)
+  }
 }
 
 spec fn has_built_clear_of(truck: Sweeper, before: Memory, after: Memory) -> Bool {
@@ -279,6 +295,8 @@ fn Game.run_program(edit self, seconds: F64, edit events: List<Event>) {
   claim has_built_clear_of(@sweeper, old @memory, @memory)
   claim if are_distinct(old @memory.arrows) { are_distinct(@memory.arrows) }
   claim if @level.number < 4 and is_unshared(old @memory.arrows) { is_unshared(@memory.arrows) }
+  claim @level.number >= 5 or has_no_new_weak_arrow(old @memory, @memory)
+  claim has_weak_arrows_to_old_boxes(old @memory, @memory)
   claim has_run_the_clock(old self, self, old @memory.boxes.size, seconds)
 
   if @pressure.build(@memory.boxes.size, seconds) {

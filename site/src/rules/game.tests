@@ -104,6 +104,17 @@ test "the eighth box swept starts the second level, and earns a mark" {
   expect (game.level.number, game.swept_in_level) == (2, 0) and game.marks.left == 3
 }
 
+test "level 4's last box brings thumbnails and a mark, and sixteen more bring production" {
+  var game = Game(1, first_level: 4)
+  game.swept_in_level = 13
+  expect game.visit(space_at(2, 3)).last() is some(:promoted(level)) and level.app == :thumbnails
+  expect (game.level.number, game.level.quota, game.swept_in_level, game.marks.left)
+    == (5, 16, 0, 3)
+  game.swept_in_level = 15
+  expect game.visit(space_at(4, 3)).last() is some(:promoted(next)) and next.app == :production
+  expect (game.level.number, game.marks.left) == (6, 3)
+}
+
 test "a sweeper that's left parked is never hit, and the program runs out of memory" {
   var game = Game(each(0..3))
   game.sweeper = Sweeper { position: each(opening.start, Vector { x: 455.0, y: 325.0 }) }
@@ -166,7 +177,7 @@ test "wherever the sweeper parks, every program keeps its beat until it's out of
   corner: u8,
 ) {
   set_time_limit(120s)
-  var game = Game(seed, first_level: level % 6 + 1)
+  var game = Game(seed, first_level: level % 7 + 1)
   between_spaces = Vector { x: F64(corner % 9) + 0.5, y: F64(corner / 9 % 5) + 0.5 }
   game.sweeper = Sweeper { position: between_spaces * floor.pitch }
   _ = game.advance(Controls {}, 4.0)

@@ -1,8 +1,15 @@
 import ./autopilot
 import ./game { Game }
+import ./sweeper { Controls }
 
-// What turned up on one level of one run.
-data Tally { rings: Int = 0 }
+// What turned up on one level of one run. The weak arrows are counted after each statement.
+data Tally {
+  boxes: Int = 0,
+  rings: Int = 0,
+  decoys: Int = 0,
+  weak_arrows: Int = 0,
+  weak_arrows_to_live: Int = 0,
+}
 
 // The autopilot's tallies, by the level's number. A run that ends early leaves the rest at zero.
 fn tallies_for(seed: Int, last_level: Int) -> List<Tally> {
@@ -10,7 +17,15 @@ fn tallies_for(seed: Int, last_level: Int) -> List<Tally> {
   while run.level.number <= last_level and run.ending is none {
     edit tally = tallies[run.level.number]
     for event in run.advance(autopilot.controls_for(run.sweeper, run.memory), 0.05) {
-      if event is :swept(_, _, award) and award.style.breaks_ring { tally.rings += 1 }
+      if event is :swept(_, _, award) {
+        tally.boxes += 1
+        if award.style.breaks_ring { tally.rings += 1 }
+        if award.style.is_decoy { tally.decoys += 1 }
+      } else if event is :ran(_, _, _) {
+        weak = run.memory.arrows.filter(arrow => arrow.is_weak)
+        tally.weak_arrows += weak.size
+        tally.weak_arrows_to_live += weak.count(arrow => run.memory.is_live(arrow.to))
+      }
     }
   }
 
@@ -19,6 +34,26 @@ fn tallies_for(seed: Int, last_level: Int) -> List<Tally> {
 
 test "each trap really turns up in a hundred runs of the autopilot" {
   set_time_limit(180s)
-  runs = List.filled_by(100, seed => tallies_for(seed, 3))
+  runs = List.filled_by(100, seed => tallies_for(seed, 6))
   expect runs.count(tallies => tallies[3].rings > 0) >= 90
+  expect runs.count(tallies => tallies[5].decoys > 0) >= 90
+  for (level, boxes_per_decoy) in [(5, 5), (6, 10)] {
+    tallies = runs.map(run => run[level])
+    expect tallies.sum(it => it.decoys) * boxes_per_decoy >= tallies.sum(it => it.boxes) > 0
+    expect tallies.sum(it => it.weak_arrows_to_live) * 3 >= tallies.sum(it => it.weak_arrows) > 0
+  }
+}
+
+test "driven or parked, no frame before level 5 has a weak arrow, and none has over six" (
+  seed: u32,
+) {
+  set_time_limit(120s)
+  (first_level, is_driven) = each((1, true), (1, false), (4, false), (5, false), (6, false))
+  var run = Game(seed, first_level: first_level)
+  while run.ending is none and run.level.number <= 6 {
+    controls = if is_driven { autopilot.controls_for(run.sweeper, run.memory) } else { Controls {} }
+    _ = run.advance(controls, 0.05)
+    expect run.memory.arrows.count(arrow => arrow.is_weak)
+      <= if run.level.number < 5 { 0 } else { 6 }
+  }
 }

@@ -69,7 +69,8 @@ pub fn Memory.arrow_in(self, pointer: Pointer) -> Arrow? {
   @arrows.first_where(arrow => arrow.from == pointer)
 }
 
-// The fields of roots and live boxes that point weakly at this box. Garbage that has any is a decoy.
+// The fields of roots and live boxes that point weakly at this box. Garbage that has any is a
+// decoy.
 pub fn Memory.weak_pointers_to(self, space: Space) -> List<Pointer> {
   claim every from: Pointer {
     result.has(from)

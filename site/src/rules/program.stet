@@ -1,6 +1,6 @@
 // The made-up program. It only proposes statements, and Memory.run decides whether they're allowed.
 import random { Rng }
-import ./arrows { Field, Holder, Pointer, Root, Space }
+import ./arrows { Arrow, Field, Holder, Pointer, Root, Space }
 import ./clutter
 import ./memory { Memory, Statement }
 import ./rings
@@ -10,13 +10,15 @@ import ./tracing
 
 // What sort of program it is. It grows until it has about `live_boxes`, and then drops some. The
 // F64s say how often it makes each of the other moves, where a 1 is about as often as it grows. A
-// program with no habit of sharing never gives a box a second chain, whatever the move.
+// program with no habit of sharing never gives a box a second chain, whatever the move, and one
+// with no habit of weak arrows never makes one.
 pub data Habits {
   live_boxes: Int,
   does_branch: Bool = true,
   rings: F64 = 0.0,
   sharing: F64 = 0.0,
   moving: F64 = 0.0,
+  weak_arrows: F64 = 0.0,
 }
 
 type Move =
@@ -26,6 +28,8 @@ type Move =
   | share       // Gives a box a second way to be reached.
   | bluff       // Cuts an arrow that nothing depends on.
   | swing       // Moves an arrow to another box.
+  | glance      // Points weakly at a box, which stays live.
+  | weaken      // Makes an arrow weak where it lies.
 
 // The lower its cost, the likelier a statement is to be chosen.
 type Option { statement: Statement, cost: F64 }
@@ -43,6 +47,7 @@ pub fn propose(edit rng: Rng, memory: Memory, habits: Habits, sweeper: Sweeper) 
   claim if result is :allocate(_, space, _) { sweeper.is_clear_of(space) }
   claim clutter.is_legible(memory, result)
   claim habits.sharing > 0.0 or sharing.shares_nothing(memory, result)
+  claim habits.weak_arrows > 0.0 or result is not :weak_link(_, _)
   claim not is_idle(memory, result) or every space: Space { not memory.is_live(space) }
 
   var weights = Move.all.map(move => weight_of(move, habits, memory.chains.size))
@@ -56,6 +61,8 @@ pub fn propose(edit rng: Rng, memory: Memory, habits: Habits, sweeper: Sweeper) 
       :share => ways_to_share(memory)
       :bluff => ways_to_bluff(memory)
       :swing => ways_to_swing(memory)
+      :glance => ways_to_glance(memory)
+      :weaken => ways_to_weaken(memory)
     }
 
     prove every option in options { memory.allows(option.statement) }
@@ -63,6 +70,7 @@ pub fn propose(edit rng: Rng, memory: Memory, habits: Habits, sweeper: Sweeper) 
     fair = options.filter(option => {
       clutter.is_legible(memory, option.statement)
         and (habits.sharing > 0.0 or sharing.shares_nothing(memory, option.statement))
+        and (habits.weak_arrows > 0.0 or option.statement is not :weak_link(_, _))
     })
 
     if cheapest(edit rng, fair) is some(statement) { return statement }
@@ -91,12 +99,18 @@ fn weight_of(move: Move, habits: Habits, live_boxes: Int) -> F64 {
   surplus = live_boxes - habits.live_boxes
   match move {
     :grow => if surplus < 0 { 2.0 } else if surplus < 2 { 1.0 } else { 0.0 }
-    :drop => if surplus < -1 { 0.0 } else { 0.6 * F64(surplus + 2) }
+    :drop => weight_of_cutting(surplus)
     :close_ring => habits.rings
     :share => habits.sharing
     :bluff => habits.sharing * 0.6
     :swing => habits.moving
+    :glance => habits.weak_arrows * 0.25
+    :weaken => habits.weak_arrows * weight_of_cutting(surplus)
   }
+}
+
+fn weight_of_cutting(surplus: Int) -> F64 {
+  if surplus < -1 { 0.0 } else { 0.6 * F64(surplus + 2) }
 }
 
 // A little luck is added to each cost, so that the program can't be predicted.
@@ -143,7 +157,8 @@ fn appeal_of(memory: Memory, pointer: Pointer) -> F64 {
   }
 }
 
-// The best cut strands about three boxes, and better still, a ring, if the program is fond of them.
+// The best cut strands about three boxes, and better still, a ring or a decoy, if the program is
+// fond of those.
 fn ways_to_drop(memory: Memory, habits: Habits) -> List<Option> {
   used_pointers(memory).filter_map(pointer => {
     lost = stranded_by(memory, :unlink(pointer))
@@ -152,7 +167,14 @@ fn ways_to_drop(memory: Memory, habits: Habits) -> List<Option> {
     // A cut that's inside a ring would leave the player none to break.
     left = memory.arrows.filter(arrow => arrow.from != pointer)
     ring_appeal = if lost.any(space => rings.is_in_ring(left, space)) { habits.rings } else { 0.0 }
-    Option { statement: :unlink(pointer), cost: 0.45 * F64((lost.size - 3).abs()) - ring_appeal }
+    makes_decoy = left.any(arrow => {
+      arrow.is_weak
+        and lost.has(arrow.to)
+        and not lost.any(space => arrow.from.holder == :box(space))
+    })
+
+    appeal = ring_appeal + if makes_decoy { habits.weak_arrows } else { 0.0 }
+    Option { statement: :unlink(pointer), cost: 0.45 * F64((lost.size - 3).abs()) - appeal }
   })
 }
 
@@ -182,6 +204,25 @@ fn ways_to_bluff(memory: Memory) -> List<Option> {
 fn ways_to_swing(memory: Memory) -> List<Option> {
   links_from(memory, used_pointers(memory), (holder, space) => not is_before(memory, space, holder))
     .filter(option => stranded_by(memory, option.statement).size <= 4)
+}
+
+fn ways_to_glance(memory: Memory) -> List<Option> {
+  links_from(memory, spare_pointers(memory), (_, _) => true)
+    .filter_map(option => weakened(memory, try option.statement.arrow(), option.cost))
+}
+
+// The best one strands about two boxes. One that strands none is a bluff.
+fn ways_to_weaken(memory: Memory) -> List<Option> {
+  memory.arrows.filter(arrow => not arrow.is_weak).filter_map(arrow => {
+    lost = stranded_by(memory, :unlink(arrow.from))
+    weakened(memory, arrow, 0.45 * F64((lost.size - 2).abs()))
+  })
+}
+
+// The statement that makes a weak arrow in this one's place, if memory allows that.
+fn weakened(memory: Memory, arrow: Arrow, cost: F64) -> Option? {
+  statement = Statement.weak_link(arrow.from, arrow.to)
+  if memory.allows(statement) { Option { statement, cost } } else { none }
 }
 
 // Each way to point one of these pointers at a live box nearby, which its holder has no arrow to.

@@ -4,7 +4,14 @@ import ./opening
 import ./vector { Vector }
 
 const parked = Sweeper { position: Vector { x: 585.0, y: 325.0 } }
-const everything = Habits { live_boxes: 13, rings: 0.6, sharing: 0.5, moving: 0.5 }
+
+const everything = Habits {
+  live_boxes: 13,
+  rings: 0.6,
+  sharing: 0.5,
+  moving: 0.5,
+  weak_arrows: 1.0,
+}
 
 // A slow and plain answer to compare with, which shares no code with the real one.
 fn plain_live_spaces(memory: Memory) -> List<Space> {
@@ -68,13 +75,14 @@ test "nearly every arrow is short" {
   expect long_arrows <= 3
 }
 
-test "the levels bring lists, trees, rings, shared boxes and then all of them" {
+test "the levels bring lists, trees, rings, shared boxes, weak arrows and then all of them" {
   (level, expected) = each(
     (1, ""),
     (2, "branch"),
     (3, "branch ring"),
     (4, "branch ring share"),
-    (5, "branch ring share"),
+    (5, "branch ring share weak weaken"),
+    (6, "branch ring share weak weaken"),
   )
 
   var seen = Set<Text>()
@@ -84,6 +92,10 @@ test "the levels bring lists, trees, rings, shared boxes and then all of them" {
       :link(pointer, to) if memory.arrow_in(pointer) is none => {
         is_ring = rings.is_in_ring(memory.arrows + [arrows.Arrow { from: pointer, to }], to)
         seen.add(if is_ring { "ring" } else { "share" })
+      }
+      :weak_link(pointer, to) => {
+        is_in_place = memory.arrow_in(pointer) == Arrow { from: pointer, to }
+        seen.add(if is_in_place { "weaken" } else { "weak" })
       }
       else => {}
     }

@@ -92,7 +92,9 @@ view Burst(space: Space, toward: Vector, award: Award) {
         <text class="points" y="-40">"+{award.points}"</text>
         if award.style.breaks_ring { <text class="bonus" y="-68">"RING!"</text> }
         if award.style.is_decoy {
-          <text class="bonus" y={if award.style.breaks_ring { -92 } else { -68 }}>"DECOY!"</text>
+          <text class="bonus" y={if award.style.breaks_ring { -92 } else { -68 }}>
+            "DECOY!"
+          </text>
         }
         if award.style.is_drifting { <text class="bonus" y="-14">"DRIFT!"</text> }
       </g>

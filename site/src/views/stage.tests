@@ -55,6 +55,8 @@ fn drawn_arrows(tab: BrowserTab, class: Str = "arrow") -> List<Text> {
   found.sorted()
 }
 
+const ordinary = "arrow:not(.weak)"
+
 const opening_code = """
   stack.next = user; user.next = cart; cart.next = tea; globals.next = page; page.next = font;
   threads.next = job; job.next = log; temp.next = tea; echo.next = ping; ping.next = pong;
@@ -63,12 +65,16 @@ const opening_code = """
 
 const opening_lines: List<Text> = opening_code.split(';').list().map(line => copy line)
 
-// The arrows that these lines of code leave, as "from>to".
-fn arrows_after(lines: [Text]) -> List<Text> {
+// The arrows that these lines of code leave, as "from>to", or else just the weak ones.
+fn arrows_after(lines: [Text], only_weak: Bool = false) -> List<Text> {
   var targets = Map<Text, Text>()
   for line in lines {
     words = line.words().list()
-    targets[words[0]] = words[words.size - 1]
+    targets[words[0]] = if only_weak and words[2] != "weak" {
+      "null"
+    } else {
+      words[words.size - 1]
+    }
   }
 
   targets.retain((_, target) => target != "null")
@@ -137,20 +143,21 @@ test "a full floor is warned of, ends the run, and then shows which boxes were g
 }
 
 test "on later levels too, the arrows follow the listing, and a mark lights what they reach"
-    with Setup = Staged { from: Start { level: each(2..=5) } } {
+    with Setup = Staged { from: Start { level: each(2..=6) } } {
   set_time_limit(120s)
   tab = started()
   tab.set_frame_rate(20)
   for count in 4..=20 by 4 {
     expect becomes_true(15s, () => tab.count(css(".listing li")) == count)
-    expect drawn_arrows(tab, class: "unlit")
-      == arrows_after(opening_lines + tab.texts(css(".listing code")))
+    lines = opening_lines + tab.texts(css(".listing code"))
+    expect drawn_arrows(tab, class: "unlit") == arrows_after(lines)
+    expect drawn_arrows(tab, class: "weak") == arrows_after(lines, only_weak: true)
   }
 
   expect tab.texts(css(".listing code")).any(line => line.contains(".ref = "))
 
   tab.press("m")
-  arrows = drawn_arrows(tab)
+  (arrows, weak) = (drawn_arrows(tab, class: ordinary), drawn_arrows(tab, class: "weak"))
   needed = reached_by(arrows)
   garbage = box_names(tab).filter(name => not needed.has(name))
   expect tab.texts(css(".box.live .name")).sorted() == needed
@@ -158,7 +165,63 @@ test "on later levels too, the arrows follow the listing, and a mark lights what
   expect drawn_arrows(tab, class: "live")
     == arrows.filter(arrow => not garbage.has(arrow.cut('>').0))
   expect drawn_arrows(tab, class: "garbage")
-    == arrows.filter(arrow => garbage.has(arrow.cut('>').0))
+    == (arrows.filter(arrow => garbage.has(arrow.cut('>').0)) + weak).sorted()
+}
+
+test "a cross shows just when the program clears or replaces an ordinary arrow"
+    with Setup = weak_tangle {
+  set_time_limit(120s)
+  tab = started()
+  tab.set_frame_rate(20)
+
+  // One run may not have every kind of change, so it's started over until they've all turned up.
+  wanted = ["ordinary to weak", "ordinary to none", "weak to none", "none to weak"]
+  var seen = Set<Text>()
+  for _ in 0..10 {
+    if wanted.all(change => seen.has(change)) { break }
+    watch_for_crosses(tab, edit seen)
+    tab.press("p")
+    tab.click("Start over")
+  }
+
+  expect wanted.all(change => seen.has(change))
+}
+
+// Checks twenty statements for their crosses, and notes what kind of change each one made.
+fn watch_for_crosses(tab: BrowserTab, edit seen: Set<Text>) {
+  var lines = opening_lines + weak_tangle_lines
+  for number in 1..=20 {
+    var crosses = 0
+    while tab.count(css(".listing li")) < number {
+      crosses = tab.count(css(".cut"))
+      wait(50ms)
+    }
+
+    line = tab.texts(css(".listing code"))[number - 1]
+    before = lines.last_where(earlier => earlier.trim().cut(' ').0 == line.cut(' ').0)
+    lost = kind_set_by(before else "null")
+    expect (tab.count(css(".cut")) > crosses) == (lost == "ordinary")
+    seen.add("{lost} to {kind_set_by(line)}")
+    lines.push(line)
+  }
+}
+
+const weak_tangle_lines: List<Text> = [
+  "threads.ref = weak log",
+  "user.ref = weak tea",
+  "cart.ref = weak user",
+  "font.next = weak log",
+  "page.next = weak font",
+]
+
+fn kind_set_by(line: Str) -> Text {
+  if line.ends_with("null") {
+    "none"
+  } else if line.contains("= weak ") {
+    "weak"
+  } else {
+    "ordinary"
+  }
 }
 
 test "an arrow in either field is drawn, and is lit by where it starts" with Setup = tangle {
