@@ -13,7 +13,7 @@ It's written in Stet, whose pages are experimental. It has only been tried in Ch
 
 - **Drive** with the arrow keys or WASD, and brake with Space. With a mouse or a finger, press and hold where you want to go. P or Escape pauses, and so does leaving the window.
 - **A pause ends with a count** of 3, 2, 1, at half a second each, though Start over has none. It shows the sweeper and the boxes, but no arrows, crosses or lights, and the listing stays as it was. Nothing moves, no clock runs, Mark is refused at no cost, and another pause starts it again from 3. A key or a pointer that's still held drives as soon as it ends, unless you left the window after pressing it.
-- **Follow the arrows,** since live boxes and garbage look the same. A red cross shows for a moment where an ordinary arrow was cleared or replaced, even by a weak one. Losing a weak arrow shows none.
+- **Follow the arrows,** since live boxes and garbage look the same. A red cross shows for a moment where an ordinary arrow was cleared or replaced, even by a weak one. A dotted trace shows with it, unless the arrow was only weakened. Losing a weak arrow shows neither.
 - **A weak arrow keeps nothing alive.** It's dashed, with a hollow head, and is never part of a chain or a ring. Under a mark, at either ending and in the demo, it has garbage's gray wherever it starts.
 - **`user.ref = weak tea` makes one,** from a root or a live box to another live box. Either kind of arrow replaces either, so the program can weaken an arrow where it lies and strand all beyond it. The floor holds six at most, counting those that start at garbage.
 - **A decoy is a garbage box that a root or a live box points at weakly.** Sweeping a box removes every weak arrow to it or from it. For each that made it a decoy, the listing adds a line such as `// user.ref = null`, in alphabetical order. Those lines take no beat, and appear during a mark too.

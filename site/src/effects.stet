@@ -13,7 +13,7 @@ const trail_spacing = 12.0
 const trail_length = 45
 
 pub type Picture =
-  | cut(arrow: Arrow)
+  | cut(arrow: Arrow, is_gone: Bool)
   | swept(space: Space, toward: Vector, award: Award)
   | banner(level: Level)
   | skid(from: Sweeper, to: Sweeper)
@@ -35,7 +35,7 @@ pub fn clear() {
 
 pub fn record(event: Event, sweeper: Sweeper) {
   match event {
-    :ran(_, _, some(arrow)) => add(:cut(arrow))
+    :ran(statement, _, some(arrow)) => add(:cut(arrow, statement.arrow()?.to != arrow.to))
     :ran(_, _, none) | :cleared(_) => {}
     :swept(space, _, award) => add(:swept(space, sweeper.position, award))
     :promoted(level) => add(:banner(level))

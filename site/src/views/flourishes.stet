@@ -18,7 +18,7 @@ pub view OnTheGround() {
         class="skid"
         d="{tire_track(from, to, -25.0)} {tire_track(from, to, 25.0)}"
       />
-      :cut(arrow) => <CutArrow arrow={arrow}/>
+      :cut(arrow, is_gone) => <CutArrow arrow={arrow} is_gone={is_gone}/>
       else => {}
     }
   }
@@ -50,13 +50,14 @@ fn rear_tire(sweeper: Sweeper, side: F64) -> Vector {
   sweeper.position - ahead * 22.0 + ahead.turned_right() * side
 }
 
-// This shows where an arrow was, which is where to look for new garbage.
-view CutArrow(arrow: Arrow) {
+// This shows where an arrow was, which is where to look for new garbage. One that was only
+// weakened gets just the cross, since a trace would muddle its dashes.
+view CutArrow(arrow: Arrow, is_gone: Bool) {
   live start = floor.position(arrow.from.holder)
   live end = floor.center(arrow.to)
 
   <g class="cut">
-    <path class="gap" d="M {point(@start)} L {point(@end)}"/>
+    if is_gone { <path class="gap" d="M {point(@start)} L {point(@end)}"/> }
     <path transform={translate((@start + @end) / 2.0)} d="M -9 -9 L 9 9 M 9 -9 L -9 9"/>
   </g>
 }

@@ -191,9 +191,9 @@ test "a cross shows just when the program clears or replaces an ordinary arrow"
 fn watch_for_crosses(tab: BrowserTab, edit seen: Set<Text>) {
   var lines = opening_lines + weak_tangle_lines
   for number in 1..=20 {
-    var crosses = 0
+    var crosses = 0, traces = 0
     while tab.count(css(".listing li")) < number {
-      crosses = tab.count(css(".cut"))
+      (crosses, traces) = (tab.count(css(".cut")), tab.count(css(".cut .gap")))
       wait(50ms)
     }
 
@@ -201,6 +201,10 @@ fn watch_for_crosses(tab: BrowserTab, edit seen: Set<Text>) {
     before = lines.last_where(earlier => earlier.trim().cut(' ').0 == line.cut(' ').0)
     lost = kind_set_by(before else "null")
     expect (tab.count(css(".cut")) > crosses) == (lost == "ordinary")
+
+    // An arrow that's weakened where it lies has a cross, but no trace.
+    is_in_place = before?.trim() == line.replace("= weak ", "= ")
+    expect (tab.count(css(".cut .gap")) > traces) == (lost == "ordinary" and not is_in_place)
     seen.add("{lost} to {kind_set_by(line)}")
     lines.push(line)
   }
