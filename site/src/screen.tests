@@ -1,5 +1,5 @@
 import test_tabs { BoundingBox, BrowserTab, css, open_blank_tab, wait }
-import ./helpers { box_names, count_time, crowded, hold, long_chain, started }
+import ./helpers { box_names, count_time, crowded, hold, long_chain, started, weak_root }
 import ./setup { Setup }
 
 with test_tabs
@@ -215,6 +215,24 @@ test "on any short screen, the panel shows its first words and its button, and l
   expect tab.bounding_box(css(picture)).height > F64(height) / 3.0
 }
 
+test "the first screen explains the dashed arrow, and Start sweeping stays in view" {
+  set_time_limit(120s)
+  (width, height) = each((320, 568), (568, 320), (1280, 800))
+  tab = opened_on_phone(width, height)
+  tab.set_frame_rate(20)
+  expect tab.texts(css(".dashed"))
+    == ["Weak. A dashed arrow keeps nothing alive, so it's never part of a chain."]
+
+  drawing = css(".dashed svg")
+  for _ in 0..40 {
+    expect_to_fit(tab, "aside button", width, height)
+    if is_in_view(tab, tab.bounding_box(drawing)) { break }
+    tab.scroll_by(css("aside"), 0.0, 20.0)
+  }
+
+  expect is_in_view(tab, tab.bounding_box(drawing)) and tab.bounding_box(drawing).width >= 32.0
+}
+
 test "on a small upright phone, the floor doesn't shrink when the report comes up" {
   set_time_limit(120s)
   tab = opened_on_phone(320, 568)
@@ -317,4 +335,30 @@ test "at either ending, a phone's floor is as large as in play, and all of the r
   expect at_end.width >= in_play.width and at_end.height >= in_play.height
   expect_to_fit(tab, "header, {picture}, aside", width, height)
   expect_to_reach_all_of_report(tab, width, height)
+}
+
+test "on level 5 too, the smallest phone's floor keeps its size, and all five figures can be reached"
+    with Setup = weak_root {
+  set_time_limit(180s)
+  is_crash = each(true, false)
+  tab = opened_on_phone(320, 568)
+  tab.set_frame_rate(20)
+  tab.tap("Start sweeping")
+  in_play = tab.bounding_box(css(picture))
+
+  // A finger leads it across the floor, and then along the far wall to page, which is live.
+  if is_crash {
+    for (x, y) in [(60.0, 195.0), (60.0, 650.0), (130.0, 650.0)] {
+      tab.finger_down(css(picture), x, y)
+      wait(3s)
+      tab.finger_up()
+    }
+  } else {
+    wait(70s)
+  }
+
+  expect tab.is_visible(if is_crash { "Segmentation fault" } else { "Out of memory" })
+  expect tab.bounding_box(css(picture)).height >= in_play.height
+  expect tab.count(css(".results dd")) == 5
+  expect_to_reach_all_of_report(tab, 320, 568)
 }

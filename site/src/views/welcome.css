@@ -14,7 +14,7 @@ li.garbage { --lid: #6b7289; --side: #474d61; }
 li b { color: #fff; }
 
 /* This is a small copy of a box on the floor. */
-li::before {
+li:not(.dashed)::before {
   content: "";
   position: absolute;
   top: 0.2rem;
@@ -25,3 +25,5 @@ li::before {
   border-radius: 5px;
   background: linear-gradient(#fff4 0 0) center / 7px 100% no-repeat var(--lid);
 }
+
+.dashed svg { position: absolute; top: 0.2rem; left: 0; width: 2.5rem; fill: none; stroke: #cdd6f0; stroke-width: 2; stroke-linejoin: round; }
