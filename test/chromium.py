@@ -27,7 +27,10 @@ class Tab:
         self.address, self.unread, self.count, self.session = address, b"", 0, {}
         target = self.call("Target.createTarget", url="about:blank")
         self.session = self.call("Target.attachToTarget", flatten=True, **target)
-        self.call("Emulation.setDeviceMetricsOverride", width=1280, height=800, deviceScaleFactor=1, mobile=False)
+        self.resize(1280, 800)
+
+    def resize(self, width, height):
+        self.call("Emulation.setDeviceMetricsOverride", width=width, height=height, deviceScaleFactor=1, mobile=False)
 
     def call(self, method, **params):
         self.count += 1
@@ -94,16 +97,29 @@ class Tab:
         return set(self.evaluate(
             f"[...document.querySelectorAll({json.dumps(selector)})].map(e => getComputedStyle(e).{part})"))
 
-    def pixels_of(self, colors, within=0):
-        """For each of these colors, the pixels that are painted in it, between stack and tea."""
-        corner = {"x": 300, "y": 220, "width": 420, "height": 280, "scale": 1}
-        picture = self.call("Page.captureScreenshot", clip=corner, optimizeForSpeed=True)["data"]
-        found = self.evaluate(f"""(async () => {{
+    def show_only(self, shapes):
+        self.evaluate(f"""{{
+            const sheet = new CSSStyleSheet()
+            sheet.replaceSync({json.dumps("body * { visibility: hidden } " + shapes + " { visibility: visible }")})
+            document.adoptedStyleSheets = [sheet]
+        }}""")
+        self.finish_animations()
+
+    def read_picture(self, area, code):
+        """Runs this code on a picture of this area, whose levels it finds in `paint`."""
+        picture = self.call("Page.captureScreenshot", clip={**area, "scale": 1}, optimizeForSpeed=True)["data"]
+        return self.evaluate(f"""(async () => {{
             const bytes = Uint8Array.from(atob("{picture}"), letter => letter.charCodeAt())
             const image = await createImageBitmap(new Blob([bytes]))
             const pen = new OffscreenCanvas(image.width, image.height).getContext("2d")
             pen.drawImage(image, 0, 0)
             const paint = pen.getImageData(0, 0, image.width, image.height).data
+            {code}
+        }})()""")
+
+    def pixels_of(self, colors, within=0):
+        """For each of these colors, the pixels that are painted in it, between stack and tea."""
+        found = self.read_picture({"x": 300, "y": 220, "width": 420, "height": 280}, f"""
             return {json.dumps(colors)}.map(color => {{
               const levels = color.match(/\\d+/g).map(Number), found = []
               for (let at = 0; at < paint.length; at += 4) {{
@@ -111,7 +127,7 @@ class Tab:
               }}
               return found
             }})
-        }})()""")
+        """)
         return {color: set(pixels) for color, pixels in zip(colors, found)}
 
     def close(self):
@@ -161,12 +177,7 @@ def check_colors(tab):
 def pixels_alone(tab, shapes):
     """The color of these shapes, and the pixels that have it when nothing else is drawn."""
     color, = tab.colors(shapes, "color" if ".arrow" in shapes else "fill")
-    tab.evaluate(f"""{{
-        const sheet = new CSSStyleSheet()
-        sheet.replaceSync({json.dumps("body * { visibility: hidden } " + shapes + " { visibility: visible }")})
-        document.adoptedStyleSheets = [sheet]
-    }}""")
-    tab.finish_animations()
+    tab.show_only(shapes)
     pixels = tab.pixels_of([color])[color]
     tab.evaluate("document.adoptedStyleSheets = []")
     tab.finish_animations()
@@ -209,6 +220,54 @@ def check_chain_shows(tab):
             for part, (color, pixels) in parts.items():
                 assert part == thing or pixels <= painted[color], \
                     f"{len(pixels - painted[color])} of {len(pixels)} pixels at {part} are hidden from {moved_to}"
+
+
+def strokes_of(tab, selector):
+    """How many bright stretches lie along the middle of an arrow's line, and of its head, without color."""
+    tab.evaluate(f"""{{
+        window.sample?.removeAttribute("id")
+        const arrow = document.querySelector({json.dumps(selector)})
+        arrow.id = "sample"
+        arrow.setAttribute("transform", "translate(0 260)")
+    }}""")
+    tab.show_only("#sample *")
+    parts = tab.read_picture({"x": 0, "y": 0, "width": 320, "height": 568}, """
+        return [".shaft", ".head"].map(name => {
+          const part = sample.querySelector(name), box = part.getBBox()
+          return Array.from({ length: box.width }, (_, along) => {
+            const point = new DOMPoint(box.x + along, 0).matrixTransform(part.getScreenCTM())
+            const at = 4 * (Math.floor(point.y) * image.width + Math.floor(point.x))
+            return 0.2 * paint[at] + 0.7 * paint[at + 1] + 0.1 * paint[at + 2] > 60 ? "#" : " "
+          }).join("")
+        })
+    """)
+    return [len(part.split()) for part in parts]
+
+
+def check_weak_arrows(tab):
+    """In the demo on the smallest phone, a weak arrow is gray, dashed and hollow, and an ordinary one is solid."""
+    tab.resize(320, 568)
+    tab.visit()
+
+    # The demo runs three times as fast, and stops at the first frame that has a weak arrow.
+    tab.evaluate("""
+        const ask = requestAnimationFrame
+        requestAnimationFrame = f => ask(time => document.querySelector(".weak") || f(time * 3))
+        null
+    """)
+    tab.wait_for(".weak")
+
+    # It's gray even while it's new, when an ordinary arrow would be amber.
+    new = tab.evaluate("getComputedStyle(document.querySelector('.weak .shaft')).stroke")
+    assert {new} == tab.colors(".weak .head", "stroke") == tab.colors(".arrow.garbage .shaft", "stroke")
+    assert name_of(new) == "gray"
+
+    # The demo's floor is larger than a run's, so it's brought down to that size.
+    tab.evaluate("document.querySelector('.stage svg').style.width = '200px'")
+    dashes, edges = strokes_of(tab, ".weak")
+    assert dashes >= 2 and edges == 2, f"a weak arrow has {dashes} dashes, and its head has {edges} edges"
+    assert strokes_of(tab, ".arrow:not(.weak)") == [1, 1]
+    tab.resize(1280, 800)
 
 
 def check_quick_count(tab):
@@ -374,6 +433,7 @@ def main():
         try:
             check_colors(tab)
             check_chain_shows(tab)
+            check_weak_arrows(tab)
             check_quick_count(tab)
             check_sound(tab)
             check_strict_sound(tab)
