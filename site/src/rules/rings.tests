@@ -19,20 +19,23 @@ test "a loop with a weak arrow in it is no ring" {
   expect not is_in_ring(arrows, each(0..3))
 }
 
-// Whether some way of following up to this many arrows leads from one box to the other.
+// Whether some way of following up to this many ordinary arrows leads from one box to the other.
 fn leads_to(arrows: [Arrow], from: Space, to: Space, steps: Int) -> Bool {
   steps > 0 and arrows.any(arrow => {
-    arrow.from.holder == :box(from)
+    not arrow.is_weak
+      and arrow.from.holder == :box(from)
       and (arrow.to == to or leads_to(arrows, arrow.to, to, steps - 1))
   })
 }
 
 test "rings are found through either field, however three boxes are linked" {
   // Each of the six fields is a digit in base 4, where a 3 points out to a fourth box.
+  weak_field = each(0..=6)  // With a 6, none is weak.
   for layout in 0..(4).pow(6) {
     arrows = List.filled_by(6, i => Arrow {
       from: Pointer { holder: :box(i / 2), field: Field.all[i % 2] },
       to: layout / (4).pow(i) % 4,
+      is_weak: i == weak_field,
     })
 
     for space in 0..4 {

@@ -23,11 +23,13 @@ fn has_box_with_two_chains(arrows: [Arrow]) -> Bool {
 test "shared boxes are found, and no ring is taken for one, however three boxes are linked" {
   // Each of the eight fields is a digit in base 4, where a 3 is no arrow.
   holders: List<Holder> = [:root(:stack), :box(0), :box(1), :box(2)]
+  weak_field = each(0, 2, 8)  // These are the root's, a box's and none.
   for layout in 0..(4).pow(8) {
     arrows = List
       .filled_by(8, i => Arrow {
         from: Pointer { holder: holders[i / 2], field: Field.all[i % 2] },
         to: layout / (4).pow(i) % 4,
+        is_weak: i == weak_field,
       })
       .filter(arrow => arrow.to != 3)
 
