@@ -33,36 +33,41 @@ The browser keeps your best score, as you earn it, and whether the sound is on.
 
 ## The rules that it keeps
 
-These are proved, for every state of the game and every frame that ends without a panic. "Reaches" is defined once, by chains of arrows, in [arrows.stet](site/src/rules/arrows.stet).
+These are proved, for every state of the game and every frame that ends without a panic. "Reaches" is defined once, by chains of ordinary arrows, in [arrows.stet](site/src/rules/arrows.stet).
 
 - **A box is garbage exactly when no root reaches it,** whatever else points at it, so a ring is no exception.
-- **The program never links to garbage.** Memory carries out a statement exactly when it names only roots, live boxes and, for a new box, a free space. The program proposes no other kind.
+- **A weak arrow never keeps a box alive.** Take them all away, and just the same boxes are live. That none is part of a ring is only tested.
+- **The program never links to garbage, even weakly.** Memory carries out a statement exactly when it names only roots, live boxes and, for a new box, a free space, and it doesn't make a seventh weak arrow or point one at the box that holds it. The program proposes no other kind.
+- **No weak arrow points at an empty space, or at the next box that's put there.** A swept box takes them with it, and no frame leaves one pointing at a box that it has just put down.
+- **The floor never holds over six weak arrows, and no frame before level 5 adds one.** That the opening has none is only tested.
+- **A decoy counts once as it's swept,** however many arrows make it one, and no other box counts as one. Its 150 points and its lines in the listing are only tested.
 - **The program always has something to run.** It clears a field that's already empty only if no box is live. How often it runs is only tested.
 - **No frame before level 4 gives a box a second chain,** on a floor where none had one. That the opening has none, and that rings and shared boxes do form on their levels, are only tested.
-- **Used and free spaces always add up to 32.** Each space is one or the other, no arrow starts or ends at an empty one, and a field holds one arrow at most.
+- **Used and free spaces always add up to 32.** Each space is one or the other, no arrow starts or ends at an empty one, and a field holds one arrow at most, of either kind.
 - **Garbage stays, and stays garbage, until the brooms reach it. Then it's swept in that frame.** Nothing else counts as a box swept, or changes the points. How many it earns is only tested.
 - **No live box ever leaves the floor.** A swept box takes just its own arrows with it, and that doesn't change which boxes are live.
 - **A run ends in a crash exactly when a frame leaves the sweeper touching a live box.** That it can't jump a box in one frame is only tested.
 - **The brooms reach one box at most, and only a near one.** Going by their middles, the sweeper touches a box that's within 47 both across and down, and none that's 56.1 or more away on either. For picking up garbage, those are 53 and 64.1. Where the edge lies between them, and that spaces are 130 apart, are only tested.
 - **A new box never lands on the sweeper or beside it,** meaning within 87 both ways. That none lands further along its way is only tested.
-- **No frame lays one arrow along another,** where it would be hidden. That the opening has no such pair, and that the check finds every two arrows that share a line, are only tested.
-- **The chain that's reported for a crash is real:** its arrows are on the floor, and lead from a root to that box. Just those arrows and their boxes are chosen to be lit as the chain.
-- **When the floor is revealed, every other box and arrow is given the right light,** live or garbage, and otherwise none is. An arrow goes by where it starts. When the page reveals the floor is only tested.
+- **No frame lays one arrow along another,** of either kind, where it would be hidden. That the opening has no such pair, and that the check finds every two arrows that share a line, are only tested.
+- **The chain that's reported for a crash is real:** its arrows are on the floor, none is weak, and they lead from a root to that box. Just those arrows and their boxes are chosen to be lit as the chain.
+- **When the floor is revealed, every other box and arrow is given the right light,** live or garbage, and otherwise none is. An ordinary arrow goes by where it starts, and a weak one always has garbage's light. When the page reveals the floor is only tested.
 - **A run ends for lack of memory exactly when its eight seconds run out,** and they run only while 28 or more spaces are in use.
 - **A mark stops the program and those seconds.** It costs one mark, and is refused just when there's none left, one is showing or the run is over. That it lasts three seconds of play is only tested.
 - **Only a new level gives a mark.** A frame that brings a level adds one mark, up to three, and no other frame changes how many there are. Counting the boxes toward a level is only tested.
 
 The proofs stop at site/src/rules, and their seconds are the ones that the page hands to each frame. These are only tested:
 
-- What the page draws. The tests read the arrows back from their geometry, on all five kinds of level and on a staged floor with `ref` arrows and opposite ones. They compare them with the program's listing, the lights, the crash report and the figures.
-- The color that Chromium paints for each light, that nothing hides a pixel of a crash's chain, and that M and P work in other keyboard layouts. These are in test/chromium.py.
+- What the page draws. The tests read the arrows back from their geometry, on all six kinds of level and on staged floors with `ref` arrows, opposite ones and weak ones. They compare them with the program's listing, the crosses, the lights, the crash report and the figures.
+- The color that Chromium paints for each light, that nothing hides a pixel of a crash's chain, that a weak arrow is dashed and hollow on the smallest phone without color, and that M and P work in other keyboard layouts. These are in test/chromium.py.
 - That a note reaches the output just when the sound is on, even where sound may begin only during a press. That's in the same script, whose Chromium imitates such a browser.
 - That a pause and its count change nothing in the run, and show no arrow, cross or light.
 - That a stall between frames counts as a twentieth of a second at most.
 - The driving, the keys, the score, finding rings, the levels, the streak's timer and the best score.
 - That the page fits a touch screen from 320 to 440 pixels across, held either way up, and that its floor is no smaller at either ending. That's Chromium's imitation of a phone, and not a real one. The header is also tried in windows up to 1,200 wide.
 - That nearly every arrow is short.
-- That the game can be played. The demo's autopilot gets through five levels in the tests.
+- That the game can be played. The demo's autopilot gets through six levels in the tests.
+- That each trap turns up as often as it should, over 100 runs of the autopilot at 20 frames a second.
 
 The opening's statements are checked at run time, as are some indexes and sums. The game panics if one is wrong, and no claim rules that out.
 
@@ -81,4 +86,4 @@ It uses Stet's look, icons, dialog, tooltips and shortcuts. Three parts that mig
 
 - **Toasts,** because a notice here lasts as long as a state of the game does, and mustn't catch the pointer that's steering.
 - **The shortcuts' help sheet,** and their listener for the driving keys, because those keys are held and not pressed.
-- **extra/data_table,** because the results are four labeled figures, with nothing to sort or filter.
+- **extra/data_table,** because the results are five labeled figures, with nothing to sort or filter.
