@@ -65,10 +65,14 @@ test "losing an ordinary arrow is a cut, even to a weak one, and losing a weak o
   (user, tea, page, font) = (space_at(0, 1), space_at(2, 1), space_at(4, 0), space_at(5, 1))
   user_ref = arrows.Pointer { holder: :box(user), field: :ref }
   page_next = arrows.Pointer { holder: :box(page), field: :next }
-  memory = opening.first_memory(changes: [:weak_link(user_ref, tea)])
+  var memory = opening.first_memory(changes: [:weak_link(user_ref, tea)])
   expect arrow_cut_by(memory, :unlink(user_ref)) is none
   expect arrow_cut_by(memory, :link(user_ref, page)) is none
   expect arrow_cut_by(memory, :weak_link(page_next, font)) == Arrow { from: page_next, to: font }
+
+  // That makes font a decoy.
+  expect memory.run(:weak_link(page_next, font))
+  expect memory.is_garbage(font) and memory.weak_pointers_to(font) == [page_next]
 }
 
 test "a decoy's lines come right after it, in alphabetical order, and take no beat" {
