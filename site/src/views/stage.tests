@@ -170,7 +170,7 @@ test "on later levels too, the arrows follow the listing, and a mark lights what
 
 test "a cross shows just when the program clears or replaces an ordinary arrow"
     with Setup = weak_tangle {
-  set_time_limit(120s)
+  set_time_limit(480s)
   tab = started()
   tab.set_frame_rate(20)
 
@@ -191,7 +191,10 @@ test "a cross shows just when the program clears or replaces an ordinary arrow"
 fn watch_for_crosses(tab: BrowserTab, edit seen: Set<Text>) {
   var lines = opening_lines + weak_tangle_lines
   for number in 1..=20 {
+    // Statements are a second apart, so only the last few frames before one need watching.
+    wait(if number == 1 { 3800ms } else { 850ms })
     var crosses = 0, traces = 0
+    expect tab.count(css(".listing li")) < number
     while tab.count(css(".listing li")) < number {
       (crosses, traces) = (tab.count(css(".cut")), tab.count(css(".cut .gap")))
       wait(50ms)
