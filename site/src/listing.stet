@@ -13,7 +13,7 @@ pub fn clear() { @lines = [] }
 pub fn record(event: Event) {
   match event {
     :ran(:allocate(_, _, _), code, _) => add(:allocate, code)
-    :ran(:link(_, _) | :weak_link(_, _), code, _) => add(:link, code)
+    :ran(:link(_, _) | :weak_link(_, _) | :strong_link(_, _), code, _) => add(:link, code)
     :ran(:unlink(_), code, _) => add(:unlink, code)
     :swept(_, name, _) => add(:free, "free({name})")
     :cleared(code) => add(:comment, "// {code}")

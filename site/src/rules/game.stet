@@ -338,6 +338,7 @@ fn code_for(memory: Memory, statement: Statement) -> Text {
     :allocate(_, _, name) => "new {name}"
     :link(_, space) => memory.name_of(:box(space))
     :weak_link(_, space) => "weak {memory.name_of(:box(space))}"
+    :strong_link(_, space) => "strong {memory.name_of(:box(space))}"
     :unlink(_) => "null"
   }
 

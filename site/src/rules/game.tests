@@ -58,6 +58,7 @@ test "a statement reads as it would in a program" {
   expect code_for(memory, :allocate(cart, 0, "jam")) == "cart.ref = new jam"
   expect code_for(memory, :link(cart, space_at(0, 1))) == "cart.ref = user"
   expect code_for(memory, :weak_link(cart, space_at(0, 1))) == "cart.ref = weak user"
+  expect code_for(memory, :strong_link(cart, space_at(0, 1))) == "cart.ref = strong user"
   expect code_for(memory, :unlink(cart)) == "cart.ref = null"
 }
 

@@ -95,19 +95,20 @@ pub type Statement =
   | allocate(pointer: Pointer, space: Space, name: Text)
   | link(pointer: Pointer, space: Space)
   | weak_link(pointer: Pointer, space: Space)
+  | strong_link(pointer: Pointer, space: Space)  // A cache hit, which makes a weak arrow ordinary.
   | unlink(pointer: Pointer)
 
 pub fn Statement.pointer(self) -> Pointer {
   match self {
-    :allocate(pointer, _, _) | :link(pointer, _) | :weak_link(pointer, _) | :unlink(pointer) =>
-      pointer
+    :allocate(pointer, _, _) | :unlink(pointer) => pointer
+    :link(pointer, _) | :weak_link(pointer, _) | :strong_link(pointer, _) => pointer
   }
 }
 
 // The arrow that it leaves in its pointer.
 pub fn Statement.arrow(self) -> Arrow? {
   match self {
-    :allocate(from, to, _) | :link(from, to) => Arrow { from, to }
+    :allocate(from, to, _) | :link(from, to) | :strong_link(from, to) => Arrow { from, to }
     :weak_link(from, to) => Arrow { from, to, is_weak: true }
     :unlink(_) => none
   }
@@ -122,6 +123,9 @@ pub fn Memory.allows(self, statement: Statement) -> Bool {
       and is_reachable(@arrows, space)
       and pointer.holder != :box(space)
       and @arrows.count(arrow => arrow.is_weak and arrow.from != pointer) < 6
+    :strong_link(pointer, space) => is_rooted(@arrows, pointer.holder)
+      and is_reachable(@arrows, space)
+      and @arrows.has(Arrow { from: pointer, to: space, is_weak: true })
     :unlink(pointer) => is_rooted(@arrows, pointer.holder)
   }
 
@@ -133,6 +137,9 @@ pub fn Memory.allows(self, statement: Statement) -> Bool {
       and @chains.has(space)
       and pointer.holder != :box(space)
       and @arrows.count(arrow => arrow.is_weak and arrow.from != pointer) < most_weak_arrows
+    :strong_link(pointer, space) => is_held(@chains, pointer.holder)
+      and @chains.has(space)
+      and @arrows.has(Arrow { from: pointer, to: space, is_weak: true })
     :unlink(pointer) => is_held(@chains, pointer.holder)
   }
 }
@@ -172,8 +179,8 @@ pub fn Memory.run(edit self, statement: Statement) -> Bool {
 spec fn has_done(before: Memory, after: Memory, statement: Statement) -> Bool {
   are_arrows_right = every arrow: Arrow {
     after.arrows.has(arrow) == match statement {
-      :allocate(pointer, to, _) | :link(pointer, to) if pointer == arrow.from =>
-        to == arrow.to and not arrow.is_weak
+      :allocate(pointer, to, _) | :link(pointer, to) | :strong_link(pointer, to)
+        if pointer == arrow.from => to == arrow.to and not arrow.is_weak
       :weak_link(pointer, to) if pointer == arrow.from => to == arrow.to and arrow.is_weak
       :unlink(pointer) if pointer == arrow.from => false
       else => before.arrows.has(arrow)

@@ -107,3 +107,29 @@ test "a swept box takes its weak arrows with it, and the next box there gets non
   expect memory.sweep(tea) == :collected and memory.run(:allocate(field_of(cart), tea, "new"))
   expect memory.arrows.all(arrow => not arrow.is_weak) and memory.arrow_in(ref) is none
 }
+
+test "a hit makes a weak arrow ordinary, and it then keeps its box alive" {
+  ref = field_of(user, field: :ref)
+  var memory = opening.first_memory(changes: [:weak_link(ref, tea)])
+  expect memory.run(:strong_link(ref, tea))
+  expect memory == opening.first_memory(changes: [:link(ref, tea)])
+
+  garbage = memory.garbage()
+  expect memory.run(:unlink(field_of(user)))
+  expect memory.garbage().filter(space => not garbage.has(space)) == [cart]
+}
+
+test "a hit needs a weak arrow that's in that field, and points at that box" {
+  ref = field_of(user, field: :ref)
+  memory = opening.first_memory(changes: [:weak_link(ref, tea)])
+  (from, to) = each((ref, cart), (field_of(user), cart), (field_of(tea), user))
+  expect not memory.allows(:strong_link(from, to))
+}
+
+test "a hit can't take a weak arrow that points at garbage, or starts there" {
+  (from, to) = each((user, tea), (tea, user), (cart, tea))
+  ref = field_of(from, field: :ref)
+  var memory = opening.first_memory(changes: [:weak_link(ref, to)])
+  expect memory.allows(:strong_link(ref, to))
+  expect memory.run(:unlink(field_of(user))) and not memory.allows(:strong_link(ref, to))
+}

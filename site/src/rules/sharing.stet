@@ -22,10 +22,13 @@ pub spec fn is_unshared(arrows: [Arrow]) -> Bool {
 }
 
 // Whether a floor that has no shared box would still have none after this statement. Only an
-// ordinary link can give a box a second chain.
+// ordinary link or a cache hit can give a box a second chain.
 pub fn shares_nothing(memory: Memory, statement: Statement) -> Bool {
-  :link(from, to) = statement else return true
-  has_no_shared_box(relinked(memory.arrows, Arrow { from, to }))
+  match statement {
+    :link(from, to) | :strong_link(from, to) =>
+      has_no_shared_box(relinked(memory.arrows, Arrow { from, to }))
+    :allocate(_, _, _) | :weak_link(_, _) | :unlink(_) => true
+  }
 }
 
 fn relinked(arrows: [Arrow], link: Arrow) -> List<Arrow> {
@@ -88,7 +91,8 @@ pub proof fn stays_unshared(before: Memory, statement: Statement, after: [Arrow]
 
   match statement {
     :allocate(from, to, _) => leaf_is_unshared(before.arrows, Arrow { from, to }, after)
-    :link(from, to) => fewer_are_unshared(relinked(before.arrows, Arrow { from, to }), after)
+    :link(from, to) | :strong_link(from, to) =>
+      fewer_are_unshared(relinked(before.arrows, Arrow { from, to }), after)
     :weak_link(_, _) | :unlink(_) => fewer_are_unshared(before.arrows, after)
   }
 }
