@@ -17,6 +17,10 @@ import ./sweeper { Controls, Sweeper }
 // waiting.
 const hurry = 3.0
 
+// From this level on, every tenth statement is a cache hit.
+const first_level_with_hits = 5
+const statements_per_hit = 10
+
 pub type Ending = crashed(space: Space, chain: List<Arrow>) | out_of_memory
 
 // What happened in a frame, for the page to show and to sound.
@@ -37,6 +41,8 @@ pub type Game {
   pub readonly ending: Ending? = none,
   rng: Rng,
   until_statement: F64 = 0.0,
+  // How many statements have run since hits began.
+  statements_counted: Int,
 }
   // A crash always comes with a chain that really leads from a root to the box.
   claim if @ending is some(:crashed(space, chain)) { is_chain(@memory.arrows, chain, space) }
@@ -44,13 +50,19 @@ pub type Game {
   claim if @level.habits.sharing > 0.0 { @level.number >= 4 }
   claim if @level.habits.weak_arrows > 0.0 { @level.number >= 5 }
 
-pub fn Game.new(seed: Int, first_level: Int = 1, changes: [Statement] = []) -> Game {
+pub fn Game.new(
+  seed: Int,
+  first_level: Int = 1,
+  changes: [Statement] = [],
+  statements_counted: Int = 0,
+) -> Game {
   claim result.ending is none and result.pressure.seconds_left == 8.0
 
   Game {
     memory: opening.first_memory(changes: changes),
     level: levels.numbered(first_level),
     rng: random.new(seed),
+    statements_counted,
   }
 }
 
@@ -308,7 +320,7 @@ fn Game.run_program(edit self, seconds: F64, edit events: List<Event>) {
   if @until_statement > 0.0 { return }
   @until_statement += @level.beat
 
-  statement = program.propose(edit @rng, @memory, @level.habits, @sweeper)
+  statement = @next_statement()
   cut_arrow = arrow_cut_by(@memory, statement)
   spec before = @memory
   if @memory.run(statement) {
@@ -319,6 +331,16 @@ fn Game.run_program(edit self, seconds: F64, edit events: List<Event>) {
 
     events.push(:ran(statement, code_for(@memory, statement), cut_arrow))
   }
+}
+
+fn Game.next_statement(edit self) -> Statement {
+  if @level.number >= first_level_with_hits {
+    @statements_counted += 1
+    is_hit_due = @statements_counted % statements_per_hit == 0
+    if is_hit_due and program.cache_hit(@memory) is some(hit) { return hit }
+  }
+
+  program.propose(edit @rng, @memory, @level.habits, @sweeper)
 }
 
 // Losing a weak arrow strands nothing, so it doesn't count as a cut.

@@ -194,3 +194,112 @@ test "wherever the sweeper parks, every program keeps its beat until it's out of
 
   expect game.ending == :out_of_memory
 }
+
+fn space_named(name: Str) -> Space {
+  boxes = opening.first_memory().boxes
+  boxes.keys().first_where(space => boxes.get(space) == name) else panic("there's no {name}")
+}
+
+// Reads a line such as "user.ref = weak tea", which names only what's on the opening floor.
+fn parsed(line: Str) -> Statement {
+  words = line.replace(".", " ").words().list().map(word => copy word)
+  holder: arrows.Holder = if arrows.Root.from_name(words[0]) is some(root) {
+    :root(root)
+  } else {
+    :box(space_named(words[0]))
+  }
+
+  pointer = arrows.Pointer { holder, field: if words[1] == "ref" { :ref } else { :next } }
+  match words[3..] {
+    ["null"] => :unlink(pointer)
+    ["weak", name] => :weak_link(pointer, space_named(name))
+    else => :link(pointer, space_named(words[3]))
+  }
+}
+
+// Level 5, with these lines already run and its tenth statement due next.
+fn before_tenth(lines: [Str]) -> Game {
+  var game = Game(1, first_level: 5, changes: lines.map(parsed), statements_counted: 9)
+  game.marks.pass_time(4.0)
+  game
+}
+
+fn Game.next_line(edit self) -> Text {
+  loop {
+    if @advance(Controls {}, frame) is [:ran(_, code, _)] { return code }
+    expect @ending is none
+  }
+}
+
+fn Game.weak_arrows(self) -> List<Arrow> { @memory.arrows.filter(arrow => arrow.is_weak) }
+
+test "a hit is no cut, scores nothing and takes a beat" {
+  var game = before_tenth(["user.ref = weak tea"])
+  expect game.advance(Controls {}, frame) is [:ran(_, "user.ref = strong tea", none)]
+  expect game.memory == opening.first_memory(changes: [parsed("user.ref = tea")])
+  expect game.score == Score()
+
+  // A beat on level 5 is 1.05 seconds.
+  expect game.idle(0.95).is_empty() and game.idle(0.1) is [:ran(_, _, _)]
+}
+
+test "a hit takes the arrow that has been weak longest, and leaves the other" {
+  (to_tea, to_font) = ("user.ref = weak tea", "log.next = weak font")
+  (older, newer) = each((to_tea, to_font), (to_font, to_tea))
+  var game = before_tenth([older, newer])
+  expect game.next_line() == older.replace("weak", "strong")
+  expect game.weak_arrows() == [parsed(newer)].filter_map(statement => statement.arrow())
+}
+
+test "an arrow that's weakened where it lies counts from then" {
+  var game = before_tenth(["user.ref = tea", "log.next = weak font", "cart.next = weak tea"])
+  expect game.next_line() == "log.next = strong font"
+}
+
+test "a hit passes over older arrows to garbage and from it, so a decoy stays garbage" {
+  var game = before_tenth([
+    "tea.next = weak user",
+    "cart.next = weak tea",
+    "log.next = weak font",
+    "user.ref = weak page",
+  ])
+
+  expect game.next_line() == "log.next = strong font"
+  expect game.memory.is_garbage(space_named("tea")) and game.weak_arrows().size == 3
+}
+
+test "an arrow that a hit has taken can close a ring" {
+  var game = before_tenth(["tea.next = weak user"])
+  expect game.next_line() == "tea.next = strong user"
+  expect game.memory.run(parsed("stack.next = null"))
+  expect game.visit(space_named("user")) is [:swept(_, "user", _)]
+  expect (game.score.points, game.score.rings, game.score.decoys) == (300, 1, 0)
+}
+
+test "an arrow that a hit has taken no longer counts toward the six" {
+  var game = before_tenth([
+    "user.ref = weak tea",
+    "cart.ref = weak user",
+    "tea.ref = weak cart",
+    "font.ref = weak page",
+    "log.next = weak font",
+    "log.ref = weak job",
+  ])
+
+  seventh = parsed("font.next = weak log")
+  expect not game.memory.allows(seventh)
+  expect game.next_line() == "user.ref = strong tea" and game.weak_arrows().size == 5
+  expect game.memory.run(seventh)
+}
+
+test "with no arrow to take, the tenth statement is the usual one, and the next hit is the twentieth" {
+  var game = before_tenth(each([], ["cart.next = weak tea"]))
+  var usual = Game { ..game, statements_counted: 0 }
+  expect game.next_line() == usual.next_line()
+
+  // Each of the next ten has an arrow that it could take.
+  for number in 11..=20 {
+    game.memory = opening.first_memory(changes: [parsed("user.ref = weak tea")])
+    expect (game.next_line() == "user.ref = strong tea") == (number == 20)
+  }
+}

@@ -1,3 +1,4 @@
+import ./arrows { Arrow }
 import ./autopilot
 import ./game { Game }
 import ./sweeper { Controls }
@@ -56,4 +57,36 @@ test "driven or parked, no frame before level 5 has a weak arrow, and none has o
     expect run.memory.arrows.count(arrow => arrow.is_weak)
       <= if run.level.number < 5 { 0 } else { 6 }
   }
+}
+
+// This goes by the listing, and keeps its own count and its own queue of weak arrows.
+test "every tenth statement from level 5 on takes the oldest weak arrow that it can, and no other does" {
+  set_time_limit(120s)
+  (seed, first_level) = (each(0..10), each(1, 9))
+  var run = Game(seed, first_level: first_level), level = first_level
+  var count = 0, hits = 0, oldest_first = List<Arrow>()
+  while run.ending is none and level <= first_level + 7 {
+    before = copy run.memory
+    for event in run.advance(autopilot.controls_for(run.sweeper, run.memory), 0.05) {
+      if event is :promoted(next) { level = next.number }
+      :ran(statement, code, _) = event else continue
+      if level >= 5 { count += 1 }
+      oldest = oldest_first.first_where(arrow => {
+        before.is_live(arrow.to)
+          and not (arrow.from.holder is :box(space) and before.is_garbage(space))
+      })
+
+      expect code.contains(" = strong ") == (level >= 5 and count % 10 == 0 and oldest is not none)
+      if code.contains(" = strong ") {
+        expect statement.arrow() == oldest.map(arrow => Arrow { ..arrow, is_weak: false })
+        hits += 1
+      }
+
+      if statement.arrow() is some(arrow) and arrow.is_weak { oldest_first.push(arrow) }
+    }
+
+    oldest_first.retain(arrow => run.memory.arrows.has(arrow))
+  }
+
+  expect hits > 0
 }

@@ -9,6 +9,7 @@ pub type Memory {
   // The name of the box in each space that's in use.
   pub readonly boxes: Map<Space, Text>,
   pub readonly free: Set<Space>,
+  // The oldest comes first. One that's weakened where it lies counts as new.
   pub readonly arrows: List<Arrow>,
   // What tracing the arrows found, which is kept because it's asked for in every frame.
   pub readonly chains: Chains,

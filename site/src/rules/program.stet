@@ -80,6 +80,13 @@ pub fn propose(edit rng: Rng, memory: Memory, habits: Habits, sweeper: Sweeper) 
   smallest_cut(memory)
 }
 
+// Takes hold of the oldest weak arrow that memory allows, which is none to garbage or from it.
+pub fn cache_hit(memory: Memory) -> Statement? {
+  memory.arrows
+    .map(arrow => Statement.strong_link(arrow.from, arrow.to))
+    .first_where(hit => memory.allows(hit))
+}
+
 // Whether this statement clears a field that's already empty.
 spec fn is_idle(memory: Memory, statement: Statement) -> Bool {
   statement is :unlink(pointer) and every arrow in memory.arrows { arrow.from != pointer }
