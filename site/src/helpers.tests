@@ -106,6 +106,24 @@ pub const weak_tangle = on_level_five([
   :weak_link(field(page, :next), font),
 ])
 
+// The run's first statement is the tenth of level 5.
+fn before_hit(changes: List<Statement>) -> Staged {
+  Staged { from: Start { level: 5, changes, statements_counted: 9 } }
+}
+
+// user.ref = weak tea, and then log.next = weak font.
+pub const hit_due = before_hit([
+  :weak_link(field(user, :ref), tea),
+  :weak_link(field(space_at(6, 1), :next), font),
+])
+
+// user.ref = weak tea, user.ref = strong tea, and then user.next = null.
+pub const cut_after_hit = on_level_five([
+  :weak_link(field(user, :ref), tea),
+  :strong_link(field(user, :ref), tea),
+  :unlink(field(user, :next)),
+])
+
 // How long it takes to count 3, 2, 1 after a pause.
 pub const count_time = 1500ms
 

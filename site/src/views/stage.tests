@@ -1,8 +1,8 @@
 // These read the picture back by its geometry, and compare it with what the page says in words.
 import test_tabs { BrowserTab, becomes_true, css, wait }
 import ../helpers {
-  Staged, box_names, crash_into_tea, hold, long_chain, numbers_in, position_of, started, tangle,
-  weak_loop, weak_root, weak_shortcut, weak_tangle,
+  Staged, box_names, crash_into_tea, cut_after_hit, hit_due, hold, long_chain, numbers_in,
+  position_of, started, tangle, weak_loop, weak_root, weak_shortcut, weak_tangle,
 }
 import ../setup { Setup, Start }
 
@@ -175,7 +175,9 @@ test "a cross shows just when the program clears or replaces an ordinary arrow"
   tab.set_frame_rate(20)
 
   // One run may not have every kind of change, so it's started over until they've all turned up.
-  wanted = ["ordinary to weak", "ordinary to none", "weak to none", "none to weak"]
+  wanted = [
+    "ordinary to weak", "ordinary to none", "weak to none", "none to weak", "weak to ordinary",
+  ]
   var seen = Set<Text>()
   for _ in 0..10 {
     if wanted.all(change => seen.has(change)) { break }
@@ -295,6 +297,32 @@ test "a crash's chain takes no weak arrow, though that would be shorter"
   expect tab.texts(css(".chain li")) == ["stack.next → user", "user.next → cart", "cart.next → tea"]
   expect drawn_arrows(tab, class: "needed") == ["cart>tea", "stack>user", "user>cart"]
   expect drawn_arrows(tab, class: "weak.garbage") == ["user>tea"]
+}
+
+test "a hit turns the older dashed arrow solid, with no cross and no points" with Setup = hit_due {
+  tab = started()
+  tab.set_frame_rate(20)
+  expect drawn_arrows(tab, class: "weak") == ["log>font", "user>tea"]
+  arrows = drawn_arrows(tab)
+
+  expect becomes_true(5s, () => tab.count(css(".listing li")) > 0)
+  expect tab.texts(css(".listing code")) == ["user.ref = strong tea"]
+  expect drawn_arrows(tab) == arrows and drawn_arrows(tab, class: "weak") == ["log>font"]
+  expect tab.count(css(".cut, .award")) == 0 and tab.texts(css(".score")) == ["0"]
+  expect tab.is_visible("11 used + 21 free = 32")
+
+  tab.press("m")
+  expect drawn_arrows(tab, class: "live").has("user>tea")
+}
+
+test "an arrow that a hit has taken keeps its box alive, and is in a crash's chain"
+    with Setup = cut_after_hit {
+  set_time_limit(120s)
+  tab = started()
+  expect tab.texts(css(".box.garbage .name")) == ["cart", "echo", "temp", "ping", "pong"]
+  crash_into_tea(tab)
+  expect tab.texts(css(".chain li")) == ["stack.next → user", "user.ref → tea"]
+  expect drawn_arrows(tab, class: "needed") == ["stack>user", "user>tea"]
 }
 
 test "two arrows that run opposite ways are drawn side by side" with Setup = tangle {
