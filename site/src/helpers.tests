@@ -117,6 +117,13 @@ pub const hit_due = before_hit([
   :weak_link(field(space_at(6, 1), :next), font),
 ])
 
+// threads.next = strong sock is due, and no line is longer.
+pub const longest_hit_due = before_hit([
+  :allocate(Pointer { holder: :root(:threads), field: :next }, space_at(7, 3), "sock"),
+  :link(field(font, :next), space_at(7, 3)),
+  :weak_link(Pointer { holder: :root(:threads), field: :next }, space_at(7, 3)),
+])
+
 // user.ref = weak tea, user.ref = strong tea, and then user.next = null.
 pub const cut_after_hit = on_level_five([
   :weak_link(field(user, :ref), tea),

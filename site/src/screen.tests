@@ -1,5 +1,7 @@
 import test_tabs { BoundingBox, BrowserTab, css, open_blank_tab, wait }
-import ./helpers { box_names, count_time, crowded, hold, long_chain, started, weak_root }
+import ./helpers {
+  box_names, count_time, crowded, hold, long_chain, longest_hit_due, started, weak_root,
+}
 import ./setup { Setup }
 
 with test_tabs
@@ -231,6 +233,20 @@ test "the first screen explains the dashed arrow, and Start sweeping stays in vi
   }
 
   expect is_in_view(tab, tab.bounding_box(drawing)) and tab.bounding_box(drawing).width >= 32.0
+}
+
+test "the longest line shows whole in the listing" with Setup = longest_hit_due {
+  set_time_limit(120s)
+  (width, height) = each((1280, 800), (1024, 600))
+  tab = started()
+  tab.resize(width, height)
+  tab.set_frame_rate(20)
+  wait(4100ms)
+  expect tab.texts(css(".listing code")) == ["threads.next = strong sock"]
+
+  // There's room to spare for one more digit, since a long run's lines are numbered past 999.
+  (listing, code) = (tab.bounding_box(css(".listing")), tab.bounding_box(css(".listing code")))
+  expect code.x + code.width + code.width / 26.0 <= listing.x + listing.width
 }
 
 test "on a small upright phone, the floor doesn't shrink when the report comes up" {

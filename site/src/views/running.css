@@ -23,8 +23,8 @@ h2 small { display: block; color: var(--amber); font: 600 0.7rem/2 var(--font-sa
   list-style: none;
 }
 
-.listing li { display: flex; gap: 0.7rem; margin: 0; padding: 0.12rem 0.6rem; animation: announce 1s; white-space: nowrap; }
-.listing span, .listing code { padding: 0; border: 0; background: none; color: inherit; font: 0.82rem/1.5 var(--mono); }
+.listing li { display: flex; gap: 0.5rem; margin: 0; padding: 0.12rem 0.4rem; animation: announce 1s; white-space: nowrap; }
+.listing span, .listing code { padding: 0; border: 0; background: none; color: inherit; font: 0.78rem/1.5 var(--mono); }
 .listing span { min-width: 3ch; color: #6b7594; text-align: right; }
 
 .allocate { color: #e6c08c; }
