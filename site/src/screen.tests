@@ -249,6 +249,19 @@ test "the longest line shows whole in the listing" with Setup = longest_hit_due 
   expect code.x + code.width + code.width / 26.0 <= listing.x + listing.width
 }
 
+test "a new level's glow reaches past its letters, and stays in the panel" {
+  set_time_limit(120s)
+  (width, height) = each((1280, 800), (320, 568), (568, 320))
+  tab = started()
+  tab.resize(width, height)
+  (panel, glow) = (tab.bounding_box(css("aside")), tab.bounding_box(css(".level")))
+  expect panel.x <= glow.x and panel.y <= glow.y and not tab.overflows_horizontally(css("aside"))
+  for part in [".level h2", ".level p"] {
+    words = tab.bounding_box(css(part))
+    expect glow.x + 4.0 <= words.x and words.x + words.width + 4.0 <= glow.x + glow.width
+  }
+}
+
 test "on a small upright phone, the floor doesn't shrink when the report comes up" {
   set_time_limit(120s)
   tab = opened_on_phone(320, 568)

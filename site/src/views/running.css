@@ -1,6 +1,7 @@
 .running { display: flex; flex-direction: column; gap: 0.8rem; height: 100%; }
 
-.level { border-radius: 4px; animation: announce 2s; }
+/* The glow reaches out past the words, without moving them. */
+.level { margin: -0.2rem -0.5rem; padding: 0.2rem 0.5rem; border-radius: 4px; animation: announce 2s; }
 .level p { min-height: 4.5em; margin-top: 0.4rem; color: #c4cbe0; }
 h2 { font: 700 1.3rem var(--mono); }
 h2 small { display: block; color: var(--amber); font: 600 0.7rem/2 var(--font-sans); letter-spacing: 0.12em; text-transform: uppercase; }
