@@ -235,6 +235,23 @@ test "the first screen explains the dashed arrow, and Start sweeping stays in vi
   expect is_in_view(tab, tab.bounding_box(drawing)) and tab.bounding_box(drawing).width >= 32.0
 }
 
+test "an upright first screen says what a decoy is, and Start sweeping stays in view" {
+  set_time_limit(120s)
+  (width, height) = each((320, 568), (390, 844), (768, 1024))
+  tab = opened_on_phone(width, height)
+  tab.set_frame_rate(20)
+  words = css(".scoring")
+  expect tab.has_text(words, "decoys: garbage that a root or a live box points at weakly.")
+
+  for distance in [0.0, 150.0, 1000.0] {
+    tab.scroll_by(css("aside"), 0.0, distance)
+    expect_to_fit(tab, "aside button", width, height)
+    expect tab.bounding_box(css("aside button")).y >= tab.bounding_box(css("aside")).y
+  }
+
+  expect tab.is_visible(words) and is_in_view(tab, tab.bounding_box(words))
+}
+
 test "the longest line shows whole in the listing" with Setup = longest_hit_due {
   set_time_limit(120s)
   (width, height) = each((1280, 800), (1024, 600))

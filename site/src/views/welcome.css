@@ -2,10 +2,6 @@
 .lead { font-size: 1.1rem; line-height: 1.35; }
 .scoring { color: var(--dim); }
 
-@media (orientation: portrait) {
-  .scoring { display: none; }
-}
-
 ul { gap: 0.8rem; margin: 0; padding: 0; list-style: none; }
 
 li { --lid: #dcae72; --side: #a5773f; position: relative; margin: 0; padding-left: 2.9rem; color: #c4cbe0; line-height: 1.4; }
