@@ -112,10 +112,8 @@ fn before_hit(changes: List<Statement>) -> Staged {
 }
 
 // user.ref = weak tea, and then log.next = weak font.
-pub const hit_due = before_hit([
-  :weak_link(field(user, :ref), tea),
-  :weak_link(field(space_at(6, 1), :next), font),
-])
+pub const hit_due =
+  before_hit([:weak_link(field(user, :ref), tea), :weak_link(field(space_at(6, 1), :next), font)])
 
 // threads.next = strong sock is due, and no line is longer.
 pub const longest_hit_due = before_hit([

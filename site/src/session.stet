@@ -57,7 +57,12 @@ pub live is_running_out = @phase == :playing
   and not @game.marks.is_showing()
 
 fn new_game(from: Start) -> Game {
-  Game(Random.below(1 << 32), first_level: from.level, changes: from.changes, statements_counted: from.statements_counted)
+  Game(
+    Random.below(1 << 32),
+    first_level: from.level,
+    changes: from.changes,
+    statements_counted: from.statements_counted,
+  )
 }
 
 pub fn start() {

@@ -2,8 +2,8 @@
 // that would take minutes of lucky play to reach.
 import ./rules/memory { Statement }
 
-// `changes` are made to the opening floor before the run starts, and `statements_counted` brings its
-// first cache hit that much nearer.
+// `changes` are made to the opening floor before the run starts, and `statements_counted` brings
+// its first cache hit that much nearer.
 pub data Start { level: Int = 1, changes: List<Statement> = [], statements_counted: Int = 0 }
 
 pub port Setup {
