@@ -324,7 +324,10 @@ fn Game.run_program(edit self, seconds: F64, edit events: List<Event>) {
   cut_arrow = arrow_cut_by(@memory, statement)
   spec before = @memory
   if @memory.run(statement) {
-    proof clutter.stays_distinct(before, statement, @memory.arrows)
+    prove if are_distinct(before.arrows) { are_distinct(@memory.arrows) } by {
+      clutter.stays_distinct(before, statement, @memory.arrows)
+    }
+
     prove if @level.number < 4 and is_unshared(before.arrows) { is_unshared(@memory.arrows) } by {
       sharing.stays_unshared(before, statement, @memory.arrows)
     }
@@ -334,6 +337,22 @@ fn Game.run_program(edit self, seconds: F64, edit events: List<Event>) {
 }
 
 fn Game.next_statement(edit self) -> Statement {
+  // The statements count from level 5's first, and each tenth is a hit if it has an arrow to take.
+  claim @statements_counted == old @statements_counted + if @level.number >= 5 { 1 } else { 0 }
+  claim (result is :strong_link(_, _))
+    == (@level.number >= 5
+      and @statements_counted % 10 == 0
+      and program.has_arrow_to_take(@memory.arrows))
+  claim if result is :strong_link(_, _) { program.takes_oldest(@memory.arrows, result) }
+
+  // A hit keeps the rules that any other statement does.
+  claim @memory.allows(result)
+  claim if result is :allocate(_, space, _) { @sweeper.is_clear_of(space) }
+  claim if are_distinct(@memory.arrows) { clutter.is_legible(@memory, result) }
+  claim @level.number >= 4 or sharing.shares_nothing(@memory, result)
+  claim @level.number >= 5 or result is not :weak_link(_, _)
+  claim not program.is_idle(@memory, result) or every space: Space { not @memory.is_live(space) }
+
   if @level.number >= first_level_with_hits {
     @statements_counted += 1
     is_hit_due = @statements_counted % statements_per_hit == 0

@@ -159,6 +159,16 @@ pub fn Memory.run(edit self, statement: Statement) -> Bool {
     if (old self).is_garbage(space) { @is_garbage(space) }
   }
 
+  // The arrows stay in order of age.
+  claim if result {
+    kept = (old @arrows).filter(arrow => arrow.from != statement.pointer())
+    if statement.arrow() is some(arrow) { @arrows == kept + [arrow] } else { @arrows == kept }
+  }
+
+  claim if result and statement is :strong_link(from, to) {
+    has_only_strengthened(old self, self, from, to)
+  }
+
   if not @allows(statement) { return false }
 
   // The only spaces that can be live afterward are those that are now, and a new box's.
@@ -198,6 +208,17 @@ spec fn has_done(before: Memory, after: Memory, statement: Statement) -> Bool {
   are_arrows_right and are_boxes_right
 }
 
+// A hit changes just one arrow. It adds or removes no box, and just the same ones are live.
+spec fn has_only_strengthened(before: Memory, after: Memory, from: Pointer, to: Space) -> Bool {
+  (weak, strong) = (Arrow { from, to, is_weak: true }, Arrow { from, to })
+  before.arrows.has(weak)
+    and (every arrow: Arrow {
+      after.arrows.has(arrow) == (arrow == strong or (arrow != weak and before.arrows.has(arrow)))
+    })
+    and identical(after.boxes, before.boxes)
+    and (every space: Space { after.is_live(space) == before.is_live(space) })
+}
+
 pub type Sweep = nothing_there | collected | needed(chain: List<Arrow>)
 
 // Frees a garbage box. A live one stays, and the result has a chain that needs it.
@@ -219,6 +240,11 @@ pub fn Memory.sweep(edit self, space: Space) -> Sweep {
       @arrows.has(arrow)
         == ((old @arrows).has(arrow) and arrow.to != space and arrow.from.holder != :box(space))
     }
+  }
+
+  // The rest stay in order of age.
+  claim if result is :collected {
+    @arrows == (old @arrows).filter(arrow => arrow.to != space and arrow.from.holder != :box(space))
   }
 
   if @chains.get(space) is some(chain) { return :needed(chain) }

@@ -1,6 +1,6 @@
 // The made-up program. It only proposes statements, and Memory.run decides whether they're allowed.
 import random { Rng }
-import ./arrows { Arrow, Field, Holder, Pointer, Root, Space }
+import ./arrows { Arrow, Field, Holder, Pointer, Root, Space, is_reachable, is_rooted }
 import ./clutter
 import ./memory { Memory, Statement }
 import ./rings
@@ -48,6 +48,7 @@ pub fn propose(edit rng: Rng, memory: Memory, habits: Habits, sweeper: Sweeper) 
   claim clutter.is_legible(memory, result)
   claim habits.sharing > 0.0 or sharing.shares_nothing(memory, result)
   claim habits.weak_arrows > 0.0 or result is not :weak_link(_, _)
+  claim result is not :strong_link(_, _)
   claim not is_idle(memory, result) or every space: Space { not memory.is_live(space) }
 
   var weights = Move.all.map(move => weight_of(move, habits, memory.chains.size))
@@ -82,13 +83,32 @@ pub fn propose(edit rng: Rng, memory: Memory, habits: Habits, sweeper: Sweeper) 
 
 // Takes hold of the oldest weak arrow that memory allows, which is none to garbage or from it.
 pub fn cache_hit(memory: Memory) -> Statement? {
+  claim (result is not none) == has_arrow_to_take(memory.arrows)
+  claim if result is some(hit) { memory.allows(hit) and takes_oldest(memory.arrows, hit) }
+
   memory.arrows
     .map(arrow => Statement.strong_link(arrow.from, arrow.to))
     .first_where(hit => memory.allows(hit))
 }
 
+spec fn can_take(arrows: [Arrow], arrow: Arrow) -> Bool {
+  arrow.is_weak and is_rooted(arrows, arrow.from.holder) and is_reachable(arrows, arrow.to)
+}
+
+pub spec fn has_arrow_to_take(arrows: [Arrow]) -> Bool {
+  any arrow in arrows { can_take(arrows, arrow) }
+}
+
+pub spec fn takes_oldest(arrows: [Arrow], hit: Statement) -> Bool {
+  any at in 0..arrows.size {
+    hit == :strong_link(arrows[at].from, arrows[at].to)
+      and can_take(arrows, arrows[at])
+      and every older in 0..at { not can_take(arrows, arrows[older]) }
+  }
+}
+
 // Whether this statement clears a field that's already empty.
-spec fn is_idle(memory: Memory, statement: Statement) -> Bool {
+pub spec fn is_idle(memory: Memory, statement: Statement) -> Bool {
   statement is :unlink(pointer) and every arrow in memory.arrows { arrow.from != pointer }
 }
 
