@@ -125,6 +125,9 @@ pub fn Game.advance(edit self, controls: Controls, seconds: F64) -> List<Event> 
   claim @level.number >= 5 or has_no_new_weak_arrow(old @memory, @memory)
   claim has_weak_arrows_to_old_boxes(old @memory, @memory)
 
+  // No hit comes before level 5, or between two tenth statements, and none shows as a cut.
+  claim every event in result { is_fair_if_hit(self, event) }
+
   // A mark stops the program and the clock. Otherwise the clock goes by what's left after the
   // sweep.
   claim if old @ending is not none or @ending is some(:crashed(_, _)) or @marks.is_showing() {
@@ -174,6 +177,14 @@ spec fn has_no_new_weak_arrow(before: Memory, after: Memory) -> Bool {
 spec fn has_weak_arrows_to_old_boxes(before: Memory, after: Memory) -> Bool {
   every arrow in after.arrows {
     not arrow.is_weak or after.boxes.get(arrow.to) == before.boxes.get(arrow.to)
+  }
+}
+
+spec fn is_fair_if_hit(after: Game, event: Event) -> Bool {
+  if event is :ran(:strong_link(_, _), _, cut_arrow) {
+    after.level.number >= 5 and after.statements_counted % 10 == 0 and cut_arrow is none
+  } else {
+    true
   }
 }
 
@@ -269,6 +280,7 @@ fn Game.sweep(edit self, space: Space, edit events: List<Event>) {
   claim @score.decoys == old @score.decoys + if is_decoy(old @memory, space) { 1 } else { 0 }
   claim has_paid_for_levels(old self, self)
   claim if is_unshared(old @memory.arrows) { is_unshared(@memory.arrows) }
+  claim every event in events { (old events).has(event) or event is not :ran(_, _, _) }
 
   name = @memory.name_of(:box(space))
   cleared = @memory.weak_pointers_to(space).map(pointer => code_for(@memory, :unlink(pointer)))
@@ -283,7 +295,12 @@ fn Game.sweep(edit self, space: Space, edit events: List<Event>) {
     :needed(chain) => @ending = :crashed(space, chain)
     :collected => {
       events.push(:swept(space, name, @score.add_box(style)))
-      for code in cleared.sorted() { events.push(:cleared(code)) }
+      for code in cleared.sorted() {
+        invariant every event in events { (old events).has(event) or event is not :ran(_, _, _) }
+
+        events.push(:cleared(code))
+      }
+
       @count_toward_quota(edit events)
     }
   }
@@ -310,6 +327,7 @@ fn Game.run_program(edit self, seconds: F64, edit events: List<Event>) {
   claim @level.number >= 5 or has_no_new_weak_arrow(old @memory, @memory)
   claim has_weak_arrows_to_old_boxes(old @memory, @memory)
   claim has_run_the_clock(old self, self, old @memory.boxes.size, seconds)
+  claim every event in events { (old events).has(event) or is_fair_if_hit(self, event) }
 
   if @pressure.build(@memory.boxes.size, seconds) {
     @ending = :out_of_memory
