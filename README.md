@@ -40,9 +40,12 @@ These are proved, for every state of the game and every frame that ends without 
 
 - **A box is garbage exactly when no root reaches it,** whatever else points at it, so a ring is no exception.
 - **A weak arrow never keeps a box alive.** Take them all away, and just the same boxes are live. That none is part of a ring is only tested.
-- **The program never links to garbage, even weakly.** Memory carries out a statement exactly when it names only roots, live boxes and, for a new box, a free space, and it doesn't make a seventh weak arrow or point one at the box that holds it. The program proposes no other kind.
+- **The program never links to garbage, even weakly.** Memory carries out a statement exactly when it names only roots, live boxes and, for a new box, a free space, and it doesn't make a seventh weak arrow, point one at the box that holds it, or hit one that isn't there. The program proposes no other kind.
 - **No weak arrow points at an empty space, or at the next box that's put there.** A swept box takes them with it, and no frame leaves one pointing at a box that it has just put down.
 - **The floor never holds over six weak arrows, and no frame before level 5 adds one.** That the opening has none is only tested.
+- **A hit changes just one arrow,** from weak to ordinary. It adds or removes no box, leaves just the same ones live, and is never reported as a cut.
+- **No frame before level 5 has a hit.** From then on each statement adds one to a count, and is a hit exactly when that makes a multiple of ten and some weak arrow leads from a root or a live box to a live box. That the count starts at zero, and that nothing but a statement changes it, are only tested.
+- **A hit takes the oldest such arrow.** Memory keeps its arrows in the order that they were set, whatever is run or swept.
 - **A decoy counts once as it's swept,** however many arrows make it one, and no other box counts as one. Its 150 points and its lines in the listing are only tested.
 - **The program always has something to run.** It clears a field that's already empty only if no box is live. How often it runs is only tested.
 - **No frame before level 4 gives a box a second chain,** on a floor where none had one. That the opening has none, and that rings and shared boxes do form on their levels, are only tested.
@@ -61,13 +64,14 @@ These are proved, for every state of the game and every frame that ends without 
 
 The proofs stop at site/src/rules, and their seconds are the ones that the page hands to each frame. These are only tested:
 
-- What the page draws. The tests read the arrows back from their geometry, on all six kinds of level and on staged floors with `ref` arrows, opposite ones and weak ones. They compare them with the program's listing, the crosses, the lights, the crash report and the figures.
+- What the page draws. The tests read the arrows back from their geometry, on all six kinds of level and on staged floors with `ref` arrows, opposite ones, weak ones and hits. They compare them with the program's listing, the crosses, the lights, the crash report and the figures.
 - The color that Chromium paints for each light, that nothing hides a pixel of a crash's chain, that a weak arrow is dashed and hollow on the smallest phone without color, and that M and P work in other keyboard layouts. These are in test/chromium.py.
 - That a note reaches the output just when the sound is on, even where sound may begin only during a press. That's in the same script, whose Chromium imitates such a browser.
 - That a pause and its count change nothing in the run, and show no arrow, cross or light.
 - That a stall between frames counts as a twentieth of a second at most.
 - The driving, the keys, the score, finding rings, the levels, the streak's timer and the best score.
 - That the page fits a touch screen from 320 to 440 pixels across, held either way up, and that its floor is no smaller at either ending. That's Chromium's imitation of a phone, and not a real one. The header is also tried in windows up to 1,200 wide.
+- That the listing's longest line shows whole in windows of 1,280 × 800 and 1,024 × 600, that a new level's glow reaches past its words, and that an upright first screen says what a decoy is.
 - That nearly every arrow is short.
 - That the game can be played. The demo's autopilot gets through six levels in the tests.
 - That each trap turns up as often as it should, over 100 runs of the autopilot at 20 frames a second.
