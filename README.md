@@ -36,31 +36,51 @@ The browser keeps your best score, as you earn it, and whether the sound is on.
 
 ## The rules that it keeps
 
-These are proved, for every state of the game and every frame that ends without a panic. "Reaches" is defined once, by chains of ordinary arrows, in [arrows.stet](site/src/rules/arrows.stet).
+These are proved, for every state of the game and every frame that ends without a panic. A root "reaches" a box if a chain of ordinary arrows leads there, as [arrows.stet](site/src/rules/arrows.stet) defines it.
+
+Where a rule says what no frame does, it's only tested that the opening floor keeps that rule too.
+
+### Memory
 
 - **A box is garbage exactly when no root reaches it,** whatever else points at it, so a ring is no exception.
 - **A weak arrow never keeps a box alive.** Take them all away, and just the same boxes are live. That none is part of a ring is only tested.
-- **The program never links to garbage, even weakly.** Memory carries out a statement exactly when it names only roots, live boxes and, for a new box, a free space, and it doesn't make a seventh weak arrow, point one at the box that holds it, or hit one that isn't there. The program proposes no other kind.
-- **No weak arrow points at an empty space, or at the next box that's put there.** A swept box takes them with it, and no frame leaves one pointing at a box that it has just put down.
-- **The floor never holds over six weak arrows, and no frame before level 5 adds one.** That the opening has none is only tested.
-- **A hit changes just one arrow,** from weak to ordinary. It adds or removes no box, leaves just the same ones live, and is never reported as a cut.
-- **No frame before level 5 has a hit.** From then on each statement adds one to a count, and is a hit exactly when that makes a multiple of ten and some weak arrow leads from a root or a live box to a live box. That the count starts at zero, and that nothing but a statement changes it, are only tested.
-- **A hit takes the oldest such arrow.** Memory keeps its arrows in the order that they were set, whatever is run or swept.
-- **A decoy counts once as it's swept,** however many arrows make it one, and no other box counts as one. Its 150 points and its lines in the listing are only tested.
-- **The program always has something to run.** It clears a field that's already empty only if no box is live. How often it runs is only tested.
-- **No frame before level 4 gives a box a second chain,** on a floor where none had one. That the opening has none, and that rings and shared boxes do form on their levels, are only tested.
 - **Used and free spaces always add up to 32.** Each space is one or the other, no arrow starts or ends at an empty one, and a field holds one arrow at most, of either kind.
+- **No live box ever leaves the floor.** A swept box takes just the arrows to it and from it, and that doesn't change which boxes are live.
+- **A weak arrow goes when its box is swept,** so it never points at the next box that's put there.
+- **The floor never holds over six weak arrows,** and no frame before level 5 adds one.
+
+### The program
+
+- **The program never links to garbage, even weakly.** It names only roots, live boxes and, for a new box, a free space.
+- **Memory refuses a statement that names anything else.** It also refuses a seventh weak arrow, a weak arrow from a box to itself, and a hit on an arrow that isn't there. It refuses nothing more, and the program never chooses a statement that it would refuse.
+- **The program can always choose a statement.** It clears a field that's already empty only if no box is live.
+- **From level 5 on, it chooses a hit for every tenth statement,** if a weak arrow leads from a root or a live box to a live box. It chooses a hit at no other time. That the count starts at zero, and that only a statement changes it, are only tested.
+- **A hit takes the oldest such arrow.**
+- **A hit changes just one arrow,** from weak to ordinary. It adds or removes no box, leaves just the same ones live, and never counts as a cut.
+- **No frame before level 4 gives a box a second chain.** That rings and shared boxes do form on their levels is only tested.
+- **No frame lays an arrow along another that runs the same way,** which would hide it. That the check finds every such pair is only tested, and so is that opposite arrows are drawn side by side.
+
+That the game runs each statement that the program chooses, and how often, are only tested. So the proofs rule out a hit at the wrong time, but it takes the tests to show that hits do come.
+
+### The sweeper
+
+Distances here go from the sweeper's middle to a box's, on a floor where a box is 54 wide.
+
 - **Garbage stays, and stays garbage, until the brooms reach it. Then it's swept in that frame.** Nothing else counts as a box swept, or changes the points. How many it earns is only tested.
-- **No live box ever leaves the floor.** A swept box takes just its own arrows with it, and that doesn't change which boxes are live.
+- **Sweeping a decoy adds one to Decoys swept,** however many arrows make it one, and nothing else does. Its lines in the listing are only tested.
 - **A run ends in a crash exactly when a frame leaves the sweeper touching a live box.** That it can't jump a box in one frame is only tested.
-- **The brooms reach one box at most, and only a near one.** Going by their middles, the sweeper touches a box that's within 47 both across and down, and none that's 56.1 or more away on either. For picking up garbage, those are 53 and 64.1. Where the edge lies between them, and that spaces are 130 apart, are only tested.
-- **A new box never lands on the sweeper or beside it,** meaning within 87 both ways. That none lands further along its way is only tested.
-- **No frame lays one arrow along another,** of either kind, where it would be hidden. That the opening has no such pair, and that the check finds every two arrows that share a line, are only tested.
-- **The chain that's reported for a crash is real:** its arrows are on the floor, none is weak, and they lead from a root to that box. Just those arrows and their boxes are chosen to be lit as the chain.
+- **The brooms reach one box at most, and only a near one.** The sweeper touches a box that's within 47 both across and down, and none that's 56.1 or more away in either direction. It picks up garbage from a little further: always within 53, and never from 64.1. Just where each edge lies, and that spaces are 130 apart, are only tested.
+- **A new box never lands on the sweeper or beside it,** meaning within 87 both across and down. That none lands further along its way is only tested.
+
+### Lights, marks and the clock
+
+- **The chain that's reported for a crash is real:** its arrows are on the floor, none is weak, and they lead from a root to that box. Just those arrows and their boxes are given the chain's light.
 - **When the floor is revealed, every other box and arrow is given the right light,** live or garbage, and otherwise none is. An ordinary arrow goes by where it starts, and a weak one always has garbage's light. When the page reveals the floor is only tested.
 - **A run ends for lack of memory exactly when its eight seconds run out,** and they run only while 28 or more spaces are in use.
-- **A mark stops the program and those seconds.** It costs one mark, and is refused just when there's none left, one is showing or the run is over. That it lasts three seconds of play is only tested.
+- **A mark stops the program and those seconds.** It costs one mark, and is refused just when there's none left, one is showing or the run is over. That it lasts three seconds of play, and that a pause and its count refuse it too, are only tested.
 - **Only a new level gives a mark.** A frame that brings a level adds one mark, up to three, and no other frame changes how many there are. Counting the boxes toward a level is only tested.
+
+### What's only tested
 
 The proofs stop at site/src/rules, and their seconds are the ones that the page hands to each frame. These are only tested:
 
