@@ -316,6 +316,50 @@ test "the header fits a window of any width, with a long best score in it" {
   }
 }
 
+test "the floor holds still while the gauge goes from 11 used to 9" {
+  set_time_limit(180s)
+  (width, height) = each((960, 900), (964, 900), (1093, 530))
+  tab = open_blank_tab()
+  tab.resize(width, height)
+  tab.store(:local, "memory-sweeper.best", "1000")
+  tab.visit("/")
+  tab.set_frame_rate(20)
+  tab.click("Start sweeping")
+  at_first = tab.bounding_box(css(picture))
+  var sums = Set<Text>()
+  tab.key_down("right")
+  for _ in 0..120 {
+    sums.add(tab.texts(css(".sum"))[0])
+    wait(50ms)
+    expect tab.bounding_box(css(picture)) == at_first
+  }
+
+  expect sums.has("11 used + 21 free = 32") and sums.has("9 used + 23 free = 32")
+}
+
+test "a Sound that can't be saved neither moves the floor nor covers the warning" {
+  set_time_limit(180s)
+  tab = open_blank_tab()
+  tab.resize(1280, 800)
+  tab.set_storage_full(true)
+  tab.visit("/")
+  tab.set_frame_rate(20)
+  tab.click("Start sweeping")
+  at_first = tab.bounding_box(css(picture))
+  tab.click("Sound")
+  expect tab.attribute("Sound", "aria-pressed") == "false"
+  for _ in 0..90 {
+    expect tab.bounding_box(css(picture)) == at_first and not tab.screen().contains("save")
+    if tab.count(css(".alarm")) == 1 { break }
+    wait(1s)
+  }
+
+  expect tab.is_visible("28 used + 4 free = 32") and tab.is_visible("Running out of memory!")
+  expect tab.bounding_box(css("body"))
+    == BoundingBox { x: 0.0, y: 0.0, width: 1280.0, height: 800.0 }
+  expect_to_fit(tab, ".alarm, .root, .box", 1280, 800)
+}
+
 // Whether this is wholly inside the panel, and clear of the parts that stay put as it scrolls.
 fn is_in_view(tab: BrowserTab, part: BoundingBox) -> Bool {
   panel = tab.bounding_box(css("aside"))
