@@ -2,7 +2,7 @@ import test_tabs { BoundingBox, BrowserTab, css, open_blank_tab, wait }
 import ./helpers {
   box_names, count_time, crowded, hold, long_chain, longest_hit_due, started, weak_root,
 }
-import ./setup { Setup }
+import ./setup { Setup, Start }
 
 with test_tabs
 
@@ -358,6 +358,34 @@ test "a Sound that can't be saved neither moves the floor nor covers the warning
   expect tab.bounding_box(css("body"))
     == BoundingBox { x: 0.0, y: 0.0, width: 1280.0, height: 800.0 }
   expect_to_fit(tab, ".alarm, .root, .box", 1280, 800)
+}
+
+// Each run begins a level later than the last.
+data Climbing { level: Int = 0 }
+
+Climbing is Setup {
+  fn start(edit self) -> Start {
+    @level += 1
+    Start { level: @level }
+  }
+}
+
+// On a screen this narrow, some hints take a line more than others, as they may in a wider font.
+test "an upright floor is in the same place on every level, and all of each hint shows"
+    with Setup = Climbing {} {
+  set_time_limit(180s)
+  (width, height) = each((280, 650), (320, 568), (768, 1024))
+  tab = opened_on_phone(width, height)
+  tab.set_frame_rate(20)
+  tab.tap("Start sweeping")
+  at_first = tab.bounding_box(css(picture))
+  for level in 1..=6 {
+    expect tab.has_text(css(".level h2"), "Level {level}")
+    expect tab.bounding_box(css(picture)) == at_first
+    expect_to_fit(tab, "{picture}, .level h2, .level p, .quota", width, height)
+    tab.press("p")
+    tab.click("Start over")
+  }
 }
 
 // Whether this is wholly inside the panel, and clear of the parts that stay put as it scrolls.
