@@ -29,10 +29,11 @@ It's written in Stet, whose pages are experimental. It has only been tried in Ch
 - **Each trap really turns up.** Of 100 autopilot runs through level 6, at least 90 break a ring on level 3, and at least 90 sweep a decoy on level 5. Decoys are a fifth or more of the boxes swept on level 5, and a tenth or more on level 6. Counted after each statement, a third or more of the weak arrows point at live boxes.
 - **An arrow may pass over another box** on a crowded floor, and it then hides part of that box's name.
 - **After a crash, the whole chain shows.** Its arrows and its boxes' names are drawn over everything else, and the sweeper stays in sight under them.
+- **The floor holds still from a run's first frame until it ends,** whatever the figures, the notices and the level's hint say. Only a change to the window moves it or resizes it.
 - **On a phone, the floor keeps its size when a run ends,** and nothing covers it. The report's heading and Sweep again stay in view, and the rest scrolls. A tablet's floor may shrink under the report.
 - **Every window shows the best score,** on the first screen and with the results, once there is one. The header has it too in a window over 1,088 pixels wide.
 
-The browser keeps your best score, as you earn it, and whether the sound is on.
+The browser keeps your best score, as you earn it, and whether the sound is on. If it won't, no notice comes up during a run. The results own up to a best that wasn't saved, and nothing is said about the sound.
 
 ## The rules that it keeps
 
@@ -91,6 +92,7 @@ The proofs stop at site/src/rules, and their seconds are the ones that the page 
 - That a stall between frames counts as a twentieth of a second at most.
 - The driving, the keys, the score, finding rings, the levels, the streak's timer and the best score.
 - That the page fits a touch screen from 320 to 440 pixels across, held either way up, and that its floor is no smaller at either ending. That's Chromium's imitation of a phone, and not a real one. The header is also tried in windows up to 1,200 wide.
+- That the floor holds still. test/layout.py tries short and long figures and notices in 512 windows from 320 to 1,300 wide, and a run with no storage.
 - That the listing's longest line shows whole in windows of 1,280 × 800 and 1,024 × 600, that a new level's glow reaches past its words, and that an upright first screen says what a decoy is.
 - That nearly every arrow is short.
 - That the game can be played. The demo's autopilot gets through six levels in the tests.

@@ -18,10 +18,12 @@ h1, h2, p { margin: 0; }
 
 svg text { font-family: var(--mono); text-anchor: middle; dominant-baseline: central; }
 
+/* Whatever spills out is clipped, since a scroll bar that came and went would move the floor. */
 main {
   display: grid;
   grid-template: "title gauges" auto "panel stage" minmax(0, 1fr) / clamp(18rem, 23vw, 22rem) minmax(0, 1fr);
   height: 100dvh;
+  overflow: clip;
   outline: none;
 }
 
@@ -75,7 +77,7 @@ aside button.primary {
 }
 
 @media (orientation: landscape) and (max-height: 30rem), (orientation: landscape) and (max-width: 48rem) {
-  main { grid-template-columns: 14rem minmax(0, 1fr); }
+  main { grid-template-columns: 14rem minmax(0, 1fr); min-width: 30rem; }
   main > h1 { padding: 0.6rem 0.8rem 0; font-size: 1.2rem; }
   main > header { gap: 0.8rem; padding: 0.4rem 0.8rem 0; }
   main > aside { padding: 0.4rem 0.8rem 0.8rem; }

@@ -1,9 +1,9 @@
 // What the browser remembers from one visit to the next.
 import storage
 
-// The best score is saved during a run, when a notice of failure would cover the floor.
+// Both are saved during a run, when a notice of failure would move the floor or cover it.
 live best = storage.slot("memory-sweeper.best", 0, shows_notice: false)
-live sound = storage.slot("memory-sweeper.sound", true)
+live sound = storage.slot("memory-sweeper.sound", true, shows_notice: false)
 
 pub live best_score = @best.value
 pub live is_best_unsaved = @best.has_failed

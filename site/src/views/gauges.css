@@ -1,5 +1,5 @@
-/* The memory gauge drops to a second row wherever the figures leave it too little room. */
-.gauges { display: flex; flex: 1; flex-wrap: wrap; align-items: start; gap: 0.1rem clamp(0.9rem, 2.6vw, 2.4rem); margin: 0; }
+/* Nothing here wraps, since the header's height places the floor. Only the window picks a layout. */
+.gauges { display: flex; flex: 1; align-items: start; gap: 0.1rem clamp(0.9rem, 2.6vw, 2.4rem); margin: 0; }
 
 dt { color: var(--dim); font-size: 0.7rem; font-weight: 600; letter-spacing: 0.12em; text-transform: uppercase; }
 dd { margin: 0; font: 700 1.6rem/1.25 var(--mono); white-space: nowrap; }
@@ -9,7 +9,8 @@ dd { margin: 0; font: 700 1.6rem/1.25 var(--mono); white-space: nowrap; }
 .streak.hot dd { color: var(--amber); }
 .streak dd { background: linear-gradient(var(--amber) 0 0) left bottom / calc(var(--left) * 100%) 3px no-repeat; }
 
-.memory { --fill: #dcae72; display: grid; flex: 1; grid-template-columns: auto 1fr; align-items: baseline; }
+.memory { --fill: #dcae72; display: grid; flex: 1; grid-template-columns: minmax(0, auto) 1fr; align-items: baseline; }
+.memory dt { overflow: hidden; text-overflow: ellipsis; }
 .memory.low { --fill: var(--alarm); }
 .sum { font-size: 0.8rem; font-weight: 400; text-align: right; }
 
@@ -18,16 +19,20 @@ dd { margin: 0; font: 700 1.6rem/1.25 var(--mono); white-space: nowrap; }
 .cells .red { background: #55202f; }
 .cells .used { background: var(--fill); }
 
-@media (max-width: 68rem) {
-  .record { display: none; }
+@media (max-width: 76rem) {
+  .gauges { column-gap: 1rem; }
   .cells { gap: 1px; }
   dd { font-size: 1.2rem; }
 }
 
+@media (max-width: 68rem) {
+  .record { display: none; }
+}
+
 /* In a narrow header, the memory gauge gets a row of its own. */
-@media (max-width: 40rem), (orientation: landscape) and (max-width: 56rem) {
-  .gauges { column-gap: 1.2rem; }
-  .memory { flex-basis: 100%; }
+@media (max-width: 40rem), (orientation: landscape) and (max-width: 62rem) {
+  .gauges { display: grid; grid-template-columns: auto 1fr; }
+  .memory { grid-column: 1 / -1; }
   .memory dt { position: absolute; clip-path: inset(50%); }
   .sum { text-align: left; }
   .cells { height: 0.5rem; margin-top: 0; }

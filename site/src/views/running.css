@@ -5,6 +5,7 @@
 .level p { min-height: 4.5em; margin-top: 0.4rem; color: #c4cbe0; }
 h2 { font: 700 1.3rem var(--mono); }
 h2 small { display: block; color: var(--amber); font: 600 0.7rem/2 var(--font-sans); letter-spacing: 0.12em; text-transform: uppercase; }
+.hints p:not(.current) { display: none; }
 
 .quota { display: flex; align-items: center; gap: 0.8rem; color: var(--dim); white-space: nowrap; }
 .quota progress { flex: 1; }
@@ -40,8 +41,13 @@ h2 small { display: block; color: var(--amber); font: 600 0.7rem/2 var(--font-sa
   .running { gap: 0.2rem; }
   .listing { display: none; }
   .level p { min-height: 3em; margin-top: 0; }
-  h2 { font-size: 1rem; }
+  h2 { font-size: 1rem; white-space: nowrap; }
   h2 small { display: inline; }
+
+  /* The floor gets the room that's left, so every level keeps enough for the longest hint. */
+  .hints { display: grid; }
+  .hints p { grid-area: 1 / 1; }
+  .hints p:not(.current) { display: block; visibility: hidden; }
 }
 
 @media (max-height: 30rem) {

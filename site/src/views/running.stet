@@ -1,5 +1,6 @@
 // The program that's running: which one it is, and what it has just done.
 import ../listing
+import ../rules/levels { App }
 import ../session
 
 pub view Running() {
@@ -10,7 +11,9 @@ pub view Running() {
     <div role="status">
       <div class="level" key={@level.number}>
         <h2><small>"Level {@level.number} "</small> "./{@level.app.name}"</h2>
-        <p>{@level.app.hint}</p>
+        <div class="hints">
+          for app in App.all { <p class.current={app == @level.app}>{app.hint}</p> }
+        </div>
       </div>
     </div>
     <div class="quota">
