@@ -1,5 +1,5 @@
 // Steps and questions that the page's tests share.
-import test_tabs { BrowserTab, css, open_tab, wait }
+import test_tabs { BrowserTab, css, open_blank_tab, open_tab, wait }
 import ./rules/arrows { Field, Pointer, Space }
 import ./rules/floor { space_at }
 import ./rules/memory { Statement }
@@ -11,6 +11,16 @@ pub data Staged { from: Start }
 
 pub Staged is Setup {
   fn start(self) -> Start { @from }
+}
+
+// Each run begins a level later than the last.
+pub data Climbing { level: Int = 0 }
+
+pub Climbing is Setup {
+  fn start(edit self) -> Start {
+    @level += 1
+    Start { level: @level }
+  }
 }
 
 const user = space_at(0, 1)
@@ -137,6 +147,15 @@ pub fn started() -> BrowserTab {
   tab = open_tab("/")
   tab.click("Sound")
   tab.click("Start sweeping")
+  tab
+}
+
+// A touch screen makes the buttons and the text larger, so a narrow window alone isn't a phone.
+pub fn opened_on_phone(width: Int, height: Int) -> BrowserTab {
+  tab = open_blank_tab()
+  tab.add_touch_screen()
+  tab.resize(width, height)
+  tab.visit("/")
   tab
 }
 

@@ -1,21 +1,13 @@
 import test_tabs { BoundingBox, BrowserTab, css, open_blank_tab, wait }
 import ./helpers {
-  box_names, count_time, crowded, hold, long_chain, longest_hit_due, started, weak_root,
+  Climbing, box_names, count_time, crowded, hold, long_chain, longest_hit_due, opened_on_phone,
+  started, weak_root,
 }
-import ./setup { Setup, Start }
+import ./setup { Setup }
 
 with test_tabs
 
 const picture = ".stage svg"
-
-// A touch screen makes the buttons and the text larger, so a narrow window alone isn't a phone.
-fn opened_on_phone(width: Int, height: Int) -> BrowserTab {
-  tab = open_blank_tab()
-  tab.add_touch_screen()
-  tab.resize(width, height)
-  tab.visit("/")
-  tab
-}
 
 fn started_on_phone() -> BrowserTab {
   tab = opened_on_phone(390, 800)
@@ -358,16 +350,6 @@ test "a Sound that can't be saved neither moves the floor nor covers the warning
   expect tab.bounding_box(css("body"))
     == BoundingBox { x: 0.0, y: 0.0, width: 1280.0, height: 800.0 }
   expect_to_fit(tab, ".alarm, .root, .box", 1280, 800)
-}
-
-// Each run begins a level later than the last.
-data Climbing { level: Int = 0 }
-
-Climbing is Setup {
-  fn start(edit self) -> Start {
-    @level += 1
-    Start { level: @level }
-  }
 }
 
 // On a screen this narrow, some hints take a line more than others, as they may in a wider font.
