@@ -1,5 +1,5 @@
 import test_tabs { BrowserTab, becomes_true, css, wait }
-import ./helpers { Climbing, count_time, opened_on_phone, position_of }
+import ./helpers { Climbing, count_time, hold, opened_on_phone, position_of }
 import ./rules/vector { Vector }
 import ./setup { Setup }
 
@@ -65,4 +65,105 @@ test "a second finger can sweep again, and the first doesn't drive the new run"
   expect becomes_true(5s, () => tab.texts(css(".cause code")) == ["user"])
   tap_with_another(tab, "Sweep again")
   expect_second_run_at_rest(tab)
+}
+
+// What another finger does during a tap.
+type Company = none_at_all | stays_down | lands_later | lifts_sooner
+
+data Hand { company: Company, rests_on: Text }
+
+fn Hand.tap(self, tab: BrowserTab, target: Str, y: F64 = 20.0) {
+  // The wait keeps this tap and the last from being a double tap.
+  wait(600ms)
+  is_paused = tab.is_visible("Paused")
+  rest = css(if is_paused { ".pause h2" } else { @rests_on })
+  if @company is :stays_down | :lifts_sooner { tab.finger_down(rest, 5.0, 5.0) }
+  tab.finger_down(target, 20.0, y, finger: 2)
+  if @company == :lands_later { tab.finger_down(rest, 5.0, 5.0) }
+  if @company == :lifts_sooner { tab.finger_up() }
+  tab.finger_up(finger: 2)
+  if @company is :stays_down | :lands_later { tab.finger_up() }
+}
+
+// The counts of buttons are here so that a new one has to join the tour.
+test "every tap on every screen counts once, whatever another finger does"
+    with Setup = Climbing {} {
+  set_time_limit(180s)
+  hand = each(
+    Hand { company: :none_at_all, rests_on: "aside" },
+    Hand { company: :stays_down, rests_on: "aside" },
+    Hand { company: :stays_down, rests_on: picture },
+    Hand { company: :lands_later, rests_on: picture },
+    Hand { company: :lifts_sooner, rests_on: picture },
+  )
+
+  tab = opened()
+  expect tab.texts(css("button")).size == 1
+  hand.tap(tab, "Start sweeping")
+  expect tab.has_text(css(".level h2"), "Level 1") and tab.texts(css("button")).size == 3
+  hand.tap(tab, "Sound")
+  expect tab.attribute("Sound", "aria-pressed") == "false"
+  wait(3s)
+  hand.tap(tab, "Mark, 2 left")
+  expect tab.count(css(".pip.full")) == 1
+
+  // The second of these is a tap outside the dialog.
+  for (way_out, y) in [("Keep sweeping", 20.0), (css(".pause"), -50.0), ("Start over", 20.0)] {
+    hand.tap(tab, "Pause")
+    expect tab.is_visible("Paused") and tab.count(css("button")) == 5
+    hand.tap(tab, way_out, y: y)
+    expect not tab.is_visible("Paused")
+    expect tab.is_visible("Get ready: 3") == (way_out != "Start over")
+  }
+
+  expect tab.has_text(css(".level h2"), "Level 2")
+  hold(tab, "left", 2s)
+  expect tab.is_visible("Segmentation fault") and tab.count(css("button")) == 4
+  hand.tap(tab, "Sweep again")
+  expect tab.has_text(css(".level h2"), "Level 3")
+}
+
+test "a finger presses nothing if it slides off a button, slides onto one or is canceled" {
+  set_time_limit(120s)
+  tab = steering_to(300.0, 520.0)
+  tab.finger_down("Pause", 20.0, 20.0, finger: 2)
+  match each("off", "onto", "canceled") {
+    "off" => {
+      tab.finger_move(css(picture), 300.0, 300.0, finger: 2)
+      tab.finger_up(finger: 2)
+    }
+    "onto" => {
+      tab.finger_move("Pause", 20.0, 20.0)
+      tab.finger_up()
+    }
+    else => tab.cancel_touch()
+  }
+
+  expect not tab.is_visible("Paused")
+}
+
+test "a double tap on Pause leaves the run paused, whether or not another finger is down" {
+  set_time_limit(120s)
+  tab = steering_to(300.0, 520.0)
+  if each(false, true) { tab.finger_up() }
+  wait(1s)
+  button = tab.bounding_box("Pause")
+  tap_with_another(tab, "Pause")
+  wait(100ms)
+  dialog = tab.bounding_box(css(".pause"))
+  tab.finger_down(css(".pause"), button.x + 20.0 - dialog.x, button.y + 20.0 - dialog.y, finger: 2)
+  tab.finger_up(finger: 2)
+  expect tab.is_visible("Paused")
+}
+
+test "a tap on the pause's own words doesn't end it" {
+  set_time_limit(120s)
+  tab = steering_to(300.0, 520.0)
+  tap_with_another(tab, "Pause")
+  wait(1s)
+  for part in [".pause", ".pause h2"] {
+    tab.finger_down(css(part), 8.0, 8.0, finger: 2)
+    tab.finger_up(finger: 2)
+    expect tab.is_visible("Paused")
+  }
 }
