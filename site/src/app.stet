@@ -2,6 +2,7 @@
 import ./input
 import ./session
 import ./setup { FromTheTop, Setup }
+import ./taps
 import ./views/gauges { Gauges }
 import ./views/help { PauseDialog }
 import ./views/report { Report }
@@ -28,6 +29,7 @@ view Page() {
     class="dark phase-{session.phase.name}"
     on.keydown={press_key(event)}
     on.keyup={input.release_key(event)}
+    on.pointerdown={taps.note_landing(event)}
     on.pointerup={input.release_pointer(event.id)}
     on.pointercancel={input.release_pointer(event.id)}
   >

@@ -47,9 +47,8 @@ table pedal_for(code: Str) -> Pedal? {
 var held_keys = Set<Text>()
 
 // The mouse or the finger that's steering, and where on the floor it is.
-pub data HeldPointer { id: Int, is_finger: Bool, place: Vector }
+pub data HeldPointer { id: Int, place: Vector }
 pub var pointer: HeldPointer? = none
-pub live is_finger_steering = @pointer?.is_finger == true
 
 pub fn press_key(event: KeyEvent) {
   if is_for_driving(event) { event.prevent_default() }
@@ -69,7 +68,7 @@ pub fn release_key(event: KeyEvent) { _ = @held_keys.swap_remove(event.code) }
 
 // The newest finger steers, and any other is ignored.
 pub fn press_pointer(event: PointerEvent, place: Vector) {
-  @pointer = HeldPointer { id: event.id, is_finger: event.touch, place }
+  @pointer = HeldPointer { id: event.id, place }
 }
 
 pub fn move_pointer(id: Int, place: Vector) {

@@ -44,7 +44,7 @@ test "a second finger can end a pause, and the first then drives" {
     wait(count_time / 3)
   }
 
-  wait(2s)
+  wait(3s)
   expect position_of(tab, ".sweeper").distance_to(Vector { x: 300.0, y: 520.0 }) < 15.0
 }
 

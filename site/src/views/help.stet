@@ -2,6 +2,8 @@
 import widgets/dialog { Dialog }
 import widgets/shortcuts { KeyCaps }
 import ../input
+import ../taps
+import ./button { Button }
 
 pub view ControlList() {
   <dl class="controls">
@@ -20,10 +22,16 @@ pub view ControlList() {
 }
 
 pub view PauseDialog(on.resume, on.restart) {
+  // The dialog closes at a click outside it, so a second finger's tap there has to be found too.
+  // The rest of a double tap on Pause doesn't count.
+  var landing: PointerEvent? = none
+
   <Dialog
     class="pause"
     aria-label="Paused"
     on.close={on.resume()}
+    on.pointerdown={if is_outside(event) and not taps.is_repeat(event) { @landing = event }}
+    on.pointerup={if taps.finish(@landing, event) { on.resume() }}
     on.keydown={
       input.ignore_if_held(event)
       input.note_key(event)
@@ -32,7 +40,11 @@ pub view PauseDialog(on.resume, on.restart) {
   >
     <h2>"Paused"</h2>
     <ControlList/>
-    <button class="primary" autofocus on.click={on.resume()}>"Keep sweeping"</button>
-    <button class="ghost" on.click={on.restart()}>"Start over"</button>
+    <Button class="primary" autofocus on.press={on.resume()}>"Keep sweeping"</Button>
+    <Button class="ghost" on.press={on.restart()}>"Start over"</Button>
   </Dialog>
+}
+
+fn is_outside(event: PointerEvent) -> Bool {
+  not (0.0 <= event.x <= event.width and 0.0 <= event.y <= event.height)
 }

@@ -4,6 +4,7 @@ import ../rules/game { Game }
 import ../rules/memory { Memory }
 import ../saved
 import ./best { BestScore }
+import ./button { Button }
 
 pub view Report(game: Game, is_new_best: Bool, on.restart) {
   // Space is the brake, so the button mustn't take the focus while the player is still stamping on
@@ -23,7 +24,7 @@ pub view Report(game: Game, is_new_best: Bool, on.restart) {
       }
     </div>
     <Results game={game} is_new_best={is_new_best}/>
-    <button class="primary" autofocus={@is_settled} on.click={on.restart()}>"Sweep again"</button>
+    <Button class="primary" autofocus={@is_settled} on.press={on.restart()}>"Sweep again"</Button>
   </section>
 }
 

@@ -1,12 +1,12 @@
 .toolbar { display: flex; gap: 0.4rem; }
 
-button { min-width: 2.5rem; height: 2.5rem; gap: 0.3rem; border-color: #2c344b; background: var(--panel); }
-button:enabled:hover { background: #222a40; }
+.tool { min-width: 2.5rem; height: 2.5rem; gap: 0.3rem; border-color: #2c344b; background: var(--panel); }
+.tool:enabled:hover { background: #222a40; }
 
 .pip { width: 0.55rem; height: 0.55rem; border: 1.5px solid var(--live); border-radius: 50%; }
 .pip.full { background: var(--live); }
 
 /* In the narrowest header, the pips go under the word. */
 @media (max-width: 27rem), (orientation: landscape) and (max-width: 41rem) {
-  button:has(.pip) { flex-wrap: wrap; align-content: center; gap: 0.2rem; width: 3.4rem; padding: 0 0.25rem; line-height: 1; }
+  .tool:has(.pip) { flex-wrap: wrap; align-content: center; gap: 0.2rem; width: 3.4rem; padding: 0 0.25rem; line-height: 1; }
 }

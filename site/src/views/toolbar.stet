@@ -1,11 +1,11 @@
 // The buttons above the floor.
 import icons { Icon }
 import widgets/tooltips { Tooltips }
-import ../input
 import ../rules/marks { most_marks }
 import ../saved
 import ../session
 import ../sound
+import ./button { Button }
 
 pub view Toolbar() {
   live marks = session.game.marks
@@ -40,8 +40,6 @@ pub view Toolbar() {
         saved.toggle_sound()
         sound.make_ready()
       }
-      // A second finger presses as it lands, but a browser waits for it to lift to allow sound.
-      on.pointerup={if event.touch { sound.make_ready() }}
     >
       <Icon name={if saved.has_sound { icons.volume_2 } else { icons.volume_x }}/>
     </Tool>
@@ -49,19 +47,12 @@ pub view Toolbar() {
   <Tooltips/>
 }
 
-view Tool(on.press, children: view(), ...button) {
+view Tool(on.press, disabled: Bool = false, children: view(), ...button) {
   // The focus goes back to the page after a press, since a disabled button would swallow its keys.
   fn press() {
     on.press()
     if session.is_at_the_wheel { Window.focus("game") }
   }
 
-  // A browser makes no click of a tap while another finger is down, so then the touch counts.
-  <button
-    ...
-    on.click={press()}
-    on.pointerdown={if event.touch and input.is_finger_steering { press() }}
-  >
-    children()
-  </button>
+  <Button ... class="tool" disabled={disabled} on.press={press()}>children()</Button>
 }

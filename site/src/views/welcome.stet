@@ -1,5 +1,6 @@
 // The first screen's words.
 import ./best { BestScore }
+import ./button { Button }
 import ./help { ControlList }
 
 pub view Welcome(on.start) {
@@ -28,7 +29,7 @@ pub view Welcome(on.start) {
         "Once you're driving, all boxes look like this. Follow the arrows, or spend a Mark to peek."
       </li>
     </ul>
-    <button class="primary" autofocus on.click={on.start()}>"Start sweeping"</button>
+    <Button class="primary" autofocus on.press={on.start()}>"Start sweeping"</Button>
     <ControlList/>
     <p class="scoring">
       "Sweep box after box to multiply your score. Rings and drifts earn extra, and so do "
