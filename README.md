@@ -12,6 +12,7 @@ It's written in Stet, whose pages are experimental. It has only been tried in Ch
 ## How to play
 
 - **Drive** with the arrow keys or WASD, and brake with Space. With a mouse or a finger, press and hold where you want to go. P or Escape pauses, and so does leaving the window.
+- **The newest finger on the floor steers.** When it lifts, the newest one that's still held there takes over.
 - **A tap does the same whether or not another finger is down,** on any button or outside the pause's dialog. It counts once, as the finger lifts.
 - **A pause ends with a count** of 3, 2, 1, at half a second each, though Start over has none. It shows the sweeper and the boxes, but no arrows, crosses or lights, and the listing stays as it was. Nothing moves, no clock runs, Mark is refused at no cost, and another pause starts it again from 3. A key or a pointer that's still held drives as soon as it ends, unless you left the window after pressing it.
 - **Follow the arrows,** since live boxes and garbage look the same. A red cross shows for a moment where an ordinary arrow was cleared or replaced, even by a weak one. A dotted trace shows with it, unless the arrow was only weakened. Losing a weak arrow shows neither.
@@ -91,7 +92,7 @@ The proofs stop at site/src/rules, and their seconds are the ones that the page 
 - That a note reaches the output just when the sound is on, even where sound may begin only during a press. That's in the same script, whose Chromium imitates such a browser.
 - That a pause and its count change nothing in the run, and show no arrow, cross or light.
 - That a stall between frames counts as a twentieth of a second at most.
-- That a tap counts once, whatever another finger does.
+- Which finger steers, and that a tap counts once, whatever another finger does.
 - The driving, the keys, the score, finding rings, the levels, the streak's timer and the best score.
 - That the page fits a touch screen from 320 to 440 pixels across, held either way up, and that its floor is no smaller at either ending. That's Chromium's imitation of a phone, and not a real one. The header is also tried in windows up to 1,200 wide.
 - That the floor holds still. test/layout.py tries short and long figures and notices in 512 windows from 320 to 1,300 wide, and a run with no storage.

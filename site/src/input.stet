@@ -46,9 +46,12 @@ table pedal_for(code: Str) -> Pedal? {
 
 var held_keys = Set<Text>()
 
-// The mouse or the finger that's steering, and where on the floor it is.
+// A mouse or a finger that was pressed on the floor, and where it is now.
 pub data HeldPointer { id: Int, place: Vector }
-pub var pointer: HeldPointer? = none
+
+// The newest comes last, and is the one that steers.
+var held_pointers: List<HeldPointer> = []
+pub live pointer: HeldPointer? = @held_pointers.last()
 
 pub fn press_key(event: KeyEvent) {
   if is_for_driving(event) { event.prevent_default() }
@@ -66,22 +69,22 @@ fn is_for_driving(event: KeyEvent) -> Bool {
 
 pub fn release_key(event: KeyEvent) { _ = @held_keys.swap_remove(event.code) }
 
-// The newest finger steers, and any other is ignored.
-pub fn press_pointer(event: PointerEvent, place: Vector) {
-  @pointer = HeldPointer { id: event.id, place }
+pub fn press_pointer(id: Int, place: Vector) {
+  release_pointer(id)
+  @held_pointers.push(HeldPointer { id, place })
 }
 
 pub fn move_pointer(id: Int, place: Vector) {
-  if @pointer is some(held) and held.id == id { @pointer = HeldPointer { ..held, place } }
+  if @held_pointers.find_where(held => held.id == id) is some(at) {
+    @held_pointers[at].place = place
+  }
 }
 
-pub fn release_pointer(id: Int) {
-  if @pointer?.id == id { @pointer = none }
-}
+pub fn release_pointer(id: Int) { @held_pointers.retain(held => held.id != id) }
 
 pub fn release_all() {
   @held_keys = Set<Text>()
-  @pointer = none
+  @held_pointers = []
 }
 
 pub fn controls_for(sweeper: Sweeper) -> Controls {

@@ -39,7 +39,7 @@ pub view Stage() {
       aria-label="The memory floor"
       on.pointerdown={
         if session.is_at_the_wheel and event.button == 0 {
-          input.press_pointer(event, place_of(event))
+          input.press_pointer(event.id, place_of(event))
         }
       }
       on.pointermove={input.move_pointer(event.id, place_of(event))}
