@@ -68,7 +68,7 @@ test "a second finger can sweep again, and the first doesn't drive the new run"
 }
 
 // What another finger does during a tap.
-type Company = none_at_all | stays_down | lands_later | lifts_sooner
+type Company = none_at_all | stays_down | has_slid | lands_later | lifts_sooner
 
 data Hand { company: Company, rests_on: Text }
 
@@ -77,12 +77,13 @@ fn Hand.tap(self, tab: BrowserTab, target: Str, y: F64 = 20.0) {
   wait(600ms)
   is_paused = tab.is_visible("Paused")
   rest = css(if is_paused { ".pause h2" } else { @rests_on })
-  if @company is :stays_down | :lifts_sooner { tab.finger_down(rest, 5.0, 5.0) }
+  if @company is :stays_down | :has_slid | :lifts_sooner { tab.finger_down(rest, 5.0, 5.0) }
+  if @company == :has_slid { tab.finger_move(rest, 65.0, 5.0) }
   tab.finger_down(target, 20.0, y, finger: 2)
   if @company == :lands_later { tab.finger_down(rest, 5.0, 5.0) }
   if @company == :lifts_sooner { tab.finger_up() }
   tab.finger_up(finger: 2)
-  if @company is :stays_down | :lands_later { tab.finger_up() }
+  if @company is :stays_down | :has_slid | :lands_later { tab.finger_up() }
 }
 
 // The counts of buttons are here so that a new one has to join the tour.
@@ -93,6 +94,7 @@ test "every tap on every screen counts once, whatever another finger does"
     Hand { company: :none_at_all, rests_on: "aside" },
     Hand { company: :stays_down, rests_on: "aside" },
     Hand { company: :stays_down, rests_on: picture },
+    Hand { company: :has_slid, rests_on: "aside" },
     Hand { company: :lands_later, rests_on: picture },
     Hand { company: :lifts_sooner, rests_on: picture },
   )
