@@ -29,9 +29,9 @@ view Page() {
     class="dark phase-{session.phase.name}"
     on.keydown={press_key(event)}
     on.keyup={input.release_key(event)}
-    on.pointerdown={taps.note_landing(event)}
     on.pointerup={input.release_pointer(event.id)}
     on.pointercancel={input.release_pointer(event.id)}
+    on.touchstart={taps.note_landing(event)}
   >
     <h1><small>"The"</small> " Memory " <em>"Sweeper"</em></h1>
     <header><Gauges/><Toolbar/></header>

@@ -2,14 +2,11 @@
 import ../taps
 
 pub view Button(on.press, disabled: Bool = false, children: view(), ...button) {
-  var landing: PointerEvent? = none
-
   <button
     ...
     disabled={disabled}
     on.click={on.press()}
-    on.pointerdown={@landing = event}
-    on.pointerup={if not disabled and taps.finish(@landing, event) { on.press() }}
+    on.touchend={if not disabled and taps.finish(event) is not none { on.press() }}
   >
     children()
   </button>

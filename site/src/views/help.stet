@@ -1,8 +1,9 @@
 // The list of controls, and the dialog that shows it during a pause.
+import page
 import widgets/dialog { Dialog }
 import widgets/shortcuts { KeyCaps }
 import ../input
-import ../taps
+import ../taps { Tap }
 import ./button { Button }
 
 pub view ControlList() {
@@ -22,16 +23,14 @@ pub view ControlList() {
 }
 
 pub view PauseDialog(on.resume, on.restart) {
-  // The dialog closes at a click outside it, so a second finger's tap there has to be found too.
-  // The rest of a double tap on Pause doesn't count.
-  var landing: PointerEvent? = none
-
   <Dialog
     class="pause"
     aria-label="Paused"
     on.close={on.resume()}
-    on.pointerdown={if is_outside(event) and not taps.is_repeat(event) { @landing = event }}
-    on.pointerup={if taps.finish(@landing, event) { on.resume() }}
+    // A click outside closes it, so a second finger's tap must too, unless it's a double on Pause.
+    on.touchend={
+      if taps.finish(event) is some(tap) and is_outside(tap) and not tap.is_repeat { on.resume() }
+    }
     on.keydown={
       input.ignore_if_held(event)
       input.note_key(event)
@@ -45,6 +44,7 @@ pub view PauseDialog(on.resume, on.restart) {
   </Dialog>
 }
 
-fn is_outside(event: PointerEvent) -> Bool {
-  not (0.0 <= event.x <= event.width and 0.0 <= event.y <= event.height)
+fn is_outside(tap: Tap) -> Bool {
+  box = page.rect(".pause") else return false
+  not (0.0 <= tap.place.x - box.x <= box.width and 0.0 <= tap.place.y - box.y <= box.height)
 }
