@@ -1,0 +1,105 @@
+#!/usr/bin/env python3
+"""Checks what the built site paints with forced colors, as in Windows' contrast themes."""
+import json
+
+from devtools import run
+
+# The least contrast at which a shape counts as seen, which is WCAG's.
+CLEAR = 3
+
+SOUND = "[aria-label=Sound]"
+
+
+def use_theme(tab, theme):
+    """The theme is "dark" or "light", or None for ordinary colors."""
+    features = {"forced-colors": "active", "prefers-color-scheme": theme} if theme else {}
+    tab.call("Emulation.setEmulatedMedia", features=[{"name": name, "value": value} for name, value in features.items()])
+
+
+def stop_clock(tab):
+    tab.evaluate("requestAnimationFrame = () => 0; null")
+
+
+def look(tab, code):
+    """Runs this code on a picture of the window, with ways to read it."""
+    tab.finish_animations()
+    area = tab.evaluate("({ x: 0, y: 0, width: innerWidth, height: innerHeight })")
+    return tab.read_picture(area, """
+        const boxes = selector => [...document.querySelectorAll(selector)].map(each => each.getBoundingClientRect())
+        const color = (x, y) => [0, 1, 2].map(i => paint[4 * (Math.floor(y) * image.width + Math.floor(x)) + i])
+        const light = (x, y) => color(x, y).reduce((sum, level, i) => sum + [0.21, 0.72, 0.07][i] * (level / 255) ** 2.2, 0.05)
+        const contrast = lights => Math.max(...lights) / Math.min(...lights)
+        const lights_in = box => {
+          const lights = []
+          for (let y = Math.floor(box.top); y < Math.min(box.bottom, innerHeight); y++) {
+            for (let x = Math.floor(box.left); x < box.right; x++) lights.push(light(x, y))
+          }
+          return lights
+        }
+    """ + code)
+
+
+def filled(tab, selector, along=0.5):
+    """Whether each of these stands out from the page, at this share of its width."""
+    return look(tab, f"""return boxes({json.dumps(selector)}).map(box => {{
+        return contrast([light(box.x + box.width * {along}, box.y + box.height / 2), light(0, 0)]) >= {CLEAR}
+    }})""")
+
+
+def is_clear(tab, selector):
+    return look(tab, f"return contrast(lights_in(boxes({json.dumps(selector)})[0])) >= {CLEAR}")
+
+
+def check_gauges(tab):
+    for width, height in [(320, 568), (1280, 800)]:
+        tab.resize(width, height)
+        tab.start_run()
+        stop_clock(tab)
+        assert filled(tab, ".pip") == [True, True, False]
+        assert filled(tab, ".cells span") == [True] * 11 + [False] * 21
+
+        # Half of the level's bar fills between 8 to go and 4 to go.
+        for swept in [0, 4]:
+            tab.evaluate(f"document.querySelector('progress').value = {swept}")
+            assert [filled(tab, "progress", along) for along in (0.45, 0.55)] == [[swept == 4], [False]]
+
+    tab.start_run()
+    tab.wait_for("[aria-label^=Mark]:enabled")
+    assert filled(tab, ".pip") == [True, True, False]
+    tab.key_down("m", "KeyM")
+    tab.wait_for("[aria-label='Mark, 1 left']")
+    assert filled(tab, ".pip") == [True, False, False]
+
+
+def check_sound_icon(tab):
+    tab.visit()
+    for _ in ["on", "off"]:
+        for under_mouse in ["h1", SOUND]:
+            tab.mouse("mouseMoved", under_mouse)
+            assert is_clear(tab, f"{SOUND} svg")
+        tab.click(SOUND)
+
+
+def check_samples(tab):
+    def lids(selector):
+        return set(tab.colors(selector))
+
+    tab.start_run()
+    on_floor = [lids(f".box.{light} .lid") for light in ["live", "garbage", "unlit"]]
+    tab.visit()
+    samples = look(tab, """
+        return boxes(".welcome li:not(.dashed)").map(box => `rgb(${color(box.x + 6, box.y + 16).join(", ")})`)
+    """)
+    assert [{sample} for sample in samples] == on_floor, (samples, on_floor)
+    assert is_clear(tab, ".dashed svg")
+
+
+def check_both_themes(tab):
+    for theme in ["dark", "light"]:
+        print(theme)
+        use_theme(tab, theme)
+        for check in [check_gauges, check_sound_icon, check_samples]:
+            check(tab)
+
+
+run(check_both_themes)
