@@ -11,8 +11,7 @@ SOUND = "[aria-label=Sound]"
 
 
 def use_theme(tab, theme):
-    """The theme is "dark" or "light", or None for ordinary colors."""
-    features = {"forced-colors": "active", "prefers-color-scheme": theme} if theme else {}
+    features = {"forced-colors": "active", "prefers-color-scheme": theme}
     tab.call("Emulation.setEmulatedMedia", features=[{"name": name, "value": value} for name, value in features.items()])
 
 
@@ -81,11 +80,8 @@ def check_sound_icon(tab):
 
 
 def check_samples(tab):
-    def lids(selector):
-        return set(tab.colors(selector))
-
     tab.start_run()
-    on_floor = [lids(f".box.{light} .lid") for light in ["live", "garbage", "unlit"]]
+    on_floor = [tab.colors(f".box.{light} .lid") for light in ["live", "garbage", "unlit"]]
     tab.visit()
     samples = look(tab, """
         return boxes(".welcome li:not(.dashed)").map(box => `rgb(${color(box.x + 6, box.y + 16).join(", ")})`)
@@ -94,11 +90,74 @@ def check_samples(tab):
     assert is_clear(tab, ".dashed svg")
 
 
+def faint_parts(tab):
+    """The words, icons and bars that can't be made out. The floor keeps its own colors."""
+    return set(look(tab, f"""
+        const screen = document.querySelector("dialog") ?? document.body
+        return [...screen.querySelectorAll(":not(svg *, .stage svg)")]
+          .filter(each => each.matches("svg, :empty") || [...each.childNodes].some(node => node.data?.trim()))
+          .filter(each => each.checkVisibility({{ visibilityProperty: true }}))
+          .filter(each => {{
+            const lights = lights_in(each.getBoundingClientRect())
+            return lights.length > 0 && contrast([...lights, light(0, 0)]) < {CLEAR}
+          }})
+          .map(each => `<${{each.localName}} class="${{each.getAttribute("class") ?? ""}}">${{each.textContent}}`)
+    """))
+
+
+def check_every_screen(tab):
+    tab.resize(1280, 1000)
+    tab.visit()
+    tab.evaluate("localStorage.clear()")
+    tab.visit()
+    faint = faint_parts(tab)
+    tab.start_run()
+    tab.key_down("ArrowRight", "ArrowRight")
+    tab.wait_for(".listing .free")
+    tab.key_down("p", "KeyP")
+    tab.wait_for(".pause")
+    faint |= faint_parts(tab)
+    tab.click(".pause .primary")
+    faint |= faint_parts(tab)
+    tab.mouse("mousePressed", "[data-name=tea]")
+    tab.wait_for(".total mark")
+    tab.mouse("mouseReleased", "[data-name=tea]")
+    faint |= faint_parts(tab)
+    assert not faint, faint
+
+
+# Each state that's told by paint and not by words: what shows it, and a change of it.
+STATES = [
+    (".pip", "it.classList.toggle('full')"),
+    (".cells span", "it.classList.toggle('used')"),
+    (".cells :nth-child(31)", "it.classList.toggle('red')"),
+    (".cells :last-child", "it.classList.toggle('used')"),
+    (".memory", "it.classList.toggle('low')"),
+    (".streak dd", "it.style.setProperty('--left', 1)"),
+    ("progress", "it.value = 1"),
+    ("[aria-label=Pause]", "it.disabled = true"),
+]
+
+
+def check_states_differ(tab):
+    tab.start_run()
+    stop_clock(tab)
+    alike = []
+    for selector, change in STATES:
+        read = f"return lights_in(boxes({json.dumps(selector)})[0])"
+        before = look(tab, read)
+        tab.evaluate(f"{{ const it = document.querySelector({json.dumps(selector)}); {change} }}")
+        if sum(max(a, b) / min(a, b) > 1.5 for a, b in zip(before, look(tab, read))) < 10:
+            alike.append((selector, change))
+
+    assert not alike, alike
+
+
 def check_both_themes(tab):
     for theme in ["dark", "light"]:
         print(theme)
         use_theme(tab, theme)
-        for check in [check_gauges, check_sound_icon, check_samples]:
+        for check in [check_gauges, check_sound_icon, check_samples, check_every_screen, check_states_differ]:
             check(tab)
 
 
