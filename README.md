@@ -33,6 +33,7 @@ It's written in Stet, whose pages are experimental. It has only been tried in Ch
 - **After a crash, the whole chain shows.** Its arrows and its boxes' names are drawn over everything else, and the sweeper stays in sight under them.
 - **The floor holds still from a run's first frame until it ends,** whatever the figures, the notices and the level's hint say. Only a change to the window moves it or resizes it.
 - **On a phone, the floor keeps its size when a run ends,** and nothing covers it. The report's heading and Sweep again stay in view, and the rest scrolls. A tablet's floor may shrink under the report.
+- **In high contrast, everything says what it does in ordinary colors.** The marks, the bars and the icons take the theme's colors, while the floor, the first screen's sample boxes and memory's red keep their own.
 - **Every window shows the best score,** on the first screen and with the results, once there is one. The header has it too in a window over 1,088 pixels wide.
 
 The browser keeps your best score, as you earn it, and whether the sound is on. If it won't, no notice comes up during a run. The results own up to a best that wasn't saved, and nothing is said about the sound.
@@ -89,7 +90,8 @@ The proofs stop at site/src/rules, and their seconds are the ones that the page 
 
 - What the page draws. The tests read the arrows back from their geometry, on all six kinds of level and on staged floors with `ref` arrows, opposite ones, weak ones and hits. They compare them with the program's listing, the crosses, the lights, the crash report and the figures.
 - The color that Chromium paints for each light, that nothing hides a pixel of a crash's chain, that a weak arrow is dashed and hollow on the smallest phone without color, and that M and P work in other keyboard layouts. These are in test/chromium.py.
-- That a note reaches the output just when the sound is on, even where sound may begin only during a press. That's in the same script, whose Chromium imitates such a browser.
+- That every word, icon and bar can be made out with forced colors, dark and light. That's in test/contrast.py, and is Chromium's imitation of a contrast theme.
+- That a note reaches the output just when the sound is on, even where sound may begin only during a press. That's in test/chromium.py, whose Chromium imitates such a browser.
 - That a pause and its count change nothing in the run, and show no arrow, cross or light.
 - That a stall between frames counts as a twentieth of a second at most.
 - Which finger steers, and that a tap counts once, whatever another finger does.

@@ -106,22 +106,28 @@ def faint_parts(tab):
 
 
 def check_every_screen(tab):
+    def sweep_a_box():
+        tab.start_run()
+        tab.key_down("ArrowRight", "ArrowRight")
+        tab.wait_for(".listing .free")
+
     tab.resize(1280, 1000)
     tab.visit()
     tab.evaluate("localStorage.clear()")
-    tab.visit()
+    stop_clock(tab)
     faint = faint_parts(tab)
-    tab.start_run()
-    tab.key_down("ArrowRight", "ArrowRight")
-    tab.wait_for(".listing .free")
-    tab.key_down("p", "KeyP")
-    tab.wait_for(".pause")
-    faint |= faint_parts(tab)
-    tab.click(".pause .primary")
-    faint |= faint_parts(tab)
+
+    sweep_a_box()
     tab.mouse("mousePressed", "[data-name=tea]")
     tab.wait_for(".total mark")
     tab.mouse("mouseReleased", "[data-name=tea]")
+    faint |= faint_parts(tab)
+
+    sweep_a_box()
+    stop_clock(tab)
+    faint |= faint_parts(tab)
+    tab.key_down("p", "KeyP")
+    tab.wait_for(".pause")
     faint |= faint_parts(tab)
     assert not faint, faint
 

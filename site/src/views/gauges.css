@@ -47,3 +47,13 @@ dd { margin: 0; font: 700 1.6rem/1.25 var(--mono); white-space: nowrap; }
   .memory { grid-area: 2 / 1 / auto / -1; align-items: center; column-gap: 0.6rem; }
   .cells { grid-column: 2; }
 }
+
+/* Forced colors would drop the bars. A free cell is too narrow to outline, so it gets two ends. */
+@media (forced-colors: active) {
+  .streak dd, .cells { forced-color-adjust: none; }
+  .gauges .streak dd { background-image: linear-gradient(CanvasText 0 0); color: CanvasText; }
+  .memory { --fill: CanvasText; }
+  .cells span { border-block: 1px solid CanvasText; border-radius: 0; }
+  .cells span:not(.used) { background: none; }
+  .cells .red { border-block: 2px solid var(--alarm); }
+}

@@ -78,3 +78,7 @@ code { padding: 0.1em 0.35em; border-radius: 4px; background: #c22743; color: #f
     font-size: 0.95rem;
   }
 }
+
+@media (forced-colors: active) {
+  .total mark { color: CanvasText; }
+}

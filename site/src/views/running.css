@@ -54,3 +54,11 @@ h2 small { display: block; color: var(--amber); font: 600 0.7rem/2 var(--font-sa
   .listing span { display: none; }
   .listing code { font-size: 0.75rem; }
 }
+
+/* Forced colors would drop the level's bar. */
+@media (forced-colors: active) {
+  .quota progress { forced-color-adjust: none; appearance: none; height: 0.6rem; border: 1px solid CanvasText; background: none; }
+  .quota progress::-webkit-progress-bar { height: 100%; }
+  .quota progress::-webkit-progress-value { height: 100%; background: CanvasText; }
+  .quota progress::-moz-progress-bar { background: CanvasText; }
+}

@@ -10,3 +10,11 @@
 @media (max-width: 27rem), (orientation: landscape) and (max-width: 41rem) {
   .tool:has(.pip) { flex-wrap: wrap; align-content: center; gap: 0.2rem; width: 3.4rem; padding: 0 0.25rem; line-height: 1; }
 }
+
+/* Forced colors drop any background that isn't one of the theme's own. */
+@media (forced-colors: active) {
+  .tool:disabled { border-style: dashed; opacity: 1; }
+  .tool:enabled[aria-pressed="true"] { background: Highlight; }
+  .pip { forced-color-adjust: preserve-parent-color; border-color: currentColor; }
+  .pip.full { background: currentColor; }
+}

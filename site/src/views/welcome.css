@@ -23,3 +23,9 @@ li:not(.dashed)::before {
 }
 
 .dashed svg { position: absolute; top: 0.2rem; left: 0; width: 2.5rem; fill: none; stroke: #cdd6f0; stroke-width: 2; stroke-linejoin: round; }
+
+/* The floor keeps its own colors when they're forced, so the copies of its boxes have to as well. */
+@media (forced-colors: active) {
+  li::before { forced-color-adjust: none; }
+  .dashed svg { stroke: CanvasText; }
+}
