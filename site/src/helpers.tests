@@ -2,6 +2,7 @@
 import test_tabs { BrowserTab, css, open_blank_tab, open_tab, wait }
 import ./rules/arrows { Field, Pointer, Space }
 import ./rules/floor { space_at }
+import ./rules/game { Event }
 import ./rules/memory { Statement }
 import ./rules/vector { Vector }
 import ./setup { Setup, Start }
@@ -131,6 +132,12 @@ pub const longest_hit_due = before_hit([
   :link(field(font, :next), space_at(7, 3)),
   :weak_link(Pointer { holder: :root(:threads), field: :next }, space_at(7, 3)),
 ])
+
+// The same hit is due, and will have this number in the listing.
+pub fn longest_hit_at(line_number: Int) -> Staged {
+  events = List.filled(line_number - 1, Event.cleared("threads.next = null"))
+  Staged { from: Start { ..longest_hit_due.from, events } }
+}
 
 // user.ref = weak tea, user.ref = strong tea, and then user.next = null.
 pub const cut_after_hit = on_level_five([

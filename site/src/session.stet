@@ -3,7 +3,7 @@ import ./effects
 import ./input
 import ./listing
 import ./rules/autopilot
-import ./rules/game { Game }
+import ./rules/game { Event, Game }
 import ./rules/pressure
 import ./rules/sweeper { Controls }
 import ./saved
@@ -66,10 +66,12 @@ fn new_game(from: Start) -> Game {
 }
 
 pub fn start() {
-  @game = new_game(Setup.start())
+  from = Setup.start()
+  @game = new_game(from)
   @has_set_best = false
   listing.clear()
   effects.clear()
+  for event in from.events { show(event) }
   @phase = :playing
   input.release_all()
   sound.make_ready()
@@ -136,8 +138,7 @@ fn play_to_the_end() {
     now = await Window.next_frame()
     seconds = min(now - last_frame, longest_frame) / 1000.0
     for event in @game.advance(controls(), seconds) {
-      listing.record(event)
-      effects.record(event, @game.sweeper)
+      show(event)
       if @phase != :playing { continue }
       sound.play_event(event)
       if event is :swept(_, _, _) { @has_set_best = saved.submit_score(@game.score.points) }
@@ -146,6 +147,11 @@ fn play_to_the_end() {
     effects.follow(@game.sweeper, seconds)
     last_frame = now
   }
+}
+
+fn show(event: Event) {
+  listing.record(event)
+  effects.record(event, @game.sweeper)
 }
 
 fn controls() -> Controls {
