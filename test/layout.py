@@ -25,7 +25,10 @@ def in_every_window(tab, code):
     faults = []
     for has_touch in [False, True]:
         tab.call("Emulation.setTouchEmulationEnabled", enabled=has_touch)
+        tab.resize(1280, 800)
         tab.start_run()
+        tab.key_down("ArrowRight", "ArrowRight")
+        tab.wait_for(".listing li")
         tab.evaluate(TOOLS)
         for height in HEIGHTS:
             for width in WIDTHS:
@@ -71,6 +74,27 @@ def check_floor_holds_still(tab):
     """)
 
 
+def check_listing(tab):
+    """Wherever the listing shows, so does all of its newest line, beside any number and under any hint."""
+    in_every_window(tab, """
+        if (!box_of(".listing").width) return
+        const line = document.querySelector(".listing li:last-child")
+        for (const number of [1, 141, 1041, 100041]) {
+          for (const code of ["threads.next = strong sock", "// globals.next = null", "free(tea)"]) {
+            write(".level .current", "Some boxes are shared. If one chain is cut, look for another before you sweep.")
+            line.firstElementChild.textContent = number
+            line.lastElementChild.textContent = code
+            const [figures, letters] = [...line.children].map(letters_of), listing = box_of(".listing")
+            const is_whole = listing.left <= figures.left || !figures.width
+            if (!is_whole || figures.right > letters.left || letters.right > listing.right
+                || letters.top < listing.top || letters.bottom > Math.min(listing.bottom, innerHeight)) {
+              return `line ${number}, ${code}, is cut off`
+            }
+          }
+        }
+    """)
+
+
 def check_blocked_storage(tab):
     """With no storage at all, a run that uses every button has the same floor in every frame, and no scroll bar."""
     blocker = tab.call("Page.addScriptToEvaluateOnNewDocument", source="""
@@ -103,4 +127,4 @@ def check_blocked_storage(tab):
     tab.call("Page.removeScriptToEvaluateOnNewDocument", **blocker)
 
 
-run(check_floor_holds_still, check_blocked_storage)
+run(check_floor_holds_still, check_listing, check_blocked_storage)
