@@ -33,6 +33,7 @@ It's written in Stet, whose pages are experimental. It has only been tried in Ch
 - **After a crash, the whole chain shows.** Its arrows and its boxes' names are drawn over everything else, and the sweeper stays in sight under them.
 - **The floor holds still from a run's first frame until it ends,** whatever the figures, the notices and the level's hint say. Only a change to the window moves it or resizes it.
 - **On a phone, the floor keeps its size when a run ends,** and nothing covers it. The report's heading and Sweep again stay in view, and the rest scrolls. A tablet's floor may shrink under the report.
+- **Each line of the listing shows its whole width,** and wraps where it has to. An upright screen has no listing.
 - **In high contrast, everything says what it does in ordinary colors.** The marks, the bars and the icons take the theme's colors, while the floor, the first screen's sample boxes and memory's red keep their own.
 - **Every window shows the best score,** on the first screen and with the results, once there is one. The header has it too in a window over 1,088 pixels wide.
 
@@ -98,7 +99,8 @@ The proofs stop at site/src/rules, and their seconds are the ones that the page 
 - The driving, the keys, the score, finding rings, the levels, the streak's timer and the best score.
 - That the page fits a touch screen from 320 to 440 pixels across, held either way up, and that its floor is no smaller at either ending. That's Chromium's imitation of a phone, and not a real one. The header is also tried in windows up to 1,200 wide.
 - That the floor holds still. test/layout.py tries short and long figures and notices in 512 windows from 320 to 1,300 wide, and a run with no storage.
-- That the listing's longest line shows whole in windows of 1,280 × 800 and 1,024 × 600, that a new level's glow reaches past its words, and that an upright first screen says what a decoy is.
+- That the listing's longest line shows whole, in each of those windows that has a listing.
+- That a new level's glow reaches past its words, and that an upright first screen says what a decoy is.
 - That nearly every arrow is short.
 - That the game can be played. The demo's autopilot gets through six levels in the tests.
 - That each trap turns up as often as it should, over 100 runs of the autopilot at 20 frames a second.

@@ -25,9 +25,9 @@ h2 small { display: block; color: var(--amber); font: 600 0.7rem/2 var(--font-sa
   list-style: none;
 }
 
-.listing li { display: flex; gap: 0.5rem; margin: 0; padding: 0.12rem 0.4rem; animation: announce 1s; white-space: nowrap; }
+.listing li { display: flex; gap: 0.5rem; margin: 0; padding: 0.12rem 0.4rem; animation: announce 1s; }
 .listing span, .listing code { padding: 0; border: 0; background: none; color: inherit; font: 0.78rem/1.5 var(--mono); }
-.listing span { min-width: 3ch; color: #6b7594; text-align: right; }
+.listing span { flex: none; min-width: 3ch; color: #6b7594; text-align: right; }
 
 .allocate { color: #e6c08c; }
 .link { color: #cdd6f0; }
@@ -50,7 +50,9 @@ h2 small { display: block; color: var(--amber); font: 600 0.7rem/2 var(--font-sa
   .hints p:not(.current) { display: block; visibility: hidden; }
 }
 
+/* A short listing may have room for just one row, so its lines are made to fit without wrapping. */
 @media (max-height: 30rem) {
+  .listing li { padding-inline: 0.25rem; }
   .listing span { display: none; }
   .listing code { font-size: 0.75rem; }
 }
