@@ -1,6 +1,6 @@
 // Steps and questions that the page's tests share.
 import test_tabs { BrowserTab, css, open_blank_tab, open_tab, wait }
-import ./rules/arrows { Field, Pointer, Space }
+import ./rules/arrows { Arrow, Field, Pointer, Space }
 import ./rules/floor { space_at }
 import ./rules/game { Event }
 import ./rules/memory { Statement }
@@ -145,6 +145,28 @@ pub const cut_after_hit = on_level_five([
   :strong_link(field(user, :ref), tea),
   :unlink(field(user, :next)),
 ])
+
+const between = space_at(1, 1)
+
+// The last of these statements has just cut the arrow from user to tea, which passes over 0x09.
+fn after_cut(changes: List<Statement>, code: Str) -> Staged {
+  cut = Arrow { from: field(user, :ref), to: tea }
+  events: List<Event> = [:ran(changes[changes.size - 1], code, cut)]
+  Staged { from: Start { level: 5, changes, events } }
+}
+
+const over_dog: List<Statement> =
+  [:allocate(field(cart, :ref), between, "dog"), :link(field(user, :ref), tea)]
+
+pub const cleared_over_dog = after_cut(over_dog + [:unlink(field(user, :ref))], "user.ref = null")
+
+pub const weakened_over_dog =
+  after_cut(over_dog + [:weak_link(field(user, :ref), tea)], "user.ref = weak tea")
+
+pub const replaced_by_dog = after_cut(
+  [:link(field(user, :ref), tea), :allocate(field(user, :ref), between, "dog")],
+  "user.ref = new dog",
+)
 
 // How long it takes to count 3, 2, 1 after a pause.
 pub const count_time = 1500ms

@@ -1,8 +1,9 @@
 // These read the picture back by its geometry, and compare it with what the page says in words.
 import test_tabs { BrowserTab, becomes_true, css, wait }
 import ../helpers {
-  Staged, box_names, crash_into_tea, cut_after_hit, hit_due, hold, long_chain, numbers_in,
-  position_of, started, tangle, weak_loop, weak_root, weak_shortcut, weak_tangle,
+  Staged, box_names, cleared_over_dog, crash_into_tea, cut_after_hit, hit_due, hold, long_chain,
+  numbers_in, position_of, replaced_by_dog, started, tangle, weak_loop, weak_root, weak_shortcut,
+  weak_tangle, weakened_over_dog,
 }
 import ../setup { Setup, Start }
 
@@ -106,6 +107,20 @@ test "the red cross is where the arrow that was cut used to be" {
   (from, to) = (Vector { x: ends[0], y: ends[1] }, Vector { x: ends[2], y: ends[3] })
   expect gone == ["{name_near(holders(tab), from)}>{name_near(holders(tab), to)}"]
   expect position_of(tab, ".cut path:not(.gap)") == (from + to) / 2.0
+}
+
+test "a cut over a box has a whole cross, on its line and clear of the boxes"
+    with Setup = each(cleared_over_dog, weakened_over_dog, replaced_by_dog) {
+  set_time_limit(120s)
+  tab = started()
+  is_weakened = tab.texts(css(".listing code")) == ["user.ref = weak tea"]
+  expect tab.count(css(".gap")) == if is_weakened { 0 } else { 1 }
+
+  // user is at 130, dog at 260 and tea at 390.
+  cross = ".cut path:not(.gap)"
+  expect position_of(tab, cross) == Vector { x: 325.0, y: 260.0 }
+  shape = tab.bounding_box(css(cross))
+  expect not tab.bounding_boxes(css(".box .body")).any(box => box.overlaps(shape))
 }
 
 // The names that can be reached from the roots by following these arrows.
