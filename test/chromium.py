@@ -142,6 +142,31 @@ def check_weak_arrows(tab):
     tab.resize(1280, 800)
 
 
+def check_room_for_cross(tab):
+    """A cross is 65 from any box's middle, which has to be enough as the box lands, and after a crash."""
+    tab.visit()
+    tab.wait_for(".cut")
+    gap = tab.evaluate("""{
+        const cross = document.querySelector(".cut path:not(.gap)"), box = document.querySelector(".box")
+        const matrix = box.getScreenCTM(), body = box.querySelector(".body")
+        const reach = () => {
+          const { left, right, top, bottom } = box.getBoundingClientRect()
+          return Math.max(matrix.e - left, right - matrix.e, matrix.f - top, bottom - matrix.f) / matrix.a
+        }
+
+        // Putting the body back in its place makes it land again.
+        body.parentNode.append(body)
+        const [landing] = body.getAnimations(), reaches = []
+        for (let time = 0; time <= 400; time += 10) {
+          landing.currentTime = time
+          reaches.push(reach())
+        }
+        box.classList.add("struck")
+        65 - Math.max(...reaches, reach()) - (cross.getBBox().width + parseFloat(getComputedStyle(cross).strokeWidth)) / 2
+    }""")
+    assert gap > 0, f"a box reaches {-gap:.1f} into a cross"
+
+
 def check_quick_count(tab):
     """However short the pause, its count has no lights fading, no blur and nothing on the move."""
     tab.start_run()
@@ -290,5 +315,5 @@ def check_layouts(tab):
         check_layout(tab, *keys)
 
 
-run(check_colors, check_chain_shows, check_weak_arrows, check_quick_count, check_sound, check_strict_sound,
-    check_layouts)
+run(check_colors, check_chain_shows, check_weak_arrows, check_room_for_cross, check_quick_count, check_sound,
+    check_strict_sound, check_layouts)

@@ -31,6 +31,17 @@ pub fn position(holder: Holder) -> Vector {
   }
 }
 
+// Where the cross goes when an arrow is cut.
+pub fn place_for_cross(from: Holder, to: Space) -> Vector {
+  // It's in the middle of a lane, so there's no space, used or free, from which a box could hide
+  // it.
+  claim every space: Space {
+    (result.x - center(space).x).abs() > 64.9 or (result.y - center(space).y).abs() > 64.9
+  }
+
+  (position(from) + center(to)) / 2.0
+}
+
 // How far a point is from the nearest edge of the box in this space, or 0 if it's inside.
 pub fn gap_to_box(point: Vector, space: Space) -> F64 {
   offset = point - center(space)

@@ -58,7 +58,7 @@ view CutArrow(arrow: Arrow, is_gone: Bool) {
 
   <g class="cut">
     if is_gone { <path class="gap" d="M {point(@start)} L {point(@end)}"/> }
-    <path transform={translate((@start + @end) / 2.0)} d="M -9 -9 L 9 9 M 9 -9 L -9 9"/>
+    <path transform={translate(floor.place_for_cross(arrow.from.holder, arrow.to))} d="M -9 -9 L 9 9 M 9 -9 L -9 9"/>
   </g>
 }
 
