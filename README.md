@@ -16,6 +16,7 @@ It's written in Stet, whose pages are experimental. It has only been tried in Ch
 - **A tap does the same whether or not another finger is down,** on any button or outside the pause's dialog. It counts once, as the finger lifts.
 - **A pause ends with a count** of 3, 2, 1, at half a second each, though Start over has none. It shows the sweeper and the boxes, but no arrows, crosses or lights, and the listing stays as it was. Nothing moves, no clock runs, Mark is refused at no cost, and another pause starts it again from 3. A key or a pointer that's still held drives as soon as it ends, unless you left the window after pressing it.
 - **Follow the arrows,** since live boxes and garbage look the same. A red cross shows for a moment where an ordinary arrow was cleared or replaced, even by a weak one. A dotted trace shows with it, unless the arrow was only weakened. Losing a weak arrow shows neither.
+- **A cross lies on the cut arrow's line, clear of every box,** even one that lands while it fades. It's at the line's middle, or if that's on a space, in the next lane toward the arrow's head. It's drawn over the arrows, though the sweeper and the scraps of a swept box may pass over it.
 - **A weak arrow keeps nothing alive.** It's dashed, with a hollow head, and is never part of a chain or a ring. Under a mark, at either ending and in the demo, it has garbage's gray wherever it starts.
 - **`user.ref = weak tea` makes one,** from a root or a live box to another live box. Either kind of arrow replaces either, so the program can weaken an arrow where it lies and strand all beyond it. The floor holds six at most, counting those that start at garbage.
 - **A decoy is a garbage box that a root or a live box points at weakly.** Sweeping a box removes every weak arrow to it or from it. For each that made it a decoy, the listing adds a line such as `// user.ref = null`, in alphabetical order. Those lines take no beat, and appear during a mark too.
@@ -90,6 +91,7 @@ Distances here go from the sweeper's middle to a box's, on a floor where a box i
 The proofs stop at site/src/rules, and their seconds are the ones that the page hands to each frame. These are only tested:
 
 - What the page draws. The tests read the arrows back from their geometry, on all six kinds of level and on staged floors with `ref` arrows, opposite ones, weak ones and hits. They compare them with the program's listing, the crosses, the lights, the crash report and the figures.
+- That a cross is on its line and clear of every space and root. That's tried for each of the 1,088 arrows that there could be, and Chromium measures that a box stays clear of the lane as it lands.
 - The color that Chromium paints for each light, that nothing hides a pixel of a crash's chain, that a weak arrow is dashed and hollow on the smallest phone without color, and that M and P work in other keyboard layouts. These are in test/chromium.py.
 - That every word, icon and bar can be made out with forced colors, dark and light. That's in test/contrast.py, and is Chromium's imitation of a contrast theme.
 - That a note reaches the output just when the sound is on, even where sound may begin only during a press. That's in test/chromium.py, whose Chromium imitates such a browser.

@@ -147,7 +147,7 @@ def check_room_for_cross(tab):
     tab.visit()
     tab.wait_for(".cut")
     gap = tab.evaluate("""{
-        const cross = document.querySelector(".cut path:not(.gap)"), box = document.querySelector(".box")
+        const cross = document.querySelector(".cut"), box = document.querySelector(".box")
         const matrix = box.getScreenCTM(), body = box.querySelector(".body")
         const reach = () => {
           const { left, right, top, bottom } = box.getBoundingClientRect()

@@ -220,7 +220,7 @@ fn state_of(tab: BrowserTab) -> List<Text> {
 }
 
 fn is_keeping_the_secret(tab: BrowserTab) -> Bool {
-  not tab.is_visible(css(".arrow, .cut, .box:not(.unlit), .marking"))
+  not tab.is_visible(css(".arrow, .cut, .gap, .box:not(.unlit), .marking"))
 }
 
 test "however a pause begins and ends, a count follows, which shows only the sweeper and the boxes" {

@@ -1,5 +1,5 @@
 // Where things stand on the floor. Distances are in the picture's units.
-import ./arrows { Holder, Space, capacity }
+import ./arrows { Holder, Space, all_spaces, capacity }
 import ./vector { Vector }
 
 pub const columns = 8
@@ -31,15 +31,20 @@ pub fn position(holder: Holder) -> Vector {
   }
 }
 
-// Where the cross goes when an arrow is cut.
+// Where the cross goes when an arrow is cut, which is the middle of its line. If that's on a space,
+// the cross goes on to the next lane.
 pub fn place_for_cross(from: Holder, to: Space) -> Vector {
-  // It's in the middle of a lane, so there's no space, used or free, from which a box could hide
-  // it.
-  claim every space: Space {
+  // It's in the middle of a lane, out of reach of any box. floor.tests tries every arrow.
+  tested claim every space in all_spaces {
     (result.x - center(space).x).abs() > 64.9 or (result.y - center(space).y).abs() > 64.9
   }
 
-  (position(from) + center(to)) / 2.0
+  middle = (position(from) + center(to)) / 2.0
+  if all_spaces.all(space => center(space) != middle) { return middle }
+
+  // Memory would allow an arrow from a box to itself, which runs no way at all.
+  way = if middle == center(to) { Vector { x: pitch } } else { center(to) - middle }
+  middle + way * (pitch / 2.0 / max(way.x.abs(), way.y.abs()))
 }
 
 // How far a point is from the nearest edge of the box in this space, or 0 if it's inside.

@@ -21,3 +21,5 @@ test "every arrow that there could be has its cross on its line, clear of every 
 fn is_clear(point: Vector, holder: Holder) -> Bool {
   (point.x - position(holder).x).abs() > 64.9 or (point.y - position(holder).y).abs() > 64.9
 }
+
+expect all_spaces.all(space => is_clear(place_for_cross(:box(space), space), :box(space)))

@@ -69,7 +69,9 @@
 /* A mark's lights go out at once, or a quick count would show them fading. */
 :global(.stopped) :is(.box *, .arrow) { transition: none; }
 
-@keyframes land { from { opacity: 0; scale: 1.9; } }
+/* Any larger, and a box would land on a cross in the lane beside it. */
+@keyframes land { from { opacity: 0; scale: 1.6; } }
+
 @keyframes shoot { from { stroke-dashoffset: 1; } }
 @keyframes arrive { from, 60% { opacity: 0; } }
 @keyframes reveal { from { opacity: 0; } }

@@ -1,4 +1,5 @@
-// Draws the effects: the ones on the ground go under the boxes, and the rest go over everything.
+// Draws the effects: the ones on the ground go under the boxes, the crosses go over the arrows,
+// and the rest go over everything.
 import math { tau }
 import ../effects
 import ../rules/arrows { Arrow, Space }
@@ -18,8 +19,20 @@ pub view OnTheGround() {
         class="skid"
         d="{tire_track(from, to, -25.0)} {tire_track(from, to, 25.0)}"
       />
-      :cut(arrow, is_gone) => <CutArrow arrow={arrow} is_gone={is_gone}/>
+      :cut(arrow, is_gone) if is_gone => <Trace arrow={arrow}/>
       else => {}
+    }
+  }
+}
+
+pub view Crosses() {
+  for effect in effects.effects {
+    if effect.picture is :cut(arrow, _) {
+      <path
+        class="cut"
+        transform={translate(floor.place_for_cross(arrow.from.holder, arrow.to))}
+        d="M -9 -9 L 9 9 M 9 -9 L -9 9"
+      />
     }
   }
 }
@@ -52,14 +65,11 @@ fn rear_tire(sweeper: Sweeper, side: F64) -> Vector {
 
 // This shows where an arrow was, which is where to look for new garbage. One that was only
 // weakened gets just the cross, since a trace would muddle its dashes.
-view CutArrow(arrow: Arrow, is_gone: Bool) {
-  live start = floor.position(arrow.from.holder)
-  live end = floor.center(arrow.to)
-
-  <g class="cut">
-    if is_gone { <path class="gap" d="M {point(@start)} L {point(@end)}"/> }
-    <path transform={translate(floor.place_for_cross(arrow.from.holder, arrow.to))} d="M -9 -9 L 9 9 M 9 -9 L -9 9"/>
-  </g>
+view Trace(arrow: Arrow) {
+  <path
+    class="gap"
+    d="M {point(floor.position(arrow.from.holder))} L {point(floor.center(arrow.to))}"
+  />
 }
 
 view Burst(space: Space, toward: Vector, award: Award) {

@@ -8,7 +8,7 @@ import ../screen
 import ../session
 import ./boxes { ArrowLine, ChainOnTop, Crate }
 import ./drawing { point, translate }
-import ./flourishes { InTheAir, OnTheGround }
+import ./flourishes { Crosses, InTheAir, OnTheGround }
 import ./notice { Notice }
 import ./scenery { Ground, Roots }
 import ./truck { Truck }
@@ -53,6 +53,7 @@ pub view Stage() {
           <Truck sweeper={session.game.sweeper} is_running={false}/>
         }
         <Contents/>
+        <Crosses/>
         if session.is_at_the_wheel and input.pointer is some(pointer) {
           <circle class="target" r="14" transform={translate(pointer.place)}/>
         }

@@ -103,10 +103,10 @@ test "the red cross is where the arrow that was cut used to be" {
   lines = opening_lines + tab.texts(css(".listing code"))
   gone = arrows_after(lines[..lines.size - 1]).filter(arrow => not arrows_after(lines).has(arrow))
 
-  ends = numbers_in(tab, ".cut .gap", "d")
+  ends = numbers_in(tab, ".gap", "d")
   (from, to) = (Vector { x: ends[0], y: ends[1] }, Vector { x: ends[2], y: ends[3] })
   expect gone == ["{name_near(holders(tab), from)}>{name_near(holders(tab), to)}"]
-  expect position_of(tab, ".cut path:not(.gap)") == (from + to) / 2.0
+  expect position_of(tab, ".cut") == (from + to) / 2.0
 }
 
 test "a cut over a box has a whole cross, on its line and clear of the boxes"
@@ -117,10 +117,12 @@ test "a cut over a box has a whole cross, on its line and clear of the boxes"
   expect tab.count(css(".gap")) == if is_weakened { 0 } else { 1 }
 
   // user is at 130, dog at 260 and tea at 390.
-  cross = ".cut path:not(.gap)"
-  expect position_of(tab, cross) == Vector { x: 325.0, y: 260.0 }
-  shape = tab.bounding_box(css(cross))
-  expect not tab.bounding_boxes(css(".box .body")).any(box => box.overlaps(shape))
+  expect position_of(tab, ".cut") == Vector { x: 325.0, y: 260.0 }
+  cross = tab.bounding_box(css(".cut"))
+  expect not tab.bounding_boxes(css(".box .body")).any(box => box.overlaps(cross))
+
+  // It's drawn over the arrows, and its trace is under the boxes.
+  expect tab.count(css(".arrows ~ .cut")) == 1 and tab.count(css(".box ~ .gap")) == 0
 }
 
 // The names that can be reached from the roots by following these arrows.
@@ -213,7 +215,7 @@ fn watch_for_crosses(tab: BrowserTab, edit seen: Set<Text>) {
     var crosses = 0, traces = 0
     expect tab.count(css(".listing li")) < number
     while tab.count(css(".listing li")) < number {
-      (crosses, traces) = (tab.count(css(".cut")), tab.count(css(".cut .gap")))
+      (crosses, traces) = (tab.count(css(".cut")), tab.count(css(".gap")))
       wait(50ms)
     }
 
@@ -224,7 +226,7 @@ fn watch_for_crosses(tab: BrowserTab, edit seen: Set<Text>) {
 
     // An arrow that's weakened where it lies has a cross, but no trace.
     is_in_place = before?.trim() == line.replace("= weak ", "= ")
-    expect (tab.count(css(".cut .gap")) > traces) == (lost == "ordinary" and not is_in_place)
+    expect (tab.count(css(".gap")) > traces) == (lost == "ordinary" and not is_in_place)
     seen.add("{lost} to {kind_set_by(line)}")
     lines.push(line)
   }
