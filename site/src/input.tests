@@ -135,3 +135,22 @@ test "a finger that's held from before the run, or first pressed in a pause, nev
   wait(1s)
   expect tab.count(css(".target")) == 0 and position_of(tab, ".sweeper").x == 110.0
 }
+
+test "a key that's held from before a run doesn't drive until it's pressed again" {
+  set_time_limit(120s)
+  is_first_run = each(true, false)
+  tab = open_tab("/")
+  tab.click("Sound")
+  if not is_first_run { tab.click("Start sweeping") }
+  tab.key_down("right")
+  if not is_first_run { tab.click("Pause") }
+  tab.click(if is_first_run { "Start sweeping" } else { "Start over" })
+
+  // A click doesn't stop a held key from repeating, as another key does.
+  tab.key_repeat("right")
+  wait(500ms)
+  expect position_of(tab, ".sweeper").x == 110.0
+  tab.key_up("right")
+  hold(tab, "right", 100ms)
+  expect position_of(tab, ".sweeper").x > 110.0
+}
