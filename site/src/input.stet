@@ -58,9 +58,10 @@ pub fn press_key(event: KeyEvent) {
   note_key(event)
 }
 
-// A key that goes down in a pause may still be held after the count.
+// A key that goes down in a pause may still be held after the count. A repeat isn't a press, since
+// its key may be held from before the run.
 pub fn note_key(event: KeyEvent) {
-  if is_for_driving(event) { @held_keys.add(event.code) }
+  if is_for_driving(event) and not event.repeat { @held_keys.add(event.code) }
 }
 
 fn is_for_driving(event: KeyEvent) -> Bool {
