@@ -1,5 +1,6 @@
 import test_tabs { becomes_true, css }
-import ./helpers { hold, started }
+import ./helpers { hit_after_cut, hold, started }
+import ./setup { Setup }
 
 with test_tabs
 
@@ -24,4 +25,10 @@ test "an arrow that's cut leaves a mark for a moment" {
   tab = started()
   expect becomes_true(20s, () => tab.count(css(".listing .unlink")) == 1)
   expect tab.count(css(".cut")) == 1
+}
+
+test "a hit doesn't put out an earlier cross" with Setup = hit_after_cut {
+  tab = started()
+  expect tab.texts(css(".listing code")) == ["user.ref = weak tea", "user.ref = strong tea"]
+  expect tab.count(css(".weak")) == 0 and tab.is_visible(css(".cut"))
 }

@@ -168,6 +168,17 @@ pub const replaced_by_dog = after_cut(
   "user.ref = new dog",
 )
 
+// user.ref = weak tea, and at once user.ref = strong tea.
+pub const hit_after_cut = Staged {
+  from: Start {
+    ..weakened_over_dog.from,
+    changes: weakened_over_dog.from.changes + [hit],
+    events: weakened_over_dog.from.events + [:ran(hit, "user.ref = strong tea", none)],
+  },
+}
+
+const hit = Statement.strong_link(field(user, :ref), tea)
+
 // How long it takes to count 3, 2, 1 after a pause.
 pub const count_time = 1500ms
 

@@ -1,5 +1,5 @@
 import random
-import test_tabs { BrowserTab, becomes_true, css, open_blank_tab, open_tab, wait }
+import test_tabs { BrowserTab, becomes_true, css, open_blank_tab, open_tab, role, wait }
 import ./helpers { count_time, hold, position_of, started, tangle, weak_tangle }
 
 with test_tabs
@@ -186,6 +186,41 @@ test "a pointer drives after the count if it's still held, whenever it was press
   expect position_of(tab, ".sweeper").x == 110.0
   wait(40ms)
   expect (position_of(tab, ".sweeper").x > 110.0) == (released_at == 3)
+}
+
+test "a mouse that's first pressed during a pause doesn't drive afterwards" {
+  set_time_limit(120s)
+  tab = started()
+  tab.press("p")
+  tab.point_at(css(".pause"), 20.0, -50.0)
+  tab.pointer_down()
+  tab.press("p")
+  tab.point_at(css(".stage svg"), 300.0, 520.0)
+  wait(count_time + 200ms)
+  expect is_marking(tab) and position_of(tab, ".sweeper").x == 110.0
+}
+
+test "while a tooltip shows, the first Escape only closes it" {
+  set_time_limit(120s)
+  tab = started()
+  tab.hover("Pause")
+  wait(1s)
+  expect tab.is_visible(role(:tooltip))
+  tab.press("escape")
+  expect not tab.is_visible(role(:tooltip)) and not tab.is_visible("Paused")
+  tab.press("escape")
+  expect tab.is_visible("Paused")
+}
+
+test "P and M do nothing with Shift held" {
+  tab = started()
+  wait(4100ms)
+  tab.press("shift+m")
+  tab.press("shift+p")
+  expect tab.is_enabled("Mark, 2 left") and not tab.is_visible("Paused")
+  tab.press("p")
+  tab.press("shift+p")
+  expect tab.is_visible("Paused")
 }
 
 test "Start over has no count" {
