@@ -13,7 +13,7 @@ It's written in Stet, whose pages are experimental. It has only been tried in Ch
 
 - **Drive** with the arrow keys or WASD, and brake with Space. With a mouse or a finger, press and hold where you want to go. P or Escape pauses, and so does leaving the window. While a tooltip shows, the first Escape only closes it. P and M do nothing with Shift held.
 - **A key or a finger that's held from before a run starts doesn't drive** until it's pressed again.
-- **The newest finger on the floor steers.** When it lifts, the newest one that's still held there takes over.
+- **The newest finger on the floor steers.** When it lifts, the newest one that's still held there takes over. A finger that slides anywhere else begins the browser's own scroll, and no later one steers until it's lifted.
 - **A tap does the same whether or not another finger is down,** on any button or outside the pause's dialog. It counts once, as the finger lifts.
 - **A pause ends with a count** of 3, 2, 1, at half a second each, though Start over has none. It shows the sweeper and the boxes, but no arrows, crosses or lights, and the listing stays as it was. Nothing moves, no clock runs, Mark is refused at no cost, and another pause starts it again from 3. A key or a pointer that's still held drives as soon as it ends, unless you left the window after pressing it. A pointer that's first pressed while the pause's dialog is up doesn't drive afterwards.
 - **Follow the arrows,** since live boxes and garbage look the same. A red cross shows for a moment where an ordinary arrow was cleared or replaced, even by a weak one. A dotted trace shows with it, unless the arrow was only weakened. Losing a weak arrow shows neither.
@@ -21,7 +21,7 @@ It's written in Stet, whose pages are experimental. It has only been tried in Ch
 - **A weak arrow keeps nothing alive.** It's dashed, with a hollow head, and is never part of a chain or a ring. Under a mark, at either ending and in the demo, it has garbage's gray wherever it starts.
 - **`user.ref = weak tea` makes one,** from a root or a live box to another live box. Either kind of arrow replaces either, so the program can weaken an arrow where it lies and strand all beyond it. The floor holds six at most, counting those that start at garbage.
 - **A decoy is a garbage box that a root or a live box points at weakly.** Sweeping a box removes every weak arrow to it or from it. For each that made it a decoy, the listing adds a line such as `// user.ref = null`, in alphabetical order. Those lines take no beat, and appear during a mark too.
-- **A cache hit, `user.ref = strong tea`, makes a weak arrow ordinary** where it lies. It takes a beat, shows no cross and scores nothing. Nor does it put out an earlier cross. From then on the arrow is like any other, and no longer counts toward the six.
+- **A cache hit, `user.ref = strong tea`, makes a weak arrow ordinary** where it lies. It takes a beat, shows no cross and scores nothing. It leaves an earlier cross to fade. From then on the arrow is like any other, and no longer counts toward the six.
 - **Every tenth statement is a hit,** counting from level 5's first and on through the later levels. `free` lines and `//` lines don't count, and the demo counts from its own first statement. If there's no arrow to take, the statement is chosen as usual, and the next hit is due ten later.
 - **A hit takes the weak arrow that has been on the floor longest,** where one that was weakened in place counts from then. It passes over any that starts at garbage or points at garbage, since the program never touches garbage, however often that leaves none to take. So a decoy never comes back to life.
 - **Mark** (M) stops the program for three seconds and shows which boxes are live, though not during a pause or its count. A run opens with a free mark and two to spend. Each level gives one more, and you can hold three.
@@ -36,7 +36,7 @@ It's written in Stet, whose pages are experimental. It has only been tried in Ch
 - **The floor holds still from a run's first frame until it ends,** whatever the figures, the notices and the level's hint say. Only a change to the window moves it or resizes it.
 - **On a phone, the floor keeps its size when a run ends,** and nothing covers it. The report's heading and Sweep again stay in view, and the rest scrolls. A tablet's floor may shrink under the report.
 - **Each line of the listing shows its whole width,** and wraps where it has to. An upright screen has no listing.
-- **In high contrast, everything says what it does in ordinary colors.** The marks, the bars and the icons take the theme's colors, while the floor, the first screen's sample boxes and memory's red keep their own.
+- **High contrast shows all that ordinary colors do,** in a dark theme or a light one. The marks, the bars and the icons take the theme's colors, while the floor, the first screen's sample boxes and memory's red keep their own.
 - **Every window shows the best score,** on the first screen and with the results, once there is one. The header has it too in a window over 1,088 pixels wide.
 
 The browser keeps your best score, as you earn it, and whether the sound is on. If it won't, no notice comes up during a run. The results own up to a best that wasn't saved, and nothing is said about the sound.

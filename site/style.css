@@ -76,6 +76,7 @@ aside button.primary {
   main.phase-over > aside { height: calc(var(--panel-height) + var(--notice-height)); padding-block: 0 0.5rem; }
 }
 
+/* A window that's too narrow for the header scrolls sideways, so the buttons can still be reached. */
 @media (orientation: landscape) and (max-height: 30rem), (orientation: landscape) and (max-width: 48rem) {
   main { grid-template-columns: 14rem minmax(0, 1fr); min-width: 30rem; }
   main > h1 { padding: 0.6rem 0.8rem 0; font-size: 1.2rem; }

@@ -155,8 +155,10 @@ fn after_cut(changes: List<Statement>, code: Str) -> Staged {
   Staged { from: Start { level: 5, changes, events } }
 }
 
-const over_dog: List<Statement> =
-  [:allocate(field(cart, :ref), between, "dog"), :link(field(user, :ref), tea)]
+const over_dog: List<Statement> = [
+  :allocate(field(cart, :ref), between, "dog"),
+  :link(field(user, :ref), tea),
+]
 
 pub const cleared_over_dog = after_cut(over_dog + [:unlink(field(user, :ref))], "user.ref = null")
 
