@@ -1,6 +1,6 @@
 import test_tabs { css, open_tab, wait }
-import ./helpers { box_names, crash_into_tea, decoy_in_ring, hold, position_of, started, weak_root }
-import ./setup { Setup }
+import ./tests/support/floors { decoy_in_ring, weak_root }
+import ./tests/support/steps { box_names, crash_into_tea, hold, position_of, started }
 
 with test_tabs
 

@@ -1,6 +1,7 @@
 import test_tabs { becomes_true, css }
-import ./helpers { hit_after_cut, hold, started }
 import ./setup { Setup }
+import ./tests/support/floors { hit_after_cut }
+import ./tests/support/steps { hold, started }
 
 with test_tabs
 

@@ -1,6 +1,8 @@
 import random
-import test_tabs { BrowserTab, becomes_true, css, open_tab, role, wait }
-import ./helpers { box_names, count_time, hold, opened_on_phone, position_of, started }
+import test_tabs { becomes_true, css, open_tab, role, wait }
+import ./tests/support/steps {
+  box_names, count_time, hold, position_of, slide_on_floor, started, started_on_phone, touch_floor,
+}
 
 with test_tabs
 
@@ -64,22 +66,12 @@ test "the sweeper follows the pointer only while it's pressed" {
   expect tab.count(css(".target")) == 0
 }
 
-const picture = ".stage svg"
-
-// The floor stands on end here, so a finger's x and y are the floor's y and x.
-fn started_on_phone() -> BrowserTab {
-  tab = opened_on_phone(390, 844)
-  tab.set_frame_rate(20)
-  tab.tap("Start sweeping")
-  tab
-}
-
 test "a finger that's held takes the wheel back from one that brushes the floor" {
   set_time_limit(120s)
   tab = started_on_phone()
-  tab.finger_down(css(picture), 520.0, 520.0)
+  touch_floor(tab, 520.0, 520.0)
   wait(100ms)
-  tab.finger_down(css(picture), 60.0, 900.0, finger: 2)
+  touch_floor(tab, 900.0, 60.0, finger: 2)
   tab.finger_up(finger: 2)
   wait(2s)
   expect not box_names(tab).has("temp") and tab.texts(css(".score")) == ["100"]
@@ -94,11 +86,11 @@ test "however fingers land, slide and lift, the newest that's still on the floor
     place = Vector { x: F64(rng.below(1100) + 30), y: F64(rng.below(600) + 30) }
     match held.find_where(((number, _)) => number == finger) {
       none => {
-        tab.finger_down(css(picture), place.y, place.x, finger: finger)
+        touch_floor(tab, place.x, place.y, finger: finger)
         held.push((finger, place))
       }
       some(at) if rng.chance(0.3) => {
-        tab.finger_move(css(picture), place.y, place.x, finger: finger)
+        slide_on_floor(tab, place.x, place.y, finger: finger)
         held[at] = (finger, place)
       }
       some(at) => {
@@ -118,10 +110,10 @@ test "a finger that's held from before the run, or first pressed in a pause, nev
   set_time_limit(120s)
   tab = started_on_phone()
   if each(true, false) {
-    tab.finger_down(css(picture), 520.0, 300.0)
+    touch_floor(tab, 300.0, 520.0)
     tab.press("p")
     tab.click("Start over")
-    tab.finger_move(css(picture), 520.0, 390.0)
+    slide_on_floor(tab, 390.0, 520.0)
   } else {
     tab.press("p")
     tab.finger_down(css(".pause"), 20.0, -50.0)
@@ -129,7 +121,7 @@ test "a finger that's held from before the run, or first pressed in a pause, nev
     wait(count_time)
   }
 
-  tab.finger_down(css(picture), 60.0, 900.0, finger: 2)
+  touch_floor(tab, 900.0, 60.0, finger: 2)
   expect tab.count(css(".target")) == 1
   tab.finger_up(finger: 2)
   wait(1s)

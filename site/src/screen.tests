@@ -1,19 +1,14 @@
 import test_tabs { BoundingBox, BrowserTab, css, open_blank_tab, wait }
-import ./helpers {
-  Climbing, box_names, count_time, crowded, hold, long_chain, longest_hit_at, longest_hit_due,
-  opened_on_phone, started, weak_root,
-}
 import ./setup { Setup }
+import ./tests/support/floors {
+  Climbing, crowded, long_chain, longest_hit_at, longest_hit_due, weak_root,
+}
+import ./tests/support/steps {
+  box_names, count_time, hold, opened_on_phone, picture, point_at_floor, started, started_on_phone,
+  touch_floor,
+}
 
 with test_tabs
-
-const picture = ".stage svg"
-
-fn started_on_phone() -> BrowserTab {
-  tab = opened_on_phone(390, 800)
-  tab.tap("Start sweeping")
-  tab
-}
 
 // How far the sweeper is drawn to the right of a box, and below it, in pixels.
 fn offset_from(tab: BrowserTab, name: Str) -> (F64, F64) {
@@ -38,8 +33,8 @@ test "on a phone the floor stands on end, and the keys go by the screen" {
 test "the sweeper follows the newest finger, until that one is lifted or canceled" {
   set_time_limit(120s)
   tab = started_on_phone()
-  tab.finger_down(css(picture), 600.0, 60.0)
-  tab.finger_down(css(picture), 520.0, 390.0, finger: 2)
+  touch_floor(tab, 60.0, 600.0)
+  touch_floor(tab, 390.0, 520.0, finger: 2)
   tab.finger_up()
   wait(2s)
   expect not box_names(tab).has("temp") and tab.count(css(".target")) == 1
@@ -51,7 +46,7 @@ test "a second finger can spend a mark while the first one steers" {
   set_time_limit(120s)
   tab = started_on_phone()
   wait(4100ms)
-  tab.finger_down(css(picture), 600.0, 60.0)
+  touch_floor(tab, 60.0, 600.0)
   tab.finger_down("Mark, 2 left", 20.0, 20.0, finger: 2)
   tab.finger_up(finger: 2)
   expect tab.count(css(".pip.full")) == 1 and tab.count(css(".target")) == 1
@@ -60,11 +55,10 @@ test "a second finger can spend a mark while the first one steers" {
 test "in a count, a finger takes the wheel, and a second one can pause but can't spend a mark" {
   set_time_limit(120s)
   tab = started_on_phone()
-  tab.set_frame_rate(20)
   wait(4100ms)
   tab.tap("Pause")
   tab.tap("Keep sweeping")
-  tab.finger_down(css(picture), 600.0, 60.0)
+  touch_floor(tab, 60.0, 600.0)
 
   // Mark is disabled, so it's touched by its place at the start of the toolbar.
   for button in [css(".toolbar"), "Pause"] {
@@ -96,13 +90,12 @@ test "a tap on any button counts once, whatever is steering" {
   set_time_limit(180s)
   button = each(0..3)
   tab = started_on_phone()
-  tab.set_frame_rate(20)
   expect tab.count(css(".toolbar button")) == effects_of_buttons(tab).size
   wait(4100ms)
   match each("nothing", "a finger", "a mouse") {
-    "a finger" => tab.finger_down(css(picture), 600.0, 60.0)
+    "a finger" => touch_floor(tab, 60.0, 600.0)
     "a mouse" => {
-      tab.point_at(css(picture), 600.0, 60.0)
+      point_at_floor(tab, 60.0, 600.0)
       tab.pointer_down()
     }
     else => {}
@@ -116,7 +109,7 @@ test "a tap on any button counts once, whatever is steering" {
 test "the floor turns when the phone does" {
   set_time_limit(120s)
   tab = started_on_phone()
-  tab.resize(800, 390)
+  tab.resize(844, 390)
   (across, down) = offset_from(tab, "temp")
   expect across < -100.0 and down.abs() < 5.0
 }
@@ -138,8 +131,7 @@ test "every screen fits a phone either way up, with buttons large enough for a f
   (width, height) = each((short, long), (long, short))
   parts = ".gauges dd, .toolbar button, {picture}, aside"
 
-  tab = opened_on_phone(width, height)
-  tab.set_frame_rate(20)
+  tab = opened_on_phone(width: width, height: height)
   expect_to_fit(tab, "h1, aside", width, height)
 
   tab.tap("Start sweeping")
@@ -157,12 +149,7 @@ test "every screen fits a phone either way up, with buttons large enough for a f
 
   // It takes the three boxes ahead, to widen the score, and then turns in to a live one.
   for (x, y) in [(1040.0, 520.0), (1040.0, 390.0)] {
-    if width < height {
-      tab.finger_down(css(picture), y, x)
-    } else {
-      tab.finger_down(css(picture), x, y)
-    }
-
+    touch_floor(tab, x, y)
     wait(4s)
     tab.finger_up()
   }
@@ -174,8 +161,7 @@ test "every screen fits a phone either way up, with buttons large enough for a f
 
 test "on a small phone held sideways, the report stays where it says what went wrong" {
   set_time_limit(120s)
-  tab = opened_on_phone(568, 320)
-  tab.tap("Start sweeping")
+  tab = started_on_phone(width: 568, height: 320)
   hold(tab, "up", 3s)
   expect tab.is_focused("Sweep again")
   expect tab.bounding_box(css(".cause h2")).y >= tab.bounding_box(css("aside")).y
@@ -196,8 +182,7 @@ test "on any short screen, the panel shows its first words and its button, and l
     with Setup = long_chain {
   set_time_limit(180s)
   (width, height) = each((320, 568), (568, 320), (844, 390), (1024, 600))
-  tab = opened_on_phone(width, height)
-  tab.set_frame_rate(20)
+  tab = opened_on_phone(width: width, height: height)
   expect_to_lead_with(tab, ".lead")
 
   // Reading to the end of one screen mustn't scroll the next.
@@ -212,8 +197,7 @@ test "on any short screen, the panel shows its first words and its button, and l
 test "the first screen explains the dashed arrow, and Start sweeping stays in view" {
   set_time_limit(120s)
   (width, height) = each((320, 568), (568, 320), (1280, 800))
-  tab = opened_on_phone(width, height)
-  tab.set_frame_rate(20)
+  tab = opened_on_phone(width: width, height: height)
   expect tab.texts(css(".dashed"))
     == ["Weak. A dashed arrow keeps nothing alive, so it's never part of a chain."]
 
@@ -230,8 +214,7 @@ test "the first screen explains the dashed arrow, and Start sweeping stays in vi
 test "an upright first screen says what a decoy is, and Start sweeping stays in view" {
   set_time_limit(120s)
   (width, height) = each((320, 568), (390, 844), (768, 1024))
-  tab = opened_on_phone(width, height)
-  tab.set_frame_rate(20)
+  tab = opened_on_phone(width: width, height: height)
   words = css(".scoring")
   expect tab.has_text(words, "decoys: garbage that a root or a live box points at weakly.")
 
@@ -291,9 +274,7 @@ test "a new level's glow reaches past its letters, and stays in the panel" {
 
 test "on a small upright phone, the floor doesn't shrink when the report comes up" {
   set_time_limit(120s)
-  tab = opened_on_phone(320, 568)
-  tab.set_frame_rate(20)
-  tab.tap("Start sweeping")
+  tab = started_on_phone(width: 320, height: 568)
   in_play = tab.bounding_box(css(picture))
   hold(tab, "left", 2s)
   expect tab.texts(css(".cause code")) == ["user"]
@@ -375,9 +356,7 @@ test "an upright floor is in the same place on every level, and all of each hint
     with Setup = Climbing {} {
   set_time_limit(180s)
   (width, height) = each((280, 650), (320, 568), (768, 1024))
-  tab = opened_on_phone(width, height)
-  tab.set_frame_rate(20)
-  tab.tap("Start sweeping")
+  tab = started_on_phone(width: width, height: height)
   at_first = tab.bounding_box(css(picture))
   for level in 1..=6 {
     expect tab.has_text(css(".level h2"), "Level {level}")
@@ -401,8 +380,7 @@ test "every window shows the best score on the first screen and with the results
   (width, height) = each((390, 700), (320, 568), (568, 320), (1280, 800))
   has_best = each(false, true)
   expected: List<Text> = if has_best { ["Best score 800"] } else { [] }
-  tab = opened_on_phone(width, height)
-  tab.set_frame_rate(20)
+  tab = opened_on_phone(width: width, height: height)
   if has_best { tab.store(:local, "memory-sweeper.best", "800") }
   tab.reload()
   expect tab.texts(css(".best-score")) == expected
@@ -436,9 +414,8 @@ test "at either ending, a phone's floor is as large as in play, and all of the r
   set_time_limit(180s)
   (width, height) = each((320, 568), (360, 640), (390, 700), (390, 844), (440, 956), (568, 320))
   is_crash = each(true, false)
-  tab = opened_on_phone(width, height)
+  tab = opened_on_phone(width: width, height: height)
   tab.store(:local, "memory-sweeper.best", "800")
-  tab.set_frame_rate(20)
   tab.tap("Start sweeping")
   in_play = tab.bounding_box(css(picture))
   if is_crash {
@@ -459,15 +436,13 @@ test "on level 5 too, the smallest phone's floor keeps its size, and all five fi
     with Setup = weak_root {
   set_time_limit(180s)
   is_crash = each(true, false)
-  tab = opened_on_phone(320, 568)
-  tab.set_frame_rate(20)
-  tab.tap("Start sweeping")
+  tab = started_on_phone(width: 320, height: 568)
   in_play = tab.bounding_box(css(picture))
 
   // A finger leads it across the floor, and then along the far wall to page, which is live.
   if is_crash {
-    for (x, y) in [(60.0, 195.0), (60.0, 650.0), (130.0, 650.0)] {
-      tab.finger_down(css(picture), x, y)
+    for (x, y) in [(195.0, 60.0), (650.0, 60.0), (650.0, 130.0)] {
+      touch_floor(tab, x, y)
       wait(3s)
       tab.finger_up()
     }

@@ -1,6 +1,7 @@
 import random
 import test_tabs { BrowserTab, becomes_true, css, open_blank_tab, open_tab, role, wait }
-import ./helpers { count_time, hold, position_of, started, tangle, weak_tangle }
+import ./tests/support/floors { tangle, weak_tangle }
+import ./tests/support/steps { count_time, hold, point_at_floor, position_of, started }
 
 with test_tabs
 
@@ -174,7 +175,7 @@ test "a pointer drives after the count if it's still held, whenever it was press
   tab = started()
   for moment in 0..3 {
     if moment == pressed_at {
-      tab.point_at(css(".stage svg"), 300.0, 520.0)
+      point_at_floor(tab, 300.0, 520.0)
       tab.pointer_down()
     }
 
@@ -195,7 +196,7 @@ test "a mouse that's first pressed during a pause doesn't drive afterwards" {
   tab.point_at(css(".pause"), 20.0, -50.0)
   tab.pointer_down()
   tab.press("p")
-  tab.point_at(css(".stage svg"), 300.0, 520.0)
+  point_at_floor(tab, 300.0, 520.0)
   wait(count_time + 200ms)
   expect is_marking(tab) and position_of(tab, ".sweeper").x == 110.0
 }

@@ -1,23 +1,16 @@
 import test_tabs { BrowserTab, becomes_true, css, wait }
-import ./helpers { Climbing, count_time, hold, opened_on_phone, position_of }
-import ./rules/vector { Vector }
 import ./setup { Setup }
+import ./tests/support/floors { Climbing }
+import ./tests/support/steps {
+  count_time, hold, opened_on_phone, picture, position_of, slide_on_floor, started_on_phone,
+  touch_floor,
+}
 
 with test_tabs
 
-const picture = ".stage svg"
-
-fn opened() -> BrowserTab {
-  tab = opened_on_phone(390, 844)
-  tab.set_frame_rate(20)
-  tab
-}
-
-// The floor stands on end, so x and y change places.
 fn steering_to(x: F64, y: F64) -> BrowserTab {
-  tab = opened()
-  tab.tap("Start sweeping")
-  tab.finger_down(css(picture), y, x)
+  tab = started_on_phone()
+  touch_floor(tab, x, y)
   tab
 }
 
@@ -99,7 +92,7 @@ test "every tap on every screen counts once, whatever another finger does"
     Hand { company: :lifts_sooner, rests_on: picture },
   )
 
-  tab = opened()
+  tab = opened_on_phone()
   expect tab.texts(css("button")).size == 1
   hand.tap(tab, "Start sweeping")
   expect tab.has_text(css(".level h2"), "Level 1") and tab.texts(css("button")).size == 3
@@ -131,7 +124,7 @@ test "a finger presses nothing if it slides off a button, slides onto one or is 
   tab.finger_down("Pause", 20.0, 20.0, finger: 2)
   match each("off", "onto", "canceled") {
     "off" => {
-      tab.finger_move(css(picture), 300.0, 300.0, finger: 2)
+      slide_on_floor(tab, 300.0, 300.0, finger: 2)
       tab.finger_up(finger: 2)
     }
     "onto" => {

@@ -1,11 +1,13 @@
 // These read the picture back by its geometry, and compare it with what the page says in words.
 import test_tabs { BrowserTab, becomes_true, css, wait }
-import ../helpers {
-  Staged, box_names, cleared_over_dog, crash_into_tea, cut_after_hit, hit_due, hold, long_chain,
-  numbers_in, position_of, replaced_by_dog, started, tangle, weak_loop, weak_root, weak_shortcut,
-  weak_tangle, weakened_over_dog,
-}
 import ../setup { Setup, Start }
+import ../tests/support/floors {
+  Staged, cleared_over_dog, cut_after_hit, hit_due, long_chain, replaced_by_dog, tangle, weak_loop,
+  weak_root, weak_shortcut, weak_tangle, weakened_over_dog,
+}
+import ../tests/support/steps {
+  box_names, crash_into_tea, hold, numbers_in, point_at_floor, position_of, started,
+}
 
 with test_tabs
 
@@ -433,7 +435,7 @@ test "Chromium shows each arrow between its boxes, either way up" with Setup = t
 }
 
 fn steer_to(tab: BrowserTab, x: F64, y: F64) {
-  tab.point_at(css(".stage svg"), x, y)
+  point_at_floor(tab, x, y)
   expect becomes_true(6s, () => position_of(tab, ".sweeper").distance_to(Vector { x, y }) < 25.0)
 }
 
@@ -454,7 +456,7 @@ test "a player who only reads the drawn arrows can reach the second level" {
   set_time_limit(180s)
   tab = started()
   tab.set_frame_rate(20)
-  tab.point_at(css(".stage svg"), 110.0, 605.0)
+  point_at_floor(tab, 110.0, 605.0)
   tab.pointer_down()
   wait(1s)
   for _ in 0..30 {

@@ -1,11 +1,9 @@
-// Steps and questions that the page's tests share.
-import test_tabs { BrowserTab, css, open_blank_tab, open_tab, wait }
-import ./rules/arrows { Arrow, Field, Pointer, Space }
-import ./rules/floor { space_at }
-import ./rules/game { Event }
-import ./rules/memory { Statement }
-import ./rules/vector { Vector }
-import ./setup { Setup, Start }
+// The floors that the page's tests begin on.
+import ../../rules/arrows { Arrow, Field, Pointer, Space }
+import ../../rules/floor { space_at }
+import ../../rules/game { Event }
+import ../../rules/memory { Statement }
+import ../../setup { Setup, Start }
 
 // Begins every run of a test from this start.
 pub data Staged { from: Start }
@@ -180,56 +178,3 @@ pub const hit_after_cut = Staged {
 }
 
 const hit = Statement.strong_link(field(user, :ref), tea)
-
-// How long it takes to count 3, 2, 1 after a pause.
-pub const count_time = 1500ms
-
-// The sound is off, since a test that makes any has to run in Chromium, which is far slower.
-pub fn started() -> BrowserTab {
-  tab = open_tab("/")
-  tab.click("Sound")
-  tab.click("Start sweeping")
-  tab
-}
-
-// A touch screen makes the buttons and the text larger, so a narrow window alone isn't a phone.
-pub fn opened_on_phone(width: Int, height: Int) -> BrowserTab {
-  tab = open_blank_tab()
-  tab.add_touch_screen()
-  tab.resize(width, height)
-  tab.visit("/")
-  tab
-}
-
-pub fn hold(tab: BrowserTab, key: Str, time: Duration) {
-  tab.key_down(key)
-  wait(time)
-  tab.key_up(key)
-}
-
-pub fn box_names(tab: BrowserTab) -> List<Text> { tab.texts(css(".box .name")) }
-
-// The numbers in an attribute, such as the three in "translate(10 20) rotate(90)".
-pub fn numbers_in(tab: BrowserTab, selector: Str, attribute: Str) -> List<F64> {
-  text = tab.attribute(css(selector), attribute) else panic("{selector} has no {attribute}")
-  text.replace("(", " ").replace(")", " ").words().list().filter_map(word => word.to_float())
-}
-
-pub fn position_of(tab: BrowserTab, selector: Str) -> Vector {
-  numbers = numbers_in(tab, selector, "transform")
-  Vector { x: numbers[0], y: numbers[1] }
-}
-
-// Holds the pointer on a place until the sweeper has had time to stop there.
-pub fn drive_to(tab: BrowserTab, x: F64, y: F64) {
-  tab.point_at(css(".stage svg"), x, y)
-  tab.pointer_down()
-  wait(2s)
-  tab.pointer_up()
-}
-
-// Sweeps up temp, and follows its arrow to tea, which is live.
-pub fn crash_into_tea(tab: BrowserTab) {
-  drive_to(tab, 390.0, 520.0)
-  drive_to(tab, 390.0, 260.0)
-}
