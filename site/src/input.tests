@@ -1,8 +1,5 @@
-import random
 import test_tabs { becomes_true, css, open_tab, role, wait }
-import ./tests/support/steps {
-  box_names, count_time, hold, position_of, slide_on_floor, started, started_on_phone, touch_floor,
-}
+import ./tests/support/steps { box_names, hold, position_of, started }
 
 with test_tabs
 
@@ -64,68 +61,6 @@ test "the sweeper follows the pointer only while it's pressed" {
   expect tab.count(css(".target")) == 1
   tab.pointer_up()
   expect tab.count(css(".target")) == 0
-}
-
-test "a finger that's held takes the wheel back from one that brushes the floor" {
-  set_time_limit(120s)
-  tab = started_on_phone()
-  touch_floor(tab, 520.0, 520.0)
-  wait(100ms)
-  touch_floor(tab, 900.0, 60.0, finger: 2)
-  tab.finger_up(finger: 2)
-  wait(2s)
-  expect not box_names(tab).has("temp") and tab.texts(css(".score")) == ["100"]
-}
-
-test "however fingers land, slide and lift, the newest that's still on the floor steers" {
-  set_time_limit(180s)
-  var rng = random.new(1), held = List<(Int, Vector)>()
-  tab = started_on_phone()
-  for _ in 0..40 {
-    finger = 1 + rng.below(4)
-    place = Vector { x: F64(rng.below(1100) + 30), y: F64(rng.below(600) + 30) }
-    match held.find_where(((number, _)) => number == finger) {
-      none => {
-        touch_floor(tab, place.x, place.y, finger: finger)
-        held.push((finger, place))
-      }
-      some(at) if rng.chance(0.3) => {
-        slide_on_floor(tab, place.x, place.y, finger: finger)
-        held[at] = (finger, place)
-      }
-      some(at) => {
-        tab.finger_up(finger: finger)
-        _ = held.remove(at)
-      }
-    }
-
-    expect tab.count(css(".target")) == min(held.size, 1)
-    if held.last() is some((_, newest)) {
-      expect position_of(tab, ".target").distance_to(newest) < 3.0
-    }
-  }
-}
-
-test "a finger that's held from before the run, or first pressed in a pause, never takes over" {
-  set_time_limit(120s)
-  tab = started_on_phone()
-  if each(true, false) {
-    touch_floor(tab, 300.0, 520.0)
-    tab.press("p")
-    tab.click("Start over")
-    slide_on_floor(tab, 390.0, 520.0)
-  } else {
-    tab.press("p")
-    tab.finger_down(css(".pause"), 20.0, -50.0)
-    tab.press("p")
-    wait(count_time)
-  }
-
-  touch_floor(tab, 900.0, 60.0, finger: 2)
-  expect tab.count(css(".target")) == 1
-  tab.finger_up(finger: 2)
-  wait(1s)
-  expect tab.count(css(".target")) == 0 and position_of(tab, ".sweeper").x == 110.0
 }
 
 test "a key that's held from before a run doesn't drive until it's pressed again" {

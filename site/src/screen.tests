@@ -1,12 +1,7 @@
 import test_tabs { BoundingBox, BrowserTab, css, open_blank_tab, wait }
 import ./setup { Setup }
-import ./tests/support/floors {
-  Climbing, crowded, long_chain, longest_hit_at, longest_hit_due, weak_root,
-}
-import ./tests/support/steps {
-  box_names, count_time, hold, opened_on_phone, picture, point_at_floor, started, started_on_phone,
-  touch_floor,
-}
+import ./tests/support/floors { Climbing, crowded, long_chain, longest_hit_at, longest_hit_due, weak_root }
+import ./tests/support/steps { box_names, count_time, hold, opened_on_phone, picture, started, started_on_phone, touch_floor }
 
 with test_tabs
 
@@ -28,82 +23,6 @@ test "on a phone the floor stands on end, and the keys go by the screen" {
   expect across.abs() < 5.0 and down < -100.0
   hold(tab, "down", 1400ms)
   expect not box_names(tab).has("temp")
-}
-
-test "the sweeper follows the newest finger, until that one is lifted or canceled" {
-  set_time_limit(120s)
-  tab = started_on_phone()
-  touch_floor(tab, 60.0, 600.0)
-  touch_floor(tab, 390.0, 520.0, finger: 2)
-  tab.finger_up()
-  wait(2s)
-  expect not box_names(tab).has("temp") and tab.count(css(".target")) == 1
-  tab.cancel_touch()
-  expect tab.count(css(".target")) == 0
-}
-
-test "a second finger can spend a mark while the first one steers" {
-  set_time_limit(120s)
-  tab = started_on_phone()
-  wait(4100ms)
-  touch_floor(tab, 60.0, 600.0)
-  tab.finger_down("Mark, 2 left", 20.0, 20.0, finger: 2)
-  tab.finger_up(finger: 2)
-  expect tab.count(css(".pip.full")) == 1 and tab.count(css(".target")) == 1
-}
-
-test "in a count, a finger takes the wheel, and a second one can pause but can't spend a mark" {
-  set_time_limit(120s)
-  tab = started_on_phone()
-  wait(4100ms)
-  tab.tap("Pause")
-  tab.tap("Keep sweeping")
-  touch_floor(tab, 60.0, 600.0)
-
-  // Mark is disabled, so it's touched by its place at the start of the toolbar.
-  for button in [css(".toolbar"), "Pause"] {
-    expect tab.count(css(".target")) == 1
-    tab.finger_down(button, 20.0, 20.0, finger: 2)
-    tab.finger_up(finger: 2)
-  }
-
-  expect tab.is_visible("Paused") and tab.count(css(".pip.full")) == 2
-
-  // A finger that's lifted during the pause no longer steers after it. The wait keeps the two taps
-  // on Keep sweeping from being a double tap, which counts once.
-  tab.finger_up()
-  wait(1s)
-  tab.tap("Keep sweeping")
-  expect tab.texts(css(".count")) == ["3"] and tab.count(css(".target")) == 0
-}
-
-// What each of the toolbar's buttons changes, in their order.
-fn effects_of_buttons(tab: BrowserTab) -> List<Bool> {
-  [
-    tab.count(css(".pip.full")) == 1,
-    tab.is_visible("Paused"),
-    tab.count(css(".toolbar [aria-pressed=false]")) == 1,
-  ]
-}
-
-test "a tap on any button counts once, whatever is steering" {
-  set_time_limit(180s)
-  button = each(0..3)
-  tab = started_on_phone()
-  expect tab.count(css(".toolbar button")) == effects_of_buttons(tab).size
-  wait(4100ms)
-  match each("nothing", "a finger", "a mouse") {
-    "a finger" => touch_floor(tab, 60.0, 600.0)
-    "a mouse" => {
-      point_at_floor(tab, 60.0, 600.0)
-      tab.pointer_down()
-    }
-    else => {}
-  }
-
-  tab.finger_down(css(".toolbar button:nth-child({button + 1})"), 20.0, 20.0, finger: 2)
-  tab.finger_up(finger: 2)
-  expect effects_of_buttons(tab) == List.filled_by(3, i => i == button)
 }
 
 test "the floor turns when the phone does" {

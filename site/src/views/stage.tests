@@ -1,13 +1,8 @@
 // These read the picture back by its geometry, and compare it with what the page says in words.
 import test_tabs { BrowserTab, becomes_true, css, wait }
 import ../setup { Setup, Start }
-import ../tests/support/floors {
-  Staged, cleared_over_dog, cut_after_hit, hit_due, long_chain, replaced_by_dog, tangle, weak_loop,
-  weak_root, weak_shortcut, weak_tangle, weakened_over_dog,
-}
-import ../tests/support/steps {
-  box_names, crash_into_tea, hold, numbers_in, point_at_floor, position_of, started,
-}
+import ../tests/support/floors { Staged, cleared_over_dog, cut_after_hit, hit_due, long_chain, replaced_by_dog, tangle, weak_loop, weak_root, weak_shortcut, weak_tangle, weakened_over_dog }
+import ../tests/support/steps { box_names, crash_into_tea, hold, numbers_in, point_at_floor, position_of, started }
 
 with test_tabs
 

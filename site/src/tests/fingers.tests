@@ -1,9 +1,12 @@
+// Which finger steers, and how a tap counts while another finger is down.
+import random
 import test_tabs { BrowserTab, becomes_true, css, wait }
-import ./setup { Setup }
-import ./tests/support/floors { Climbing }
-import ./tests/support/steps {
-  count_time, hold, opened_on_phone, picture, position_of, slide_on_floor, started_on_phone,
-  touch_floor,
+import ../rules/vector { Vector }
+import ../setup { Setup }
+import ./support/floors { Climbing }
+import ./support/steps {
+  box_names, count_time, hold, opened_on_phone, picture, point_at_floor, position_of,
+  slide_on_floor, started_on_phone, touch_floor,
 }
 
 with test_tabs
@@ -17,6 +20,113 @@ fn steering_to(x: F64, y: F64) -> BrowserTab {
 fn tap_with_another(tab: BrowserTab, button: Str) {
   tab.finger_down(button, 20.0, 20.0, finger: 2)
   tab.finger_up(finger: 2)
+}
+
+test "the sweeper follows the newest finger, until that one is lifted or canceled" {
+  set_time_limit(120s)
+  tab = started_on_phone()
+  touch_floor(tab, 60.0, 600.0)
+  touch_floor(tab, 390.0, 520.0, finger: 2)
+  tab.finger_up()
+  wait(2s)
+  expect not box_names(tab).has("temp") and tab.count(css(".target")) == 1
+  tab.cancel_touch()
+  expect tab.count(css(".target")) == 0
+}
+
+test "a finger that's held takes the wheel back from one that brushes the floor" {
+  set_time_limit(120s)
+  tab = started_on_phone()
+  touch_floor(tab, 520.0, 520.0)
+  wait(100ms)
+  touch_floor(tab, 900.0, 60.0, finger: 2)
+  tab.finger_up(finger: 2)
+  wait(2s)
+  expect not box_names(tab).has("temp") and tab.texts(css(".score")) == ["100"]
+}
+
+test "however fingers land, slide and lift, the newest that's still on the floor steers" {
+  set_time_limit(180s)
+  var rng = random.new(1), held = List<(Int, Vector)>()
+  tab = started_on_phone()
+  for _ in 0..40 {
+    finger = 1 + rng.below(4)
+    place = Vector { x: F64(rng.below(1100) + 30), y: F64(rng.below(600) + 30) }
+    match held.find_where(((number, _)) => number == finger) {
+      none => {
+        touch_floor(tab, place.x, place.y, finger: finger)
+        held.push((finger, place))
+      }
+      some(at) if rng.chance(0.3) => {
+        slide_on_floor(tab, place.x, place.y, finger: finger)
+        held[at] = (finger, place)
+      }
+      some(at) => {
+        tab.finger_up(finger: finger)
+        _ = held.remove(at)
+      }
+    }
+
+    expect tab.count(css(".target")) == min(held.size, 1)
+    if held.last() is some((_, newest)) {
+      expect position_of(tab, ".target").distance_to(newest) < 3.0
+    }
+  }
+}
+
+test "a finger that's held from before the run, or first pressed in a pause, never takes over" {
+  set_time_limit(120s)
+  tab = started_on_phone()
+  if each(true, false) {
+    touch_floor(tab, 300.0, 520.0)
+    tab.press("p")
+    tab.click("Start over")
+    slide_on_floor(tab, 390.0, 520.0)
+  } else {
+    tab.press("p")
+    tab.finger_down(css(".pause"), 20.0, -50.0)
+    tab.press("p")
+    wait(count_time)
+  }
+
+  touch_floor(tab, 900.0, 60.0, finger: 2)
+  expect tab.count(css(".target")) == 1
+  tab.finger_up(finger: 2)
+  wait(1s)
+  expect tab.count(css(".target")) == 0 and position_of(tab, ".sweeper").x == 110.0
+}
+
+test "a second finger can spend a mark while the first one steers" {
+  set_time_limit(120s)
+  tab = started_on_phone()
+  wait(4100ms)
+  touch_floor(tab, 60.0, 600.0)
+  tap_with_another(tab, "Mark, 2 left")
+  expect tab.count(css(".pip.full")) == 1 and tab.count(css(".target")) == 1
+}
+
+test "in a count, a finger takes the wheel, and a second one can pause but can't spend a mark" {
+  set_time_limit(120s)
+  tab = started_on_phone()
+  wait(4100ms)
+  tab.tap("Pause")
+  tab.tap("Keep sweeping")
+  touch_floor(tab, 60.0, 600.0)
+
+  // Mark is disabled, so it's touched by its place at the start of the toolbar.
+  for button in [css(".toolbar"), "Pause"] {
+    expect tab.count(css(".target")) == 1
+    tap_with_another(tab, button)
+  }
+
+  expect tab.is_visible("Paused") and tab.count(css(".pip.full")) == 2
+
+  // A finger that's lifted during the pause no longer steers after it. The wait keeps the two taps
+  // on Keep sweeping from being a double tap, which counts once.
+  tab.finger_up()
+  wait(1s)
+  tab.tap("Keep sweeping")
+  expect tab.texts(css(".count")) == ["3"] and tab.count(css(".target")) == 0
 }
 
 fn expect_second_run_at_rest(tab: BrowserTab) {
@@ -58,6 +168,34 @@ test "a second finger can sweep again, and the first doesn't drive the new run"
   expect becomes_true(5s, () => tab.texts(css(".cause code")) == ["user"])
   tap_with_another(tab, "Sweep again")
   expect_second_run_at_rest(tab)
+}
+
+// What each of the toolbar's buttons changes, in their order.
+fn effects_of_buttons(tab: BrowserTab) -> List<Bool> {
+  [
+    tab.count(css(".pip.full")) == 1,
+    tab.is_visible("Paused"),
+    tab.count(css(".toolbar [aria-pressed=false]")) == 1,
+  ]
+}
+
+test "a tap on any button counts once, whatever is steering" {
+  set_time_limit(180s)
+  button = each(0..3)
+  tab = started_on_phone()
+  expect tab.count(css(".toolbar button")) == effects_of_buttons(tab).size
+  wait(4100ms)
+  match each("nothing", "a finger", "a mouse") {
+    "a finger" => touch_floor(tab, 60.0, 600.0)
+    "a mouse" => {
+      point_at_floor(tab, 60.0, 600.0)
+      tab.pointer_down()
+    }
+    else => {}
+  }
+
+  tap_with_another(tab, css(".toolbar button:nth-child({button + 1})"))
+  expect effects_of_buttons(tab) == List.filled_by(3, i => i == button)
 }
 
 // What another finger does during a tap.
