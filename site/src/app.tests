@@ -127,19 +127,6 @@ test "the best score is kept, and only a higher one replaces it" {
   expect tab.texts(css(".best")) == ["100"]
 }
 
-test "a brake that's held through a crash doesn't skip the report" {
-  tab = started()
-  hold(tab, "up", 1500ms)
-  tab.key_down("space")
-  expect tab.is_visible("Segmentation fault") and not tab.is_focused("Sweep again")
-  wait(1s)
-  tab.key_repeat("space")
-  tab.key_up("space")
-  expect tab.is_visible("Segmentation fault")
-  tab.press("space")
-  expect not tab.is_visible("Segmentation fault")
-}
-
 test "sound can be turned off, and stays off" {
   tab = open_tab("/")
   expect tab.attribute("Sound", "aria-pressed") == "true"

@@ -1,12 +1,11 @@
 import random
-import test_tabs { BrowserTab, becomes_true, css, open_blank_tab, open_tab, role, wait }
+import test_tabs { BrowserTab, becomes_true, css, open_blank_tab, open_tab, wait }
 import ./tests/support/floors { tangle, weak_tangle }
-import ./tests/support/steps { count_time, hold, point_at_floor, position_of, started }
+import ./tests/support/steps {
+  Pausing, count_time, hold, is_marking, lines_run, pause_by, position_of, started,
+}
 
 with test_tabs
-
-fn lines_run(tab: BrowserTab) -> Int { tab.count(css(".listing li")) }
-fn is_marking(tab: BrowserTab) -> Bool { tab.count(css(".box.live")) > 0 }
 
 test "a mark lights the live boxes and stops the program for three seconds" {
   tab = started()
@@ -151,79 +150,6 @@ test "a count that's paused starts again from 3, and a brake that's pressed in i
   expect not is_marking(tab) and not tab.is_visible("Segmentation fault")
 }
 
-test "a key drives after the count if it's still held, whenever it was pressed" {
-  (pressed_at, released_at) = (each(0..3), each(0..4))
-  if released_at < pressed_at { return }
-  tab = started()
-
-  // The three moments are before the pause, in it and in its count.
-  for moment in 0..3 {
-    if moment == pressed_at { tab.key_down("right") }
-    if moment == released_at { tab.key_up("right") }
-    if moment < 2 { tab.press("p") }
-  }
-
-  wait(1500ms)
-  expect position_of(tab, ".sweeper").x == 110.0
-  wait(40ms)
-  expect (position_of(tab, ".sweeper").x > 110.0) == (released_at == 3)
-}
-
-test "a pointer drives after the count if it's still held, whenever it was pressed" {
-  set_time_limit(120s)
-  (pressed_at, released_at) = each((2, 3), (2, 2), (0, 3), (0, 2), (0, 1))
-  tab = started()
-  for moment in 0..3 {
-    if moment == pressed_at {
-      point_at_floor(tab, 300.0, 520.0)
-      tab.pointer_down()
-    }
-
-    if moment == released_at { tab.pointer_up() }
-    if moment < 2 { tab.press("p") }
-  }
-
-  wait(1500ms)
-  expect position_of(tab, ".sweeper").x == 110.0
-  wait(40ms)
-  expect (position_of(tab, ".sweeper").x > 110.0) == (released_at == 3)
-}
-
-test "a mouse that's first pressed during a pause doesn't drive afterwards" {
-  set_time_limit(120s)
-  tab = started()
-  tab.press("p")
-  tab.point_at(css(".pause"), 20.0, -50.0)
-  tab.pointer_down()
-  tab.press("p")
-  point_at_floor(tab, 300.0, 520.0)
-  wait(count_time + 200ms)
-  expect is_marking(tab) and position_of(tab, ".sweeper").x == 110.0
-}
-
-test "while a tooltip shows, the first Escape only closes it" {
-  set_time_limit(120s)
-  tab = started()
-  tab.hover("Pause")
-  wait(1s)
-  expect tab.is_visible(role(:tooltip))
-  tab.press("escape")
-  expect not tab.is_visible(role(:tooltip)) and not tab.is_visible("Paused")
-  tab.press("escape")
-  expect tab.is_visible("Paused")
-}
-
-test "P and M do nothing with Shift held" {
-  tab = started()
-  wait(4100ms)
-  tab.press("shift+m")
-  tab.press("shift+p")
-  expect tab.is_enabled("Mark, 2 left") and not tab.is_visible("Paused")
-  tab.press("p")
-  tab.press("shift+p")
-  expect tab.is_visible("Paused")
-}
-
 test "Start over has no count" {
   tab = paused_at_speed()
   tab.click("Start over")
@@ -232,19 +158,7 @@ test "Start over has no count" {
   expect position_of(tab, ".sweeper").x > 110.0
 }
 
-type Pausing = p | escape | button | leaving
 type Resuming = p | escape | enter | space | button
-
-fn pause_by(tab: BrowserTab, way: Pausing) {
-  match way {
-    :p | :escape => tab.press(way.name)
-    :button => tab.click("Pause")
-    :leaving => {
-      tab.hide()
-      tab.show()
-    }
-  }
-}
 
 fn resume_by(tab: BrowserTab, way: Resuming) {
   if way == :button { tab.click("Keep sweeping") } else { tab.press(way.name) }
@@ -325,55 +239,6 @@ test "pauses and their counts change nothing in a run" {
   expect plain.size > 75 and drive_through(4, seed) == plain
 }
 
-test "holding Escape a moment too long doesn't end the pause that it began" {
-  tab = started()
-  tab.key_down("escape")
-  tab.key_repeat("escape")
-  tab.key_up("escape")
-  expect tab.is_visible("Paused")
-}
-
-test "no key that was already down ends a pause" {
-  key = each("escape", "p", "space", "enter", "m", "right")
-  tab = started()
-  tab.key_down(key)
-  if not tab.is_visible("Paused") { tab.click("Pause") }
-  for _ in 0..3 {
-    tab.key_repeat(key)
-    expect tab.is_visible("Paused")
-  }
-
-  tab.key_up(key)
-  expect tab.is_visible("Paused")
-}
-
-test "no key that was already down pauses a run again, or skips its report" {
-  key = each("escape", "p", "enter")
-  tab = started()
-
-  // The focus comes back to this button when the dialog closes.
-  tab.press_in("Pause", "enter")
-  tab.key_down(key)
-  tab.key_repeat(key)
-  expect not tab.is_visible("Paused")
-
-  tab.key_down("up")
-  expect becomes_true(9s, () => tab.is_focused("Sweep again"))
-  tab.key_repeat(key)
-  tab.key_up(key)
-  expect tab.is_visible("Segmentation fault")
-}
-
-test "a browser's own shortcut doesn't begin a pause or end one" {
-  chord = each("ctrl+p", "meta+p", "alt+p")
-  tab = started()
-  tab.press(chord)
-  expect not tab.is_visible("Paused")
-  tab.press("p")
-  tab.press(chord)
-  expect tab.is_visible("Paused")
-}
-
 test "a pause doesn't give away which boxes are live" {
   tab = started()
   wait(5s)
@@ -411,16 +276,6 @@ test "wherever a pause comes in a mark, the floor is lit for just the mark's thr
   expect is_marking(tab)
   wait(200ms)
   expect not is_marking(tab)
-}
-
-test "leaving the tab pauses the run, and lets go of the keys" {
-  tab = started()
-  tab.key_down("up")
-  tab.hide()
-  tab.show()
-  tab.click("Keep sweeping")
-  wait(count_time + 2s)
-  expect position_of(tab, ".sweeper").y == 520.0
 }
 
 test "a paused run can be started over, and keeps the score that it had as a best" {

@@ -84,3 +84,20 @@ pub fn position_of(tab: BrowserTab, selector: Str) -> Vector {
   numbers = numbers_in(tab, selector, "transform")
   Vector { x: numbers[0], y: numbers[1] }
 }
+
+pub type Pausing = p | escape | button | leaving
+
+pub fn pause_by(tab: BrowserTab, way: Pausing) {
+  match way {
+    :p | :escape => tab.press(way.name)
+    :button => tab.click("Pause")
+    :leaving => {
+      tab.hide()
+      tab.show()
+    }
+  }
+}
+
+pub fn lines_run(tab: BrowserTab) -> Int { tab.count(css(".listing li")) }
+
+pub fn is_marking(tab: BrowserTab) -> Bool { tab.count(css(".box.live")) > 0 }
