@@ -1,4 +1,3 @@
-import test_tabs
 import ./tests/support/steps { box_names, hold, started }
 
 with test_tabs
