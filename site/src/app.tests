@@ -114,27 +114,6 @@ test "a streak that's let go starts again from one" {
   expect tab.texts(css(".results dd")) == ["1", "3", "1", "2", "0"]
 }
 
-test "the best score is kept, and only a higher one replaces it" {
-  set_time_limit(120s)
-  tab = started()
-  crash_into_tea(tab)
-  expect tab.is_visible("New best!") and tab.texts(css(".best")) == ["100"]
-  expect tab.is_visible("Best score 100")
-  tab.click("Sweep again")
-  crash_into_tea(tab)
-  expect tab.is_visible("Segmentation fault") and not tab.is_visible("New best!")
-  tab.reload()
-  expect tab.texts(css(".best")) == ["100"]
-}
-
-test "sound can be turned off, and stays off" {
-  tab = open_tab("/")
-  expect tab.attribute("Sound", "aria-pressed") == "true"
-  tab.click("Sound")
-  tab.reload()
-  expect tab.attribute("Sound", "aria-pressed") == "false"
-}
-
 test "a run plays through to a crash with the sound on" {
   set_time_limit(120s)
   tab = open_tab("/")

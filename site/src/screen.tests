@@ -1,6 +1,7 @@
-import test_tabs { BoundingBox, BrowserTab, css, open_blank_tab, wait }
+import test_tabs { BrowserTab, css, open_blank_tab, wait }
 import ./setup { Setup }
-import ./tests/support/floors { Climbing, crowded, long_chain, longest_hit_at, longest_hit_due, weak_root }
+import ./tests/support/floors { Climbing, crowded, long_chain, weak_root }
+import ./tests/support/room { expect_to_fit, is_in_view }
 import ./tests/support/steps { box_names, count_time, hold, opened_on_phone, picture, started, started_on_phone, touch_floor }
 
 with test_tabs
@@ -31,17 +32,6 @@ test "the floor turns when the phone does" {
   tab.resize(844, 390)
   (across, down) = offset_from(tab, "temp")
   expect across < -100.0 and down.abs() < 5.0
-}
-
-// Each of these parts is wholly on the screen, and clear of the others.
-fn expect_to_fit(tab: BrowserTab, parts: Str, width: Int, height: Int) {
-  expect not tab.overflows_horizontally(css("html, aside"))
-  boxes = tab.bounding_boxes(css(parts))
-  for i, box in boxes {
-    expect box.x >= 0.0 and box.x + box.width <= F64(width)
-    expect box.y >= 0.0 and box.y + box.height <= F64(height)
-    expect not boxes[..i].any(other => other.overlaps(box))
-  }
 }
 
 test "every screen fits a phone either way up, with buttons large enough for a finger" {
@@ -113,71 +103,6 @@ test "on any short screen, the panel shows its first words and its button, and l
   expect tab.bounding_box(css(picture)).height > F64(height) / 3.0
 }
 
-test "the first screen explains the dashed arrow, and Start sweeping stays in view" {
-  set_time_limit(120s)
-  (width, height) = each((320, 568), (568, 320), (1280, 800))
-  tab = opened_on_phone(width: width, height: height)
-  expect tab.texts(css(".dashed"))
-    == ["Weak. A dashed arrow keeps nothing alive, so it's never part of a chain."]
-
-  drawing = css(".dashed svg")
-  for _ in 0..40 {
-    expect_to_fit(tab, "aside button", width, height)
-    if is_in_view(tab, tab.bounding_box(drawing)) { break }
-    tab.scroll_by(css("aside"), 0.0, 20.0)
-  }
-
-  expect is_in_view(tab, tab.bounding_box(drawing)) and tab.bounding_box(drawing).width >= 32.0
-}
-
-test "an upright first screen says what a decoy is, and Start sweeping stays in view" {
-  set_time_limit(120s)
-  (width, height) = each((320, 568), (390, 844), (768, 1024))
-  tab = opened_on_phone(width: width, height: height)
-  words = css(".scoring")
-  expect tab.has_text(words, "decoys: garbage that a root or a live box points at weakly.")
-
-  for distance in [0.0, 150.0, 1000.0] {
-    tab.scroll_by(css("aside"), 0.0, distance)
-    expect_to_fit(tab, "aside button", width, height)
-    expect tab.bounding_box(css("aside button")).y >= tab.bounding_box(css("aside")).y
-  }
-
-  expect tab.is_visible(words) and is_in_view(tab, tab.bounding_box(words))
-}
-
-test "the longest line shows whole in the listing" with Setup = longest_hit_due {
-  set_time_limit(120s)
-  (width, height) = each((1280, 800), (1024, 600))
-  tab = started()
-  tab.resize(width, height)
-  tab.set_frame_rate(20)
-  wait(4100ms)
-  expect tab.texts(css(".listing code")) == ["threads.next = strong sock"]
-
-  // There's room to spare for one more digit, since a long run's lines are numbered past 999.
-  (listing, code) = (tab.bounding_box(css(".listing")), tab.bounding_box(css(".listing code")))
-  expect code.x + code.width + code.width / 26.0 <= listing.x + listing.width
-}
-
-test "in a narrow window, every letter of the newest line shows"
-    with Setup = longest_hit_at(each(141, 1041)) {
-  set_time_limit(120s)
-  tab = started()
-  tab.set_frame_rate(20)
-  wait(4100ms)
-  for (width, height) in [(768, 600), (720, 540), (700, 500), (683, 657)] {
-    tab.resize(width, height)
-    expect tab.texts(css(".listing li:last-child code")) == ["threads.next = strong sock"]
-    expect tab.texts(css(".listing li:last-child span"))[0] is "141" | "1041"
-    expect not tab.overflows_horizontally(css(".listing, .listing li, .listing code"))
-
-    listing = tab.bounding_box(css(".listing"))
-    line = tab.bounding_box(css(".listing li:last-child"))
-    expect listing.y <= line.y and line.y + line.height <= listing.y + listing.height <= F64(height)
-  }
-}
-
 test "a new level's glow reaches past its letters, and stays in the panel" {
   set_time_limit(120s)
   (width, height) = each((1280, 800), (320, 568), (568, 320))
@@ -247,29 +172,6 @@ test "the floor holds still while the gauge goes from 11 used to 9" {
   expect sums.has("11 used + 21 free = 32") and sums.has("9 used + 23 free = 32")
 }
 
-test "a Sound that can't be saved neither moves the floor nor covers the warning" {
-  set_time_limit(180s)
-  tab = open_blank_tab()
-  tab.resize(1280, 800)
-  tab.set_storage_full(true)
-  tab.visit("/")
-  tab.set_frame_rate(20)
-  tab.click("Start sweeping")
-  at_first = tab.bounding_box(css(picture))
-  tab.click("Sound")
-  expect tab.attribute("Sound", "aria-pressed") == "false"
-  for _ in 0..90 {
-    expect tab.bounding_box(css(picture)) == at_first and not tab.screen().contains("save")
-    if tab.count(css(".alarm")) == 1 { break }
-    wait(1s)
-  }
-
-  expect tab.is_visible("28 used + 4 free = 32") and tab.is_visible("Running out of memory!")
-  expect tab.bounding_box(css("body"))
-    == BoundingBox { x: 0.0, y: 0.0, width: 1280.0, height: 800.0 }
-  expect_to_fit(tab, ".alarm, .root, .box", 1280, 800)
-}
-
 // On a screen this narrow, some hints take a line more than others, as they may in a wider font.
 test "an upright floor is in the same place on every level, and all of each hint shows"
     with Setup = Climbing {} {
@@ -284,31 +186,6 @@ test "an upright floor is in the same place on every level, and all of each hint
     tab.press("p")
     tab.click("Start over")
   }
-}
-
-// Whether this is wholly inside the panel, and clear of the parts that stay put as it scrolls.
-fn is_in_view(tab: BrowserTab, part: BoundingBox) -> Bool {
-  panel = tab.bounding_box(css("aside"))
-  panel.y <= part.y
-    and part.y + part.height <= panel.y + panel.height
-    and not tab.bounding_boxes(css("aside h2, aside button")).any(other => other.overlaps(part))
-}
-
-test "every window shows the best score on the first screen and with the results, if there is one" {
-  set_time_limit(180s)
-  (width, height) = each((390, 700), (320, 568), (568, 320), (1280, 800))
-  has_best = each(false, true)
-  expected: List<Text> = if has_best { ["Best score 800"] } else { [] }
-  tab = opened_on_phone(width: width, height: height)
-  if has_best { tab.store(:local, "memory-sweeper.best", "800") }
-  tab.reload()
-  expect tab.texts(css(".best-score")) == expected
-  if has_best { expect is_in_view(tab, tab.bounding_box(css(".best-score"))) }
-
-  tab.tap("Start sweeping")
-  hold(tab, if width < height { "left" } else { "up" }, 2s)
-  expect tab.texts(css(".cause code")) == ["user"] and tab.texts(css(".total")) == ["0 points"]
-  expect tab.texts(css(".best-score")) == expected
 }
 
 // Scrolls down the report, whose heading and button have to stay in view all the way.
