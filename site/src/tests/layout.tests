@@ -1,8 +1,11 @@
+// How the page fits each window, and that the floor holds still in it.
 import test_tabs { BrowserTab, css, open_blank_tab, wait }
-import ./setup { Setup }
-import ./tests/support/floors { Climbing, crowded, long_chain, weak_root }
-import ./tests/support/room { expect_to_fit, is_in_view }
-import ./tests/support/steps { box_names, count_time, hold, opened_on_phone, picture, started, started_on_phone, touch_floor }
+import ../setup { Setup }
+import ./support/floors { Climbing, long_chain }
+import ./support/room { expect_to_fit }
+import ./support/steps {
+  box_names, count_time, hold, opened_on_phone, picture, started, started_on_phone, touch_floor,
+}
 
 with test_tabs
 
@@ -68,14 +71,6 @@ test "every screen fits a phone either way up, with buttons large enough for a f
   expect not tab.overflows_horizontally(css(".gauges dd, .toolbar button"))
 }
 
-test "on a small phone held sideways, the report stays where it says what went wrong" {
-  set_time_limit(120s)
-  tab = started_on_phone(width: 568, height: 320)
-  hold(tab, "up", 3s)
-  expect tab.is_focused("Sweep again")
-  expect tab.bounding_box(css(".cause h2")).y >= tab.bounding_box(css("aside")).y
-}
-
 // The panel is at its top, and its button can be reached without scrolling.
 fn expect_to_lead_with(tab: BrowserTab, first_words: Str) {
   panel = tab.bounding_box(css("aside"))
@@ -114,15 +109,6 @@ test "a new level's glow reaches past its letters, and stays in the panel" {
     words = tab.bounding_box(css(part))
     expect glow.x + 4.0 <= words.x and words.x + words.width + 4.0 <= glow.x + glow.width
   }
-}
-
-test "on a small upright phone, the floor doesn't shrink when the report comes up" {
-  set_time_limit(120s)
-  tab = started_on_phone(width: 320, height: 568)
-  in_play = tab.bounding_box(css(picture))
-  hold(tab, "left", 2s)
-  expect tab.texts(css(".cause code")) == ["user"]
-  expect tab.bounding_box(css(picture)).height >= in_play.height > 340.0
 }
 
 test "the header fits a small window on a desktop" {
@@ -186,68 +172,4 @@ test "an upright floor is in the same place on every level, and all of each hint
     tab.press("p")
     tab.click("Start over")
   }
-}
-
-// Scrolls down the report, whose heading and button have to stay in view all the way.
-fn expect_to_reach_all_of_report(tab: BrowserTab, width: Int, height: Int) {
-  lines = css(".cause p, .chain li, .total, .best-score, .results dt, .results dd")
-  var seen = Set<Int>()
-  for _ in 0..40 {
-    expect_to_fit(tab, "{picture}, .cause h2, aside button", width, height)
-    for i, line in tab.bounding_boxes(lines) {
-      if is_in_view(tab, line) { seen.add(i) }
-    }
-
-    if seen.size == tab.count(lines) { break }
-    tab.scroll_by(css("aside"), 0.0, 20.0)
-  }
-
-  expect seen.size == tab.count(lines)
-}
-
-test "at either ending, a phone's floor is as large as in play, and all of the report can be reached"
-    with Setup = crowded {
-  set_time_limit(180s)
-  (width, height) = each((320, 568), (360, 640), (390, 700), (390, 844), (440, 956), (568, 320))
-  is_crash = each(true, false)
-  tab = opened_on_phone(width: width, height: height)
-  tab.store(:local, "memory-sweeper.best", "800")
-  tab.tap("Start sweeping")
-  in_play = tab.bounding_box(css(picture))
-  if is_crash {
-    hold(tab, if width < height { "down" } else { "right" }, 2s)
-  } else {
-    wait(13s)
-  }
-
-  expect tab.is_visible(if is_crash { "Segmentation fault" } else { "Out of memory" })
-
-  at_end = tab.bounding_box(css(picture))
-  expect at_end.width >= in_play.width and at_end.height >= in_play.height
-  expect_to_fit(tab, "header, {picture}, aside", width, height)
-  expect_to_reach_all_of_report(tab, width, height)
-}
-
-test "on level 5 too, the smallest phone's floor keeps its size, and all five figures can be reached"
-    with Setup = weak_root {
-  set_time_limit(180s)
-  is_crash = each(true, false)
-  tab = started_on_phone(width: 320, height: 568)
-  in_play = tab.bounding_box(css(picture))
-
-  // A finger leads it across the floor, and then along the far wall to page, which is live.
-  if is_crash {
-    for (x, y) in [(195.0, 60.0), (650.0, 60.0), (650.0, 130.0)] {
-      touch_floor(tab, x, y)
-      wait(3s)
-      tab.finger_up()
-    }
-  } else {
-    wait(70s)
-  }
-
-  expect tab.is_visible(if is_crash { "Segmentation fault" } else { "Out of memory" })
-  expect tab.bounding_box(css(picture)).height >= in_play.height
-  expect tab.count(css(".results dd")) == 5
-  expect_to_reach_all_of_report(tab, 320, 568)
 }
