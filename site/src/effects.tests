@@ -1,6 +1,4 @@
-import test_tabs { becomes_true, css }
-import ./setup { Setup }
-import ./tests/support/floors { hit_after_cut }
+import test_tabs { css }
 import ./tests/support/steps { hold, started }
 
 with test_tabs
@@ -20,16 +18,4 @@ test "only a drift leaves tire marks" {
   expect tab.count(css(".skid")) == 0
   hold(tab, "down", 400ms)
   expect tab.count(css(".skid")) > 0
-}
-
-test "an arrow that's cut leaves a mark for a moment" {
-  tab = started()
-  expect becomes_true(20s, () => tab.count(css(".listing .unlink")) == 1)
-  expect tab.count(css(".cut")) == 1
-}
-
-test "a hit doesn't put out an earlier cross" with Setup = hit_after_cut {
-  tab = started()
-  expect tab.texts(css(".listing code")) == ["user.ref = weak tea", "user.ref = strong tea"]
-  expect tab.count(css(".weak")) == 0 and tab.is_visible(css(".cut"))
 }

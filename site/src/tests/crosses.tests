@@ -1,0 +1,112 @@
+// The cross and the trace that show where an arrow was cut.
+import test_tabs { BrowserTab, becomes_true, css, wait }
+import ../rules/vector { Vector }
+import ../setup { Setup }
+import ./support/drawn { arrows_after, holders, name_near, opening_lines }
+import ./support/floors {
+  cleared_over_dog, hit_after_cut, replaced_by_dog, weak_tangle, weakened_over_dog,
+}
+import ./support/steps { numbers_in, position_of, started }
+
+with test_tabs
+
+test "the red cross is where the arrow that was cut used to be" {
+  tab = started()
+  tab.set_frame_rate(20)
+  expect becomes_true(20s, () => tab.count(css(".listing .unlink")) == 1)
+  expect tab.count(css(".cut")) == 1
+  lines = opening_lines + tab.texts(css(".listing code"))
+  gone = arrows_after(lines[..lines.size - 1]).filter(arrow => not arrows_after(lines).has(arrow))
+
+  ends = numbers_in(tab, ".gap", "d")
+  (from, to) = (Vector { x: ends[0], y: ends[1] }, Vector { x: ends[2], y: ends[3] })
+  expect gone == ["{name_near(holders(tab), from)}>{name_near(holders(tab), to)}"]
+  expect position_of(tab, ".cut") == (from + to) / 2.0
+}
+
+test "a cut over a box has a whole cross, on its line and clear of the boxes"
+    with Setup = each(cleared_over_dog, weakened_over_dog, replaced_by_dog) {
+  set_time_limit(120s)
+  tab = started()
+  is_weakened = tab.texts(css(".listing code")) == ["user.ref = weak tea"]
+  expect tab.count(css(".gap")) == if is_weakened { 0 } else { 1 }
+
+  // user is at 130, dog at 260 and tea at 390.
+  expect position_of(tab, ".cut") == Vector { x: 325.0, y: 260.0 }
+  cross = tab.bounding_box(css(".cut"))
+  expect not tab.bounding_boxes(css(".box .body")).any(box => box.overlaps(cross))
+
+  // It's drawn over the arrows, and its trace is under the boxes.
+  expect tab.count(css(".arrows ~ .cut")) == 1 and tab.count(css(".box ~ .gap")) == 0
+}
+
+test "a hit doesn't put out an earlier cross" with Setup = hit_after_cut {
+  tab = started()
+  expect tab.texts(css(".listing code")) == ["user.ref = weak tea", "user.ref = strong tea"]
+  expect tab.count(css(".weak")) == 0 and tab.is_visible(css(".cut"))
+}
+
+test "a cross shows just when the program clears or replaces an ordinary arrow"
+    with Setup = weak_tangle {
+  set_time_limit(480s)
+  tab = started()
+  tab.set_frame_rate(20)
+
+  // One run may not have every kind of change, so it's started over until they've all turned up.
+  wanted = [
+    "ordinary to weak", "ordinary to none", "weak to none", "none to weak", "weak to ordinary",
+  ]
+  var seen = Set<Text>()
+  for _ in 0..10 {
+    if wanted.all(change => seen.has(change)) { break }
+    watch_for_crosses(tab, edit seen)
+    tab.press("p")
+    tab.click("Start over")
+  }
+
+  expect wanted.all(change => seen.has(change))
+}
+
+// Checks twenty statements for their crosses, and notes what kind of change each one made.
+fn watch_for_crosses(tab: BrowserTab, edit seen: Set<Text>) {
+  var lines = opening_lines + weak_tangle_lines
+  for number in 1..=20 {
+    // Statements are a second apart, so only the last few frames before one need watching.
+    wait(if number == 1 { 3800ms } else { 850ms })
+    var crosses = 0, traces = 0
+    expect tab.count(css(".listing li")) < number
+    while tab.count(css(".listing li")) < number {
+      (crosses, traces) = (tab.count(css(".cut")), tab.count(css(".gap")))
+      wait(50ms)
+    }
+
+    line = tab.texts(css(".listing code"))[number - 1]
+    before = lines.last_where(earlier => earlier.trim().cut(' ').0 == line.cut(' ').0)
+    lost = kind_set_by(before else "null")
+    expect (tab.count(css(".cut")) > crosses) == (lost == "ordinary")
+
+    // An arrow that's weakened where it lies has a cross, but no trace.
+    is_in_place = before?.trim() == line.replace("= weak ", "= ")
+    expect (tab.count(css(".gap")) > traces) == (lost == "ordinary" and not is_in_place)
+    seen.add("{lost} to {kind_set_by(line)}")
+    lines.push(line)
+  }
+}
+
+const weak_tangle_lines: List<Text> = [
+  "threads.ref = weak log",
+  "user.ref = weak tea",
+  "cart.ref = weak user",
+  "font.next = weak log",
+  "page.next = weak font",
+]
+
+fn kind_set_by(line: Str) -> Text {
+  if line.ends_with("null") {
+    "none"
+  } else if line.contains("= weak ") {
+    "weak"
+  } else {
+    "ordinary"
+  }
+}
