@@ -3,9 +3,7 @@ import test_tabs { BrowserTab, becomes_true, css, wait }
 import ../rules/vector { Vector }
 import ../setup { Setup }
 import ./support/drawn { arrows_after, holders, name_near, opening_lines }
-import ./support/floors {
-  cleared_over_dog, hit_after_cut, replaced_by_dog, weak_tangle, weakened_over_dog,
-}
+import ./support/floors { cleared_over_dog, hit_after_cut, replaced_by_dog, weak_tangle, weakened_over_dog }
 import ./support/steps { numbers_in, position_of, started }
 
 with test_tabs
