@@ -1,5 +1,6 @@
 import ./arrows { Pointer }
 import ./opening
+import ./staging { parsed, staged }
 
 fn arrow(from: Space, to: Space) -> Arrow {
   Arrow { from: Pointer { holder: :box(from), field: :next }, to }
@@ -41,11 +42,15 @@ test "no arrow of the opening lies along another" {
 }
 
 test "an arrow can be weakened where it lies, but neither kind can be laid along the other" {
-  (user, cart) = (floor.space_at(0, 1), floor.space_at(1, 0))
-  (next, ref) = (arrow(user, cart).from, Pointer { holder: :box(user), field: :ref })
-  var memory = opening.first_memory()
-  expect is_legible(memory, :weak_link(next, cart))
-  expect not is_legible(memory, :weak_link(ref, cart))
-  expect memory.run(:weak_link(next, cart))
-  expect not is_legible(memory, :link(ref, cart)) and not is_legible(memory, :weak_link(ref, cart))
+  expect is_legible_after([], "user.next = weak cart")
+  expect not is_legible_after([], "user.ref = weak cart")
+  expect not is_legible_after(
+    ["user.next = weak cart"],
+    each("user.ref = cart", "user.ref = weak cart"),
+  )
+}
+
+fn is_legible_after(lines: [Str], line: Str) -> Bool {
+  memory = staged(lines)
+  is_legible(memory, parsed(memory, line))
 }

@@ -1,4 +1,5 @@
-import ./floor { space_at }
+import ./floor
+import ./staging { arrow_for, changes_for, parsed, pointer_named, run_line, space_named, staged }
 import ./vector { Vector }
 
 const frame = 1.0 / 30.0
@@ -9,9 +10,9 @@ fn Game.idle(edit self, seconds: F64) -> List<Event> {
   events
 }
 
-// Sets the sweeper down on a space, for one frame.
-fn Game.visit(edit self, space: Space) -> List<Event> {
-  @sweeper = Sweeper { position: floor.center(space) }
+// Sets the sweeper down on a box, for one frame.
+fn Game.visit(edit self, name: Str) -> List<Event> {
+  @sweeper = Sweeper { position: floor.center(space_named(@memory, name)) }
   @advance(Controls {}, frame)
 }
 
@@ -22,7 +23,9 @@ test "the sweeper has to touch a live box to crash" {
   expect game.ending is none
   game.sweeper.position.y -= 2.0
   _ = game.idle(frame)
-  expect game.ending is some(:crashed(space, chain)) and space == space_at(2, 1) and chain.size == 3
+  expect game.ending is some(:crashed(space, chain))
+    and space == space_named(game.memory, "tea")
+    and chain.size == 3
 }
 
 test "garbage is picked up from a little further off" {
@@ -53,42 +56,36 @@ test "the program hurries once the floor is clean" {
 }
 
 test "a statement reads as it would in a program" {
-  memory = opening.first_memory()
-  cart = arrows.Pointer { holder: :box(space_at(1, 0)), field: :ref }
-  expect code_for(memory, :allocate(cart, 0, "jam")) == "cart.ref = new jam"
-  expect code_for(memory, :link(cart, space_at(0, 1))) == "cart.ref = user"
-  expect code_for(memory, :weak_link(cart, space_at(0, 1))) == "cart.ref = weak user"
-  expect code_for(memory, :strong_link(cart, space_at(0, 1))) == "cart.ref = strong user"
-  expect code_for(memory, :unlink(cart)) == "cart.ref = null"
+  memory = staged([])
+  expect code_for(memory, parsed(memory, "cart.ref = new jam at 0x00")) == "cart.ref = new jam"
+  for value in ["user", "weak user", "strong user", "null"] {
+    expect code_for(memory, parsed(memory, "cart.ref = {value}")) == "cart.ref = {value}"
+  }
 }
 
 test "losing an ordinary arrow is a cut, even to a weak one, and losing a weak one isn't" {
-  (user, tea, page, font) = (space_at(0, 1), space_at(2, 1), space_at(4, 0), space_at(5, 1))
-  user_ref = arrows.Pointer { holder: :box(user), field: :ref }
-  page_next = arrows.Pointer { holder: :box(page), field: :next }
-  var memory = opening.first_memory(changes: [:weak_link(user_ref, tea)])
-  expect arrow_cut_by(memory, :unlink(user_ref)) is none
-  expect arrow_cut_by(memory, :link(user_ref, page)) is none
-  expect arrow_cut_by(memory, :weak_link(page_next, font)) == Arrow { from: page_next, to: font }
+  var memory = staged(["user.ref = weak tea"])
+  expect arrow_cut_by(memory, parsed(memory, "user.ref = null")) is none
+  expect arrow_cut_by(memory, parsed(memory, "user.ref = page")) is none
+  weakening = parsed(memory, "page.next = weak font")
+  expect arrow_cut_by(memory, weakening) == arrow_for(memory, "page.next = font")
 
   // That makes font a decoy.
-  expect memory.run(:weak_link(page_next, font))
-  expect memory.is_garbage(font) and memory.weak_pointers_to(font) == [page_next]
+  expect memory.run(weakening)
+  font = space_named(memory, "font")
+  expect memory.is_garbage(font)
+  expect memory.weak_pointers_to(font) == [pointer_named(memory, "page.next")]
 }
 
 test "a decoy's lines come right after it, in alphabetical order, and take no beat" {
-  (user, cart, tea) = (space_at(0, 1), space_at(1, 0), space_at(2, 1))
-  holders: List<arrows.Holder> = [:box(user), :root(:threads), :box(tea), :root(:globals)]
-  var game = Game(
-    1,
-    first_level: 5,
-    changes: holders.map(holder => :weak_link(arrows.Pointer { holder, field: :ref }, cart))
-      + [:weak_link(arrows.Pointer { holder: :box(user), field: :next }, cart)],
-  )
+  pointers = ["user.ref", "threads.ref", "tea.ref", "globals.ref", "user.next"]
+  lines = pointers.map(pointer => "{pointer} = weak cart")
+  var game = Game(1, first_level: 5, changes: changes_for(lines))
+  cart = space_named(game.memory, "cart")
 
   // tea is garbage, so its arrow goes without a line.
   game.swept_in_level = 15
-  expect game.visit(cart) == [
+  expect game.visit("cart") == [
     :swept(cart, "cart", Award { points: 250, multiplier: 1, style: Style { is_decoy: true } }),
     :cleared("globals.ref = null"),
     :cleared("threads.ref = null"),
@@ -104,19 +101,19 @@ test "a decoy's lines come right after it, in alphabetical order, and take no be
 test "the eighth box swept starts the second level, and earns a mark" {
   var game = Game(1)
   game.swept_in_level = 6
-  expect game.visit(space_at(2, 3)).size == 1 and game.level.number == 1
-  expect game.visit(space_at(4, 3)).last() == :promoted(levels.numbered(2))
+  expect game.visit("temp").size == 1 and game.level.number == 1
+  expect game.visit("ping").last() == :promoted(levels.numbered(2))
   expect (game.level.number, game.swept_in_level) == (2, 0) and game.marks.left == 3
 }
 
 test "level 4's last box brings thumbnails and a mark, and sixteen more bring production" {
   var game = Game(1, first_level: 4)
   game.swept_in_level = 13
-  expect game.visit(space_at(2, 3)).last() is some(:promoted(level)) and level.app == :thumbnails
+  expect game.visit("temp").last() is some(:promoted(level)) and level.app == :thumbnails
   expect (game.level.number, game.level.quota, game.swept_in_level, game.marks.left)
     == (5, 16, 0, 3)
   game.swept_in_level = 15
-  expect game.visit(space_at(4, 3)).last() is some(:promoted(next)) and next.app == :production
+  expect game.visit("ping").last() is some(:promoted(next)) and next.app == :production
   expect (game.level.number, game.marks.left) == (6, 3)
 }
 
@@ -129,17 +126,16 @@ test "a sweeper that's left parked is never hit, and the program runs out of mem
 
 test "a box in any space is swept if it's garbage, and crashes the run if it's live" {
   space = Space(each(0..arrows.capacity))
-  pointer = arrows.Pointer { holder: :root(:globals), field: :ref }
   var game = Game(1)
   game.memory = Memory()
-  expect game.memory.run(:allocate(pointer, space, "jam"))
+  expect run_line(edit game.memory, "globals.ref = new jam at 0x{space.hex(2)}")
 
   var careless = copy game
-  expect careless.visit(space).is_empty()
-  expect careless.ending == :crashed(space, [Arrow { from: pointer, to: space }])
+  expect careless.visit("jam").is_empty()
+  expect careless.ending == :crashed(space, [arrow_for(game.memory, "globals.ref = jam")])
 
-  expect game.memory.run(:unlink(pointer))
-  expect game.visit(space) is [:swept(swept, "jam", _)] and swept == space
+  expect run_line(edit game.memory, "globals.ref = null")
+  expect game.visit("jam") is [:swept(swept, "jam", _)] and swept == space
   expect game.memory.boxes.is_empty() and game.score.points == 100
 }
 
@@ -147,7 +143,8 @@ test "a box that lands under the opening's long arrow doesn't get an arrow along
   // On this seed, the floor fills up around the arrow from temp to tea, which skips a space.
   var game = Game(10, first_level: 5)
   _ = game.idle(90.0)
-  (temp, between, tea) = (space_at(2, 3), space_at(2, 2), space_at(2, 1))
+  (temp, tea) = (space_named(game.memory, "temp"), space_named(game.memory, "tea"))
+  between = space_named(game.memory, "0x12")
   links = game.memory.arrows.map(arrow => (arrow.from.holder, arrow.to))
   expect links.has((:box(temp), tea)) and game.memory.boxes.has(between)
   expect not links.has((:box(between), tea))
@@ -165,13 +162,12 @@ test "a program that has no room to build still runs a statement" {
 test "a program that has no room and no live box still runs a statement" {
   var game = Game(1)
   game.sweeper = Sweeper { position: Vector { x: 585.0, y: 325.0 } }
-  stack = arrows.Pointer { holder: :root(:stack), field: :next }
   game.memory = Memory()
   for space in arrows.all_spaces {
-    expect game.memory.run(:allocate(stack, space, "box{space}"))
+    expect run_line(edit game.memory, "stack.next = new box{space} at 0x{space.hex(2)}")
   }
 
-  expect game.memory.run(:unlink(stack)) and game.memory.garbage().size == 32
+  expect run_line(edit game.memory, "stack.next = null") and game.memory.garbage().size == 32
   expect game.advance(Controls {}, 4.0) is [:ran(_, "stack.next = null", none)]
 }
 
@@ -195,31 +191,9 @@ test "wherever the sweeper parks, every program keeps its beat until it's out of
   expect game.ending == :out_of_memory
 }
 
-fn space_named(name: Str) -> Space {
-  boxes = opening.first_memory().boxes
-  boxes.keys().first_where(space => boxes.get(space) == name) else panic("there's no {name}")
-}
-
-// Reads a line such as "user.ref = weak tea", which names only what's on the opening floor.
-fn parsed(line: Str) -> Statement {
-  words = line.replace(".", " ").words().list().map(word => copy word)
-  holder: arrows.Holder = if arrows.Root.from_name(words[0]) is some(root) {
-    :root(root)
-  } else {
-    :box(space_named(words[0]))
-  }
-
-  pointer = arrows.Pointer { holder, field: if words[1] == "ref" { :ref } else { :next } }
-  match words[3..] {
-    ["null"] => :unlink(pointer)
-    ["weak", name] => :weak_link(pointer, space_named(name))
-    else => :link(pointer, space_named(words[3]))
-  }
-}
-
 // Level 5, with these lines already run and its tenth statement due next.
 fn before_tenth(lines: [Str]) -> Game {
-  var game = Game(1, first_level: 5, changes: lines.map(parsed), statements_counted: 9)
+  var game = Game(1, first_level: 5, changes: changes_for(lines), statements_counted: 9)
   game.marks.pass_time(4.0)
   game
 }
@@ -236,7 +210,7 @@ fn Game.weak_arrows(self) -> List<Arrow> { @memory.arrows.filter(arrow => arrow.
 test "a hit is no cut, scores nothing and takes a beat" {
   var game = before_tenth(["user.ref = weak tea"])
   expect game.advance(Controls {}, frame) is [:ran(_, "user.ref = strong tea", none)]
-  expect game.memory == opening.first_memory(changes: [parsed("user.ref = tea")])
+  expect game.memory == staged(["user.ref = tea"])
   expect game.score == Score()
 
   // A beat on level 5 is 1.05 seconds.
@@ -248,7 +222,7 @@ test "a hit takes the arrow that has been weak longest, and leaves the other" {
   (older, newer) = each((to_tea, to_font), (to_font, to_tea))
   var game = before_tenth([older, newer])
   expect game.next_line() == older.replace("weak", "strong")
-  expect game.weak_arrows() == [parsed(newer)].filter_map(statement => statement.arrow())
+  expect game.weak_arrows() == [arrow_for(game.memory, newer)]
 }
 
 test "an arrow that's weakened where it lies counts from then" {
@@ -265,14 +239,14 @@ test "a hit passes over older arrows to garbage and from it, so a decoy stays ga
   ])
 
   expect game.next_line() == "log.next = strong font"
-  expect game.memory.is_garbage(space_named("tea")) and game.weak_arrows().size == 3
+  expect game.memory.is_garbage(space_named(game.memory, "tea")) and game.weak_arrows().size == 3
 }
 
 test "an arrow that a hit has taken can close a ring" {
   var game = before_tenth(["tea.next = weak user"])
   expect game.next_line() == "tea.next = strong user"
-  expect game.memory.run(parsed("stack.next = null"))
-  expect game.visit(space_named("user")) is [:swept(_, "user", _)]
+  expect run_line(edit game.memory, "stack.next = null")
+  expect game.visit("user") is [:swept(_, "user", _)]
   expect (game.score.points, game.score.rings, game.score.decoys) == (300, 1, 0)
 }
 
@@ -286,7 +260,7 @@ test "an arrow that a hit has taken no longer counts toward the six" {
     "log.ref = weak job",
   ])
 
-  seventh = parsed("font.next = weak log")
+  seventh = parsed(game.memory, "font.next = weak log")
   expect not game.memory.allows(seventh)
   expect game.next_line() == "user.ref = strong tea" and game.weak_arrows().size == 5
   expect game.memory.run(seventh)
@@ -299,7 +273,7 @@ test "with no arrow to take, the tenth statement is the usual one, and the next 
 
   // Each of the next ten has an arrow that it could take.
   for number in 11..=20 {
-    game.memory = opening.first_memory(changes: [parsed("user.ref = weak tea")])
+    game.memory = staged(["user.ref = weak tea"])
     expect (game.next_line() == "user.ref = strong tea") == (number == 20)
   }
 }
