@@ -1,7 +1,7 @@
 // The arrows that are drawn, and the lights that they and their boxes are given.
 import test_tabs { BrowserTab, becomes_true, css, wait }
 import ../rules/vector { Vector }
-import ../setup { Setup, Start }
+import ../setup { Setup }
 import ./support/drawn { arrows_after, drawn_arrows, ends_of, opening_lines, reached_by }
 import ./support/floors { Staged, hit_due, tangle, weak_root, weak_tangle }
 import ./support/steps { box_names, started }
@@ -25,7 +25,7 @@ test "the arrows on the floor are the ones that the listing says were made" {
 const ordinary = "arrow:not(.weak)"
 
 test "on later levels too, the arrows follow the listing, and a mark lights what they reach"
-    with Setup = Staged { from: Start { level: each(2..=6) } } {
+    with Setup = Staged { level: each(2..=6) } {
   set_time_limit(120s)
   tab = started()
   tab.set_frame_rate(20)

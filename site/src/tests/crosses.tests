@@ -3,7 +3,9 @@ import test_tabs { BrowserTab, becomes_true, css, wait }
 import ../rules/vector { Vector }
 import ../setup { Setup }
 import ./support/drawn { arrows_after, holders, name_near, opening_lines }
-import ./support/floors { cleared_over_dog, hit_after_cut, replaced_by_dog, weak_tangle, weakened_over_dog }
+import ./support/floors {
+  cleared_over_dog, hit_after_cut, replaced_by_dog, weak_tangle, weakened_over_dog,
+}
 import ./support/steps { numbers_in, position_of, started }
 
 with test_tabs
@@ -67,7 +69,7 @@ test "a cross shows just when the program clears or replaces an ordinary arrow"
 
 // Checks twenty statements for their crosses, and notes what kind of change each one made.
 fn watch_for_crosses(tab: BrowserTab, edit seen: Set<Text>) {
-  var lines = opening_lines + weak_tangle_lines
+  var lines = opening_lines + weak_tangle.lines
   for number in 1..=20 {
     // Statements are a second apart, so only the last few frames before one need watching.
     wait(if number == 1 { 3800ms } else { 850ms })
@@ -90,14 +92,6 @@ fn watch_for_crosses(tab: BrowserTab, edit seen: Set<Text>) {
     lines.push(line)
   }
 }
-
-const weak_tangle_lines: List<Text> = [
-  "threads.ref = weak log",
-  "user.ref = weak tea",
-  "cart.ref = weak user",
-  "font.next = weak log",
-  "page.next = weak font",
-]
 
 fn kind_set_by(line: Str) -> Text {
   if line.ends_with("null") {
