@@ -4,7 +4,7 @@ import ../rules/vector { Vector }
 import ../setup { Setup }
 import ./support/drawn { arrows_after, holders, name_near, opening_lines }
 import ./support/floors {
-  cleared_over_dog, hit_after_cut, replaced_by_dog, weak_tangle, weakened_over_dog,
+  Staged, cleared_over_dog, hit_after_cut, replaced_by_dog, weak_tangle, weakened_over_dog,
 }
 import ./support/steps { numbers_in, position_of, started }
 
@@ -81,14 +81,10 @@ fn watch_for_crosses(tab: BrowserTab, edit seen: Set<Text>) {
     }
 
     line = tab.texts(css(".listing code"))[number - 1]
-    before = lines.last_where(earlier => earlier.trim().cut(' ').0 == line.cut(' ').0)
-    lost = kind_set_by(before else "null")
-    expect (tab.count(css(".cut")) > crosses) == (lost == "ordinary")
-
-    // An arrow that's weakened where it lies has a cross, but no trace.
-    is_in_place = before?.trim() == line.replace("= weak ", "= ")
-    expect (tab.count(css(".gap")) > traces) == (lost == "ordinary" and not is_in_place)
-    seen.add("{lost} to {kind_set_by(line)}")
+    before = lines.last_where(earlier => earlier.trim().cut(' ').0 == line.cut(' ').0) else "null"
+    expect (tab.count(css(".cut")) > crosses) == (kind_set_by(before) == "ordinary")
+    expect (tab.count(css(".gap")) > traces) == leaves_trace(before, line)
+    seen.add("{kind_set_by(before)} to {kind_set_by(line)}")
     lines.push(line)
   }
 }
@@ -101,4 +97,27 @@ fn kind_set_by(line: Str) -> Text {
   } else {
     "ordinary"
   }
+}
+
+// An ordinary arrow leaves one as it goes, unless it's only weakened where it lies.
+fn leaves_trace(before: Str, line: Str) -> Bool {
+  is_only_weakened = kind_set_by(line) == "weak" and line.cut_last(' ').1 == before.cut_last(' ').1
+  kind_set_by(before) == "ordinary" and not is_only_weakened
+}
+
+expect not leaves_trace("user.ref = new dog", "user.ref = weak dog")
+expect leaves_trace("user.ref = new dog", "user.ref = weak tea")
+
+test "a new box's arrow that's weakened where it lies has a cross halfway, and no trace"
+    with Setup = Staged {
+      level: 5,
+      just_run: ["user.ref = new dog at 0x09", "user.ref = weak dog"],
+    } {
+  tab = started()
+  expect tab.texts(css(".listing code")) == ["user.ref = new dog", "user.ref = weak dog"]
+  expect position_of(tab, ".box[data-name=user]") == Vector { x: 130.0, y: 260.0 }
+  expect position_of(tab, ".box[data-name=dog]") == Vector { x: 260.0, y: 260.0 }
+  expect tab.count(css(".cut")) == 1 and position_of(tab, ".cut") == Vector { x: 195.0, y: 260.0 }
+  expect tab.is_visible(css(".cut")) and tab.count(css(".gap")) == 0
+  expect tab.texts(css(".box.garbage .name")).has("dog")
 }

@@ -4,7 +4,10 @@ import test_tabs { BrowserTab, becomes_true, css, wait }
 import ../rules/vector { Vector }
 import ../setup { Setup }
 import ./support/floors { Climbing }
-import ./support/steps { box_names, count_time, hold, opened_on_phone, picture, point_at_floor, position_of, slide_on_floor, started_on_phone, touch_floor }
+import ./support/steps {
+  box_names, count_time, hold, opened_on_phone, picture, point_at_floor, position_of,
+  slide_on_floor, started_on_phone, touch_floor,
+}
 
 with test_tabs
 

@@ -3,7 +3,9 @@ import test_tabs { BrowserTab, css, open_blank_tab, wait }
 import ../setup { Setup }
 import ./support/floors { Climbing, long_chain }
 import ./support/room { expect_to_fit }
-import ./support/steps { box_names, count_time, hold, opened_on_phone, picture, started, started_on_phone, touch_floor }
+import ./support/steps {
+  box_names, count_time, hold, opened_on_phone, picture, started, started_on_phone, touch_floor,
+}
 
 with test_tabs
 

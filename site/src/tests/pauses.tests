@@ -3,7 +3,9 @@ import random
 import test_tabs { BrowserTab, becomes_true, css, open_tab, wait }
 import ../setup { Setup }
 import ./support/floors { weak_tangle }
-import ./support/steps { Pausing, count_time, hold, is_marking, lines_run, pause_by, position_of, started }
+import ./support/steps {
+  Pausing, count_time, hold, is_marking, lines_run, pause_by, position_of, started,
+}
 
 with test_tabs
 

@@ -30,7 +30,9 @@ fn Staged.events(self) -> List<Event> {
   for line in @just_run {
     statement = parsed(memory, line)
     lost = memory.arrow_in(statement.pointer())
-    events.push(:ran(statement, line.cut_text(" at ").0, if lost?.is_weak == false { lost } else { none }))
+    events.push(
+      :ran(statement, line.cut_text(" at ").0, if lost?.is_weak == false { lost } else { none })
+    )
     _ = memory.run(statement)
   }
 
@@ -152,10 +154,15 @@ pub const cut_after_hit = Staged {
 pub const cleared_over_dog = Staged { ..over_dog, just_run: ["user.ref = null"] }
 pub const weakened_over_dog = Staged { ..over_dog, just_run: ["user.ref = weak tea"] }
 
-pub const hit_after_cut =
-  Staged { ..over_dog, just_run: ["user.ref = weak tea", "user.ref = strong tea"] }
+pub const hit_after_cut = Staged {
+  ..over_dog,
+  just_run: ["user.ref = weak tea", "user.ref = strong tea"],
+}
 
-pub const replaced_by_dog =
-  Staged { level: 5, lines: ["user.ref = tea"], just_run: ["user.ref = new dog at 0x09"] }
+pub const replaced_by_dog = Staged {
+  level: 5,
+  lines: ["user.ref = tea"],
+  just_run: ["user.ref = new dog at 0x09"],
+}
 
 const over_dog = Staged { level: 5, lines: ["cart.ref = new dog at 0x09", "user.ref = tea"] }
