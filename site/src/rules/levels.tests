@@ -1,7 +1,6 @@
 import ./arrows { Arrow }
-import ./autopilot
 import ./game { Game }
-import ./sweeper { Controls }
+import ./playing { play }
 
 // What turned up on one level of one run. The weak arrows are counted after each statement.
 data Tally {
@@ -14,21 +13,23 @@ data Tally {
 
 // The autopilot's tallies, by the level's number. A run that ends early leaves the rest at zero.
 fn tallies_for(seed: Int, last_level: Int) -> List<Tally> {
-  var run = Game(seed), tallies = List.filled(last_level + 1, Tally {})
-  while run.level.number <= last_level and run.ending is none {
-    edit tally = tallies[run.level.number]
-    for event in run.advance(autopilot.controls_for(run.sweeper, run.memory), 0.05) {
+  var run = Game(seed), tallies = List.filled(last_level + 1, Tally {}), level = 1
+  play(edit run, last_level, (now, events) => {
+    edit tally = tallies[level]
+    for event in events {
       if event is :swept(_, _, award) {
         tally.boxes += 1
         if award.style.breaks_ring { tally.rings += 1 }
         if award.style.is_decoy { tally.decoys += 1 }
       } else if event is :ran(_, _, _) {
-        weak = run.memory.arrows.filter(arrow => arrow.is_weak)
+        weak = now.memory.arrows.filter(arrow => arrow.is_weak)
         tally.weak_arrows += weak.size
-        tally.weak_arrows_to_live += weak.count(arrow => run.memory.is_live(arrow.to))
+        tally.weak_arrows_to_live += weak.count(arrow => now.memory.is_live(arrow.to))
       }
     }
-  }
+
+    level = now.level.number
+  })
 
   tallies
 }
@@ -51,12 +52,10 @@ test "driven or parked, no frame before level 5 has a weak arrow, and none has o
   set_time_limit(120s)
   (first_level, is_driven) = each((1, true), (1, false), (4, false), (5, false), (6, false))
   var run = Game(seed, first_level: first_level)
-  while run.ending is none and run.level.number <= 6 {
-    controls = if is_driven { autopilot.controls_for(run.sweeper, run.memory) } else { Controls {} }
-    _ = run.advance(controls, 0.05)
-    expect run.memory.arrows.count(arrow => arrow.is_weak)
-      <= if run.level.number < 5 { 0 } else { 6 }
-  }
+  play(edit run, 6, is_driven: is_driven, (now, _) => {
+    expect now.memory.arrows.count(arrow => arrow.is_weak)
+      <= if now.level.number < 5 { 0 } else { 6 }
+  })
 }
 
 // This goes by the listing, and keeps its own count and its own queue of weak arrows.
@@ -64,10 +63,9 @@ test "every tenth statement from level 5 on takes the oldest weak arrow that it 
   set_time_limit(120s)
   (seed, first_level) = (each(0..10), each(1, 9))
   var run = Game(seed, first_level: first_level), level = first_level
-  var count = 0, hits = 0, oldest_first = List<Arrow>()
-  while run.ending is none and level <= first_level + 7 {
-    before = copy run.memory
-    for event in run.advance(autopilot.controls_for(run.sweeper, run.memory), 0.05) {
+  var count = 0, hits = 0, oldest_first = List<Arrow>(), before = copy run.memory
+  play(edit run, first_level + 7, (now, events) => {
+    for event in events {
       if event is :promoted(next) { level = next.number }
       :ran(statement, code, _) = event else continue
       if level >= 5 { count += 1 }
@@ -85,8 +83,9 @@ test "every tenth statement from level 5 on takes the oldest weak arrow that it 
       if statement.arrow() is some(arrow) and arrow.is_weak { oldest_first.push(arrow) }
     }
 
-    oldest_first.retain(arrow => run.memory.arrows.has(arrow))
-  }
+    oldest_first.retain(arrow => now.memory.arrows.has(arrow))
+    before = now.memory
+  })
 
   expect hits > 0
 }

@@ -1,9 +1,8 @@
 import ./arrows { Field, Holder, Pointer, Root }
-import ./autopilot
 import ./game { Game }
 import ./opening
+import ./playing { play }
 import ./rings
-import ./sweeper { Controls }
 
 // Where each chain ends that goes on from this holder, and visits no box twice. This is a slow and
 // plain answer, which shares no code with the real one.
@@ -41,26 +40,26 @@ test "the opening has no shared box" {
   expect not has_box_with_two_chains(opening.first_memory().arrows)
 }
 
-// Plays until the run or this level is over, and shows the floor after each frame that changed it.
-fn play(edit run: Game, last_level: Int, is_driven: Bool, look: fn(Memory)) {
-  while run.ending is none and run.level.number <= last_level {
-    controls = if is_driven { autopilot.controls_for(run.sweeper, run.memory) } else { Controls {} }
-    events = run.advance(controls, 0.05)
-    if not events.is_empty() and run.level.number <= last_level { look(run.memory) }
-  }
+// Shows the floor after each frame that changed it, up to the end of this level.
+fn watch_floors(edit run: Game, last_level: Int, is_driven: Bool, look: fn(Memory)) {
+  play(edit run, last_level, is_driven: is_driven, (now, events) => {
+    if not events.is_empty() and now.level.number <= last_level { look(now.memory) }
+  })
 }
 
 test "driven or parked, no frame of levels 1 to 3 has a box with two chains" (seed: u32) {
   set_time_limit(120s)
   (level, is_driven) = each((1, true), (1, false), (2, false), (3, false))
   var run = Game(seed, first_level: level)
-  play(edit run, 3, is_driven, memory => { expect not has_box_with_two_chains(memory.arrows) })
+  watch_floors(edit run, 3, is_driven, memory => {
+    expect not has_box_with_two_chains(memory.arrows)
+  })
 }
 
 test "rings still form on level 3, and shared boxes on level 4" {
   (seed, level) = (each(0..4), each(2, 3, 4))
   var run = Game(seed, first_level: level), has_ring = false, has_shared_box = false
-  play(edit run, level, false, memory => {
+  watch_floors(edit run, level, false, memory => {
     if memory.chains.keys().any(space => rings.is_in_ring(memory.arrows, space)) { has_ring = true }
     if has_box_with_two_chains(memory.arrows) { has_shared_box = true }
   })
