@@ -35,6 +35,22 @@ test "each key drives its own way, until it's let go" {
   expect 20.0 < (position_of(tab, ".sweeper") - start).dot(way) < 74.0
 }
 
+test "Left and Right together don't drive, and nor does Right with Ctrl" {
+  tab = started()
+  tab.key_down(each("left", "ctrl"))
+  hold(tab, "right", 1s)
+  expect position_of(tab, ".sweeper") == Vector { x: 110.0, y: 520.0 }
+}
+
+test "two keys for the same way drive as one, which goes on when the other is let go" {
+  (alone, doubled) = (started(), started(browser: "another"))
+  for tab in [alone, doubled] { tab.key_down("right") }
+  hold(doubled, "d", 500ms)
+  wait(500ms)
+  expect position_of(doubled, ".sweeper") == position_of(alone, ".sweeper")
+  expect position_of(alone, ".sweeper").x > 250.0
+}
+
 test "the brake stops the sweeper short of a box that it would have rolled into" {
   is_braking = each(false, true)
   tab = started()

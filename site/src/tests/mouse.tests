@@ -19,6 +19,25 @@ test "the sweeper follows the pointer only while it's pressed" {
   expect tab.count(css(".target")) == 0
 }
 
+test "a mouse that's held steers in place of the keys, which take over when it's let go" {
+  set_time_limit(120s)
+  tab = started()
+  space = position_of(tab, ".space:nth-of-type({0x19 + 1})")
+  expect space == Vector { x: 260.0, y: 520.0 }
+  point_at_floor(tab, space.x, space.y)
+  tab.pointer_down()
+  tab.key_down("up")
+  for _ in 0..25 {
+    wait(100ms)
+    expect (position_of(tab, ".sweeper").y - space.y).abs() < 0.5
+  }
+
+  expect position_of(tab, ".sweeper").distance_to(space) < 15.0
+  tab.pointer_up()
+  wait(600ms)
+  expect position_of(tab, ".sweeper").y < space.y - 30.0
+}
+
 test "a pointer drives after the count if it's still held, whenever it was pressed" {
   set_time_limit(120s)
   (pressed_at, released_at) = each((2, 3), (2, 2), (0, 3), (0, 2), (0, 1))

@@ -3,7 +3,7 @@ import test_tabs { BrowserTab, becomes_true, css, open_tab, wait }
 import ../rules/vector { Vector }
 import ../setup { Setup }
 import ./support/drawn { drawn_arrows, holders, reached_by }
-import ./support/floors { tangle, weak_root }
+import ./support/floors { garbage_row, tangle, weak_root }
 import ./support/steps { box_names, hold, is_marking, point_at_floor, position_of, started }
 
 with test_tabs
@@ -25,6 +25,31 @@ test "level 5 says what a dashed arrow means" with Setup = weak_root {
   expect tab.texts(css(".level h2, .level p"))
     == ["Level 5 ./thumbnails", "A dashed arrow is weak. It keeps nothing alive."]
   expect tab.is_visible("16 to go")
+}
+
+test "a new level is announced for three seconds, unless a mark takes the notice's place"
+    with Setup = garbage_row {
+  set_time_limit(120s)
+  tab = started()
+  wait(4100ms)
+  tab.key_down("right")
+  for _ in 0..400 {
+    if tab.count(css(".listing .free")) == 8 { break }
+    wait(20ms)
+  }
+
+  lines = tab.texts(css(".listing code"))
+  expect lines[lines.size - 2..] == ["free(old)", "// ./file_tree"]
+
+  wait(2900ms)
+  expect tab.texts(css(".notice")) == ["Level 2 ./file_tree"]
+  if each(false, true) {
+    tab.press("m")
+    expect tab.texts(css(".notice")) == ["Green is live. Sweep the gray!"]
+  } else {
+    wait(200ms)
+    expect tab.count(css(".notice")) == 0
+  }
 }
 
 fn steer_to(tab: BrowserTab, x: F64, y: F64) {

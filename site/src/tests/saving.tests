@@ -38,6 +38,18 @@ test "a best score is kept when the page is left in the middle of its run" {
   expect tab.texts(css(".best")) == ["1,000"]
 }
 
+test "a saved best that's damaged counts as none, and the next best is saved over it" {
+  tab = open_blank_tab()
+  tab.store(:local, "memory-sweeper.best", "abc")
+  tab.visit("/")
+  expect tab.texts(css(".best")) == ["0"] and not tab.screen().contains("Best score")
+  tab.click("Sound")
+  tab.click("Start sweeping")
+  hold(tab, "right", 3s)
+  tab.reload()
+  expect tab.texts(css(".best")) == ["1,000"] and tab.is_visible("Best score 1,000")
+}
+
 test "two tabs that play at once keep the higher score, whichever ends last" {
   (strong, weak) = (started(), open_tab("/"))
   weak.click("Start sweeping")

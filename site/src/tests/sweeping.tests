@@ -68,6 +68,7 @@ test "a ring that's broken in a drift earns points, and no mark" {
   hold(tab, "space", 1s)
 
   // temp is 100, and ping is (100 + 200 for the ring + 50 for the drift) × 2.
+  expect tab.texts(css(".award text")) == ["+100", "+700", "RING!", "DRIFT!"]
   expect tab.texts(css(".listing code")) == ["free(temp)", "free(ping)"]
   expect tab.texts(css(".score")) == ["800"] and tab.is_visible("Mark, 2 left")
 }

@@ -91,6 +91,12 @@ pub const crowded = Staged {
 
 const littered = [0x00, 0x05, 0x06, 0x07, 0x09, 0x0c, 0x0f, 0x15, 0x16]
 
+// The eight boxes that level 1 asks for are all garbage, and fill the sweeper's row.
+pub const garbage_row = Staged {
+  lines: ["0x18", "0x19", "0x1b", "0x1e", "0x1f"].map(space => "page.ref = new old at {space}")
+    + ["page.ref = null"],
+}
+
 // This strands user, cart and tea.
 pub const weak_root = Staged { level: 5, lines: ["stack.next = weak user"] }
 

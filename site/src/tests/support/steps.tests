@@ -8,8 +8,8 @@ pub const count_time = 1500ms
 pub const picture = ".stage svg"
 
 // The sound is off, since a test that makes any has to run in Chromium, which is far slower.
-pub fn started() -> BrowserTab {
-  tab = open_tab("/")
+pub fn started(browser: Str = "tab") -> BrowserTab {
+  tab = open_tab("/", browser: browser)
   tab.click("Sound")
   tab.click("Start sweeping")
   tab
