@@ -35,9 +35,9 @@ pub fn clear() {
 
 pub fn record(event: Event, sweeper: Sweeper) {
   match event {
-    :ran(statement, _, some(arrow)) => add(:cut(arrow, statement.arrow()?.to != arrow.to))
-    :ran(_, _, none) | :cleared(_) => {}
-    :swept(space, _, award) => add(:swept(space, sweeper.position, award))
+    :ran(statement, some(arrow)) => add(:cut(arrow, statement.arrow()?.to != arrow.to))
+    :ran(_, none) => {}
+    :swept(space, _, award, _) => add(:swept(space, sweeper.position, award))
     :promoted(level) => add(:banner(level))
   }
 }

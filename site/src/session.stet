@@ -141,7 +141,7 @@ fn play_to_the_end() {
       show(event)
       if @phase != :playing { continue }
       sound.play_event(event)
-      if event is :swept(_, _, _) { @has_set_best = saved.submit_score(@game.score.points) }
+      if event is :swept(_, _, _, _) { @has_set_best = saved.submit_score(@game.score.points) }
     }
 
     effects.follow(@game.sweeper, seconds)
@@ -150,7 +150,7 @@ fn play_to_the_end() {
 }
 
 fn show(event: Event) {
-  listing.record(event)
+  listing.record(event, @game.memory)
   effects.record(event, @game.sweeper)
 }
 

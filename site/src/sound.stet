@@ -36,10 +36,10 @@ const streak_pitches = [7, 9, 12, 14, 19]
 
 pub fn play_event(event: Event) {
   match event {
-    :ran(:allocate(_, _, _), _, _) => play(Note { pitch: -12, slide: -10, volume: 0.1 })
-    :ran(_, _, some(_)) => play(Note { pitch: 31, slide: -7, length: 0.05, volume: 0.05 })
-    :ran(_, _, none) | :cleared(_) => {}
-    :swept(_, _, award) => {
+    :ran(:allocate(_, _, _), _) => play(Note { pitch: -12, slide: -10, volume: 0.1 })
+    :ran(_, some(_)) => play(Note { pitch: 31, slide: -7, length: 0.05, volume: 0.05 })
+    :ran(_, none) => {}
+    :swept(_, _, award, _) => {
       pitch = streak_pitches[award.multiplier - 1]
       play_run(
         if award.style.breaks_ring {

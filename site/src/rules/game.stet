@@ -1,6 +1,6 @@
 // One run, from the opening to its end.
 import random { Rng }
-import ./arrows { Arrow, Space, is_chain, is_rooted }
+import ./arrows { Arrow, Pointer, Space, is_chain, is_rooted }
 import ./clutter { are_distinct }
 import ./levels { Level }
 import ./marks { Marks }
@@ -25,9 +25,9 @@ pub type Ending = crashed(space: Space, chain: List<Arrow>) | out_of_memory
 
 // What happened in a frame, for the page to show and to sound.
 pub type Event =
-  | ran(statement: Statement, code: Text, cut_arrow: Arrow?)
-  | swept(space: Space, name: Text, award: Award)
-  | cleared(code: Text)  // A weak arrow went with the decoy that was just swept.
+  | ran(statement: Statement, cut_arrow: Arrow?)
+  // `cleared` has the fields whose weak arrows made the box a decoy, and went with it.
+  | swept(space: Space, name: Text, award: Award, cleared: List<Pointer>)
   | promoted(level: Level)
 
 pub type Game {
@@ -181,7 +181,7 @@ spec fn has_weak_arrows_to_old_boxes(before: Memory, after: Memory) -> Bool {
 }
 
 spec fn is_fair_if_hit(after: Game, event: Event) -> Bool {
-  if event is :ran(:strong_link(_, _), _, cut_arrow) {
+  if event is :ran(:strong_link(_, _), cut_arrow) {
     after.level.number >= 5 and after.statements_counted % 10 == 0 and cut_arrow is none
   } else {
     true
@@ -280,13 +280,13 @@ fn Game.sweep(edit self, space: Space, edit events: List<Event>) {
   claim @score.decoys == old @score.decoys + if is_decoy(old @memory, space) { 1 } else { 0 }
   claim has_paid_for_levels(old self, self)
   claim if is_unshared(old @memory.arrows) { is_unshared(@memory.arrows) }
-  claim every event in events { (old events).has(event) or event is not :ran(_, _, _) }
+  claim every event in events { (old events).has(event) or event is not :ran(_, _) }
 
   name = @memory.name_of(:box(space))
-  cleared = @memory.weak_pointers_to(space).map(pointer => code_for(@memory, :unlink(pointer)))
+  cleared = @memory.weak_pointers_to(space)
   style = Style {
     breaks_ring: rings.is_in_ring(@memory.arrows, space),
-    is_decoy: not cleared.is_empty(),
+    is_decoy: @memory.is_decoy(space),
     is_drifting: @sweeper.is_drifting(),
   }
 
@@ -294,13 +294,7 @@ fn Game.sweep(edit self, space: Space, edit events: List<Event>) {
     :nothing_there => {}
     :needed(chain) => @ending = :crashed(space, chain)
     :collected => {
-      events.push(:swept(space, name, @score.add_box(style)))
-      for code in cleared.sorted() {
-        invariant every event in events { (old events).has(event) or event is not :ran(_, _, _) }
-
-        events.push(:cleared(code))
-      }
-
+      events.push(:swept(space, name, @score.add_box(style), cleared))
       @count_toward_quota(edit events)
     }
   }
@@ -339,7 +333,7 @@ fn Game.run_program(edit self, seconds: F64, edit events: List<Event>) {
   @until_statement += @level.beat
 
   statement = @next_statement()
-  cut_arrow = arrow_cut_by(@memory, statement)
+  cut_arrow = @memory.arrow_cut_by(statement)
   spec before = @memory
   if @memory.run(statement) {
     prove if are_distinct(before.arrows) { are_distinct(@memory.arrows) } by {
@@ -350,7 +344,7 @@ fn Game.run_program(edit self, seconds: F64, edit events: List<Event>) {
       sharing.stays_unshared(before, statement, @memory.arrows)
     }
 
-    events.push(:ran(statement, code_for(@memory, statement), cut_arrow))
+    events.push(:ran(statement, cut_arrow))
   }
 }
 
@@ -378,28 +372,4 @@ fn Game.next_statement(edit self) -> Statement {
   }
 
   program.propose(edit @rng, @memory, @level.habits, @sweeper)
-}
-
-// Losing a weak arrow strands nothing, so it doesn't count as a cut.
-fn arrow_cut_by(memory: Memory, statement: Statement) -> Arrow? {
-  claim every arrow: Arrow {
-    (result == arrow)
-      == (memory.arrows.has(arrow) and arrow.from == statement.pointer() and not arrow.is_weak)
-  }
-
-  arrow = try memory.arrow_in(statement.pointer())
-  if arrow.is_weak { none } else { arrow }
-}
-
-fn code_for(memory: Memory, statement: Statement) -> Text {
-  pointer = statement.pointer()
-  value = match statement {
-    :allocate(_, _, name) => "new {name}"
-    :link(_, space) => memory.name_of(:box(space))
-    :weak_link(_, space) => "weak {memory.name_of(:box(space))}"
-    :strong_link(_, space) => "strong {memory.name_of(:box(space))}"
-    :unlink(_) => "null"
-  }
-
-  "{memory.name_of(pointer.holder)}.{pointer.field.name} = {value}"
 }

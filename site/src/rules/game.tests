@@ -1,6 +1,7 @@
 import ./floor
 import ./staging { arrow_for, changes_for, parsed, pointer_named, run_line, space_named, staged }
 import ./vector { Vector }
+import ./wording
 
 const frame = 1.0 / 30.0
 
@@ -14,6 +15,11 @@ fn Game.idle(edit self, seconds: F64) -> List<Event> {
 fn Game.visit(edit self, name: Str) -> List<Event> {
   @sweeper = Sweeper { position: floor.center(space_named(@memory, name)) }
   @advance(Controls {}, frame)
+}
+
+// What the listing says of the frame that has just ended.
+fn Game.lines_of(self, events: [Event]) -> List<Text> {
+  events.flat_map(event => wording.lines_for(event, @memory)).map(((_, code)) => code)
 }
 
 test "the sweeper has to touch a live box to crash" {
@@ -33,19 +39,19 @@ test "garbage is picked up from a little further off" {
   game.sweeper = Sweeper { position: Vector { x: 390.0, y: 520.0 + 27.0 + 38.0 } }
   expect game.idle(0.5).is_empty()
   game.sweeper.position.y -= 2.0
-  expect game.idle(frame) is [:swept(_, "temp", _)]
+  expect game.idle(frame) is [:swept(_, "temp", _, [])]
 }
 
 test "a box that's taken sideways earns the bonus for a drift" {
   var game = Game(1)
   game.sweeper = Sweeper { position: Vector { x: 390.0, y: 460.0 }, velocity: Vector { y: 200.0 } }
-  expect game.idle(frame) is [:swept(_, "temp", award)] and award.points == 150
+  expect game.idle(frame) is [:swept(_, "temp", award, [])] and award.points == 150
 }
 
 test "the first program runs a statement every 1.8 seconds" {
   var game = Game(each(0..3))
   expect game.idle(3.9).is_empty()
-  expect game.idle(18.0).count(event => event is :ran(_, _, _)) == 10
+  expect game.idle(18.0).count(event => event is :ran(_, _)) == 10
 }
 
 test "the program hurries once the floor is clean" {
@@ -53,28 +59,6 @@ test "the program hurries once the floor is clean" {
   _ = game.idle(4.1)
   for space in game.memory.garbage() { _ = game.memory.sweep(space) }
   expect game.idle(0.7).size == 1
-}
-
-test "a statement reads as it would in a program" {
-  memory = staged([])
-  expect code_for(memory, parsed(memory, "cart.ref = new jam at 0x00")) == "cart.ref = new jam"
-  for value in ["user", "weak user", "strong user", "null"] {
-    expect code_for(memory, parsed(memory, "cart.ref = {value}")) == "cart.ref = {value}"
-  }
-}
-
-test "losing an ordinary arrow is a cut, even to a weak one, and losing a weak one isn't" {
-  var memory = staged(["user.ref = weak tea"])
-  expect arrow_cut_by(memory, parsed(memory, "user.ref = null")) is none
-  expect arrow_cut_by(memory, parsed(memory, "user.ref = page")) is none
-  weakening = parsed(memory, "page.next = weak font")
-  expect arrow_cut_by(memory, weakening) == arrow_for(memory, "page.next = font")
-
-  // That makes font a decoy.
-  expect memory.run(weakening)
-  font = space_named(memory, "font")
-  expect memory.is_garbage(font)
-  expect memory.weak_pointers_to(font) == [pointer_named(memory, "page.next")]
 }
 
 test "a decoy's lines come right after it, in alphabetical order, and take no beat" {
@@ -85,17 +69,21 @@ test "a decoy's lines come right after it, in alphabetical order, and take no be
 
   // tea is garbage, so its arrow goes without a line.
   game.swept_in_level = 15
-  expect game.visit("cart") == [
-    :swept(cart, "cart", Award { points: 250, multiplier: 1, style: Style { is_decoy: true } }),
-    :cleared("globals.ref = null"),
-    :cleared("threads.ref = null"),
-    :cleared("user.next = null"),
-    :cleared("user.ref = null"),
-    :promoted(levels.numbered(6)),
+  events = game.visit("cart")
+  [:swept(space, "cart", award, _), :promoted(level)] = events else panic("cart wasn't swept")
+  expect space == cart and level == levels.numbered(6)
+  expect award == Award { points: 250, multiplier: 1, style: Style { is_decoy: true } }
+  expect game.lines_of(events) == [
+    "free(cart)",
+    "// globals.ref = null",
+    "// threads.ref = null",
+    "// user.next = null",
+    "// user.ref = null",
+    "// ./production",
   ]
 
   expect game.memory.arrows.all(arrow => not arrow.is_weak) and game.score.decoys == 1
-  expect game.idle(3.9).is_empty() and game.idle(0.2) is [:ran(_, _, _)]
+  expect game.idle(3.9).is_empty() and game.idle(0.2) is [:ran(_, _)]
 }
 
 test "the eighth box swept starts the second level, and earns a mark" {
@@ -135,7 +123,7 @@ test "a box in any space is swept if it's garbage, and crashes the run if it's l
   expect careless.ending == :crashed(space, [arrow_for(game.memory, "globals.ref = jam")])
 
   expect run_line(edit game.memory, "globals.ref = null")
-  expect game.visit("jam") is [:swept(swept, "jam", _)] and swept == space
+  expect game.visit("jam") is [:swept(swept, "jam", _, [])] and swept == space
   expect game.memory.boxes.is_empty() and game.score.points == 100
 }
 
@@ -155,7 +143,7 @@ test "a program that has no room to build still runs a statement" {
   game.sweeper = Sweeper { position: Vector { x: 585.0, y: 325.0 } }
   _ = game.advance(Controls {}, 4.0)
   while game.ending is none {
-    expect game.advance(Controls {}, 1.8) is [:ran(_, _, _)] or game.ending == :out_of_memory
+    expect game.advance(Controls {}, 1.8) is [:ran(_, _)] or game.ending == :out_of_memory
   }
 }
 
@@ -168,7 +156,8 @@ test "a program that has no room and no live box still runs a statement" {
   }
 
   expect run_line(edit game.memory, "stack.next = null") and game.memory.garbage().size == 32
-  expect game.advance(Controls {}, 4.0) is [:ran(_, "stack.next = null", none)]
+  events = game.advance(Controls {}, 4.0)
+  expect events is [:ran(_, none)] and game.lines_of(events) == ["stack.next = null"]
 }
 
 // The claims don't say how often the program runs, or that it ever fills the floor.
@@ -185,7 +174,7 @@ test "wherever the sweeper parks, every program keeps its beat until it's out of
   for _ in 0..200 {
     events = game.advance(Controls {}, game.level.beat)
     if game.ending is not none { break }
-    expect events is [:ran(_, _, _)]
+    expect events is [:ran(_, _)]
   }
 
   expect game.ending == :out_of_memory
@@ -200,7 +189,8 @@ fn before_tenth(lines: [Str]) -> Game {
 
 fn Game.next_line(edit self) -> Text {
   loop {
-    if @advance(Controls {}, frame) is [:ran(_, code, _)] { return code }
+    events = @advance(Controls {}, frame)
+    if events is [:ran(_, _)] { return @lines_of(events)[0] }
     expect @ending is none
   }
 }
@@ -209,12 +199,13 @@ fn Game.weak_arrows(self) -> List<Arrow> { @memory.arrows.filter(arrow => arrow.
 
 test "a hit is no cut, scores nothing and takes a beat" {
   var game = before_tenth(["user.ref = weak tea"])
-  expect game.advance(Controls {}, frame) is [:ran(_, "user.ref = strong tea", none)]
+  events = game.advance(Controls {}, frame)
+  expect events is [:ran(_, none)] and game.lines_of(events) == ["user.ref = strong tea"]
   expect game.memory == staged(["user.ref = tea"])
   expect game.score == Score()
 
   // A beat on level 5 is 1.05 seconds.
-  expect game.idle(0.95).is_empty() and game.idle(0.1) is [:ran(_, _, _)]
+  expect game.idle(0.95).is_empty() and game.idle(0.1) is [:ran(_, _)]
 }
 
 test "a hit takes the arrow that has been weak longest, and leaves the other" {
@@ -246,7 +237,7 @@ test "an arrow that a hit has taken can close a ring" {
   var game = before_tenth(["tea.next = weak user"])
   expect game.next_line() == "tea.next = strong user"
   expect run_line(edit game.memory, "stack.next = null")
-  expect game.visit("user") is [:swept(_, "user", _)]
+  expect game.visit("user") is [:swept(_, "user", _, [])]
   expect (game.score.points, game.score.rings, game.score.decoys) == (300, 1, 0)
 }
 

@@ -1,6 +1,7 @@
 import ./arrows { Arrow }
 import ./game { Game }
 import ./playing { play }
+import ./wording
 
 // What turned up on one level of one run. The weak arrows are counted after each statement.
 data Tally {
@@ -17,11 +18,11 @@ fn tallies_for(seed: Int, last_level: Int) -> List<Tally> {
   play(edit run, last_level, (now, events) => {
     edit tally = tallies[level]
     for event in events {
-      if event is :swept(_, _, award) {
+      if event is :swept(_, _, award, _) {
         tally.boxes += 1
         if award.style.breaks_ring { tally.rings += 1 }
         if award.style.is_decoy { tally.decoys += 1 }
-      } else if event is :ran(_, _, _) {
+      } else if event is :ran(_, _) {
         weak = now.memory.arrows.filter(arrow => arrow.is_weak)
         tally.weak_arrows += weak.size
         tally.weak_arrows_to_live += weak.count(arrow => now.memory.is_live(arrow.to))
@@ -67,7 +68,8 @@ test "every tenth statement from level 5 on takes the oldest weak arrow that it 
   play(edit run, first_level + 7, (now, events) => {
     for event in events {
       if event is :promoted(next) { level = next.number }
-      :ran(statement, code, _) = event else continue
+      :ran(statement, _) = event else continue
+      (_, code) = wording.lines_for(event, now.memory)[0]
       if level >= 5 { count += 1 }
       oldest = oldest_first.first_where(arrow => {
         before.is_live(arrow.to)

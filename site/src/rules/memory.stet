@@ -70,8 +70,7 @@ pub fn Memory.arrow_in(self, pointer: Pointer) -> Arrow? {
   @arrows.first_where(arrow => arrow.from == pointer)
 }
 
-// The fields of roots and live boxes that point weakly at this box. Garbage that has any is a
-// decoy.
+// The fields of roots and live boxes that point weakly at this box.
 pub fn Memory.weak_pointers_to(self, space: Space) -> List<Pointer> {
   claim every from: Pointer {
     result.has(from)
@@ -82,6 +81,10 @@ pub fn Memory.weak_pointers_to(self, space: Space) -> List<Pointer> {
   @arrows
     .filter(arrow => arrow.is_weak and arrow.to == space and is_held(@chains, arrow.from.holder))
     .map(arrow => arrow.from)
+}
+
+pub fn Memory.is_decoy(self, space: Space) -> Bool {
+  @is_garbage(space) and not @weak_pointers_to(space).is_empty()
 }
 
 pub fn Memory.name_of(self, holder: Holder) -> Text {
@@ -113,6 +116,17 @@ pub fn Statement.arrow(self) -> Arrow? {
     :weak_link(from, to) => Arrow { from, to, is_weak: true }
     :unlink(_) => none
   }
+}
+
+// Losing a weak arrow strands nothing, so it doesn't count as a cut.
+pub fn Memory.arrow_cut_by(self, statement: Statement) -> Arrow? {
+  claim every arrow: Arrow {
+    (result == arrow)
+      == (@arrows.has(arrow) and arrow.from == statement.pointer() and not arrow.is_weak)
+  }
+
+  arrow = try @arrow_in(statement.pointer())
+  if arrow.is_weak { none } else { arrow }
 }
 
 // A program can only name what it can reach, so garbage is as good as gone to it.

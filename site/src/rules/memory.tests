@@ -80,6 +80,20 @@ test "either kind of arrow replaces either" {
   }
 }
 
+test "losing an ordinary arrow is a cut, even to a weak one, and losing a weak one isn't" {
+  var memory = staged(["user.ref = weak tea"])
+  expect memory.arrow_cut_by(parsed(memory, "user.ref = null")) is none
+  expect memory.arrow_cut_by(parsed(memory, "user.ref = page")) is none
+  weakening = parsed(memory, "page.next = weak font")
+  expect memory.arrow_cut_by(weakening) == arrow_for(memory, "page.next = font")
+
+  // That makes font a decoy.
+  expect memory.run(weakening)
+  font = space_named(memory, "font")
+  expect memory.is_garbage(font) and memory.is_decoy(font)
+  expect memory.weak_pointers_to(font) == [pointer_named(memory, "page.next")]
+}
+
 test "a seventh weak arrow is refused, though one of the six can be moved" {
   var memory = staged([])
   for name in memory.live_names().filter(name => name != "tea") {

@@ -29,10 +29,7 @@ fn Staged.events(self) -> List<Event> {
   var memory = staged(@lines), events = List<Event>()
   for line in @just_run {
     statement = parsed(memory, line)
-    lost = memory.arrow_in(statement.pointer())
-    events.push(
-      :ran(statement, line.cut_text(" at ").0, if lost?.is_weak == false { lost } else { none })
-    )
+    events.push(:ran(statement, memory.arrow_cut_by(statement)))
     _ = memory.run(statement)
   }
 
