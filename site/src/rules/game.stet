@@ -1,5 +1,4 @@
 // One run, from the opening to its end.
-import random { Rng }
 import ./arrows { Arrow, Pointer, Space, is_chain, is_rooted }
 import ./clutter { are_distinct }
 import ./levels { Level }
@@ -7,7 +6,7 @@ import ./marks { Marks }
 import ./memory { Memory, Statement }
 import ./opening
 import ./pressure { Pressure }
-import ./program
+import ./program { Program }
 import ./rings
 import ./score { Award, Score, Style }
 import ./sharing { is_unshared }
@@ -16,10 +15,6 @@ import ./sweeper { Controls, Sweeper }
 // While the floor is clean, the program runs this much faster, so that a quick player isn't kept
 // waiting.
 const hurry = 3.0
-
-// From this level on, every tenth statement is a cache hit.
-const first_level_with_hits = 5
-const statements_per_hit = 10
 
 pub type Ending = crashed(space: Space, chain: List<Arrow>) | out_of_memory
 
@@ -39,16 +34,15 @@ pub type Game {
   pub readonly pressure: Pressure = Pressure(),
   pub readonly marks: Marks = Marks(),
   pub readonly ending: Ending? = none,
-  rng: Rng,
+  pub readonly program: Program,
   until_statement: F64 = 0.0,
-  // How many statements have run since hits began.
-  statements_counted: Int,
 }
   // A crash always comes with a chain that really leads from a root to the box.
   claim if @ending is some(:crashed(space, chain)) { is_chain(@memory.arrows, chain, space) }
   claim if @ending is some(:out_of_memory) { @memory.boxes.size >= pressure.red_line }
   claim if @level.habits.sharing > 0.0 { @level.number >= 4 }
   claim if @level.habits.weak_arrows > 0.0 { @level.number >= 5 }
+  claim @level.habits.has_cache_hits == (@level.number >= 5)
 
 pub fn Game.new(
   seed: Int,
@@ -61,8 +55,7 @@ pub fn Game.new(
   Game {
     memory: opening.first_memory(changes: changes),
     level: levels.numbered(first_level),
-    rng: random.new(seed),
-    statements_counted,
+    program: Program(seed, statements_counted),
   }
 }
 
@@ -182,10 +175,22 @@ spec fn has_weak_arrows_to_old_boxes(before: Memory, after: Memory) -> Bool {
 
 spec fn is_fair_if_hit(after: Game, event: Event) -> Bool {
   if event is :ran(:strong_link(_, _), cut_arrow) {
-    after.level.number >= 5 and after.statements_counted % 10 == 0 and cut_arrow is none
+    after.level.number >= 5 and after.program.statements_counted % 10 == 0 and cut_arrow is none
   } else {
     true
   }
+}
+
+// The statements count from level 5's first, and each tenth is a hit if it has an arrow to take.
+spec fn is_on_schedule(before: Game, after: Game, event: Event) -> Bool {
+  :ran(statement, _) = event else return false
+  (count, is_counted) = (after.program.statements_counted, before.level.number >= 5)
+  count == before.program.statements_counted + (if is_counted { 1 } else { 0 })
+    and if is_counted and count % 10 == 0 and program.has_arrow_to_take(before.memory.arrows) {
+      program.takes_oldest(before.memory.arrows, statement)
+    } else {
+      statement is not :strong_link(_, _)
+    }
 }
 
 spec fn has_built_clear_of(truck: Sweeper, before: Memory, after: Memory) -> Bool {
@@ -322,6 +327,9 @@ fn Game.run_program(edit self, seconds: F64, edit events: List<Event>) {
   claim has_weak_arrows_to_old_boxes(old @memory, @memory)
   claim has_run_the_clock(old self, self, old @memory.boxes.size, seconds)
   claim every event in events { (old events).has(event) or is_fair_if_hit(self, event) }
+  claim every event in events {
+    (old events).has(event) or is_on_schedule(old self, self, event)
+  }
 
   if @pressure.build(@memory.boxes.size, seconds) {
     @ending = :out_of_memory
@@ -332,7 +340,7 @@ fn Game.run_program(edit self, seconds: F64, edit events: List<Event>) {
   if @until_statement > 0.0 { return }
   @until_statement += @level.beat
 
-  statement = @next_statement()
+  statement = @program.next_statement(@memory, @level.habits, @sweeper)
   cut_arrow = @memory.arrow_cut_by(statement)
   spec before = @memory
   if @memory.run(statement) {
@@ -346,30 +354,4 @@ fn Game.run_program(edit self, seconds: F64, edit events: List<Event>) {
 
     events.push(:ran(statement, cut_arrow))
   }
-}
-
-fn Game.next_statement(edit self) -> Statement {
-  // The statements count from level 5's first, and each tenth is a hit if it has an arrow to take.
-  claim @statements_counted == old @statements_counted + if @level.number >= 5 { 1 } else { 0 }
-  claim (result is :strong_link(_, _))
-    == (@level.number >= 5
-      and @statements_counted % 10 == 0
-      and program.has_arrow_to_take(@memory.arrows))
-  claim if result is :strong_link(_, _) { program.takes_oldest(@memory.arrows, result) }
-
-  // A hit keeps the rules that any other statement does.
-  claim @memory.allows(result)
-  claim if result is :allocate(_, space, _) { @sweeper.is_clear_of(space) }
-  claim if are_distinct(@memory.arrows) { clutter.is_legible(@memory, result) }
-  claim @level.number >= 4 or sharing.shares_nothing(@memory, result)
-  claim @level.number >= 5 or result is not :weak_link(_, _)
-  claim not program.is_idle(@memory, result) or every space: Space { not @memory.is_live(space) }
-
-  if @level.number >= first_level_with_hits {
-    @statements_counted += 1
-    is_hit_due = @statements_counted % statements_per_hit == 0
-    if is_hit_due and program.cache_hit(@memory) is some(hit) { return hit }
-  }
-
-  program.propose(edit @rng, @memory, @level.habits, @sweeper)
 }

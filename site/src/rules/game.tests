@@ -259,7 +259,7 @@ test "an arrow that a hit has taken no longer counts toward the six" {
 
 test "with no arrow to take, the tenth statement is the usual one, and the next hit is the twentieth" {
   var game = before_tenth(each([], ["cart.next = weak tea"]))
-  var usual = Game { ..game, statements_counted: 0 }
+  var usual = Game { ..game, program: Program(1, 0) }
   expect game.next_line() == usual.next_line()
 
   // Each of the next ten has an arrow that it could take.

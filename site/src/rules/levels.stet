@@ -17,6 +17,7 @@ pub fn numbered(number: Int) -> Level {
   require number >= 1
   claim result.number == number and (result.habits.sharing > 0.0) == (number >= 4)
   claim (result.habits.weak_arrows > 0.0) == (number >= 5)
+  claim result.habits.has_cache_hits == (number >= 5)
 
   app = App.all[min(number, App.all.size) - 1]
   beat = 0.3 + 1.5 * (0.84).powi(number - 1)
@@ -28,8 +29,22 @@ table habits_of(app: App) -> Habits {
   :file_tree  => Habits { live_boxes: 11, moving: 0.15 }
   :playlist   => Habits { live_boxes: 11, rings: 3.0 }
   :web_cache  => Habits { live_boxes: 12, rings: 0.4, sharing: 0.6, moving: 0.4 }
-  :thumbnails => Habits { live_boxes: 12, rings: 0.2, sharing: 0.15, moving: 0.1, weak_arrows: 3.0 }
-  :production => Habits { live_boxes: 13, rings: 1.0, sharing: 0.25, moving: 0.2, weak_arrows: 1.0 }
+  :thumbnails => Habits {
+    live_boxes: 12,
+    rings: 0.2,
+    sharing: 0.15,
+    moving: 0.1,
+    weak_arrows: 3.0,
+    has_cache_hits: true,
+  }
+  :production => Habits {
+    live_boxes: 13,
+    rings: 1.0,
+    sharing: 0.25,
+    moving: 0.2,
+    weak_arrows: 1.0,
+    has_cache_hits: true,
+  }
 }
 
 expect numbered(1).app == :todo_list and numbered(1).quota == 8 and numbered(1).beat == 1.8

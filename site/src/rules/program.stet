@@ -19,6 +19,15 @@ pub data Habits {
   sharing: F64 = 0.0,
   moving: F64 = 0.0,
   weak_arrows: F64 = 0.0,
+  has_cache_hits: Bool = false,
+}
+
+const statements_per_hit = 10
+
+pub type Program {
+  rng: Rng,
+  // How many statements it has chosen since cache hits began.
+  pub readonly statements_counted: Int,
 }
 
 type Move =
@@ -41,8 +50,43 @@ const names: List<Text> = """
   .list()
   .map(word => copy word)
 
+pub fn Program.new(seed: Int, statements_counted: Int) -> Program {
+  Program { rng: random.new(seed), statements_counted }
+}
+
+pub fn Program.next_statement(
+  edit self,
+  memory: Memory,
+  habits: Habits,
+  sweeper: Sweeper,
+) -> Statement {
+  // Once it has cache hits, each tenth statement is one if there's an arrow to take.
+  claim @statements_counted == old @statements_counted + if habits.has_cache_hits { 1 } else { 0 }
+  claim (result is :strong_link(_, _))
+    == (habits.has_cache_hits
+      and @statements_counted % 10 == 0
+      and has_arrow_to_take(memory.arrows))
+  claim if result is :strong_link(_, _) { takes_oldest(memory.arrows, result) }
+
+  // A hit keeps the rules that any other statement does.
+  claim memory.allows(result)
+  claim if result is :allocate(_, space, _) { sweeper.is_clear_of(space) }
+  claim if clutter.are_distinct(memory.arrows) { clutter.is_legible(memory, result) }
+  claim habits.sharing > 0.0 or habits.has_cache_hits or sharing.shares_nothing(memory, result)
+  claim habits.weak_arrows > 0.0 or result is not :weak_link(_, _)
+  claim not is_idle(memory, result) or every space: Space { not memory.is_live(space) }
+
+  if habits.has_cache_hits {
+    @statements_counted += 1
+    is_hit_due = @statements_counted % statements_per_hit == 0
+    if is_hit_due and cache_hit(memory) is some(hit) { return hit }
+  }
+
+  propose(edit @rng, memory, habits, sweeper)
+}
+
 // However full the floor is, it has something to run.
-pub fn propose(edit rng: Rng, memory: Memory, habits: Habits, sweeper: Sweeper) -> Statement {
+fn propose(edit rng: Rng, memory: Memory, habits: Habits, sweeper: Sweeper) -> Statement {
   claim memory.allows(result)
   claim if result is :allocate(_, space, _) { sweeper.is_clear_of(space) }
   claim clutter.is_legible(memory, result)
@@ -82,7 +126,7 @@ pub fn propose(edit rng: Rng, memory: Memory, habits: Habits, sweeper: Sweeper) 
 }
 
 // Takes hold of the oldest weak arrow that memory allows, which is none to garbage or from it.
-pub fn cache_hit(memory: Memory) -> Statement? {
+fn cache_hit(memory: Memory) -> Statement? {
   claim (result is not none) == has_arrow_to_take(memory.arrows)
   claim if result is some(hit) { memory.allows(hit) and takes_oldest(memory.arrows, hit) }
 
@@ -108,7 +152,7 @@ pub spec fn takes_oldest(arrows: [Arrow], hit: Statement) -> Bool {
 }
 
 // Whether this statement clears a field that's already empty.
-pub spec fn is_idle(memory: Memory, statement: Statement) -> Bool {
+spec fn is_idle(memory: Memory, statement: Statement) -> Bool {
   statement is :unlink(pointer) and every arrow in memory.arrows { arrow.from != pointer }
 }
 
