@@ -4,10 +4,11 @@ import ./input
 import ./listing
 import ./rules/autopilot
 import ./rules/game { Event, Game }
+import ./rules/opening { Start }
 import ./rules/pressure
 import ./rules/sweeper { Controls }
 import ./saved
-import ./setup { Setup, Start }
+import ./setup { Setup }
 import ./sound
 
 // A gap between frames counts as this many milliseconds at most, so that a stall can't carry the
@@ -56,22 +57,14 @@ pub live is_running_out = @phase == :playing
   and pressure.is_in_the_red(@game.memory.boxes.size)
   and not @game.marks.is_showing()
 
-fn new_game(from: Start) -> Game {
-  Game(
-    Random.below(1 << 32),
-    first_level: from.level,
-    changes: from.changes,
-    statements_counted: from.statements_counted,
-  )
-}
+fn new_game(from: Start) -> Game { Game(Random.below(1 << 32), from: from) }
 
 pub fn start() {
-  from = Setup.start()
-  @game = new_game(from)
+  @game = new_game(Setup.start())
   @has_set_best = false
   listing.clear()
   effects.clear()
-  for event in from.events { show(event) }
+  for event in Setup.events() { show(event) }
   @phase = :playing
   input.release_all()
   sound.make_ready()

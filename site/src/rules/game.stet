@@ -4,7 +4,7 @@ import ./clutter { are_distinct }
 import ./levels { Level }
 import ./marks { Marks }
 import ./memory { Memory, Statement }
-import ./opening
+import ./opening { Start }
 import ./pressure { Pressure }
 import ./program { Program }
 import ./rings
@@ -27,7 +27,7 @@ pub type Event =
 
 pub type Game {
   pub readonly memory: Memory,
-  pub readonly sweeper: Sweeper = Sweeper { position: opening.start },
+  pub readonly sweeper: Sweeper = Sweeper { position: opening.parking_place },
   pub readonly level: Level,
   pub readonly score: Score = Score(),
   pub readonly swept_in_level: Int = 0,
@@ -44,18 +44,13 @@ pub type Game {
   claim if @level.habits.weak_arrows > 0.0 { @level.number >= 5 }
   claim @level.habits.has_cache_hits == (@level.number >= 5)
 
-pub fn Game.new(
-  seed: Int,
-  first_level: Int = 1,
-  changes: [Statement] = [],
-  statements_counted: Int = 0,
-) -> Game {
+pub fn Game.new(seed: Int, from: Start = Start {}) -> Game {
   claim result.ending is none and result.pressure.seconds_left == 8.0
 
   Game {
-    memory: opening.first_memory(changes: changes),
-    level: levels.numbered(first_level),
-    program: Program(seed, statements_counted),
+    memory: opening.first_memory(changes: from.changes),
+    level: levels.numbered(from.level),
+    program: Program(seed, from.statements_counted),
   }
 }
 

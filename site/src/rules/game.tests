@@ -64,7 +64,7 @@ test "the program hurries once the floor is clean" {
 test "a decoy's lines come right after it, in alphabetical order, and take no beat" {
   pointers = ["user.ref", "threads.ref", "tea.ref", "globals.ref", "user.next"]
   lines = pointers.map(pointer => "{pointer} = weak cart")
-  var game = Game(1, first_level: 5, changes: changes_for(lines))
+  var game = Game(1, from: Start { level: 5, changes: changes_for(lines) })
   cart = space_named(game.memory, "cart")
 
   // tea is garbage, so its arrow goes without a line.
@@ -95,7 +95,7 @@ test "the eighth box swept starts the second level, and earns a mark" {
 }
 
 test "level 4's last box brings thumbnails and a mark, and sixteen more bring production" {
-  var game = Game(1, first_level: 4)
+  var game = Game(1, from: Start { level: 4 })
   game.swept_in_level = 13
   expect game.visit("temp").last() is some(:promoted(level)) and level.app == :thumbnails
   expect (game.level.number, game.level.quota, game.swept_in_level, game.marks.left)
@@ -107,7 +107,7 @@ test "level 4's last box brings thumbnails and a mark, and sixteen more bring pr
 
 test "a sweeper that's left parked is never hit, and the program runs out of memory" {
   var game = Game(each(0..3))
-  game.sweeper = Sweeper { position: each(opening.start, Vector { x: 455.0, y: 325.0 }) }
+  game.sweeper = Sweeper { position: each(opening.parking_place, Vector { x: 455.0, y: 325.0 }) }
   _ = game.idle(90.0)
   expect game.ending == :out_of_memory and game.score.boxes == 0
 }
@@ -129,7 +129,7 @@ test "a box in any space is swept if it's garbage, and crashes the run if it's l
 
 test "a box that lands under the opening's long arrow doesn't get an arrow along it" {
   // On this seed, the floor fills up around the arrow from temp to tea, which skips a space.
-  var game = Game(10, first_level: 5)
+  var game = Game(10, from: Start { level: 5 })
   _ = game.idle(90.0)
   (temp, tea) = (space_named(game.memory, "temp"), space_named(game.memory, "tea"))
   between = space_named(game.memory, "0x12")
@@ -167,7 +167,7 @@ test "wherever the sweeper parks, every program keeps its beat until it's out of
   corner: u8,
 ) {
   set_time_limit(120s)
-  var game = Game(seed, first_level: level % 7 + 1)
+  var game = Game(seed, from: Start { level: level % 7 + 1 })
   between_spaces = Vector { x: F64(corner % 9) + 0.5, y: F64(corner / 9 % 5) + 0.5 }
   game.sweeper = Sweeper { position: between_spaces * floor.pitch }
   _ = game.advance(Controls {}, 4.0)
@@ -182,7 +182,7 @@ test "wherever the sweeper parks, every program keeps its beat until it's out of
 
 // Level 5, with these lines already run and its tenth statement due next.
 fn before_tenth(lines: [Str]) -> Game {
-  var game = Game(1, first_level: 5, changes: changes_for(lines), statements_counted: 9)
+  var game = Game(1, from: Start { level: 5, changes: changes_for(lines), statements_counted: 9 })
   game.marks.pass_time(4.0)
   game
 }

@@ -1,5 +1,6 @@
 import ./arrows { Arrow }
 import ./game { Game }
+import ./opening { Start }
 import ./playing { play }
 import ./wording
 
@@ -52,7 +53,7 @@ test "driven or parked, no frame before level 5 has a weak arrow, and none has o
 ) {
   set_time_limit(120s)
   (first_level, is_driven) = each((1, true), (1, false), (4, false), (5, false), (6, false))
-  var run = Game(seed, first_level: first_level)
+  var run = Game(seed, from: Start { level: first_level })
   play(edit run, 6, is_driven: is_driven, (now, _) => {
     expect now.memory.arrows.count(arrow => arrow.is_weak)
       <= if now.level.number < 5 { 0 } else { 6 }
@@ -63,7 +64,7 @@ test "driven or parked, no frame before level 5 has a weak arrow, and none has o
 test "every tenth statement from level 5 on takes the oldest weak arrow that it can, and no other does" {
   set_time_limit(120s)
   (seed, first_level) = (each(0..10), each(1, 9))
-  var run = Game(seed, first_level: first_level), level = first_level
+  var run = Game(seed, from: Start { level: first_level }), level = first_level
   var count = 0, hits = 0, oldest_first = List<Arrow>(), before = copy run.memory
   play(edit run, first_level + 7, (now, events) => {
     for event in events {

@@ -4,8 +4,12 @@ import ./floor { space_at }
 import ./memory { Memory, Statement }
 import ./vector { Vector }
 
+// A player's run begins with the defaults. `changes` are made to the opening floor first, and
+// `statements_counted` brings the first cache hit that much nearer.
+pub data Start { level: Int = 1, changes: List<Statement> = [], statements_counted: Int = 0 }
+
 // The sweeper starts in line with the garbage, so driving straight ahead is a good first move.
-pub const start = Vector { x: 110.0, y: 520.0 }
+pub const parking_place = Vector { x: 110.0, y: 520.0 }
 
 const user = space_at(0, 1)
 const cart = space_at(1, 0)

@@ -1,6 +1,6 @@
 import ./arrows { Field, Holder, Pointer, Root }
 import ./game { Game }
-import ./opening
+import ./opening { Start }
 import ./playing { play }
 import ./rings
 
@@ -50,7 +50,7 @@ fn watch_floors(edit run: Game, last_level: Int, is_driven: Bool, look: fn(Memor
 test "driven or parked, no frame of levels 1 to 3 has a box with two chains" (seed: u32) {
   set_time_limit(120s)
   (level, is_driven) = each((1, true), (1, false), (2, false), (3, false))
-  var run = Game(seed, first_level: level)
+  var run = Game(seed, from: Start { level })
   watch_floors(edit run, 3, is_driven, memory => {
     expect not has_box_with_two_chains(memory.arrows)
   })
@@ -58,7 +58,7 @@ test "driven or parked, no frame of levels 1 to 3 has a box with two chains" (se
 
 test "rings still form on level 3, and shared boxes on level 4" {
   (seed, level) = (each(0..4), each(2, 3, 4))
-  var run = Game(seed, first_level: level), has_ring = false, has_shared_box = false
+  var run = Game(seed, from: Start { level }), has_ring = false, has_shared_box = false
   watch_floors(edit run, level, false, memory => {
     if memory.chains.keys().any(space => rings.is_in_ring(memory.arrows, space)) { has_ring = true }
     if has_box_with_two_chains(memory.arrows) { has_shared_box = true }

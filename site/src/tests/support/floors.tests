@@ -1,7 +1,8 @@
 // The floors that the page's tests begin on. staging.tests says how their lines are written.
 import ../../rules/game { Event }
+import ../../rules/opening { Start }
 import ../../rules/staging { changes_for, parsed, staged }
-import ../../setup { FromTheTop, Setup, Start }
+import ../../setup { FromTheTop, Setup }
 
 // Begins every run of a test on this level, with these lines already run.
 pub data Staged {
@@ -20,20 +21,19 @@ pub Staged is Setup {
       level: @level,
       changes: changes_for(@lines + @just_run),
       statements_counted: if @is_hit_due { 9 } else { usual.statements_counted },
-      events: @events(),
     }
   }
-}
 
-fn Staged.events(self) -> List<Event> {
-  var memory = staged(@lines), events = List<Event>()
-  for line in @just_run {
-    statement = parsed(memory, line)
-    events.push(:ran(statement, memory.arrow_cut_by(statement)))
-    _ = memory.run(statement)
+  fn events(self) -> List<Event> {
+    var memory = staged(@lines), events = List<Event>()
+    for line in @just_run {
+      statement = parsed(memory, line)
+      events.push(:ran(statement, memory.arrow_cut_by(statement)))
+      _ = memory.run(statement)
+    }
+
+    events
   }
-
-  events
 }
 
 // Each run begins a level later than the last.
@@ -44,6 +44,8 @@ pub Climbing is Setup {
     @level += 1
     Start { level: @level }
   }
+
+  fn events(self) -> List<Event> { [] }
 }
 
 // The opening floor, with what the first level never has: `ref` arrows, and opposite ones.
