@@ -1,5 +1,5 @@
 // One run, from the opening to its end.
-import ./arrows { Arrow, Pointer, Space, is_chain, is_rooted }
+import ./arrows { Arrow, Pointer, Space, is_chain }
 import ./clutter { are_distinct }
 import ./levels { Level }
 import ./marks { Marks }
@@ -7,6 +7,11 @@ import ./memory { Memory, Statement }
 import ./opening { Start }
 import ./pressure { Pressure }
 import ./program { Program }
+import ./promises {
+  has_built_clear_of, has_kept_garbage, has_kept_live_boxes, has_linked_no_garbage,
+  has_no_new_weak_arrow, has_only_lost_garbage, has_paid_for_levels, has_run_the_clock,
+  has_weak_arrows_to_old_boxes, is_decoy, is_fair_if_hit, is_garbage_in_reach, is_on_schedule,
+}
 import ./rings
 import ./score { Award, Score, Style }
 import ./sharing { is_unshared }
@@ -141,90 +146,6 @@ pub fn Game.advance(edit self, controls: Controls, seconds: F64) -> List<Event> 
   if @box_under_brooms() is some(space) { @sweep(space, edit events) }
   if @ending is none and not @marks.is_showing() { @run_program(seconds, edit events) }
   events
-}
-
-spec fn has_kept_live_boxes(before: Memory, after: Memory) -> Bool {
-  every space: Space {
-    if before.is_live(space) { after.boxes.get(space) == before.boxes.get(space) }
-  }
-}
-
-spec fn has_kept_garbage(before: Memory, after: Memory, space: Space) -> Bool {
-  not before.is_garbage(space)
-    or (after.is_garbage(space) and after.boxes.get(space) == before.boxes.get(space))
-}
-
-spec fn has_linked_no_garbage(before: Memory, after: Memory) -> Bool {
-  every arrow in after.arrows { before.arrows.has(arrow) or not before.is_garbage(arrow.to) }
-}
-
-spec fn has_no_new_weak_arrow(before: Memory, after: Memory) -> Bool {
-  every arrow in after.arrows { not arrow.is_weak or before.arrows.has(arrow) }
-}
-
-spec fn has_weak_arrows_to_old_boxes(before: Memory, after: Memory) -> Bool {
-  every arrow in after.arrows {
-    not arrow.is_weak or after.boxes.get(arrow.to) == before.boxes.get(arrow.to)
-  }
-}
-
-spec fn is_fair_if_hit(after: Game, event: Event) -> Bool {
-  if event is :ran(:strong_link(_, _), cut_arrow) {
-    after.level.number >= 5 and after.program.statements_counted % 10 == 0 and cut_arrow is none
-  } else {
-    true
-  }
-}
-
-// The statements count from level 5's first, and each tenth is a hit if it has an arrow to take.
-spec fn is_on_schedule(before: Game, after: Game, event: Event) -> Bool {
-  :ran(statement, _) = event else return false
-  (count, is_counted) = (after.program.statements_counted, before.level.number >= 5)
-  count == before.program.statements_counted + (if is_counted { 1 } else { 0 })
-    and if is_counted and count % 10 == 0 and program.has_arrow_to_take(before.memory.arrows) {
-      program.takes_oldest(before.memory.arrows, statement)
-    } else {
-      statement is not :strong_link(_, _)
-    }
-}
-
-spec fn has_built_clear_of(truck: Sweeper, before: Memory, after: Memory) -> Bool {
-  every space: Space {
-    before.boxes.has(space) or not after.boxes.has(space) or truck.is_clear_of(space)
-  }
-}
-
-spec fn has_only_lost_garbage(before: Memory, after: Memory) -> Bool {
-  (every arrow in after.arrows { before.arrows.has(arrow) })
-    and (every space: Space { before.boxes.has(space) or not after.boxes.has(space) })
-    and (every space: Space { after.is_live(space) == before.is_live(space) })
-}
-
-// Each level comes with the box that fills the last one's quota, and with one mark, up to three.
-spec fn has_paid_for_levels(before: Game, after: Game) -> Bool {
-  if after.score.boxes > before.score.boxes and before.swept_in_level + 1 >= before.level.quota {
-    after.level.number == before.level.number + 1
-      and after.marks.left == min(before.marks.left + 1, 3)
-  } else {
-    identical(after.level, before.level) and after.marks.left == before.marks.left
-  }
-}
-
-// The run ends for lack of memory exactly when its time in the red runs out.
-spec fn has_run_the_clock(before: Game, after: Game, used: Int, seconds: F64) -> Bool {
-  pressure.has_counted(before.pressure, after.pressure, used, seconds)
-    and (after.ending is some(:out_of_memory))
-      == (used >= 28 and after.pressure.seconds_left == 0.0)
-}
-
-spec fn is_garbage_in_reach(memory: Memory, truck: Sweeper, space: Space) -> Bool {
-  memory.is_garbage(space) and truck.brushes(space)
-}
-
-spec fn is_decoy(memory: Memory, space: Space) -> Bool {
-  memory.is_garbage(space) and any arrow in memory.arrows {
-    arrow.is_weak and arrow.to == space and is_rooted(memory.arrows, arrow.from.holder)
-  }
 }
 
 // Returns false if there's no mark to spend just now.
