@@ -64,14 +64,12 @@ pub spec fn is_fair_if_hit(after: Game, event: Event) -> Bool {
 
 // The statements count from level 5's first, and each tenth is a hit if it has an arrow to take.
 pub spec fn is_on_schedule(before: Game, after: Game, event: Event) -> Bool {
-  :ran(statement, _) = event else return false
   (count, is_counted) = (after.program.statements_counted, before.level.number >= 5)
+  is_due = is_counted and count % 10 == 0 and program.has_arrow_to_take(before.memory.arrows)
+  :ran(statement, _) = event else return true
   count == before.program.statements_counted + (if is_counted { 1 } else { 0 })
-    and if is_counted and count % 10 == 0 and program.has_arrow_to_take(before.memory.arrows) {
-      program.takes_oldest(before.memory.arrows, statement)
-    } else {
-      statement is not :strong_link(_, _)
-    }
+    and (statement is :strong_link(_, _)) == is_due
+    and (not is_due or program.takes_oldest(before.memory.arrows, statement))
 }
 
 // Each level comes with the box that fills the last one's quota, and with one mark, up to three.
