@@ -248,15 +248,7 @@ pub fn Memory.sweep(edit self, space: Space) -> Sweep {
     other == space or @boxes.get(other) == (old @boxes).get(other)
   }
 
-  // A box takes its own arrows with it, and no others.
-  claim if result is :collected {
-    every arrow: Arrow {
-      @arrows.has(arrow)
-        == ((old @arrows).has(arrow) and arrow.to != space and arrow.from.holder != :box(space))
-    }
-  }
-
-  // The rest stay in order of age.
+  // A box takes its own arrows with it, and no others. The rest stay in order of age.
   claim if result is :collected {
     @arrows == (old @arrows).filter(arrow => arrow.to != space and arrow.from.holder != :box(space))
   }
