@@ -68,7 +68,7 @@ pub fn Game.advance(edit self, controls: Controls, seconds: F64) -> List<Event> 
       == any space: Space { (old @memory).is_live(space) and @sweeper.touches(space) }
   }
 
-  claim if old @ending is none and @ending is some(:crashed(hit, _)) { @sweeper.touches(hit) }
+  claim if old @ending is none and @ending is some(:crashed(struck, _)) { @sweeper.touches(struck) }
 
   // No live box ever leaves the floor.
   claim has_kept_live_boxes(old @memory, @memory)
@@ -180,7 +180,7 @@ fn Game.sweep(edit self, space: Space, edit events: List<Event>) {
 
   // The run ends if the box is live, and only then.
   claim if (old @memory).is_live(space) {
-    @ending is some(:crashed(hit, _)) and hit == space
+    @ending is some(:crashed(struck, _)) and struck == space
   } else {
     @ending is none
   }

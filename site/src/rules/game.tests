@@ -105,7 +105,7 @@ test "level 4's last box brings thumbnails and a mark, and sixteen more bring pr
   expect (game.level.number, game.marks.left) == (6, 3)
 }
 
-test "a sweeper that's left parked is never hit, and the program runs out of memory" {
+test "a sweeper that's left parked never crashes, and the program runs out of memory" {
   var game = Game(each(0..3))
   game.sweeper = Sweeper { position: each(opening.parking_place, Vector { x: 455.0, y: 325.0 }) }
   _ = game.idle(90.0)

@@ -11,20 +11,20 @@ pub fn of_box(game: Game, space: Space, is_revealed: Bool) -> Light {
   claim if result is :live(_) { is_revealed and is_reachable(game.memory.arrows, space) }
   claim if result is :unlit { not is_revealed }
   claim (result is :needed(_))
-    == (game.ending is some(:crashed(hit, chain))
-      and hit != space
+    == (game.ending is some(:crashed(struck, chain))
+      and struck != space
       and chain.any(arrow => arrow.to == space))
-  claim (result is :struck(_)) == (game.ending is some(:crashed(hit, _)) and hit == space)
+  claim (result is :struck(_)) == (game.ending is some(:crashed(struck, _)) and struck == space)
 
-  if game.ending is some(:crashed(hit, chain)) {
+  if game.ending is some(:crashed(struck, chain)) {
     proof tracing.chain_stays_in(
       game.memory.arrows,
       tracing.spaces_of(game.memory.chains),
       chain,
-      hit,
+      struck,
     )
     prove game.memory.is_live(space) == game.memory.chains.has(space)
-    if space == hit { return :struck(chain.size) }
+    if space == struck { return :struck(chain.size) }
     if chain.find_where(arrow => arrow.to == space) is some(at) { return :needed(at + 1) }
   }
 
@@ -57,12 +57,12 @@ pub fn of_arrow(game: Game, arrow: Arrow, is_revealed: Bool) -> Light {
   }
 
   proof tracing.closed_has_all(game.memory.arrows, tracing.spaces_of(game.memory.chains))
-  if game.ending is some(:crashed(hit, chain)) and chain.find(arrow) is some(at) {
+  if game.ending is some(:crashed(struck, chain)) and chain.find(arrow) is some(at) {
     proof tracing.chain_stays_in(
       game.memory.arrows,
       tracing.spaces_of(game.memory.chains),
       chain,
-      hit,
+      struck,
     )
     return :needed(at + 1)
   }

@@ -99,20 +99,20 @@ pub type Statement =
   | allocate(pointer: Pointer, space: Space, name: Text)
   | link(pointer: Pointer, space: Space)
   | weak_link(pointer: Pointer, space: Space)
-  | strong_link(pointer: Pointer, space: Space)  // A cache hit, which makes a weak arrow ordinary.
+  | cache_hit(pointer: Pointer, space: Space)  // This makes a weak arrow ordinary.
   | unlink(pointer: Pointer)
 
 pub fn Statement.pointer(self) -> Pointer {
   match self {
     :allocate(pointer, _, _) | :unlink(pointer) => pointer
-    :link(pointer, _) | :weak_link(pointer, _) | :strong_link(pointer, _) => pointer
+    :link(pointer, _) | :weak_link(pointer, _) | :cache_hit(pointer, _) => pointer
   }
 }
 
 // The arrow that it leaves in its pointer.
 pub fn Statement.arrow(self) -> Arrow? {
   match self {
-    :allocate(from, to, _) | :link(from, to) | :strong_link(from, to) => Arrow { from, to }
+    :allocate(from, to, _) | :link(from, to) | :cache_hit(from, to) => Arrow { from, to }
     :weak_link(from, to) => Arrow { from, to, is_weak: true }
     :unlink(_) => none
   }
@@ -138,7 +138,7 @@ pub fn Memory.allows(self, statement: Statement) -> Bool {
       and is_reachable(@arrows, space)
       and pointer.holder != :box(space)
       and @arrows.count(arrow => arrow.is_weak and arrow.from != pointer) < 6
-    :strong_link(pointer, space) => is_rooted(@arrows, pointer.holder)
+    :cache_hit(pointer, space) => is_rooted(@arrows, pointer.holder)
       and is_reachable(@arrows, space)
       and @arrows.has(Arrow { from: pointer, to: space, is_weak: true })
     :unlink(pointer) => is_rooted(@arrows, pointer.holder)
@@ -152,7 +152,7 @@ pub fn Memory.allows(self, statement: Statement) -> Bool {
       and @chains.has(space)
       and pointer.holder != :box(space)
       and @arrows.count(arrow => arrow.is_weak and arrow.from != pointer) < most_weak_arrows
-    :strong_link(pointer, space) => is_held(@chains, pointer.holder)
+    :cache_hit(pointer, space) => is_held(@chains, pointer.holder)
       and @chains.has(space)
       and @arrows.has(Arrow { from: pointer, to: space, is_weak: true })
     :unlink(pointer) => is_held(@chains, pointer.holder)
@@ -179,8 +179,8 @@ pub fn Memory.run(edit self, statement: Statement) -> Bool {
     if statement.arrow() is some(arrow) { @arrows == kept + [arrow] } else { @arrows == kept }
   }
 
-  claim if result and statement is :strong_link(from, to) {
-    has_only_strengthened(old self, self, from, to)
+  claim if result and statement is :cache_hit(from, to) {
+    has_only_taken_arrow(old self, self, from, to)
   }
 
   if not @allows(statement) { return false }
@@ -204,7 +204,7 @@ pub fn Memory.run(edit self, statement: Statement) -> Bool {
 spec fn has_done(before: Memory, after: Memory, statement: Statement) -> Bool {
   are_arrows_right = every arrow: Arrow {
     after.arrows.has(arrow) == match statement {
-      :allocate(pointer, to, _) | :link(pointer, to) | :strong_link(pointer, to)
+      :allocate(pointer, to, _) | :link(pointer, to) | :cache_hit(pointer, to)
         if pointer == arrow.from => to == arrow.to and not arrow.is_weak
       :weak_link(pointer, to) if pointer == arrow.from => to == arrow.to and arrow.is_weak
       :unlink(pointer) if pointer == arrow.from => false
@@ -223,11 +223,11 @@ spec fn has_done(before: Memory, after: Memory, statement: Statement) -> Bool {
 }
 
 // A hit changes just one arrow. It adds or removes no box, and just the same ones are live.
-spec fn has_only_strengthened(before: Memory, after: Memory, from: Pointer, to: Space) -> Bool {
-  (weak, strong) = (Arrow { from, to, is_weak: true }, Arrow { from, to })
+spec fn has_only_taken_arrow(before: Memory, after: Memory, from: Pointer, to: Space) -> Bool {
+  (weak, ordinary) = (Arrow { from, to, is_weak: true }, Arrow { from, to })
   before.arrows.has(weak)
     and (every arrow: Arrow {
-      after.arrows.has(arrow) == (arrow == strong or (arrow != weak and before.arrows.has(arrow)))
+      after.arrows.has(arrow) == (arrow == ordinary or (arrow != weak and before.arrows.has(arrow)))
     })
     and identical(after.boxes, before.boxes)
     and (every space: Space { after.is_live(space) == before.is_live(space) })

@@ -62,11 +62,11 @@ pub fn Program.next_statement(
 ) -> Statement {
   // Once it has cache hits, each tenth statement is one if there's an arrow to take.
   claim @statements_counted == old @statements_counted + if habits.has_cache_hits { 1 } else { 0 }
-  claim (result is :strong_link(_, _))
+  claim (result is :cache_hit(_, _))
     == (habits.has_cache_hits
       and @statements_counted % 10 == 0
       and has_arrow_to_take(memory.arrows))
-  claim if result is :strong_link(_, _) { takes_oldest(memory.arrows, result) }
+  claim if result is :cache_hit(_, _) { takes_oldest(memory.arrows, result) }
 
   // A hit keeps the rules that any other statement does.
   claim memory.allows(result)
@@ -79,7 +79,7 @@ pub fn Program.next_statement(
   if habits.has_cache_hits {
     @statements_counted += 1
     is_hit_due = @statements_counted % statements_per_hit == 0
-    if is_hit_due and cache_hit(memory) is some(hit) { return hit }
+    if is_hit_due and propose_hit(memory) is some(hit) { return hit }
   }
 
   propose(edit @rng, memory, habits, sweeper)
@@ -92,7 +92,7 @@ fn propose(edit rng: Rng, memory: Memory, habits: Habits, sweeper: Sweeper) -> S
   claim clutter.is_legible(memory, result)
   claim habits.sharing > 0.0 or sharing.shares_nothing(memory, result)
   claim habits.weak_arrows > 0.0 or result is not :weak_link(_, _)
-  claim result is not :strong_link(_, _)
+  claim result is not :cache_hit(_, _)
   claim not is_idle(memory, result) or every space: Space { not memory.is_live(space) }
 
   var weights = Move.all.map(move => weight_of(move, habits, memory.chains.size))
@@ -126,12 +126,12 @@ fn propose(edit rng: Rng, memory: Memory, habits: Habits, sweeper: Sweeper) -> S
 }
 
 // Takes hold of the oldest weak arrow that memory allows, which is none to garbage or from it.
-fn cache_hit(memory: Memory) -> Statement? {
+fn propose_hit(memory: Memory) -> Statement? {
   claim (result is not none) == has_arrow_to_take(memory.arrows)
   claim if result is some(hit) { memory.allows(hit) and takes_oldest(memory.arrows, hit) }
 
   memory.arrows
-    .map(arrow => Statement.strong_link(arrow.from, arrow.to))
+    .map(arrow => Statement.cache_hit(arrow.from, arrow.to))
     .first_where(hit => memory.allows(hit))
 }
 
@@ -145,7 +145,7 @@ pub spec fn has_arrow_to_take(arrows: [Arrow]) -> Bool {
 
 pub spec fn takes_oldest(arrows: [Arrow], hit: Statement) -> Bool {
   any at in 0..arrows.size {
-    hit == :strong_link(arrows[at].from, arrows[at].to)
+    hit == :cache_hit(arrows[at].from, arrows[at].to)
       and can_take(arrows, arrows[at])
       and every older in 0..at { not can_take(arrows, arrows[older]) }
   }

@@ -45,8 +45,7 @@ test "the program touches only live boxes, and builds well away from the sweeper
     expect memory.chains.keys().sorted() == live_spaces and live_spaces.size <= 15
     if statement.pointer().holder is :box(space) { expect live_spaces.has(space) }
     match statement {
-      :link(_, space) | :weak_link(_, space) | :strong_link(_, space) =>
-        expect live_spaces.has(space)
+      :link(_, space) | :weak_link(_, space) | :cache_hit(_, space) => expect live_spaces.has(space)
       :allocate(_, space, name) =>
         expect not [11, 12, 19, 20].has(space) and not memory.boxes.values().has(name)
       :unlink(pointer) => expect memory.arrow_in(pointer) is not none

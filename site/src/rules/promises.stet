@@ -55,7 +55,7 @@ pub spec fn has_weak_arrows_to_old_boxes(before: Memory, after: Memory) -> Bool 
 }
 
 pub spec fn is_fair_if_hit(after: Game, event: Event) -> Bool {
-  if event is :ran(:strong_link(_, _), cut_arrow) {
+  if event is :ran(:cache_hit(_, _), cut_arrow) {
     after.level.number >= 5 and after.program.statements_counted % 10 == 0 and cut_arrow is none
   } else {
     true
@@ -68,7 +68,7 @@ pub spec fn is_on_schedule(before: Game, after: Game, event: Event) -> Bool {
   is_due = is_counted and count % 10 == 0 and program.has_arrow_to_take(before.memory.arrows)
   :ran(statement, _) = event else return true
   count == before.program.statements_counted + (if is_counted { 1 } else { 0 })
-    and (statement is :strong_link(_, _)) == is_due
+    and (statement is :cache_hit(_, _)) == is_due
     and (not is_due or program.takes_oldest(before.memory.arrows, statement))
 }
 

@@ -25,7 +25,7 @@ pub spec fn is_unshared(arrows: [Arrow]) -> Bool {
 // ordinary link or a cache hit can give a box a second chain.
 pub fn shares_nothing(memory: Memory, statement: Statement) -> Bool {
   match statement {
-    :link(from, to) | :strong_link(from, to) =>
+    :link(from, to) | :cache_hit(from, to) =>
       has_no_shared_box(relinked(memory.arrows, Arrow { from, to }))
     :allocate(_, _, _) | :weak_link(_, _) | :unlink(_) => true
   }
@@ -91,7 +91,7 @@ pub proof fn stays_unshared(before: Memory, statement: Statement, after: [Arrow]
 
   match statement {
     :allocate(from, to, _) => leaf_is_unshared(before.arrows, Arrow { from, to }, after)
-    :link(from, to) | :strong_link(from, to) =>
+    :link(from, to) | :cache_hit(from, to) =>
       fewer_are_unshared(relinked(before.arrows, Arrow { from, to }), after)
     :weak_link(_, _) | :unlink(_) => fewer_are_unshared(before.arrows, after)
   }

@@ -26,7 +26,7 @@ pub fn parsed(memory: Memory, line: Str) -> Statement {
     ["=", "null"] => :unlink(pointer)
     ["=", "new", name, "at", place] => :allocate(pointer, space_named(memory, place), name)
     ["=", "weak", name] => :weak_link(pointer, space_named(memory, name))
-    ["=", "strong", name] => :strong_link(pointer, space_named(memory, name))
+    ["=", "strong", name] => :cache_hit(pointer, space_named(memory, name))
     ["=", name] => :link(pointer, space_named(memory, name))
     else => panic("{line} isn't a statement")
   }

@@ -18,7 +18,7 @@ pub fn lines_for(event: Event, memory: Memory) -> List<(Kind, Text)> {
 
 table kind_of(statement: Statement) -> Kind {
   :allocate(_, _, _) => :allocate
-  :link(_, _) or :weak_link(_, _) or :strong_link(_, _) => :link
+  :link(_, _) or :weak_link(_, _) or :cache_hit(_, _) => :link
   :unlink(_)         => :unlink
 }
 
@@ -28,7 +28,7 @@ fn code_for(memory: Memory, statement: Statement) -> Text {
     :allocate(_, _, name) => "new {name}"
     :link(_, space) => memory.name_of(:box(space))
     :weak_link(_, space) => "weak {memory.name_of(:box(space))}"
-    :strong_link(_, space) => "strong {memory.name_of(:box(space))}"
+    :cache_hit(_, space) => "strong {memory.name_of(:box(space))}"
     :unlink(_) => "null"
   }
 

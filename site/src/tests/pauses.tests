@@ -44,7 +44,7 @@ test "a pause and its count hide both kinds of arrow" with Setup = weak_tangle {
   expect tab.is_visible(kind)
 }
 
-// The sweeper is rolling toward user, which it will hit in 0.45 seconds.
+// The sweeper is rolling toward user, which it will crash into in 0.45 seconds.
 fn paused_at_speed() -> BrowserTab {
   tab = started()
   hold(tab, "up", 1s)

@@ -51,31 +51,31 @@ test "a saved best that's damaged counts as none, and the next best is saved ove
 }
 
 test "two tabs that play at once keep the higher score, whichever ends last" {
-  (strong, weak) = (started(), open_tab("/"))
-  weak.click("Start sweeping")
-  strong.key_down("right")
-  hold(weak, "right", 1s)
+  (higher, lower) = (started(), open_tab("/"))
+  lower.click("Start sweeping")
+  higher.key_down("right")
+  hold(lower, "right", 1s)
   wait(2s)
-  expect strong.texts(css(".score")) == ["1,000"] and weak.texts(css(".score")) == ["100"]
+  expect higher.texts(css(".score")) == ["1,000"] and lower.texts(css(".score")) == ["100"]
 
-  for tab in each([strong, weak], [weak, strong]) {
+  for tab in each([higher, lower], [lower, higher]) {
     tab.click("Pause")
     tab.click("Start over")
   }
 
-  expect strong.texts(css(".best")) == ["1,000"] and weak.texts(css(".best")) == ["1,000"]
+  expect higher.texts(css(".best")) == ["1,000"] and lower.texts(css(".best")) == ["1,000"]
 }
 
 test "a best that another tab has since beaten isn't called new" {
-  (weak, strong) = (started(), open_tab("/"))
-  hold(weak, "right", 1s)
-  expect becomes_true(1s, () => weak.texts(css(".best")) == ["100"])
-  strong.click("Start sweeping")
-  hold(strong, "right", 3s)
-  for tab in [weak, strong] { tab.set_frame_rate(20) }
+  (lower, higher) = (started(), open_tab("/"))
+  hold(lower, "right", 1s)
+  expect becomes_true(1s, () => lower.texts(css(".best")) == ["100"])
+  higher.click("Start sweeping")
+  hold(higher, "right", 3s)
+  for tab in [lower, higher] { tab.set_frame_rate(20) }
   wait(100s)
-  expect strong.is_visible("New best!")
-  expect weak.texts(css(".total b")) == ["100"] and not weak.is_visible("New best!")
+  expect higher.is_visible("New best!")
+  expect lower.texts(css(".total b")) == ["100"] and not lower.is_visible("New best!")
 }
 
 test "every window shows the best score on the first screen and with the results, if there is one" {
