@@ -145,9 +145,9 @@ def check_weak_arrows(tab):
 def check_room_for_cross(tab):
     """A cross is 65 from any box's middle, which has to be enough as the box lands, and after a crash."""
     tab.visit()
-    tab.wait_for(".cut")
+    tab.wait_for(".cross")
     gap = tab.evaluate("""{
-        const cross = document.querySelector(".cut"), box = document.querySelector(".box")
+        const cross = document.querySelector(".cross"), box = document.querySelector(".box")
         const matrix = box.getScreenCTM(), body = box.querySelector(".body")
         const reach = () => {
           const { left, right, top, bottom } = box.getBoundingClientRect()

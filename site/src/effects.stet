@@ -2,6 +2,7 @@
 import ./rules/arrows { Arrow, Space }
 import ./rules/game { Event }
 import ./rules/levels { Level }
+import ./rules/memory { Statement }
 import ./rules/score { Award }
 import ./rules/sweeper { Sweeper }
 import ./rules/vector { Vector }
@@ -13,7 +14,8 @@ const trail_spacing = 12.0
 const trail_length = 45
 
 pub type Picture =
-  | cut(arrow: Arrow, is_gone: Bool)
+  | cross(arrow: Arrow)
+  | trace(arrow: Arrow)
   | swept(space: Space, toward: Vector, award: Award)
   | banner(level: Level)
   | skid(from: Sweeper, to: Sweeper)
@@ -35,11 +37,21 @@ pub fn clear() {
 
 pub fn record(event: Event, sweeper: Sweeper) {
   match event {
-    :ran(statement, some(arrow)) => add(:cut(arrow, statement.arrow()?.to != arrow.to))
+    :ran(statement, some(arrow)) => {
+      add(:cross(arrow))
+
+      // A trace would muddle the dashes of an arrow that's still there.
+      if not only_weakens(statement, arrow) { add(:trace(arrow)) }
+    }
     :ran(_, none) => {}
     :swept(space, _, award, _) => add(:swept(space, sweeper.position, award))
     :promoted(level) => add(:banner(level))
   }
+}
+
+// If a cut arrow's field still points at the same box, the arrow was just weakened where it lies.
+fn only_weakens(statement: Statement, cut_arrow: Arrow) -> Bool {
+  statement.arrow()?.to == cut_arrow.to
 }
 
 pub fn follow(sweeper: Sweeper, seconds: F64) {

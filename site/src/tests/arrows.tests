@@ -131,7 +131,7 @@ test "a hit turns the older dashed arrow solid, with no cross and no points" wit
   expect becomes_true(5s, () => tab.count(css(".listing li")) > 0)
   expect tab.texts(css(".listing code")) == ["user.ref = strong tea"]
   expect drawn_arrows(tab) == arrows and drawn_arrows(tab, class: "weak") == ["log>font"]
-  expect tab.count(css(".cut, .award")) == 0 and tab.texts(css(".score")) == ["0"]
+  expect tab.count(css(".cross, .award")) == 0 and tab.texts(css(".score")) == ["0"]
   expect tab.is_visible("11 used + 21 free = 32")
 
   tab.press("m")

@@ -14,14 +14,14 @@ test "the red cross is where the arrow that was cut used to be" {
   tab = started()
   tab.set_frame_rate(20)
   expect becomes_true(20s, () => tab.count(css(".listing .unlink")) == 1)
-  expect tab.count(css(".cut")) == 1
+  expect tab.count(css(".cross")) == 1
   lines = opening_lines + tab.texts(css(".listing code"))
   gone = arrows_after(lines[..lines.size - 1]).filter(arrow => not arrows_after(lines).has(arrow))
 
-  ends = numbers_in(tab, ".gap", "d")
+  ends = numbers_in(tab, ".trace", "d")
   (from, to) = (Vector { x: ends[0], y: ends[1] }, Vector { x: ends[2], y: ends[3] })
   expect gone == ["{name_near(holders(tab), from)}>{name_near(holders(tab), to)}"]
-  expect position_of(tab, ".cut") == (from + to) / 2.0
+  expect position_of(tab, ".cross") == (from + to) / 2.0
 }
 
 test "a cut over a box has a whole cross, on its line and clear of the boxes"
@@ -29,21 +29,21 @@ test "a cut over a box has a whole cross, on its line and clear of the boxes"
   set_time_limit(120s)
   tab = started()
   is_weakened = tab.texts(css(".listing code")) == ["user.ref = weak tea"]
-  expect tab.count(css(".gap")) == if is_weakened { 0 } else { 1 }
+  expect tab.count(css(".trace")) == if is_weakened { 0 } else { 1 }
 
   // user is at 130, dog at 260 and tea at 390.
-  expect position_of(tab, ".cut") == Vector { x: 325.0, y: 260.0 }
-  cross = tab.bounding_box(css(".cut"))
+  expect position_of(tab, ".cross") == Vector { x: 325.0, y: 260.0 }
+  cross = tab.bounding_box(css(".cross"))
   expect not tab.bounding_boxes(css(".box .body")).any(box => box.overlaps(cross))
 
   // It's drawn over the arrows, and its trace is under the boxes.
-  expect tab.count(css(".arrows ~ .cut")) == 1 and tab.count(css(".box ~ .gap")) == 0
+  expect tab.count(css(".arrows ~ .cross")) == 1 and tab.count(css(".box ~ .trace")) == 0
 }
 
 test "a hit doesn't put out an earlier cross" with Setup = hit_after_cut {
   tab = started()
   expect tab.texts(css(".listing code")) == ["user.ref = weak tea", "user.ref = strong tea"]
-  expect tab.count(css(".weak")) == 0 and tab.is_visible(css(".cut"))
+  expect tab.count(css(".weak")) == 0 and tab.is_visible(css(".cross"))
 }
 
 test "a cross shows just when the program clears or replaces an ordinary arrow"
@@ -76,14 +76,14 @@ fn watch_for_crosses(tab: BrowserTab, edit seen: Set<Text>) {
     var crosses = 0, traces = 0
     expect tab.count(css(".listing li")) < number
     while tab.count(css(".listing li")) < number {
-      (crosses, traces) = (tab.count(css(".cut")), tab.count(css(".gap")))
+      (crosses, traces) = (tab.count(css(".cross")), tab.count(css(".trace")))
       wait(50ms)
     }
 
     line = tab.texts(css(".listing code"))[number - 1]
     before = lines.last_where(earlier => earlier.trim().cut(' ').0 == line.cut(' ').0) else "null"
-    expect (tab.count(css(".cut")) > crosses) == (kind_set_by(before) == "ordinary")
-    expect (tab.count(css(".gap")) > traces) == leaves_trace(before, line)
+    expect (tab.count(css(".cross")) > crosses) == (kind_set_by(before) == "ordinary")
+    expect (tab.count(css(".trace")) > traces) == leaves_trace(before, line)
     seen.add("{kind_set_by(before)} to {kind_set_by(line)}")
     lines.push(line)
   }
@@ -117,7 +117,8 @@ test "a new box's arrow that's weakened where it lies has a cross halfway, and n
   expect tab.texts(css(".listing code")) == ["user.ref = new dog", "user.ref = weak dog"]
   expect position_of(tab, ".box[data-name=user]") == Vector { x: 130.0, y: 260.0 }
   expect position_of(tab, ".box[data-name=dog]") == Vector { x: 260.0, y: 260.0 }
-  expect tab.count(css(".cut")) == 1 and position_of(tab, ".cut") == Vector { x: 195.0, y: 260.0 }
-  expect tab.is_visible(css(".cut")) and tab.count(css(".gap")) == 0
+  expect tab.count(css(".cross")) == 1
+    and position_of(tab, ".cross") == Vector { x: 195.0, y: 260.0 }
+  expect tab.is_visible(css(".cross")) and tab.count(css(".trace")) == 0
   expect tab.texts(css(".box.garbage .name")).has("dog")
 }

@@ -71,7 +71,7 @@ test "the chain that's drawn on top is the one that's lit, and goes with its run
   things = holders(tab)
   names = tab.texts(css(".chain b"))
   expect names.size >= 3 and tab.texts(css(".label")) == names
-  expect tab.count(css(".on-top .traced")) == names.size
+  expect tab.count(css(".on-top .chain-arrow")) == names.size
   for i, name in names {
     (tail, tip) = ends_of(tab, ".on-top > :nth-child({i + 1})")
     expect name_near(things, tail) == if i == 0 { "stack" } else { names[i - 1] }

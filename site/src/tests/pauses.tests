@@ -111,7 +111,7 @@ fn state_of(tab: BrowserTab) -> List<Text> {
 }
 
 fn is_keeping_the_secret(tab: BrowserTab) -> Bool {
-  not tab.is_visible(css(".arrow, .cut, .gap, .box:not(.unlit), .marking"))
+  not tab.is_visible(css(".arrow, .cross, .trace, .box:not(.unlit), .marking"))
 }
 
 test "however a pause begins and ends, a count follows, which shows only the sweeper and the boxes" {
@@ -120,7 +120,7 @@ test "however a pause begins and ends, a count follows, which shows only the swe
   tab.set_frame_rate(20)
 
   // An arrow has just been cut, the sweeper is rolling, and a mark may be showing.
-  expect becomes_true(20s, () => tab.is_visible(css(".cut")))
+  expect becomes_true(20s, () => tab.is_visible(css(".cross")))
   if each(false, true) { tab.press("m") }
   hold(tab, "right", 300ms)
   before = state_of(tab)
@@ -137,7 +137,7 @@ test "however a pause begins and ends, a count follows, which shows only the swe
   }
 
   expect not tab.is_visible(css(".count"))
-  expect tab.is_visible(css(".arrow")) and tab.is_visible(css(".cut"))
+  expect tab.is_visible(css(".arrow")) and tab.is_visible(css(".cross"))
   wait(100ms)
   expect state_of(tab) != before
 }

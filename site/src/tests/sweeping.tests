@@ -97,7 +97,7 @@ test "sweeping a decoy clears the root that pointed at it, even under a mark"
   hold(tab, "up", 1300ms)
   expect tab.texts(css(".score")) == ["250"] and tab.texts(css(".award .bonus")) == ["DECOY!"]
   expect tab.texts(css(".listing code")) == ["free(user)", "// stack.next = null"]
-  expect tab.is_visible("10 used + 22 free = 32") and tab.count(css(".cut")) == 0
+  expect tab.is_visible("10 used + 22 free = 32") and tab.count(css(".cross")) == 0
   expect tab.texts(css(".box.garbage .name")).has("cart")
   expect not drawn_arrows(tab).any(arrow => arrow.starts_with("stack>") or arrow.ends_with(">cart"))
 }

@@ -6,7 +6,7 @@
 .box text, .label text { fill: #22150a; font-size: 19px; font-weight: 700; letter-spacing: -0.5px; }
 
 .arrow { color: #cdd6f0; }
-.arrow > g, .traced > g { fill: currentColor; }
+.arrow > g, .chain-arrow > g { fill: currentColor; }
 .arrow.from-root { color: var(--live); }
 .shaft { stroke: currentColor; stroke-width: 3.5; }
 
@@ -36,8 +36,8 @@
 .arrow.live { color: var(--live); }
 /* A weak arrow's parts are gray at once, even while a new arrow would still be cooling. */
 .arrow.garbage, .weak.garbage path { color: #79819b; }
-.arrow.needed, .traced { color: var(--alarm); }
-.arrow.needed .shaft, .traced .shaft { stroke-width: 6; }
+.arrow.needed, .chain-arrow { color: var(--alarm); }
+.arrow.needed .shaft, .chain-arrow .shaft { stroke-width: 6; }
 .arrow.needed .head { stroke: #1a2032; stroke-width: 6; stroke-linejoin: round; paint-order: stroke; }
 
 /* After a crash, the chain that needed the box has the floor to itself. */

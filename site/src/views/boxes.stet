@@ -66,7 +66,7 @@ pub view ArrowLine(arrow: Arrow, light: Light) {
 pub view ChainOnTop(chain: List<Arrow>, memory: Memory) {
   <g class="on-top">
     for i, arrow in chain key i {
-      <ArrowShape arrow={arrow} class="traced" style.--step={i + 1}/>
+      <ArrowShape arrow={arrow} class="chain-arrow" style.--step={i + 1}/>
     }
     for i, arrow in chain key i {
       <g class="label" style.--step={i + 1} transform={translate(floor.center(arrow.to))}>

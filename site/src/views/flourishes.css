@@ -1,8 +1,8 @@
 .wet { fill: none; stroke: #6cb6ff; stroke-opacity: 0.035; stroke-width: 58; stroke-linecap: round; stroke-linejoin: round; }
 .skid { fill: none; stroke: #05070d; stroke-width: 8; animation: fade 2.8s forwards; }
 
-.cut, .gap { fill: none; stroke: var(--alarm); stroke-width: 5; stroke-linecap: round; animation: fade 2.8s ease-in forwards; }
-.gap { stroke-width: 3; stroke-dasharray: 2 9; }
+.cross, .trace { fill: none; stroke: var(--alarm); stroke-width: 5; stroke-linecap: round; animation: fade 2.8s ease-in forwards; }
+.trace { stroke-width: 3; stroke-dasharray: 2 9; }
 
 .crushed { fill: #dcae72; animation: crush 0.25s ease-in forwards; }
 .scrap { fill: #e6c08c; animation: scatter 0.6s ease-out forwards; }
@@ -13,8 +13,8 @@
 .bonus { fill: var(--amber); font-size: 21px; font-style: italic; }
 
 /* These stand still with the run, so a cross has as long to show after a pause as it had before. */
-:global(.stopped) :is(.skid, .cut, .gap, .crushed, .scrap, .award) { animation-play-state: paused; }
-:global(.stopped) :is(.cut, .gap) { visibility: hidden; }
+:global(.stopped) :is(.skid, .cross, .trace, .crushed, .scrap, .award) { animation-play-state: paused; }
+:global(.stopped) :is(.cross, .trace) { visibility: hidden; }
 
 @keyframes fade { to { opacity: 0; } }
 @keyframes crush { to { translate: var(--x) var(--y); rotate: 120deg; scale: 0; } }

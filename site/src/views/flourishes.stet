@@ -19,7 +19,7 @@ pub view OnTheGround() {
         class="skid"
         d="{tire_track(from, to, -25.0)} {tire_track(from, to, 25.0)}"
       />
-      :cut(arrow, is_gone) if is_gone => <Trace arrow={arrow}/>
+      :trace(arrow) => <Trace arrow={arrow}/>
       else => {}
     }
   }
@@ -27,9 +27,9 @@ pub view OnTheGround() {
 
 pub view Crosses() {
   for effect in effects.effects {
-    if effect.picture is :cut(arrow, _) {
+    if effect.picture is :cross(arrow) {
       <path
-        class="cut"
+        class="cross"
         transform={translate(floor.place_for_cross(arrow.from.holder, arrow.to))}
         d="M -9 -9 L 9 9 M 9 -9 L -9 9"
       />
@@ -63,11 +63,10 @@ fn rear_tire(sweeper: Sweeper, side: F64) -> Vector {
   sweeper.position - ahead * 22.0 + ahead.turned_right() * side
 }
 
-// This shows where an arrow was, which is where to look for new garbage. One that was only
-// weakened gets just the cross, since a trace would muddle its dashes.
+// This shows where an arrow was, which is where to look for new garbage.
 view Trace(arrow: Arrow) {
   <path
-    class="gap"
+    class="trace"
     d="M {point(floor.position(arrow.from.holder))} L {point(floor.center(arrow.to))}"
   />
 }
