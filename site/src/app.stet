@@ -1,5 +1,6 @@
 // The page: a panel of words on one side, and the floor with its gauges on the other.
 import ./input
+import ./keys
 import ./session
 import ./setup { FromTheTop, Setup }
 import ./taps
@@ -13,21 +14,12 @@ import ./views/welcome { Welcome }
 
 with Setup = FromTheTop {}
 
-fn press_key(event: KeyEvent) {
-  if not session.is_at_the_wheel { return input.ignore_if_held(event) }
-  match input.shortcut_for(event) {
-    some(:mark) => session.mark()
-    some(:pause) => session.pause()
-    none => input.press_key(event)
-  }
-}
-
 view Page() {
   <main
     id="game"
     tabindex="-1"
     class="dark phase-{session.phase.name}"
-    on.keydown={press_key(event)}
+    on.keydown={keys.press(event)}
     on.keyup={input.release_key(event)}
     on.pointerup={input.release_pointer(event.id)}
     on.pointercancel={input.release_pointer(event.id)}

@@ -2,7 +2,7 @@
 import page
 import widgets/dialog { Dialog }
 import widgets/shortcuts { KeyCaps }
-import ../input
+import ../keys
 import ../taps { Tap }
 import ./button { Button }
 
@@ -31,11 +31,8 @@ pub view PauseDialog(on.resume, on.restart) {
     on.touchend={
       if taps.finish(event) is some(tap) and is_outside(tap) and not tap.is_repeat { on.resume() }
     }
-    on.keydown={
-      input.ignore_if_held(event)
-      input.note_key(event)
-      if input.shortcut_for(event) == :pause { on.resume() }
-    }
+    // The page doesn't hear a key that's pressed in a dialog.
+    on.keydown={keys.press(event)}
   >
     <h2>"Paused"</h2>
     <ControlList/>
