@@ -3,7 +3,7 @@ import ./rules/vector { Vector }
 
 pub var is_tall = is_portrait()
 
-// style.css asks the same question, to lay out the rest of the page.
+// layouts.css asks the same question, to lay out the rest of the page.
 fn is_portrait() -> Bool { Window.matches_media("(orientation: portrait)") }
 
 task follow_resizes {

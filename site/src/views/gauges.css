@@ -19,35 +19,6 @@ dd { margin: 0; font: 700 1.6rem/1.25 var(--mono); white-space: nowrap; }
 .cells .red { background: #55202f; }
 .cells .used { background: var(--fill); }
 
-@media (max-width: 76rem) {
-  .gauges { column-gap: 1rem; }
-  .cells { gap: 1px; }
-  dd { font-size: 1.2rem; }
-}
-
-@media (max-width: 68rem) {
-  .record { display: none; }
-}
-
-/* In a narrow header, the memory gauge gets a row of its own. */
-@media (max-width: 40rem), (orientation: landscape) and (max-width: 62rem) {
-  .gauges { display: grid; grid-template-columns: auto 1fr; }
-  .memory { grid-column: 1 / -1; }
-  .memory dt { position: absolute; clip-path: inset(50%); }
-  .sum { text-align: left; }
-  .cells { height: 0.5rem; margin-top: 0; }
-  .gauges > div:not(.memory, .record) { display: flex; align-items: baseline; gap: 0.4rem; }
-  .streak dt { position: absolute; clip-path: inset(50%); }
-}
-
-/* In the narrowest, that row runs on under the buttons, which a touch screen makes larger. */
-@media (max-width: 27rem), (orientation: landscape) and (max-width: 41rem) {
-  .gauges { display: contents; }
-  .gauges > div:not(.memory, .record) { display: block; }
-  .memory { grid-area: 2 / 1 / auto / -1; align-items: center; column-gap: 0.6rem; }
-  .cells { grid-column: 2; }
-}
-
 /* Forced colors would drop the bars. A free cell is too narrow to outline, so it gets two ends. */
 @media (forced-colors: active) {
   .streak dd, .cells { forced-color-adjust: none; }

@@ -13,7 +13,3 @@
 .marking b { color: var(--live); }
 .alarm { background: #c22743; }
 .promotion { background: var(--amber); color: #221700; }
-
-@media (max-width: 40rem), (max-height: 30rem) {
-  .notice { bottom: 0; padding: 0.15rem 0.8rem; font-size: 0.8rem; }
-}

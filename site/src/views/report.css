@@ -32,53 +32,6 @@ code { padding: 0.1em 0.35em; border-radius: 4px; background: #c22743; color: #f
 
 @keyframes appear { from { opacity: 0.15; } }
 
-/* The report is kept short here, to leave room above it for the floor. */
-@media (orientation: portrait) {
-  .report, .cause { gap: 0.4rem; }
-  .chain { flex-flow: row wrap; padding: 0.4rem 0.6rem; font-size: 0.8rem; }
-  .total b { font-size: 1.5rem; }
-  .results { display: flex; justify-content: space-between; gap: 0.5rem; }
-  .results div { flex-direction: column; padding: 0; border: 0; }
-  .results dt { font-size: 0.75rem; }
-}
-
-/* On a phone, the rest of the report scrolls under its heading. */
-@media (max-width: 40rem), (max-height: 30rem) {
-  .cause { display: contents; }
-  h2 { position: sticky; top: -0.4rem; z-index: 1; background: var(--panel); }
-}
-
-/* An upright one has room for only a few lines, so the button goes beside the heading. */
-@media (orientation: portrait) and (max-width: 40rem) {
-  .report { gap: 0.3rem; font-size: 0.85rem; }
-
-  h2 {
-    top: 0;
-    display: flex;
-    align-items: center;
-    height: 3.5rem;
-    margin: 0 7.5rem -0.3rem 0;
-    box-shadow: 7.5rem 0 var(--panel);
-    font-size: 1rem;
-    line-height: 1.1;
-  }
-
-  .report button.primary {
-    top: 0.35rem;
-    bottom: auto;
-    z-index: 2;
-    order: -1;
-    align-self: end;
-    width: 7.2rem;
-    height: 2.8rem;
-    min-height: 0;
-    margin-block: 0.35rem -3.45rem;
-    padding: 0;
-    box-shadow: none;
-    font-size: 0.95rem;
-  }
-}
-
 @media (forced-colors: active) {
   .total mark { color: CanvasText; }
 }

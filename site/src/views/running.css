@@ -37,26 +37,6 @@ h2 small { display: block; color: var(--amber); font: 600 0.7rem/2 var(--font-sa
 
 @keyframes announce { from { background: rgb(255 197 61 / 0.25); } }
 
-@media (orientation: portrait) {
-  .running { gap: 0.2rem; }
-  .listing { display: none; }
-  .level p { min-height: 3em; margin-top: 0; }
-  h2 { font-size: 1rem; white-space: nowrap; }
-  h2 small { display: inline; }
-
-  /* The floor gets the room that's left, so every level keeps enough for the longest hint. */
-  .hints { display: grid; }
-  .hints p { grid-area: 1 / 1; }
-  .hints p:not(.current) { display: block; visibility: hidden; }
-}
-
-/* A short listing may have room for just one row, so its lines are made to fit without wrapping. */
-@media (max-height: 30rem) {
-  .listing li { padding-inline: 0.25rem; }
-  .listing span { display: none; }
-  .listing code { font-size: 0.75rem; }
-}
-
 /* Forced colors would drop the level's bar. */
 @media (forced-colors: active) {
   .quota progress { forced-color-adjust: none; appearance: none; height: 0.6rem; border: 1px solid CanvasText; background: none; }

@@ -14,10 +14,6 @@ svg {
 /* A floor that's on end has a root in its bottom wall, so the notice needs room of its own. */
 .tall { padding-bottom: 2.8rem; }
 
-@media (max-width: 40rem) {
-  .tall { padding-bottom: var(--notice-height); }
-}
-
 .count { fill: #6cb6ff; font-size: 380px; font-weight: 700; opacity: 0.4; }
 
 .target { fill: none; stroke: var(--amber); stroke-width: 3; stroke-dasharray: 6 5; }

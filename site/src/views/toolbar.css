@@ -6,11 +6,6 @@
 .pip { width: 0.55rem; height: 0.55rem; border: 1.5px solid var(--live); border-radius: 50%; }
 .pip.full { background: var(--live); }
 
-/* In the narrowest header, the pips go under the word. */
-@media (max-width: 27rem), (orientation: landscape) and (max-width: 41rem) {
-  .tool:has(.pip) { flex-wrap: wrap; align-content: center; gap: 0.2rem; width: 3.4rem; padding: 0 0.25rem; line-height: 1; }
-}
-
 /* Forced colors drop any background that isn't one of the theme's own. */
 @media (forced-colors: active) {
   .tool:disabled { border-style: dashed; opacity: 1; }
