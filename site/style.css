@@ -11,6 +11,16 @@
   --amber: #ffc53d;
   --alarm: #ff4d67;
   --mono: ui-monospace, "SF Mono", "Cascadia Mono", Menlo, Consolas, "DejaVu Sans Mono", monospace;
+
+  /* The floor's colors, which the first screen's samples, the gauge and the listing share. */
+  --box-lid: #dcae72;
+  --box-side: #a5773f;
+  --live-lid: var(--live);
+  --live-side: #1f9c82;
+  --garbage-lid: #6b7289;
+  --garbage-side: #474d61;
+  --scrap: #e6c08c;
+  --arrow: #cdd6f0;
 }
 
 body, main { background: var(--night); }

@@ -1,11 +1,11 @@
-.box { --lid: #dcae72; --side: #a5773f; }
+.box { --lid: var(--box-lid); --side: var(--box-side); }
 .box .shadow { fill: #000; opacity: 0.35; }
 .box .side { fill: var(--side); }
 .box .lid { fill: var(--lid); }
 .box .tape { fill: #fff; opacity: 0.22; }
 .box text, .label text { fill: #22150a; font-size: 19px; font-weight: 700; letter-spacing: -0.5px; }
 
-.arrow { color: #cdd6f0; }
+.arrow { color: var(--arrow); }
 .arrow > g, .chain-arrow > g { fill: currentColor; }
 .arrow.from-root { color: var(--live); }
 .shaft { stroke: currentColor; stroke-width: 3.5; }
@@ -24,8 +24,8 @@
 .arrow { transition: color 0.25s calc((var(--step) - 0.5) * var(--pace)); }
 
 .box .aura { fill: transparent; }
-.box.live { --lid: var(--live); --side: #1f9c82; }
-.box.garbage { --lid: #6b7289; --side: #474d61; }
+.box.live { --lid: var(--live-lid); --side: var(--live-side); }
+.box.garbage { --lid: var(--garbage-lid); --side: var(--garbage-side); }
 .box.garbage text { fill: #f0f2f8; }
 .box.needed, .label { --lid: #ffd9de; --side: #e0687a; }
 .box.struck, .label:last-child { --lid: var(--alarm); --side: #a51d36; --pace: 0s; }

@@ -4,8 +4,8 @@
 .cross, .trace { fill: none; stroke: var(--alarm); stroke-width: 5; stroke-linecap: round; animation: fade 2.8s ease-in forwards; }
 .trace { stroke-width: 3; stroke-dasharray: 2 9; }
 
-.crushed { fill: #dcae72; animation: crush 0.25s ease-in forwards; }
-.scrap { fill: #e6c08c; animation: scatter 0.6s ease-out forwards; }
+.crushed { fill: var(--box-lid); animation: crush 0.25s ease-in forwards; }
+.scrap { fill: var(--scrap); animation: scatter 0.6s ease-out forwards; }
 
 .award { animation: rise 1.2s ease-out forwards; }
 .award text { stroke: var(--night); stroke-width: 6; stroke-linejoin: round; paint-order: stroke; font-weight: 700; }

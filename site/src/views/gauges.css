@@ -9,7 +9,7 @@ dd { margin: 0; font: 700 1.6rem/1.25 var(--mono); white-space: nowrap; }
 .streak.hot dd { color: var(--amber); }
 .streak dd { background: linear-gradient(var(--amber) 0 0) left bottom / calc(var(--left) * 100%) 3px no-repeat; }
 
-.memory { --fill: #dcae72; display: grid; flex: 1; grid-template-columns: minmax(0, auto) 1fr; align-items: baseline; }
+.memory { --fill: var(--box-lid); display: grid; flex: 1; grid-template-columns: minmax(0, auto) 1fr; align-items: baseline; }
 .memory dt { overflow: hidden; text-overflow: ellipsis; }
 .memory.low { --fill: var(--alarm); }
 .sum { font-size: 0.8rem; font-weight: 400; text-align: right; }

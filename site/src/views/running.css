@@ -29,8 +29,8 @@ h2 small { display: block; color: var(--amber); font: 600 0.7rem/2 var(--font-sa
 .listing span, .listing code { padding: 0; border: 0; background: none; color: inherit; font: 0.78rem/1.5 var(--mono); }
 .listing span { flex: none; min-width: 3ch; color: #6b7594; text-align: right; }
 
-.allocate { color: #e6c08c; }
-.link { color: #cdd6f0; }
+.allocate { color: var(--scrap); }
+.link { color: var(--arrow); }
 .unlink { color: #ff8798; }
 .free { color: #6cb6ff; }
 .comment { color: var(--dim); }

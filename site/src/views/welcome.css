@@ -4,9 +4,9 @@
 
 ul { gap: 0.8rem; margin: 0; padding: 0; list-style: none; }
 
-li { --lid: #dcae72; --side: #a5773f; position: relative; margin: 0; padding-left: 2.9rem; color: #c4cbe0; line-height: 1.4; }
-li.live { --lid: var(--live); --side: #1f9c82; }
-li.garbage { --lid: #6b7289; --side: #474d61; }
+li { --lid: var(--box-lid); --side: var(--box-side); position: relative; margin: 0; padding-left: 2.9rem; color: #c4cbe0; line-height: 1.4; }
+li.live { --lid: var(--live-lid); --side: var(--live-side); }
+li.garbage { --lid: var(--garbage-lid); --side: var(--garbage-side); }
 li b { color: #fff; }
 
 /* This is a small copy of a box on the floor. */
@@ -22,7 +22,7 @@ li:not(.dashed)::before {
   background: linear-gradient(#fff4 0 0) center / 7px 100% no-repeat var(--lid);
 }
 
-.dashed svg { position: absolute; top: 0.2rem; left: 0; width: 2.5rem; fill: none; stroke: #cdd6f0; stroke-width: 2; stroke-linejoin: round; }
+.dashed svg { position: absolute; top: 0.2rem; left: 0; width: 2.5rem; fill: none; stroke: var(--arrow); stroke-width: 2; stroke-linejoin: round; }
 
 /* The floor keeps its own colors when they're forced, so the copies of its boxes have to as well. */
 @media (forced-colors: active) {
