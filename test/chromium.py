@@ -5,7 +5,7 @@ import json
 import re
 import time
 
-from devtools import run
+from devtools import SOUND, run
 
 
 def name_of(color):
@@ -46,11 +46,15 @@ def check_colors(tab):
     expect_light(tab, "needed", "red", "red")
 
 
+# The part of the window between stack and tea, where the crash's chain lies.
+AROUND_CHAIN = {"x": 300, "y": 220, "width": 420, "height": 280}
+
+
 def pixels_alone(tab, shapes):
     """The color of these shapes, and the pixels that have it when nothing else is drawn."""
     color, = tab.colors(shapes, "color" if ".arrow" in shapes else "fill")
     tab.show_only(shapes)
-    pixels = tab.pixels_of([color])[color]
+    pixels = tab.pixels_of(AROUND_CHAIN, [color])[color]
     tab.evaluate("document.adoptedStyleSheets = []")
     tab.finish_animations()
     assert len(pixels) > 20, f"{shapes} isn't painted"
@@ -74,7 +78,7 @@ def check_chain_shows(tab):
     colors = list({color for color, _ in parts.values()})
 
     color, body = pixels_alone(tab, ".sweeper .hopper")
-    assert len(body & tab.pixels_of([color])[color]) > len(body) / 2, "the sweeper can't be seen"
+    assert len(body & tab.pixels_of(AROUND_CHAIN, [color])[color]) > len(body) / 2, "the sweeper can't be seen"
 
     # Each of these is laid across every arrow's tail and head, and every box, with its copies.
     targets = [(place, f"translate({along} 7)") for place in arrows for along in (50, 85, 130)]
@@ -88,7 +92,7 @@ def check_chain_shows(tab):
             tab.evaluate(f"moved.forEach(each => each.setAttribute('transform', '{moved_to}'))")
 
             # At a shape's edge, what's behind it can change how a level is rounded.
-            painted = tab.pixels_of(colors, within=2)
+            painted = tab.pixels_of(AROUND_CHAIN, colors, within=2)
             for part, (color, pixels) in parts.items():
                 assert part == thing or pixels <= painted[color], \
                     f"{len(pixels - painted[color])} of {len(pixels)} pixels at {part} are hidden from {moved_to}"
@@ -120,13 +124,7 @@ def check_weak_arrows(tab):
     """In the demo on the smallest phone, a weak arrow is gray, dashed and hollow, and an ordinary one is solid."""
     tab.resize(320, 568)
     tab.visit()
-
-    # The demo runs three times as fast, and stops at the first frame that has a weak arrow.
-    tab.evaluate("""
-        const ask = requestAnimationFrame
-        requestAnimationFrame = f => ask(time => document.querySelector(".weak") || f(time * 3))
-        null
-    """)
+    tab.hurry_clock(until=".weak")
     tab.wait_for(".weak")
 
     # It's gray even while it's new, when an ordinary arrow would be amber.
@@ -213,8 +211,6 @@ EAR = """
     }
 """
 
-SOUND = "[aria-label=Sound]"
-
 
 def visit_with_ear(tab, is_strict, has_sound):
     tab.visit()
@@ -299,8 +295,8 @@ LAYOUTS = {
 def check_layout(tab, pause, mark):
     tab.start_run()
 
-    # M has to wait for the opening mark, so the frames' clock runs three times as fast.
-    tab.evaluate("const ask = requestAnimationFrame; requestAnimationFrame = f => ask(time => f(time * 3)); null")
+    # M has to wait for the opening mark.
+    tab.hurry_clock()
     tab.key_down(*pause)
     tab.wait_for(".phase-paused")
     tab.key_down(*pause)

@@ -2,21 +2,15 @@
 """Checks what the built site paints with forced colors, as in Windows' contrast themes."""
 import json
 
-from devtools import run
+from devtools import SOUND, run
 
 # The least contrast at which a shape counts as seen, which is WCAG's.
 CLEAR = 3
-
-SOUND = "[aria-label=Sound]"
 
 
 def use_theme(tab, theme):
     features = {"forced-colors": "active", "prefers-color-scheme": theme}
     tab.call("Emulation.setEmulatedMedia", features=[{"name": name, "value": value} for name, value in features.items()])
-
-
-def stop_clock(tab):
-    tab.evaluate("requestAnimationFrame = () => 0; null")
 
 
 def look(tab, code):
@@ -53,7 +47,7 @@ def check_gauges(tab):
     for width, height in [(320, 568), (1280, 800)]:
         tab.resize(width, height)
         tab.start_run()
-        stop_clock(tab)
+        tab.stop_clock()
         assert filled(tab, ".pip") == [True, True, False]
         assert filled(tab, ".cells span") == [True] * 11 + [False] * 21
 
@@ -114,7 +108,7 @@ def check_every_screen(tab):
     tab.resize(1280, 1000)
     tab.visit()
     tab.evaluate("localStorage.clear()")
-    stop_clock(tab)
+    tab.stop_clock()
     faint = faint_parts(tab)
 
     sweep_a_box()
@@ -124,7 +118,7 @@ def check_every_screen(tab):
     faint |= faint_parts(tab)
 
     sweep_a_box()
-    stop_clock(tab)
+    tab.stop_clock()
     faint |= faint_parts(tab)
     tab.key_down("p", "KeyP")
     tab.wait_for(".pause")
@@ -147,7 +141,7 @@ STATES = [
 
 def check_states_differ(tab):
     tab.start_run()
-    stop_clock(tab)
+    tab.stop_clock()
     alike = []
     for selector, change in STATES:
         read = f"return lights_in(boxes({json.dumps(selector)})[0])"

@@ -11,6 +11,8 @@ import tempfile
 import threading
 import time
 
+SOUND = "[aria-label=Sound]"
+
 
 class Tab:
     """A tab of a headless Chromium, which takes DevTools commands through a pipe."""
@@ -65,6 +67,18 @@ class Tab:
         self.evaluate("document.querySelector('.welcome button').click()")
         self.wait_for(".phase-playing")
 
+    def stop_clock(self):
+        """Gives the page no more frames."""
+        self.evaluate("requestAnimationFrame = () => 0; null")
+
+    def hurry_clock(self, until=":not(*)"):
+        """Runs the frames' clock three times as fast, and stops it at the first frame that has `until`."""
+        self.evaluate(f"""{{
+            const ask = requestAnimationFrame
+            requestAnimationFrame = f => ask(time => document.querySelector({json.dumps(until)}) || f(time * 3))
+            null
+        }}""")
+
     def key_down(self, key, code):
         self.call("Input.dispatchKeyEvent", type="keyDown", key=key, code=code)
 
@@ -114,9 +128,9 @@ class Tab:
             {code}
         }})()""")
 
-    def pixels_of(self, colors, within=0):
-        """For each of these colors, the pixels that are painted in it, between stack and tea."""
-        found = self.read_picture({"x": 300, "y": 220, "width": 420, "height": 280}, f"""
+    def pixels_of(self, area, colors, within=0):
+        """For each of these colors, the pixels of this area that are painted in it."""
+        found = self.read_picture(area, f"""
             return {json.dumps(colors)}.map(color => {{
               const levels = color.match(/\\d+/g).map(Number), found = []
               for (let at = 0; at < paint.length; at += 4) {{

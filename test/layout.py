@@ -1,14 +1,12 @@
 #!/usr/bin/env python3
 """Checks the built site's layout in hundreds of windows, with figures that would take an hour to earn."""
-from devtools import run
+from devtools import SOUND, run
 
 # These fall just past each whole rem, which is where a wider layout has least room.
 WIDTHS = [320, *range(321, 1300, 16), 1300]
 HEIGHTS = [300, 530, 900, 1400]
 
-# A page whose clock has stopped leaves its words as they're written here.
 TOOLS = """
-    requestAnimationFrame = () => 0
     window.write = (selector, words) => document.querySelector(selector).textContent = words
     window.box_of = selector => document.querySelector(selector).getBoundingClientRect()
     window.letters_of = element => {
@@ -29,6 +27,9 @@ def in_every_window(tab, code):
         tab.start_run()
         tab.key_down("ArrowRight", "ArrowRight")
         tab.wait_for(".listing li")
+
+        # A page whose clock has stopped leaves its words as the code writes them.
+        tab.stop_clock()
         tab.evaluate(TOOLS)
         for height in HEIGHTS:
             for width in WIDTHS:
@@ -114,7 +115,7 @@ def check_blocked_storage(tab):
         }
         watch()
     """)
-    for button in [".welcome button", "[aria-label=Sound]", "[aria-label=Pause]", ".pause .primary",
+    for button in [".welcome button", SOUND, "[aria-label=Pause]", ".pause .primary",
                    "[aria-label^=Mark]:enabled"]:
         tab.wait_for(button)
         tab.finish_animations()
