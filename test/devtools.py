@@ -86,8 +86,8 @@ class Tab:
         box = self.evaluate(f"document.querySelector({json.dumps(selector)}).getBoundingClientRect().toJSON()")
         return {"x": box["x"] + box["width"] / 2, "y": box["y"] + box["height"] / 2}
 
-    def mouse(self, action, selector):
-        self.call("Input.dispatchMouseEvent", type=action, button="left", clickCount=1, **self.middle_of(selector))
+    def mouse(self, action, selector, button="left"):
+        self.call("Input.dispatchMouseEvent", type=action, button=button, clickCount=1, **self.middle_of(selector))
 
     def click(self, selector):
         self.wait_for(selector)

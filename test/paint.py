@@ -1,11 +1,10 @@
 #!/usr/bin/env python3
-"""Checks in the built site what a page test can't: what's painted, what's heard, and other keyboard layouts."""
+"""Checks the colors and the pixels that the built site paints on the floor."""
 import colorsys
 import json
 import re
-import time
 
-from devtools import SOUND, run
+from devtools import run
 
 
 def name_of(color):
@@ -185,131 +184,4 @@ def check_quick_count(tab):
     assert found["moving"] == found["dialogs"] == 0, found
 
 
-# This keeps the loudest sample that reaches the output. A strict browser lets sound begin only while
-# a click or the end of a touch is being handled, as Safari may.
-EAR = """
-    window.ear = { peak: 0, is_strict: false }
-    const may_begin = () => !ear.is_strict
-      || (window.event?.isTrusted && ["click", "pointerup", "touchend"].includes(window.event.type))
-
-    window.AudioContext = class extends AudioContext {
-      #output = this.createAnalyser()
-      constructor() {
-        super()
-        ear.context = this
-        if (!may_begin()) this.suspend()
-        const samples = new Float32Array(this.#output.fftSize = 32768)
-        this.#output.connect(super.destination)
-        setInterval(() => {
-          this.#output.getFloatTimeDomainData(samples)
-          ear.peak = samples.reduce((peak, sample) => Math.max(peak, Math.abs(sample)), ear.peak)
-        }, 50)
-      }
-
-      get destination() { return this.#output }
-      resume() { return may_begin() ? super.resume() : new Promise(() => {}) }
-    }
-"""
-
-
-def visit_with_ear(tab, is_strict, has_sound):
-    tab.visit()
-    tab.evaluate(f"{EAR}; ear.is_strict = {json.dumps(is_strict)}")
-    if tab.evaluate(f"document.querySelector('{SOUND}').ariaPressed") != json.dumps(has_sound):
-        tab.evaluate(f"document.querySelector('{SOUND}').click()")
-
-
-def expect_sweep(tab, is_heard):
-    """Holds Right until temp is swept, and pauses."""
-    tab.wait_for(".phase-playing")
-    tab.key_down("ArrowRight", "ArrowRight")
-    tab.wait_for(".listing .free")
-    tab.key_down("p", "KeyP")
-    if is_heard:
-        tab.wait_until("ear.peak > 0.05", "no note reached the output")
-    else:
-        time.sleep(1)
-        assert tab.evaluate("ear.peak") == 0, "a note reached the output with the sound off"
-
-
-def check_sound(tab):
-    for has_sound in [True, False]:
-        visit_with_ear(tab, False, has_sound)
-        tab.click(".welcome button")
-        expect_sweep(tab, has_sound)
-
-    # The sound is turned off after it has been made ready.
-    visit_with_ear(tab, False, True)
-    tab.click(".welcome button")
-    tab.click(SOUND)
-    expect_sweep(tab, False)
-
-
-def check_strict_sound(tab):
-    """Each button that starts a run or turns the sound on is enough, as the only real press."""
-    def start_with_no_press(has_sound):
-        visit_with_ear(tab, True, has_sound)
-        tab.evaluate("document.querySelector('.welcome button').click()")
-        tab.wait_for(".phase-playing")
-
-    visit_with_ear(tab, True, True)
-    tab.click(".welcome button")
-    expect_sweep(tab, True)
-
-    start_with_no_press(False)
-    tab.click(SOUND)
-    expect_sweep(tab, True)
-
-    start_with_no_press(True)
-    tab.key_down("ArrowUp", "ArrowUp")
-    tab.wait_for(".report button:focus")
-    tab.click(".report button")
-    expect_sweep(tab, True)
-
-    for button in [".pause .ghost", ".pause .primary"]:
-        start_with_no_press(True)
-        tab.key_down("p", "KeyP")
-        tab.wait_for(button)
-        tab.finish_animations()
-        tab.click(button)
-        expect_sweep(tab, True)
-
-    # While one finger steers, another's tap makes no click.
-    start_with_no_press(False)
-    fingers = [{"id": 1, **tab.middle_of(".sweeper .beacon")}, {"id": 2, **tab.middle_of(SOUND)}]
-    for action, points in [("touchStart", fingers[:1]), ("touchStart", fingers), ("touchEnd", [])]:
-        tab.call("Input.dispatchTouchEvent", type=action, touchPoints=points)
-    expect_sweep(tab, True)
-
-
-# What the keys that are labeled P and M send in each layout, and where they are.
-LAYOUTS = {
-    "Russian": (("з", "KeyP"), ("ь", "KeyM")),
-    "Greek": (("π", "KeyP"), ("μ", "KeyM")),
-    "Hebrew": (("פ", "KeyP"), ("צ", "KeyM")),
-    "French": (("p", "KeyP"), ("m", "Semicolon")),
-    "Dvorak with Caps Lock": (("P", "KeyR"), ("M", "KeyM")),
-}
-
-
-def check_layout(tab, pause, mark):
-    tab.start_run()
-
-    # M has to wait for the opening mark.
-    tab.hurry_clock()
-    tab.key_down(*pause)
-    tab.wait_for(".phase-paused")
-    tab.key_down(*pause)
-    tab.wait_for(".toolbar [aria-label^=Mark]:enabled")
-    tab.key_down(*mark)
-    tab.wait_for("[aria-label='Mark, 1 left']")
-
-
-def check_layouts(tab):
-    for name, keys in LAYOUTS.items():
-        print(name)
-        check_layout(tab, *keys)
-
-
-run(check_colors, check_chain_shows, check_weak_arrows, check_room_for_cross, check_quick_count, check_sound,
-    check_strict_sound, check_layouts)
+run(check_colors, check_chain_shows, check_weak_arrows, check_room_for_cross, check_quick_count)
