@@ -145,12 +145,12 @@ The proofs stop at site/src/rules, and their seconds are the ones that the page 
 - **The sweeper.** It drives as it should, can't jump a box in one frame, and has no box land further along its way. Tests also fix just where its reach ends, and that spaces are 130 apart. The autopilot gets through six levels.
 - **Points and time.** Tests cover each box's points, the streak's timer, the best score, counting boxes toward a level, and a decoy's lines. A mark lasts three seconds of play, a pause and its count change nothing and refuse a mark, and a stall counts as a twentieth of a second at most.
 - **The picture.** Tests read the arrows back from their geometry, and compare them with the listing, the crosses, the lights, the report and the figures. They also check when the floor is revealed, and what Chromium paints, with forced colors too.
-- **Controls and sound.** Tests cover the keys on several keyboards, the mouse, fingers and taps. A note reaches the output just when the sound is on, even where it may begin only during a press, as in Safari.
-- **Windows.** The page fits touch screens from 320 to 440 pixels across, either way up. The floor holds still and the listing shows whole in 512 windows from 320 to 1,300 wide, and tests also cover the header, the report and the first screen.
+- **Controls and sound.** Tests cover the keys on several keyboards, the mouse, fingers and taps. A note reaches the output just when the sound is on, even where it may begin only during a press, as Safari may require.
+- **Windows.** The page fits touch screens from 320 to 440 pixels across, either way up. The floor holds still and the listing shows whole in 512 windows from 320 to 1,300 wide. The header and the report fit too, a new level's glow reaches past its words, and an upright first screen says what a decoy is.
 
 The opening's statements are checked at run time, as are some indexes and sums. The game panics if one is wrong, and no claim rules that out.
 
-The phones, the contrast themes and Safari's rule are Chromium's imitations, and no real iPhone was tried. Nobody has listened to the sound. The difficulty was tuned against the autopilot, and not against people.
+The phones, the contrast themes and that limit on sound are Chromium's imitations, and no real iPhone was tried. Nobody has listened to the sound. The difficulty was tuned against the autopilot, and not against people.
 
 ## The code
 
